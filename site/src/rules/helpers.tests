@@ -1,3 +1,5 @@
+import ./kit { Count, Kit, Part }
+import ./tower { Bay, Position, Rung, Tower }
 import ./rect { Rect }
 import ./wall { Height, Item, Kind, Wall, Width }
 
@@ -15,4 +17,16 @@ pub fn wall_with(width: Width, height: Height, items: [(Kind, Rect)]) -> Wall {
   }
 
   made
+}
+
+// There's plenty of each part that isn't named.
+pub fn kit_with(scarce: [(Part, Count)]) -> Kit {
+  var made = Kit {}
+  for part in Part.all { made.counts[part] = 40 }
+  for (part, count) in scarce { made.counts[part] = count }
+  made
+}
+
+pub fn long_bay(left: Position, rungs: List<Rung>) -> Tower {
+  Tower { left, bays: [Bay { span: :long, rungs }] }
 }

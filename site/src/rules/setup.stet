@@ -1,0 +1,175 @@
+// A setup is a tower that can really be built. Only `erect` makes one.
+import ./floor
+import ./kit {
+  Kit, Part, foot_margin, jack_travel, rail_height, rung_spacing, short_frame_height,
+  tall_frame_height,
+}
+import ./tower { Span, Tower }
+import ./wall { Wall }
+
+// Why a tower can't be built. Each Text is the title of the item that's in the way.
+pub type Fault =
+  | past_the_wall
+  | off_limits(Text)
+  | foot_on(Text)
+  | foot_on_edge
+  | too_uneven
+  | no_platform
+  | no_headroom
+  | platform_hits(Text)
+  | too_tall
+  | short_of(part: Part, needed: Int, available: Int)
+
+// Every leg has the same frames, with the tall ones at the bottom. They start at `base`, which is
+// the highest floor under any leg, and the other legs are jacked up to it.
+pub type Setup {
+  pub readonly tower: Tower,
+  pub readonly base: Int,
+  pub readonly tall_lifts: Int,
+  pub readonly short_lifts: Int,
+}
+
+pub fn Setup.level_of(self, rung: Int) -> Int { @base + rung * rung_spacing }
+pub fn Setup.top_level(self) -> Int { @level_of(@tower.top_rung()) }
+
+pub fn Setup.frame_top(self) -> Int {
+  @base + @tall_lifts * tall_frame_height + @short_lifts * short_frame_height
+}
+
+fn Setup.braces(self, span: Span) -> Int {
+  @tower.bays.count(bay => bay.span == span) * (@tall_lifts + @short_lifts)
+}
+
+fn Setup.platforms(self, span: Span) -> Int {
+  @tower.bays.sum(bay => if bay.span == span { bay.rungs.size } else { 0 })
+}
+
+// A frame stands on two jacks, each bay has a cross brace for each lift of frames, and each
+// platform has a guardrail.
+pub fn Setup.needs(self, part: Part) -> Int {
+  match part {
+    :tall_frame => @tower.leg_count() * @tall_lifts
+    :short_frame => @tower.leg_count() * @short_lifts
+    :jack => @tower.leg_count() * 2
+    :long_brace => @braces(:long)
+    :short_brace => @braces(:short)
+    :long_platform | :long_rail => @platforms(:long)
+    :short_platform | :short_rail => @platforms(:short)
+  }
+}
+
+pub spec fn is_within_kit(setup: Setup, kit: Kit) -> Bool {
+  every part: Part { setup.needs(part) <= kit.available(part) }
+}
+
+// Nothing from the first sole plate to the last is over floor that's marked off limits.
+pub spec fn keeps_off_forbidden_floor(tower: Tower, wall: Wall) -> Bool {
+  every item in wall.items {
+    if item.kind == :off_limits {
+      item.area.right <= tower.left - foot_margin or tower.right() + foot_margin <= item.area.left
+    }
+  }
+}
+
+// Returns the height that the tower's frames would start at, whatever its platforms.
+pub fn footing(tower: Tower, wall: Wall) -> Int fails Fault {
+  claim if succeeds { keeps_off_forbidden_floor(tower, wall) }
+
+  (left, right) = tower.footprint()
+  if left < 0 or right > wall.width { fail Fault.past_the_wall }
+  for item in wall.items {
+    if item.kind == :off_limits and item.is_over(left, right) {
+      fail Fault.off_limits(item.title())
+    }
+  }
+
+  var lowest: Int = wall.height, highest = 0
+  for x in tower.legs() {
+    level = level_under_foot(wall, x)
+    (lowest, highest) = (min(lowest, level), max(highest, level))
+  }
+
+  if highest - lowest > jack_travel { fail Fault.too_uneven }
+  highest
+}
+
+fn level_under_foot(wall: Wall, x: Int) -> Int fails Fault {
+  (left, right) = (x - foot_margin, x + foot_margin)
+  for item in wall.items {
+    if item.kind == :fixture and item.is_over(left, right) { fail Fault.foot_on(item.title()) }
+  }
+
+  if not floor.is_level(wall, left, right) { fail Fault.foot_on_edge }
+  floor.level_at(wall, x)
+}
+
+// Returns how many tall and short frames go in each leg. It makes the lowest stack that it can from
+// the fewest frames, and asks for more tall frames than there are only if nothing else will do.
+fn choose_lifts(top_rung: Int, legs: Int, kit: Kit) -> (Int, Int) {
+  require top_rung >= 1 and legs >= 2
+  claim result.0 >= 0 and result.1 >= 0
+  claim result.0 * tall_frame_height + result.1 * short_frame_height
+    >= top_rung * rung_spacing + rail_height
+
+  metres = (top_rung * rung_spacing + rail_height).ceil_div(short_frame_height)
+  tall_to_hand = min(kit.available(:tall_frame) / legs, metres / 2)
+  short_to_hand = min(kit.available(:short_frame) / legs, metres - 2 * tall_to_hand)
+  tall = (metres - short_to_hand).ceil_div(2)
+  (tall, max(0, metres - 2 * tall))
+}
+
+// A bay may straddle a fixture or a step, as long as its platforms are above it.
+fn check_platforms(setup: Setup, wall: Wall) fails Fault {
+  for i, bay in setup.tower.bays {
+    if not bay.has_headroom() { fail Fault.no_headroom }
+    lowest = bay.rungs.min() else continue
+    (left, right) = (setup.tower.leg_x(i), setup.tower.leg_x(i + 1))
+    for item in wall.items {
+      if item.kind.is_on_floor
+          and item.is_over(left, right)
+          and item.area.top >= setup.level_of(lowest) {
+        fail Fault.platform_hits(item.title())
+      }
+    }
+  }
+}
+
+pub fn erect(tower: Tower, wall: Wall, kit: Kit) -> Setup fails Fault {
+  claim if succeeds { result.tower == tower }
+  claim if succeeds {
+    is_within_kit(result, kit) and keeps_off_forbidden_floor(tower, wall)
+  }
+
+  // The parts list can't be kept short by leaving a platform without frames to hold its guardrail.
+  claim if succeeds {
+    every bay in tower.bays {
+      every rung in bay.rungs {
+        result.level_of(rung) + rail_height <= result.frame_top() <= wall.height
+      }
+    }
+  }
+
+  base = footing(tower, wall)
+  top_rung = tower.top_rung()
+  if top_rung < 1 { fail Fault.no_platform }
+
+  (tall_lifts, short_lifts) = choose_lifts(top_rung, tower.leg_count(), kit)
+  setup = Setup { tower, base, tall_lifts, short_lifts }
+  check_platforms(setup, wall)
+  if setup.frame_top() > wall.height { fail Fault.too_tall }
+  for part in Part.all {
+    (needed, available) = (setup.needs(part), kit.available(part))
+    if needed > available { fail Fault.short_of(part, needed, available) }
+  }
+
+  setup
+}
+
+pub fn try_erect(tower: Tower, wall: Wall, kit: Kit) -> Setup? {
+  erect(tower, wall, kit) catch _ { return none }
+}
+
+pub fn fault_in(tower: Tower, wall: Wall, kit: Kit) -> Fault? {
+  _ = erect(tower, wall, kit) catch fault { return fault }
+  none
+}

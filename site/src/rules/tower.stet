@@ -1,0 +1,85 @@
+// A tower as it's wished for: where it stands, its bays and their platforms. Whether it can be
+// built is for setup.stet to say.
+import json { Json }
+import ./kit { foot_margin }
+
+pub const max_bays = 3
+
+// Towers stand at multiples of this, along the wall.
+pub const position_step = 10
+
+// Platforms in one bay have to be this many rungs apart, to leave room to stand.
+pub const headroom_rungs = 4
+
+pub table Span | label: Str | length: Int {
+  long         | "Long"     | 250
+  short        | "Short"    | 150
+}
+
+Span is Json
+
+pub type Rung = Int where 1 <= it <= 24
+pub type Position = Int where 0 <= it <= 2000
+
+// `rungs` has one for each platform, counted from the foot of the frames.
+pub data Bay is Json { span: Span, rungs: List<Rung> = [] }
+pub type Bays = List<Bay> where 1 <= it.size <= max_bays
+
+// A leg is a stack of frames, seen edge on. There's one at each end of each bay.
+pub data Tower is Json { key id: Int = 0, left: Position, bays: Bays }
+
+pub fn Tower.leg_count(self) -> Int { @bays.size + 1 }
+
+pub fn Tower.leg_x(self, leg: Int) -> Int { @left + @bays[..leg].sum(bay => bay.span.length) }
+
+pub fn Tower.right(self) -> Int { @leg_x(@bays.size) }
+pub fn Tower.legs(self) -> List<Int> { List.filled_by(@leg_count(), leg => @leg_x(leg)) }
+
+// The stretch of floor that it takes, with its sole plates.
+pub fn Tower.footprint(self) -> (Int, Int) { (@left - foot_margin, @right() + foot_margin) }
+
+pub fn Tower.stands_where(self, other: Tower) -> Bool { @legs() == other.legs() }
+
+pub fn Tower.platform_count(self) -> Int { @bays.sum(bay => bay.rungs.size) }
+
+// It's 0 if there's no platform.
+pub fn Tower.top_rung(self) -> Int {
+  claim every bay in @bays {
+    every rung in bay.rungs { rung <= result }
+  }
+
+  var highest = 0
+  for bay in @bays {
+    for rung in bay.rungs { highest = max(highest, rung) }
+  }
+
+  highest
+}
+
+pub fn Bay.has_room_at(self, rung: Int) -> Bool {
+  @rungs.all(other => (other - rung).abs() >= headroom_rungs)
+}
+
+pub fn Bay.has_headroom(self) -> Bool {
+  for i, rung in @rungs {
+    if @rungs[..i].any(other => (other - rung).abs() < headroom_rungs) { return false }
+  }
+
+  true
+}
+
+// Puts a platform on a rung, in place of any that would leave it no headroom.
+pub fn Tower.with_platform(self, bay: Int, rung: Rung) -> Tower {
+  var changed = self
+  edit rungs = changed.bays[bay].rungs
+  rungs.retain(other => (other - rung).abs() >= headroom_rungs)
+  rungs.push(rung)
+  rungs.sort()
+  changed
+}
+
+pub fn Tower.without_platform(self, bay: Int, rung: Rung) -> Tower {
+  var changed = self
+  changed.bays[bay].rungs.retain(other => other != rung)
+  changed
+}
