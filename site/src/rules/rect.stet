@@ -78,7 +78,7 @@ pub fn within(region: [Rect], window: Rect) -> List<Rect> {
     covers(result, x, y) == (covers(region, x, y) and window.has(x, y))
   }
 
-  claim every piece in result { not piece.is_empty() }
+  claim every piece in result { not piece.is_empty() and window.encloses(piece) }
 
   var pieces = List<Rect>()
   for piece in region {

@@ -1,0 +1,156 @@
+// Shares a part of the wall out among the places that the painter will stand.
+import ./reach { Grade, Painter, Stance, can_reach, grade_at }
+import ./rect { Rect, area_of, covers, within, without }
+
+// `stage` counts from 0, in the order of the work.
+pub data Place { stage: Int, stance: Stance }
+
+// A piece of the wall, where it's painted from, and how easily.
+pub data Share { place: Place, grade: Grade, area: Rect }
+
+pub data Coverage { shares: List<Share>, missed: List<Rect> }
+
+spec fn is_shared(shares: [Share], x: Int, y: Int) -> Bool {
+  any share in shares { share.area.has(x, y) }
+}
+
+spec fn Coverage.holds(self, x: Int, y: Int) -> Bool {
+  is_shared(@shares, x, y) or covers(@missed, x, y)
+}
+
+// All of a share can be painted from its place, as easily as it says.
+spec fn is_true(share: Share, painter: Painter) -> Bool {
+  every x: Int, y: Int {
+    if share.area.has(x, y) { grade_at(painter, share.place.stance, x, y) == share.grade }
+  }
+}
+
+spec fn are_true(shares: [Share], places: [Place], painter: Painter) -> Bool {
+  every share in shares { places.has(share.place) and is_true(share, painter) }
+}
+
+// Every point of the area is either given to a place that reaches it, or is listed as missed. It's
+// only missed if none of the places reaches it.
+pub spec fn accounts_for(
+  coverage: Coverage,
+  area: Rect,
+  places: [Place],
+  painter: Painter,
+) -> Bool {
+  are_true(coverage.shares, places, painter) and every x: Int, y: Int {
+    area.has(x, y) == coverage.holds(x, y)
+      and if covers(coverage.missed, x, y) {
+        every place in places { not can_reach(painter, place.stance, x, y) }
+      }
+  }
+}
+
+fn offers_from(place: Place, grade: Grade, painter: Painter) -> List<Share> {
+  claim every share in result { share.place == place and is_true(share, painter) }
+  claim every x: Int, y: Int {
+    if grade_at(painter, place.stance, x, y) == grade { is_shared(result, x, y) }
+  }
+
+  place.stance.zone(painter, grade).map(area => Share { place, grade, area })
+}
+
+// All that the places could paint at one grade. These overlap.
+fn offers(places: [Place], grade: Grade, painter: Painter) -> List<Share> {
+  claim are_true(result, places, painter)
+  claim every place in places {
+    every x: Int, y: Int {
+      if grade_at(painter, place.stance, x, y) == grade { is_shared(result, x, y) }
+    }
+  }
+
+  var found = List<Share>()
+  for at, place in places {
+    invariant are_true(found, places, painter)
+    invariant every done in places[..at] {
+      every x: Int, y: Int {
+        if grade_at(painter, done.stance, x, y) == grade { is_shared(found, x, y) }
+      }
+    }
+
+    found.append(offers_from(place, grade, painter))
+  }
+
+  found
+}
+
+// Gives the offer whatever it has of what's still missed.
+fn Coverage.accept(edit self, offer: Share) {
+  claim every x: Int, y: Int {
+    covers(@missed, x, y) == (covers(old @missed, x, y) and not offer.area.has(x, y))
+  }
+
+  claim every x: Int, y: Int { @holds(x, y) == (old self).holds(x, y) }
+  claim every share in @shares {
+    (old @shares).has(share)
+      or (share.place == offer.place
+        and share.grade == offer.grade
+        and offer.area.encloses(share.area))
+  }
+
+  @shares.append(within(@missed, offer.area).map(area => Share { ..offer, area }))
+  @missed = without(@missed, offer.area)
+}
+
+// Each point goes to the place that paints it most easily, and to the earliest if there's a tie.
+pub fn share_out(area: Rect, places: [Place], painter: Painter) -> Coverage {
+  claim accounts_for(result, area, places, painter)
+
+  easiest_first = offers(places, :comfortable, painter)
+    + offers(places, :stooping, painter)
+    + offers(places, :stretching, painter)
+  var coverage = Coverage { shares: [], missed: [area] }
+  for at, offer in easiest_first {
+    invariant are_true(coverage.shares, places, painter)
+    invariant every x: Int, y: Int { coverage.holds(x, y) == area.has(x, y) }
+    invariant every x: Int, y: Int {
+      not (covers(coverage.missed, x, y) and is_shared(easiest_first[..at], x, y))
+    }
+
+    if offer.area.meets(area) { coverage.accept(offer) }
+  }
+
+  coverage
+}
+
+// The first place that has all of a face within comfortable reach.
+pub fn place_for_face(face: Rect, places: [Place], painter: Painter) -> Place? {
+  claim if result is some(place) {
+    places.has(place) and is_all_comfortable(face, place.stance, painter)
+  }
+
+  claim if result is none {
+    every place in places { not place.stance.comfort(painter).encloses(face) }
+  }
+
+  places.first_where(place => place.stance.comfort(painter).encloses(face))
+}
+
+pub spec fn is_all_comfortable(face: Rect, stance: Stance, painter: Painter) -> Bool {
+  every x: Int, y: Int {
+    if face.has(x, y) { grade_at(painter, stance, x, y) == Grade.comfortable }
+  }
+}
+
+pub fn Coverage.missed_area(self) -> Int { area_of(@missed) }
+
+pub fn Coverage.area_at(self, grade: Grade) -> Int {
+  @shares.sum(share => if share.grade == grade { share.area.area() } else { 0 })
+}
+
+pub fn Coverage.area_from(self, stage: Int) -> Int {
+  @shares.sum(share => if share.place.stage == stage { share.area.area() } else { 0 })
+}
+
+pub fn Coverage.stages(self) -> List<Int> {
+  var found = List<Int>()
+  for share in @shares {
+    if not found.has(share.place.stage) { found.push(share.place.stage) }
+  }
+
+  found.sorted()
+}
