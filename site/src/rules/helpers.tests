@@ -1,3 +1,5 @@
+import ./project { Project }
+import ./reach { Painter }
 import ./kit { Count, Kit, Part }
 import ./tower { Bay, Position, Rung, Tower }
 import ./rect { Rect }
@@ -29,4 +31,11 @@ pub fn kit_with(scarce: [(Part, Count)]) -> Kit {
 
 pub fn long_bay(left: Position, rungs: List<Rung>) -> Tower {
   Tower { left, bays: [Bay { span: :long, rungs }] }
+}
+
+// The painter stoops below 80 cm, stretches above 168 cm, and reaches 200 cm.
+pub fn project_with(wall: Wall, kit: Kit, towers: [Tower] = []) -> Project {
+  var made = Project { title: "Test", wall, kit, painter: Painter { height: 160 } }
+  for tower in towers { made.add_tower(tower) }
+  made
 }

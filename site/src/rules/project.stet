@@ -1,0 +1,31 @@
+// All that the painter has entered. Everything else is worked out from this.
+import json { Json }
+import ./kit { Kit }
+import ./reach { Painter }
+import ./tower { Tower }
+import ./wall { Wall }
+
+pub data Project is Json {
+  title: Text,
+  wall: Wall,
+  kit: Kit,
+  painter: Painter = Painter {},
+  towers: List<Tower> = [],
+}
+
+pub fn Project.tower(self, id: Int) -> Tower? { @towers.first_where(tower => tower.id == id) }
+
+// Returns the id that the tower was given.
+pub fn Project.add_tower(edit self, tower: Tower) -> ignorable Int {
+  var id = 1
+  while @towers.any(other => other.id == id) { id += 1 }
+  @towers.push(Tower { ..tower, id })
+  id
+}
+
+pub fn Project.replace_tower(edit self, tower: Tower) {
+  at = @towers.find_where(other => other.id == tower.id) else return
+  @towers[at] = tower
+}
+
+pub fn Project.remove_tower(edit self, id: Int) { @towers.retain(tower => tower.id != id) }

@@ -1,0 +1,167 @@
+// The order of the work, and who paints what. The page draws nothing about a plan that doesn't come
+// from here, so the rules hold whether a tower was proposed, placed by hand or read from a file.
+import ./coverage { Coverage, Place, accounts_for, is_all_comfortable, place_for_face, share_out }
+import ./floor
+import ./project { Project }
+import ./reach { Grade, Painter, is_platform_of, on_platform, on_tread, platforms_of }
+import ./setup { Fault, Setup, erect, is_within_kit, keeps_off_forbidden_floor }
+import ./tower { Tower }
+import ./wall { Item, Wall }
+import ./kit { Part }
+
+// A tower that a later change to the wall or the kit has ruled out. It counts for nothing.
+pub data SetAside { tower: Tower, fault: Fault }
+
+pub data SceneWork { scene: Item, coverage: Coverage }
+pub data FaceWork { face: Item, place: Place? }
+
+// There's a stage for each setup, and a last one for what's painted from the floor.
+pub type Schedule {
+  pub readonly setups: List<Setup>,
+  pub readonly set_aside: List<SetAside>,
+  pub readonly places: List<Place>,
+  pub readonly scenes: List<SceneWork>,
+  pub readonly faces: List<FaceWork>,
+}
+
+// The places are the setups' platforms, all of them, and otherwise only the floor.
+spec fn are_places_of(places: [Place], setups: [Setup]) -> Bool {
+  (every place in places {
+    if 0 <= place.stage < setups.size {
+      is_platform_of(setups[place.stage], place.stance)
+    } else {
+      place.stage == setups.size and place.stance.pole_top is none
+    }
+  })
+    and every stage, setup in setups {
+      every stance in platforms_of(setup) { places.has(Place { stage, stance }) }
+    }
+}
+
+pub fn schedule_for(project: Project) -> Schedule {
+  spec wall = project.wall
+  spec painter = project.painter
+  claim every setup in result.setups {
+    is_within_kit(setup, project.kit) and keeps_off_forbidden_floor(setup.tower, wall)
+  }
+
+  claim every i in 1..result.setups.size {
+    result.setups[i - 1].top_level() >= result.setups[i].top_level()
+  }
+
+  claim result.setups.size + result.set_aside.size == project.towers.size
+  claim are_places_of(result.places, result.setups)
+  claim result.scenes.map(work => work.scene) == wall.all(:scene)
+  claim every work in result.scenes {
+    accounts_for(work.coverage, work.scene.area, result.places, painter)
+  }
+
+  claim result.faces.map(work => work.face) == wall.items.filter(item => item.is_fine_face())
+  claim every work in result.faces {
+    match work.place {
+      some(place) =>
+        result.places.has(place) and is_all_comfortable(work.face.area, place.stance, painter)
+      none => every place in result.places {
+        not place.stance.comfort(painter).encloses(work.face.area)
+      }
+    }
+  }
+
+  (standing, set_aside) = erect_all(project)
+  setups = top_down(standing)
+  places = places_of(setups, project.wall)
+  scenes = project.wall.all(:scene)
+    .map(scene => SceneWork { scene, coverage: share_out(scene.area, places, project.painter) })
+  faces = project.wall.items
+    .filter(item => item.is_fine_face())
+    .map(face => FaceWork { face, place: place_for_face(face.area, places, project.painter) })
+  Schedule { setups, set_aside, places, scenes, faces }
+}
+
+fn erect_all(project: Project) -> (List<Setup>, List<SetAside>) {
+  claim every setup in result.0 {
+    is_within_kit(setup, project.kit) and keeps_off_forbidden_floor(setup.tower, project.wall)
+  }
+
+  claim result.0.size + result.1.size == project.towers.size
+
+  var standing = List<Setup>(), set_aside = List<SetAside>()
+  for tower in project.towers {
+    setup = erect(tower, project.wall, project.kit) catch fault {
+      set_aside.push(SetAside { tower, fault })
+      continue
+    }
+
+    standing.push(setup)
+  }
+
+  (standing, set_aside)
+}
+
+// The highest work comes first, so that no paint drips on what's finished. Setups of one height go
+// across the wall, and those of the next height come back, which keeps the moves short.
+fn top_down(setups: [Setup]) -> List<Setup> {
+  claim is_permutation(result, setups)
+  claim every i in 1..result.size { result[i - 1].top_level() >= result[i].top_level() }
+
+  levels = Set.of(setups.map(setup => setup.top_level()))
+  across = setups.sorted_by(setup => {
+    is_going_right = levels.count(level => level > setup.top_level()) % 2 == 0
+    if is_going_right { Int(setup.tower.left) } else { -setup.tower.left }
+  })
+
+  across.sorted_by(setup => -setup.top_level())
+}
+
+pub fn places_of(setups: [Setup], wall: Wall) -> List<Place> {
+  claim are_places_of(result, setups)
+
+  var places = List<Place>()
+  for stage, setup in setups {
+    places.append(platforms_of(setup).map(stance => Place { stage, stance }))
+  }
+
+  places + floor.treads(wall).map(tread => Place { stage: setups.size, stance: on_tread(tread) })
+}
+
+pub fn Schedule.floor_stage(self) -> Int { @setups.size }
+
+pub fn Schedule.stage_of(self, tower_id: Int) -> Int? {
+  @setups.find_where(setup => setup.tower.id == tower_id)
+}
+
+// Rehanging platforms on legs that stay where they are isn't a move.
+pub fn Schedule.move_count(self) -> Int {
+  var moves = 0
+  for i in 1..@setups.size {
+    if not @setups[i].tower.stands_where(@setups[i - 1].tower) { moves += 1 }
+  }
+
+  moves
+}
+
+// The most that any one setup uses, which is how many have to be borrowed.
+pub fn Schedule.most_needed(self, part: Part) -> Int {
+  @setups.map(setup => setup.needs(part)).max() else 0
+}
+
+pub fn Schedule.scene_area(self) -> Int { @scenes.sum(work => work.scene.area.area()) }
+pub fn Schedule.missed_area(self) -> Int { @scenes.sum(work => work.coverage.missed_area()) }
+
+pub fn Schedule.area_at(self, grade: Grade) -> Int {
+  @scenes.sum(work => work.coverage.area_at(grade))
+}
+
+pub fn Schedule.unreachable_scenes(self) -> List<SceneWork> {
+  @scenes.filter(work => not work.coverage.missed.is_empty())
+}
+
+pub fn Schedule.unserved_faces(self) -> List<FaceWork> { @faces.filter(work => work.place is none) }
+
+pub fn Schedule.is_complete(self) -> Bool {
+  claim result
+    == ((every work in @scenes { work.coverage.missed.is_empty() })
+      and every work in @faces { work.place is not none })
+
+  @unreachable_scenes().is_empty() and @unserved_faces().is_empty()
+}

@@ -1,0 +1,44 @@
+import ./helpers { kit_with, long_bay, project_with, rect, wall_with }
+
+test "setups go from the top down, and back and forth" {
+  towers = [long_bay(100, [4]), long_bay(400, [10]), long_bay(400, [4]), long_bay(100, [6, 10])]
+  schedule = schedule_for(project_with(Wall(1000, 800), kit_with([]), towers))
+  expect schedule.setups.map(setup => setup.tower.id) == [4, 2, 3, 1]
+
+  // Between the second and the third, the platform is only lowered.
+  expect schedule.move_count() == 2
+  expect (schedule.most_needed(:tall_frame), schedule.most_needed(:long_platform)) == (6, 2)
+}
+
+test "a setup that the kit no longer allows is set aside, and reaches nothing" {
+  wall =
+    wall_with(1000, 800, [(:scene, rect(150, 600, 300, 650)), (:face, rect(200, 600, 230, 640))])
+  var project = project_with(wall, kit_with([]), [long_bay(100, [10])])
+  expect schedule_for(project).is_complete()
+
+  project.kit = kit_with([(:tall_frame, 5), (:short_frame, 0)])
+  schedule = schedule_for(project)
+  expect schedule.setups.is_empty()
+  expect schedule.set_aside.map(aside => aside.fault) == [:short_of(:tall_frame, 6, 5)]
+  expect schedule.missed_area() == 150 * 50 and schedule.unserved_faces().size == 1
+}
+
+test "a face that's reached only by stooping leaves the plan incomplete, if it's fine work" {
+  var wall =
+    wall_with(1000, 800, [(:scene, rect(150, 500, 300, 650)), (:face, rect(200, 570, 230, 610))])
+  towers = [long_bay(100, [10])]
+  schedule = schedule_for(project_with(wall, kit_with([]), towers))
+  expect schedule.missed_area() == 0 and not schedule.is_complete()
+
+  expect wall.put(Item { ..wall.items[1], is_fine: false })
+  expect schedule_for(project_with(wall, kit_with([]), towers)).is_complete()
+}
+
+test "the low part is painted from the floor, but not from forbidden floor" {
+  wall =
+    wall_with(1000, 800, [(:scene, rect(300, 100, 600, 200)), (:off_limits, rect(400, 0, 500, 10))])
+  [work] = schedule_for(project_with(wall, kit_with([]))).scenes[..] else panic("there's one scene")
+  expect work.coverage.stages() == [0]
+  expect work.coverage.missed.all(piece => rect(440, 100, 460, 200).encloses(piece))
+  expect work.coverage.missed_area() == 20 * 100
+}
