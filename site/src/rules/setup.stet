@@ -58,6 +58,12 @@ pub fn Setup.needs(self, part: Part) -> Int {
   }
 }
 
+// Whether there's a spare platform for a bay, and headroom for it on a rung.
+pub fn Setup.can_take_platform(self, bay: Int, rung: Int, kit: Kit) -> Bool {
+  part: Part = if @tower.bays[bay].span == :long { :long_platform } else { :short_platform }
+  @tower.bays[bay].has_room_at(rung) and @needs(part) < kit.available(part)
+}
+
 pub spec fn is_within_kit(setup: Setup, kit: Kit) -> Bool {
   every part: Part { setup.needs(part) <= kit.available(part) }
 }

@@ -16,19 +16,22 @@ pub table Kind | label: Str   | is_on_floor: Bool {
   off_limits   | "Off limits" | true
 }
 
-// How a scene is illustrated. It makes no difference to the plan.
-pub table Motif | label: Str {
-  saints        | "Standing figures"
-  angels        | "Winged angels"
-  rider         | "Rider"
-  cross         | "Crosses"
-  harag         | "Harag interlace"
+// How a scene or a fixture is illustrated. It makes no difference to the plan.
+pub table Motif | label: Str | kind: Kind {
+  saints | "Standing figures" | :scene
+  angels | "Winged angels" | :scene
+  rider | "Rider" | :scene
+  crosses | "Crosses" | :scene
+  harag | "Harag interlace" | :scene
+  chest | "Chest" | :fixture
+  door | "Door" | :fixture
+  drum | "Drum" | :fixture
 }
 
 Kind is Json
 Motif is Json
 
-// Only a scene uses `motif`, and only a face uses `is_fine`.
+// Only scenes and fixtures use `motif`, and only a face uses `is_fine`.
 pub data Item is Json {
   key id: Int,
   kind: Kind,
@@ -39,6 +42,10 @@ pub data Item is Json {
 }
 
 pub fn Item.is_fine_face(self) -> Bool { @kind == :face and @is_fine }
+
+pub fn Item.belongs_to(self, scene: Item) -> Bool {
+  @kind == :face and scene.kind == :scene and scene.area.has(@area.middle_x(), @area.middle_y())
+}
 
 pub fn Item.title(self) -> Text {
   if @name.is_blank() { "Unnamed {@kind.label.lower_ascii()}" } else { @name.trim() }

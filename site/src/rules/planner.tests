@@ -1,0 +1,119 @@
+import ./helpers { kit_with, long_bay, project_with, rect, wall_with }
+import ./kit { Count, Part }
+import ./reach { Stance, platforms_of }
+import ./rect as rects { Rect }
+import ./sample
+import ./schedule { Schedule }
+import ./tower { Bay, Span }
+import ./wall { Item, Kind, Wall }
+
+fn planned(project: Project) -> Schedule {
+  var done = project
+  for tower in propose(project) { done.add_tower(tower) }
+  schedule_for(done)
+}
+
+test "a scene that fits in one bay takes one setup" {
+  wall = wall_with(1000, 800, [(:scene, rect(400, 300, 630, 700))])
+  schedule = planned(project_with(wall, kit_with([])))
+  expect schedule.is_complete() and schedule.setups.size == 1
+}
+
+test "with one platform, that scene takes two" {
+  wall = wall_with(1000, 800, [(:scene, rect(400, 300, 630, 700))])
+  schedule = planned(project_with(wall, kit_with([(:long_platform, 1), (:short_platform, 0)])))
+  expect schedule.is_complete() and schedule.setups.size == 2
+}
+
+test "nothing is proposed for what the floor reaches, or with no parts" {
+  low = wall_with(1000, 800, [(:scene, rect(0, 0, 1000, 200))])
+  high = wall_with(1000, 800, [(:scene, rect(0, 300, 1000, 500))])
+  expect propose(project_with(low, kit_with([]))).is_empty()
+  expect propose(project_with(high, kit_with([(:jack, 3)]))).is_empty()
+}
+
+test "what the painter's own setups reach isn't planned again" {
+  wall =
+    wall_with(1000, 800, [(:scene, rect(110, 300, 340, 500)), (:scene, rect(610, 300, 840, 500))])
+  [added] =
+    propose(project_with(wall, kit_with([]), [long_bay(100, [6])]))[..] else panic("one is enough")
+  expect added.left == 600
+}
+
+test "the sample's faces are all served, and only the border over the grave is out of reach" {
+  schedule = planned(sample.sanctuary())
+  expect schedule.unserved_faces().is_empty() and schedule.setups.size <= 8
+  expect schedule.unreachable_scenes().map(work => work.scene.name) == ["Harag border"]
+
+  // The last leg stands 10 cm short of the grave at 8.7 m, and the brush goes 40 cm past it.
+  expect schedule.missed_area() == (940 - 900) * 40
+}
+
+type Across = Int where 0 <= it <= 490
+type Up = Int where 0 <= it <= 490
+type Side = Int where 10 <= it <= 300
+type Stock = Int where 0 <= it <= 8
+type Drawn { kind: Kind, left: Across, bottom: Up, width: Side, height: Side }
+type Drawing = List<Drawn> where it.size <= 6
+
+fn Drawn.area(self) -> Rect {
+  (width, height) = if @kind == :scene {
+    (@width, @height)
+  } else {
+    (10 + @width / 4, 10 + @height / 4)
+  }
+
+  bottom = if @kind.is_on_floor { 0 } else { @bottom }
+  rect(@left, bottom, min(500, @left + width), min(500, bottom + height))
+}
+
+// This tries each tower of one bay and one platform, without the planner's shortcuts.
+fn every_single_platform(project: Project) -> List<Stance> {
+  var stances = List<Stance>()
+  for left in 0..=500 by 10 {
+    for span in Span.all {
+      for rung in 1..=10 {
+        setup = try_erect(
+          Tower { left, bays: [Bay { span, rungs: [rung] }] },
+          project.wall,
+          project.kit,
+        ) else continue
+        stances.append(platforms_of(setup))
+      }
+    }
+  }
+
+  stances
+}
+
+test "a proposal can be built, and leaves out nothing that some platform reaches" (
+  drawing: Drawing,
+  scarce: List<(Part, Stock)>,
+) {
+  set_time_limit(120s)
+  wall = wall_with(500, 500, drawing.map(drawn => (drawn.kind, drawn.area())))
+  project = project_with(wall, kit_with(scarce.map(((part, stock)) => (part, Count(stock)))))
+  schedule = planned(project)
+  expect schedule.set_aside.is_empty()
+
+  missed = schedule.scenes.flat_map(work => work.coverage.missed)
+  for stance in every_single_platform(project) {
+    expect not stance.reach(project.painter)
+      .any(reached => missed.any(piece => piece.meets(reached)))
+    expect not schedule.unserved_faces()
+      .any(work => stance.comfort(project.painter).encloses(work.face.area))
+  }
+}
+
+test "the largest wall is planned, with few platforms and with many" {
+  platforms: Count = each(1, 40)
+  set_time_limit(120s)
+  var items: List<(Kind, Rect)> = [(:scene, rect(0, 0, 2000, 1200))]
+  for i in 0..20 {
+    items.push((:face, rect(50 + i * 95, 200 + i * 170 % 900, 80 + i * 95, 230 + i * 170 % 900)))
+  }
+
+  kit = kit_with([(:long_platform, platforms), (:short_platform, platforms)])
+  schedule = planned(project_with(wall_with(2000, 1200, items), kit))
+  expect schedule.is_complete()
+}
