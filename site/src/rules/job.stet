@@ -32,7 +32,7 @@ pub fn Job.paint_from(edit self, stance: Stance) {
 }
 
 pub fn Job.after(self, setups: [Setup]) -> Job {
-  var left = self
+  var left = copy self
   for setup in setups {
     for stance in platforms_of(setup) { left.paint_from(stance) }
   }
@@ -48,10 +48,16 @@ pub fn Job.apart_from(self, other: Job) -> Job {
 }
 
 pub fn Job.near(self, window: Rect) -> Job {
-  Job { painter: @painter, patches: within(@patches, window), faces: @faces.filter(face => face.meets(window)) }
+  Job {
+    painter: @painter,
+    patches: within(@patches, window),
+    faces: @faces.filter(face => face.meets(window)),
+  }
 }
 
-pub fn Job.area_in(self, window: Rect) -> Int { @patches.sum(patch => patch.overlap(window).area()) }
+pub fn Job.area_in(self, window: Rect) -> Int {
+  @patches.sum(patch => patch.overlap(window).area())
+}
 
 pub fn Job.size(self) -> Int { area_of(@patches) + face_worth * @faces.size }
 
@@ -59,5 +65,7 @@ pub fn Job.size(self) -> Int { area_of(@patches) + face_worth * @faces.size }
 pub fn Job.worth(self, stance: Stance) -> Int {
   comfort = stance.comfort(@painter)
   hidden = stance.shadows(@painter).sum(shadow => @area_in(shadow))
-  @area_in(stance.sweep(@painter)) - hidden + face_worth * @faces.count(face => comfort.encloses(face))
+  @area_in(stance.sweep(@painter))
+    - hidden
+    + face_worth * @faces.count(face => comfort.encloses(face))
 }

@@ -116,11 +116,17 @@ fn possible_job(project: Project, options: [Footing]) -> Job {
 }
 
 // Returns the towers to add to those that the project has.
-pub fn propose(project: Project) -> List<Tower> {
+fn propose(project: Project) -> List<Tower> {
   options = footings(project.wall, project.kit)
   job = possible_job(project, options)
   plans = strategies().map(strategy => work_through(job, strategy, options, project))
   var fewest = copy plans.min_by(plan => plan.size) else panic("there's always a strategy")
   while merge_a_pair(edit fewest, job, options, project) {}
   fewest.map(setup => setup.tower)
+}
+
+pub fn with_proposal(project: Project) -> Project {
+  var planned = project
+  for tower in propose(project) { planned.add_tower(tower) }
+  planned
 }

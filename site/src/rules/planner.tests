@@ -7,11 +7,7 @@ import ./schedule { Schedule }
 import ./tower { Bay, Span }
 import ./wall { Item, Kind, Wall }
 
-fn planned(project: Project) -> Schedule {
-  var done = project
-  for tower in propose(project) { done.add_tower(tower) }
-  schedule_for(done)
-}
+fn planned(project: Project) -> Schedule { schedule_for(with_proposal(project)) }
 
 test "a scene that fits in one bay takes one setup" {
   wall = wall_with(1000, 800, [(:scene, rect(400, 300, 630, 700))])
@@ -41,8 +37,11 @@ test "what the painter's own setups reach isn't planned again" {
 }
 
 test "the sample's faces are all served, and only the border over the grave is out of reach" {
-  schedule = planned(sample.sanctuary())
-  expect schedule.unserved_faces().is_empty() and schedule.setups.size <= 8
+  church = sample.sanctuary()
+  expect with_proposal(Project { ..church, towers: [] }) == church
+
+  schedule = schedule_for(church)
+  expect schedule.unserved_faces().is_empty() and schedule.setups.size == 7
   expect schedule.unreachable_scenes().map(work => work.scene.name) == ["Harag border"]
 
   // The last leg stands 10 cm short of the grave at 8.7 m, and the brush goes 40 cm past it.

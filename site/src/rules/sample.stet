@@ -2,6 +2,7 @@
 import ./kit { Kit }
 import ./project { Project }
 import ./rect { Rect }
+import ./tower { Bay, Position, Rung, Tower }
 import ./wall { Item, Kind, Motif, Wall }
 
 fn small_kit() -> Kit {
@@ -18,15 +19,27 @@ fn small_kit() -> Kit {
   kit
 }
 
-pub fn blank() -> Project { Project { title: "A new wall", wall: Wall(800, 600), kit: small_kit() } }
+pub fn blank() -> Project {
+  Project { title: "A new wall", wall: Wall(800, 600), kit: small_kit() }
+}
 
-fn draw(edit wall: Wall, kind: Kind, name: Str, x: (Int, Int), y: (Int, Int), motif: Motif = :saints, is_fine: Bool = true) {
+fn draw(
+  edit wall: Wall,
+  kind: Kind,
+  name: Str,
+  x: (Int, Int),
+  y: (Int, Int),
+  motif: Motif = :saints,
+  is_fine: Bool = true,
+) {
   area = Rect { left: x.0, bottom: y.0, right: x.1, top: y.1 }
-  if not wall.put(Item { id: wall.unused_id(), kind, name, area, motif, is_fine }) { panic("{name} is off the wall") }
+  if not wall.put(Item { id: wall.unused_id(), kind, name, area, motif, is_fine }) {
+    panic("{name} is off the wall")
+  }
 }
 
 // The west wall of a sanctuary. By custom Saint George rides toward Mary from across the door.
-pub fn sanctuary() -> Project {
+fn west_wall() -> Wall {
   var wall = Wall(960, 640)
   draw(edit wall, :scene, "Harag border", (20, 940), (580, 620), motif: :harag)
   draw(edit wall, :scene, "Host of angels", (20, 890), (480, 570), motif: :angels)
@@ -45,13 +58,37 @@ pub fn sanctuary() -> Project {
   draw(edit wall, :face, "Gabriel", (830, 860), (390, 430), is_fine: false)
   draw(edit wall, :face, "Mary", (700, 750), (380, 440))
   draw(edit wall, :face, "The Child", (740, 770), (300, 340))
-  for x in 80..890 by 145 { draw(edit wall, :face, "Angel", (x - 5, x + 35), (500, 550), is_fine: false) }
-  for x in 55..330 by 70 { draw(edit wall, :face, "Monk", (x, x + 30), (140, 170), is_fine: false) }
+  for x in 80..890 by 145 {
+    draw(edit wall, :face, "Angel", (x - 5, x + 35), (500, 550), is_fine: false)
+  }
+
+  for x in 55..330 by 70 {
+    draw(edit wall, :face, "Monk", (x, x + 30), (140, 170), is_fine: false)
+  }
 
   draw(edit wall, :step, "Lower step", (340, 570), (0, 20))
   draw(edit wall, :step, "Upper step", (380, 530), (0, 40))
   draw(edit wall, :fixture, "Sanctuary door", (400, 510), (0, 250), motif: :door)
   draw(edit wall, :fixture, "Drum", (680, 740), (0, 80), motif: :drum)
   draw(edit wall, :off_limits, "Founder's grave", (870, 960), (0, 10))
-  Project { title: "Debre Selam, west wall", wall, kit: small_kit() }
+  wall
+}
+
+// The towers are those that the planner proposes, written out so that the page opens at once.
+pub fn sanctuary() -> Project {
+  var project = Project { title: "Debre Selam, west wall", wall: west_wall(), kit: small_kit() }
+  towers: List<(Position, List<Rung>)> = [
+    (610, [4, 9]),
+    (290, [5, 9]),
+    (560, [5, 9]),
+    (10, [6, 10]),
+    (590, [4, 8]),
+    (600, [5]),
+    (40, [2]),
+  ]
+  for (left, rungs) in towers {
+    project.add_tower(Tower { left, bays: [Bay { span: :long, rungs }] })
+  }
+
+  project
 }

@@ -1,9 +1,12 @@
 // The order of the work, and who paints what. The page draws nothing about a plan that doesn't come
 // from here, so the rules hold whether a tower was proposed, placed by hand or read from a file.
-import ./coverage { Coverage, Place, accounts_for, is_all_comfortable, place_for_face, share_out }
+import ./coverage {
+  Coverage, Place, Share, accounts_for, is_all_comfortable, place_for_face, share_out,
+}
 import ./floor
 import ./project { Project }
-import ./reach { Grade, Painter, is_platform_of, on_platform, on_tread, platforms_of }
+import ./reach { Grade, Painter, Stance, is_platform_of, on_platform, on_tread, platforms_of }
+import ./rect { Rect, area_of, union }
 import ./setup { Fault, Setup, erect, is_within_kit, keeps_off_forbidden_floor }
 import ./tower { Tower }
 import ./wall { Item, Wall }
@@ -145,11 +148,23 @@ pub fn Schedule.most_needed(self, part: Part) -> Int {
   @setups.map(setup => setup.needs(part)).max() else 0
 }
 
-pub fn Schedule.scene_area(self) -> Int { @scenes.sum(work => work.scene.area.area()) }
-pub fn Schedule.missed_area(self) -> Int { @scenes.sum(work => work.coverage.missed_area()) }
+pub fn Schedule.stances_at(self, stage: Int) -> List<Stance> {
+  @places.filter(place => place.stage == stage).map(place => place.stance)
+}
+
+pub fn Schedule.shares(self) -> List<Share> { @scenes.flat_map(work => work.coverage.shares) }
+pub fn Schedule.missed(self) -> List<Rect> { @scenes.flat_map(work => work.coverage.missed) }
+
+pub fn Schedule.faces_at(self, stage: Int) -> List<FaceWork> {
+  @faces.filter(work => work.place?.stage == stage)
+}
+
+// Where scenes overlap, these count the wall once.
+pub fn Schedule.scene_area(self) -> Int { area_of(union(@scenes.map(work => work.scene.area))) }
+pub fn Schedule.missed_area(self) -> Int { area_of(union(@missed())) }
 
 pub fn Schedule.area_at(self, grade: Grade) -> Int {
-  @scenes.sum(work => work.coverage.area_at(grade))
+  area_of(union(@shares().filter(share => share.grade == grade).map(share => share.area)))
 }
 
 pub fn Schedule.unreachable_scenes(self) -> List<SceneWork> {

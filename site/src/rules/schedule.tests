@@ -42,3 +42,10 @@ test "the low part is painted from the floor, but not from forbidden floor" {
   expect work.coverage.missed.all(piece => rect(440, 100, 460, 200).encloses(piece))
   expect work.coverage.missed_area() == 20 * 100
 }
+
+test "wall that two scenes share is counted once" {
+  wall = wall_with(1000, 800, [(:scene, rect(0, 100, 100, 300)), (:scene, rect(50, 100, 150, 300))])
+  schedule = schedule_for(project_with(wall, kit_with([])))
+  expect (schedule.scene_area(), schedule.missed_area()) == (150 * 200, 150 * 100)
+  expect Grade.all.map(grade => schedule.area_at(grade)) == [150 * 68, 0, 150 * 32]
+}

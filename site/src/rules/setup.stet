@@ -36,6 +36,21 @@ pub fn Setup.frame_top(self) -> Int {
   @base + @tall_lifts * tall_frame_height + @short_lifts * short_frame_height
 }
 
+// One storey of frames.
+pub data Lift { is_tall: Bool, bottom: Int, top: Int }
+
+pub fn Setup.lifts(self) -> List<Lift> {
+  var lifts = List<Lift>(), bottom = @base
+  for i in 0..@tall_lifts + @short_lifts {
+    is_tall = i < @tall_lifts
+    top = bottom + if is_tall { tall_frame_height } else { short_frame_height }
+    lifts.push(Lift { is_tall, bottom, top })
+    bottom = top
+  }
+
+  lifts
+}
+
 fn Setup.braces(self, span: Span) -> Int {
   @tower.bays.count(bay => bay.span == span) * (@tall_lifts + @short_lifts)
 }

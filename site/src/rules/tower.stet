@@ -40,7 +40,9 @@ pub fn Tower.footprint(self) -> (Int, Int) { (@left - foot_margin, @right() + fo
 
 pub fn Tower.stands_where(self, other: Tower) -> Bool { @legs() == other.legs() }
 
-pub fn Tower.is_beside(self, other: Tower) -> Bool { @left <= other.right() and other.left <= @right() }
+pub fn Tower.is_beside(self, other: Tower) -> Bool {
+  @left <= other.right() and other.left <= @right()
+}
 
 pub fn Tower.platform_count(self) -> Int { @bays.sum(bay => bay.rungs.size) }
 

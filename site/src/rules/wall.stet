@@ -17,15 +17,15 @@ pub table Kind | label: Str   | is_on_floor: Bool {
 }
 
 // How a scene or a fixture is illustrated. It makes no difference to the plan.
-pub table Motif | label: Str | kind: Kind {
-  saints | "Standing figures" | :scene
-  angels | "Winged angels" | :scene
-  rider | "Rider" | :scene
-  crosses | "Crosses" | :scene
-  harag | "Harag interlace" | :scene
-  chest | "Chest" | :fixture
-  door | "Door" | :fixture
-  drum | "Drum" | :fixture
+pub table Motif | label: Str         | kind: Kind {
+  saints        | "Standing figures" | :scene
+  angels        | "Winged angels"    | :scene
+  rider         | "Rider"            | :scene
+  crosses       | "Crosses"          | :scene
+  harag         | "Harag interlace"  | :scene
+  chest         | "Chest"            | :fixture
+  door          | "Door"             | :fixture
+  drum          | "Drum"             | :fixture
 }
 
 Kind is Json

@@ -1,0 +1,37 @@
+import json
+import test_tabs { BrowserTab, css, open_blank_tab }
+import ./rules/helpers as rules { kit_with, long_bay, project_with, rect, wall_with }
+import ./rules/project { Project }
+
+// The painter is 160 cm tall, so he stoops below 0.8 m, stretches above 1.68 m, and reaches 2 m.
+//
+// - "Scene 1" is 2 m square, and all of it is reached from platforms at 3 m.
+// - "Face 2" is in it, and is comfortable from there.
+// - "Scene 3" is 1 m square. Its top 0.5 m is beyond the platform at 2 m that's below it.
+// - "Off limits 4" is the last metre of the floor.
+pub fn small_church() -> Project {
+  wall = wall_with(1000, 700, [
+    (:scene, rect(120, 300, 320, 500)),
+    (:face, rect(200, 400, 240, 450)),
+    (:scene, rect(550, 350, 650, 450)),
+    (:off_limits, rect(900, 0, 1000, 10)),
+  ])
+
+  kit = kit_with([(:tall_frame, 6), (:short_frame, 2), (:long_platform, 2)])
+  project_with(wall, kit, [long_bay(500, [4]), long_bay(100, [6])])
+}
+
+pub fn open_with(project: Project) -> BrowserTab {
+  tab = open_blank_tab()
+  tab.store(:local, "project", json.encode(project))
+  tab.visit("/")
+  tab
+}
+
+pub fn saved_in(tab: BrowserTab) -> Project {
+  json.try_decode<Project>(tab.stored(:local, "project") else "") else panic("no project is saved")
+}
+
+pub fn shade(tab: BrowserTab, name: Str) -> Text {
+  tab.attribute(css("#board .shade.{name}"), "d") else ""
+}

@@ -1,0 +1,16 @@
+.filmstrip { display: flex; gap: 0.25rem; overflow-x: auto; padding: 2px }
+
+button {
+  display: grid;
+  flex: none;
+  gap: 0.15rem;
+  width: 5.4rem;
+  padding: 0.2rem;
+  border: 2px solid transparent;
+  border-radius: var(--radius);
+  font-size: 0.8rem;
+  text-align: center;
+}
+
+button :global(svg) { width: 100%; height: 3.2rem }
+button[aria-pressed="true"] { border-color: var(--primary); font-weight: 600 }

@@ -1,0 +1,12 @@
+import ./filmstrip { Filmstrip }
+import ./plan_board { PlanBoard }
+
+pub view SetupsScreen() {
+  <div class="workspace" style.--board-room="14.5rem">
+    <section class="drawing" aria-label="Drawing">
+      <PlanBoard/>
+      <Filmstrip/>
+    </section>
+    <aside class="panel"></aside>
+  </div>
+}

@@ -1,0 +1,54 @@
+// How figures and faults are put into words.
+import ./rules/coverage { Place }
+import ./rules/schedule { Schedule }
+
+// It shows centimetres only where there are some, as in "4.5 m" and "4.55 m".
+pub fn metres(cm: Int) -> Text {
+  "{(F64(cm) / 100.0).to_fixed(if cm % 10 == 0 { 1 } else { 2 })} m"
+}
+
+// It rounds up, so that a sliver never reads as nothing.
+pub fn square_metres(square_cm: Int) -> Text {
+  "{(F64(square_cm.ceil_div(100)) / 100.0).to_fixed(2)} m²"
+}
+
+// It rounds down, so that only the whole reads as 100.
+pub fn percent(part: Int, whole: Int) -> Int {
+  if whole == 0 { 0 } else { part * 100 / whole }
+}
+
+pub fn stage_name(schedule: Schedule, stage: Int) -> Text {
+  if stage == schedule.floor_stage() { "Floor" } else { "Setup {stage + 1}" }
+}
+
+pub fn place_name(schedule: Schedule, place: Place) -> Text {
+  if place.stage == schedule.floor_stage() { return "From the floor" }
+  "Setup {place.stage + 1}, platform at {metres(place.stance.level)}"
+}
+
+// What the scaffolder does to get from the stage before to this one.
+pub fn change_before(schedule: Schedule, stage: Int) -> Text {
+  setup = schedule.setups.get(stage) else {
+    return if stage == 0 { "No tower is needed for this." } else { "Take the tower down." }
+  }
+
+  if stage == 0 {
+    return "Put the tower up {metres(setup.tower.left)} from the left corner."
+  }
+
+  before = schedule.setups[stage - 1].tower
+  shift = setup.tower.left - before.left
+  if setup.tower.stands_where(before) {
+    return "Leave the tower where it is, and rehang the platforms."
+  }
+
+  if shift == 0 { return "Keep the left leg where it is, and change the bays." }
+  "Move the tower {metres(shift.abs())} to the {if shift > 0 { "right" } else { "left" }}."
+}
+
+expect [metres(0), metres(450), metres(1005)] == ["0.0 m", "4.5 m", "10.05 m"]
+
+expect [square_metres(0), square_metres(1), square_metres(25_000)]
+  == ["0.00 m²", "0.01 m²", "2.50 m²"]
+
+expect [percent(0, 0), percent(999, 1000), percent(5, 5)] == [0, 99, 100]
