@@ -35,3 +35,7 @@ pub fn saved_in(tab: BrowserTab) -> Project {
 pub fn shade(tab: BrowserTab, name: Str) -> Text {
   tab.attribute(css("#board .shade.{name}"), "d") else ""
 }
+
+// The setups, the moves, what's reached, and what's reached in comfort.
+pub fn totals(tab: BrowserTab) -> List<Text> { tab.texts(css(".totals dd")) }
+pub fn shortfalls(tab: BrowserTab) -> List<Text> { tab.texts(css(".verdict li")) }

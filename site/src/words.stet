@@ -21,8 +21,18 @@ pub fn stage_name(schedule: Schedule, stage: Int) -> Text {
   if stage == schedule.floor_stage() { "Floor" } else { "Setup {stage + 1}" }
 }
 
-pub fn place_name(schedule: Schedule, place: Place) -> Text {
-  if place.stage == schedule.floor_stage() { return "From the floor" }
+// As in "Setups 1, 3 and the floor".
+pub fn stage_list(schedule: Schedule, stages: [Int]) -> Text {
+  numbers = stages.filter(stage => stage != schedule.floor_stage()).map(stage => "{stage + 1}")
+  if numbers.is_empty() { return if stages.is_empty() { "No setup" } else { "The floor" } }
+
+  setups = "{if numbers.size == 1 { "Setup" } else { "Setups" }} {numbers.join(", ")}"
+  if numbers.size < stages.size { "{setups} and the floor" } else { setups }
+}
+
+pub fn place_name(schedule: Schedule, found: Place?) -> Text {
+  place = found else return "No platform"
+  if place.stage == schedule.floor_stage() { return "The floor" }
   "Setup {place.stage + 1}, platform at {metres(place.stance.level)}"
 }
 

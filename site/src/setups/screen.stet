@@ -1,3 +1,7 @@
+import ../focus
+import ../lists { Shortfalls }
+import ../totals { Totals }
+import ./details { PlanDetails, StageDetails }
 import ./filmstrip { Filmstrip }
 import ./plan_board { PlanBoard }
 
@@ -7,6 +11,12 @@ pub view SetupsScreen() {
       <PlanBoard/>
       <Filmstrip/>
     </section>
-    <aside class="panel"></aside>
+    <aside class="panel">
+      <section>
+        <Totals/>
+        <Shortfalls/>
+      </section>
+      if focus.stage is some(stage) { <StageDetails stage={stage}/> } else { <PlanDetails/> }
+    </aside>
   </div>
 }

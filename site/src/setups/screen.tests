@@ -1,5 +1,8 @@
 import test_tabs { css }
-import ../helpers { open_with, shade, small_church }
+import ../helpers { open_with, shade, shortfalls, small_church, totals }
+import ../rules/helpers as rules { long_bay, rect }
+import ../rules/tower { Tower }
+import ../rules/wall { Item }
 
 with test_tabs
 
@@ -34,4 +37,62 @@ test "the whole plan shows what no setup reaches, and where each face is painted
   expect shade(tab, "unreached") == "M550 -450H650V-400H550Z"
   expect tab.texts(css("#board .face-mark")) == ["1"]
   expect tab.count(css("#board .scaffold")) == 0
+}
+
+test "the totals and the lists for the whole plan" {
+  tab = open_with(small_church())
+  tab.click("Whole plan")
+
+  // Of 5 m², 0.5 is missed. The comfortable part is 2 × 0.88 of one scene and 1 × 0.18 of the
+  // other.
+  expect totals(tab) == ["2", "1", "90%", "38%"]
+  expect tab.texts(css(".grades dd")) == ["1.94 m²", "1.60 m²", "0.96 m²"]
+  expect shortfalls(tab) == ["Scene 3 is partly unreachable: 0.50 m²."]
+  expect tab.texts(css(".scenes :is(dt, dd)")) == ["Scene 1", "Setup 1", "Scene 3", "Setup 2"]
+  expect tab.texts(css(".faces :is(dt, dd)")) == ["Face 2", "Setup 1, platform at 3.0 m"]
+}
+
+test "each stage lists its move, its parts and its work" {
+  tab = open_with(small_church())
+  expect tab.is_visible("Put the tower up 1.0 m from the left corner.")
+  expect tab.texts(css(".work li")) == ["Scene 1 4.00 m²", "Face: Face 2 standing at 3.0 m"]
+
+  tab.click("Setup 2")
+  expect tab.is_visible("Move the tower 4.0 m to the right.")
+  expect tab.texts(css(".work li")) == ["Scene 3 0.50 m²"]
+  expect tab.texts(css(".parts li")) == [
+    "Tall frame 2 of 6",
+    "Short frame 2 of 2",
+    "Base jack 4 of 40",
+    "Long brace 2 of 40",
+    "Long platform 1 of 2",
+    "Long guardrail 1 of 40",
+  ]
+
+  tab.click("Floor")
+  expect tab.is_visible("Take the tower down.") and tab.is_visible("Nothing is painted from here.")
+}
+
+test "lowering a platform on the same legs isn't a move" {
+  var church = small_church()
+  church.replace_tower(Tower { ..long_bay(100, [2]), id: 1 })
+  tab = open_with(church)
+  tab.click("Setup 2")
+  expect totals(tab)[..2] == ["2", "0"]
+  expect tab.is_visible("Leave the tower where it is, and rehang the platforms.")
+  expect shortfalls(tab) == ["Scene 3 is wholly unreachable: 1.00 m²."]
+}
+
+test "a face without a platform is named, with the reason" {
+  var church = small_church()
+  church.wall.remove(3)
+  expect church.wall.put(Item { id: 5, kind: :face, name: "Low", area: rect(150, 370, 180, 400) })
+  expect church.wall.put(Item { id: 6, kind: :face, name: "Huge", area: rect(250, 380, 320, 469) })
+  tab = open_with(church)
+  expect shortfalls(tab) == [
+    "Low is fine work, and no one platform has it within comfortable reach.",
+    "Huge is too tall for fine work from one platform, which allows 0.88 m.",
+  ]
+
+  expect tab.texts(css("#board .face-mark")) == ["✓", "!", "!"]
 }

@@ -1,0 +1,47 @@
+// What the panel says about the part of the plan that's being looked at.
+import ../document
+import ../focus
+import ../lists { PartsList, WorkList }
+import ../rules/reach { Grade }
+import ../words { change_before, place_name, square_metres, stage_list }
+
+pub view StageDetails(stage: Int) {
+  <section>
+    <div>
+      <h2>
+        if focus.setup is none { "From the floor" } else { "Setup {stage + 1} of {document.schedule.setups.size}" }
+      </h2>
+      <p class="muted change">{change_before(document.schedule, stage)}</p>
+    </div>
+    if focus.setup is some(setup) {
+      <h3>"Parts"</h3>
+      <PartsList setup={setup}/>
+    }
+    <h3>"Painted from here"</h3>
+    <WorkList stage={stage}/>
+  </section>
+}
+
+pub view PlanDetails() {
+  schedule = document.schedule
+  <section>
+    <h2>"The whole plan"</h2>
+    <dl class="pairs grades">
+      for grade in Grade.all {
+        <div><dt>{grade.label}</dt><dd>{square_metres(schedule.area_at(grade))}</dd></div>
+      }
+    </dl>
+    if not schedule.scenes.is_empty() { <h3>"Scenes"</h3> }
+    <dl class="pairs scenes">
+      for work in schedule.scenes key work.scene.id {
+        <div><dt>{work.scene.title()}</dt><dd>{stage_list(schedule, work.coverage.stages())}</dd></div>
+      }
+    </dl>
+    if not schedule.faces.is_empty() { <h3>"Faces for fine work"</h3> }
+    <dl class="pairs faces">
+      for work in schedule.faces key work.face.id {
+        <div><dt>{work.face.title()}</dt><dd>{place_name(schedule, work.place)}</dd></div>
+      }
+    </dl>
+  </section>
+}

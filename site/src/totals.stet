@@ -1,0 +1,14 @@
+// The few figures by which a plan is judged.
+import ./document
+import ./words { percent }
+
+pub view Totals() {
+  schedule = document.schedule
+  whole = schedule.scene_area()
+  <dl class="totals">
+    <div><dt>"Setups"</dt><dd>{schedule.setups.size}</dd></div>
+    <div><dt>"Tower moves"</dt><dd>{schedule.move_count()}</dd></div>
+    <div><dt>"Reached"</dt><dd>"{percent(whole - schedule.missed_area(), whole)}%"</dd></div>
+    <div><dt>"In comfort"</dt><dd>"{percent(schedule.area_at(:comfortable), whole)}%"</dd></div>
+  </dl>
+}
