@@ -1,14 +1,87 @@
+import icons { Icon }
+import widgets/shortcuts
+import widgets/tabs
+import widgets/toasts
+import widgets/tooltips
 import ./document
 import ./drawing/shades { Textures }
-import ./setups/screen { SetupsScreen }
+import ./parts/screen as parts { PartsScreen }
+import ./screens { Screen }
+import ./setups/screen as setups { SetupsScreen }
+
+type Command = undo | redo
+
+const commands: List<shortcuts.Command<Command>> = [
+  shortcuts.Command { id: :undo, label: "Undo", keys: "mod+z" },
+  shortcuts.Command { id: :redo, label: "Redo", keys: "mod+shift+z" },
+  shortcuts.Command { id: :redo, label: "Redo", keys: "mod+y" },
+]
+
+fn run(command: Command) {
+  match command {
+    :undo => document.step_back()
+    :redo => document.step_forward()
+  }
+}
 
 view Page() {
-  <div class="app">
-    <header class="masthead">
+  var listener = shortcuts.Listener()
+
+  <div
+    class="app"
+    on.keydown={if @listener.press(event, commands) is some(command) { run(command) }}
+  >
+    <Masthead/>
+    <main>
+      <tabs.Panel id="screens">
+        match screens.current {
+          :parts => <PartsScreen/>
+          :setups => <SetupsScreen/>
+        }
+      </tabs.Panel>
+    </main>
+    <Textures/>
+    <toasts.ToastList/>
+    <tooltips.Tooltips/>
+  </div>
+}
+
+view Masthead() {
+  <header class="masthead">
+    <div class="name">
       <img src="/icon.svg" alt="" width="36" height="36"/>
       <hgroup><h1>"Mural Scaffold Planner"</h1><p>{document.project.title}</p></hgroup>
-    </header>
-    <main><SetupsScreen/></main>
-    <Textures/>
-  </div>
+    </div>
+    <tabs.Tabs
+      id="screens"
+      aria-label="Steps"
+      items={Screen.all}
+      selected={screens.current}
+      on.select={screens.go_to(value)}
+    >
+      view label(screen) {
+        <span class="count" aria-hidden="true">{Int(screen) + 1}</span>{screen.label}
+      }
+    </tabs.Tabs>
+    <div class="actions">
+      <button
+        class="ghost icon"
+        aria-label="Undo"
+        data-tip="Undo"
+        disabled={not document.can_undo}
+        on.click={run(:undo)}
+      >
+        <Icon name={icons.undo_2}/>
+      </button>
+      <button
+        class="ghost icon"
+        aria-label="Redo"
+        data-tip="Redo"
+        disabled={not document.can_redo}
+        on.click={run(:redo)}
+      >
+        <Icon name={icons.redo_2}/>
+      </button>
+    </div>
+  </header>
 }

@@ -12,3 +12,29 @@ live saved = storage.slot("project", sample.sanctuary(), on.outside_change: @his
 
 pub live project = @saved.value
 pub live schedule = schedule_for(@project)
+
+pub live can_undo = @history.can_undo()
+pub live can_redo = @history.can_redo()
+
+// Each call is one step to undo, unless it changes nothing.
+pub fn replace_with(next: Project) {
+  if next == @project { return }
+  @history.record(@project)
+  @saved.set(next)
+}
+
+pub fn change(make_change: pure fn(edit Project)) {
+  var next = copy @project
+  make_change(edit next)
+  replace_with(next)
+}
+
+pub fn step_back() {
+  var earlier = copy @project
+  if @history.undo(edit earlier) { @saved.set(earlier) }
+}
+
+pub fn step_forward() {
+  var later = copy @project
+  if @history.redo(edit later) { @saved.set(later) }
+}

@@ -5,23 +5,3 @@
 .figures :global(svg) { margin-inline-end: 0.3rem; vertical-align: -0.15em }
 .parts { grid-template-columns: repeat(auto-fill, minmax(9.5rem, 1fr)); column-gap: 1.25rem }
 .work li > :last-child { color: var(--muted-foreground) }
-
-.verdict {
-  --tone: var(--muted-foreground);
-  margin: 0;
-  padding: 0.5rem 0.7rem;
-  border-radius: var(--radius);
-  background: color-mix(in srgb, var(--tone) 11%, transparent);
-  font-size: 0.9rem;
-  list-style: none;
-  overflow-wrap: anywhere;
-}
-
-.verdict.met { --tone: #2e9a55; display: flex; gap: 0.5rem }
-.verdict.met :global(svg) { flex: none; margin-top: 0.2em; color: var(--tone) }
-.verdict.unmet { --tone: #e0201a; display: grid; gap: 0.2rem }
-.verdict li { margin: 0 }
-
-@media screen {
-  :global(.panel) .unmet { max-height: 9rem; overflow-y: auto }
-}

@@ -5,6 +5,7 @@ import ./words { percent }
 pub view Totals() {
   schedule = document.schedule
   whole = schedule.scene_area()
+
   <dl class="totals">
     <div><dt>"Setups"</dt><dd>{schedule.setups.size}</dd></div>
     <div><dt>"Tower moves"</dt><dd>{schedule.move_count()}</dd></div>

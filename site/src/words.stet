@@ -1,6 +1,9 @@
 // How figures and faults are put into words.
 import ./rules/coverage { Place }
+import ./rules/kit { jack_travel, rung_spacing }
 import ./rules/schedule { Schedule }
+import ./rules/setup { Fault }
+import ./rules/tower { headroom_rungs }
 
 // It shows centimetres only where there are some, as in "4.5 m" and "4.55 m".
 pub fn metres(cm: Int) -> Text {
@@ -24,7 +27,9 @@ pub fn stage_name(schedule: Schedule, stage: Int) -> Text {
 // As in "Setups 1, 3 and the floor".
 pub fn stage_list(schedule: Schedule, stages: [Int]) -> Text {
   numbers = stages.filter(stage => stage != schedule.floor_stage()).map(stage => "{stage + 1}")
-  if numbers.is_empty() { return if stages.is_empty() { "No setup" } else { "The floor" } }
+  if numbers.is_empty() {
+    return if stages.is_empty() { "No setup" } else { "The floor" }
+  }
 
   setups = "{if numbers.size == 1 { "Setup" } else { "Setups" }} {numbers.join(", ")}"
   if numbers.size < stages.size { "{setups} and the floor" } else { setups }
@@ -54,6 +59,22 @@ pub fn change_before(schedule: Schedule, stage: Int) -> Text {
 
   if shift == 0 { return "Keep the left leg where it is, and change the bays." }
   "Move the tower {metres(shift.abs())} to the {if shift > 0 { "right" } else { "left" }}."
+}
+
+pub fn explain(fault: Fault) -> Text {
+  match fault {
+    :past_the_wall => "The tower would run past the end of the wall."
+    :off_limits(name) => "The floor at “{name}” is off limits."
+    :foot_on(name) => "A leg would stand on “{name}”."
+    :foot_on_edge => "A leg would stand on the edge of a step."
+    :too_uneven => "The steps differ by more than the {metres(jack_travel)} that jacks make up."
+    :no_platform => "A setup needs at least one platform."
+    :no_headroom => "Platforms in one bay have to be {metres(headroom_rungs * rung_spacing)} apart."
+    :platform_hits(name) => "A platform would run into “{name}”."
+    :too_tall => "The frames would rise above the top of the wall."
+    :short_of(part, needed, available) =>
+      "It needs {part.counted(needed)}, and you have {available}."
+  }
 }
 
 expect [metres(0), metres(450), metres(1005)] == ["0.0 m", "4.5 m", "10.05 m"]

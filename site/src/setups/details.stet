@@ -9,7 +9,11 @@ pub view StageDetails(stage: Int) {
   <section>
     <div>
       <h2>
-        if focus.setup is none { "From the floor" } else { "Setup {stage + 1} of {document.schedule.setups.size}" }
+        if focus.setup is none {
+          "From the floor"
+        } else {
+          "Setup {stage + 1} of {document.schedule.setups.size}"
+        }
       </h2>
       <p class="muted change">{change_before(document.schedule, stage)}</p>
     </div>
@@ -24,6 +28,7 @@ pub view StageDetails(stage: Int) {
 
 pub view PlanDetails() {
   schedule = document.schedule
+
   <section>
     <h2>"The whole plan"</h2>
     <dl class="pairs grades">
@@ -34,7 +39,9 @@ pub view PlanDetails() {
     if not schedule.scenes.is_empty() { <h3>"Scenes"</h3> }
     <dl class="pairs scenes">
       for work in schedule.scenes key work.scene.id {
-        <div><dt>{work.scene.title()}</dt><dd>{stage_list(schedule, work.coverage.stages())}</dd></div>
+        <div>
+          <dt>{work.scene.title()}</dt><dd>{stage_list(schedule, work.coverage.stages())}</dd>
+        </div>
       }
     </dl>
     if not schedule.faces.is_empty() { <h3>"Faces for fine work"</h3> }

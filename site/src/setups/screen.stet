@@ -1,6 +1,5 @@
 import ../focus
-import ../lists { Shortfalls }
-import ../totals { Totals }
+import ../summary { Summary }
 import ./details { PlanDetails, StageDetails }
 import ./filmstrip { Filmstrip }
 import ./plan_board { PlanBoard }
@@ -12,10 +11,7 @@ pub view SetupsScreen() {
       <Filmstrip/>
     </section>
     <aside class="panel">
-      <section>
-        <Totals/>
-        <Shortfalls/>
-      </section>
+      <Summary/>
       if focus.stage is some(stage) { <StageDetails stage={stage}/> } else { <PlanDetails/> }
     </aside>
   </div>

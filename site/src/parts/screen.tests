@@ -1,0 +1,86 @@
+import test_tabs { css, open_tab }
+import ../helpers { open_with, saved_in, shortfalls, small_church, totals }
+
+with test_tabs
+
+test "each part says how many are in use at once" {
+  tab = open_with(small_church())
+  tab.click("Parts")
+  expect tab.texts(css(".use"))[..5] == [
+    "Up to 4 in use at once",
+    "Up to 2 in use at once",
+    "Up to 4 in use at once",
+    "Up to 2 in use at once",
+    "Not used in this plan",
+  ]
+}
+
+test "a setup is set aside while the kit is too small for it" {
+  tab = open_with(small_church())
+  tab.click("Parts")
+  tab.type("Tall frames", "1")
+  tab.press("enter")
+  expect tab.texts(css(".set-aside li")) == [
+    "At 5.0 m: It needs 2 tall frames, and you have 1.",
+    "At 1.0 m: It needs 4 tall frames, and you have 1.",
+  ]
+
+  tab.click("One tall frame more")
+  expect tab.is_visible("1 setup set aside") and totals(tab) == ["1", "0", "10%", "3%"]
+  expect shortfalls(tab).has("Scene 1 is wholly unreachable: 4.00 m².")
+
+  tab.click("Discard them")
+  expect not tab.is_visible("1 setup set aside") and saved_in(tab).towers.size == 1
+}
+
+test "a count or a height that's out of range changes nothing" {
+  tab = open_with(small_church())
+  tab.click("Parts")
+  for (field, text) in [
+    ("Tall frames", "-1"),
+    ("Tall frames", "100"),
+    ("Base jacks", "many"),
+    ("Height in centimetres", "17"),
+  ] {
+    tab.type(field, text)
+    tab.press("tab")
+  }
+
+  expect saved_in(tab) == small_church() and tab.is_disabled("Undo")
+}
+
+test "a taller painter reaches more" {
+  tab = open_with(small_church())
+  tab.click("Parts")
+  tab.type("Height in centimetres", "200")
+  tab.press("enter")
+  expect tab.texts(css(".reach text"))
+    == ["Stretching to 2.5 m", "Comfortable to 2.1 m", "Stooping to 1.0 m"]
+  expect tab.is_visible("Every scene is reached, and every fine face has its platform.")
+}
+
+test "changes are undone, redone and kept" {
+  tab = open_with(small_church())
+  tab.click("Parts")
+  tab.click("One tall frame more")
+  tab.click("One tall frame more")
+  tab.click("Undo")
+  tab.press("ctrl+z")
+  expect tab.value("Tall frames") == "6" and tab.is_disabled("Undo")
+
+  tab.click("Redo")
+  tab.reload()
+  tab.click("Parts")
+  expect tab.value("Tall frames") == "7"
+}
+
+test "a change in another tab shows here, and can't be undone from here" {
+  tab = open_with(small_church())
+  tab.click("Parts")
+  tab.click("One tall frame more")
+  other = open_tab("/")
+  other.click("Parts")
+  other.click("One short frame more")
+  expect (tab.value("Tall frames"), tab.value("Short frames")) == ("7", "3")
+  expect tab.is_disabled("Undo")
+}

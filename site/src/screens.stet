@@ -1,0 +1,9 @@
+// The page's screens, in the order that a new plan goes through them.
+pub table Screen | label: Str {
+  parts          | "Parts"
+  setups         | "Setups"
+}
+
+pub var current = Screen.setups
+
+pub fn go_to(screen: Screen) { @current = screen }

@@ -1,0 +1,61 @@
+// Everything that keeps the plan from being complete.
+import icons { Icon }
+import ./document
+import ./rules/reach { Painter }
+import ./rules/schedule { Schedule }
+import ./rules/wall { Item }
+import ./words { metres, square_metres }
+
+data Shortfall { key item_id: Int, subject: Text, trouble: Text }
+
+// A list that `folds` shows only its first few until it's asked for the rest.
+pub view Shortfalls(folds: Bool = false) {
+  var is_unfolded = false
+  live all = shortfalls_of(document.schedule, document.project.painter)
+  live shown = if folds and not @is_unfolded and @all.size > 3 { 2 } else { @all.size }
+
+  if document.schedule.scenes.is_empty() and document.schedule.faces.is_empty() {
+    <p class="verdict">"There's nothing to paint yet. Draw a scene on the wall."</p>
+  } else if document.schedule.is_complete() {
+    <p class="verdict met">
+      <Icon name={icons.circle_check}/>
+      "Every scene is reached, and every fine face has its platform."
+    </p>
+  } else {
+    <div class="verdict unmet">
+      <ul aria-label="What the plan leaves out">
+        for each in @all[..@shown] { <li><b>{each.subject}</b>" {each.trouble}"</li> }
+      </ul>
+      if @shown < @all.size {
+        <button class="link" on.click={@is_unfolded = true}>
+          "Show {@all.size - @shown} more"
+        </button>
+      }
+    </div>
+  }
+}
+
+fn shortfalls_of(schedule: Schedule, painter: Painter) -> List<Shortfall> {
+  faces = schedule.unserved_faces().map(work => {
+    Shortfall {
+      item_id: work.face.id,
+      subject: work.face.title(),
+      trouble: why_unserved(work.face, painter),
+    }
+  })
+
+  faces + schedule.unreachable_scenes().map(work => {
+    extent = if work.coverage.shares.is_empty() { "wholly" } else { "partly" }
+    trouble = "is {extent} unreachable: {square_metres(work.coverage.missed_area())}."
+    Shortfall { item_id: work.scene.id, subject: work.scene.title(), trouble }
+  })
+}
+
+fn why_unserved(face: Item, painter: Painter) -> Text {
+  band = painter.stretches_above() - painter.stoops_below()
+  if face.area.height() > band {
+    return "is too tall for fine work from one platform, which allows {metres(band)}."
+  }
+
+  "is fine work, and no one platform has it within comfortable reach."
+}

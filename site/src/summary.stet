@@ -1,0 +1,35 @@
+// How the plan stands, at the top of a screen's panel.
+import ./document
+import ./shortfalls { Shortfalls }
+import ./totals { Totals }
+import ./words { explain, metres }
+
+pub view Summary() {
+  <section aria-label="How the plan stands">
+    <Totals/>
+    <Shortfalls folds/>
+    if not document.schedule.set_aside.is_empty() { <SetAsideList/> }
+  </section>
+}
+
+view SetAsideList() {
+  set_aside = document.schedule.set_aside
+
+  <details class="set-aside" open>
+    <summary>"{set_aside.size.with_noun("setup", "setups")} set aside"</summary>
+    <ul>
+      for aside in set_aside key aside.tower.id {
+        <li><b>"At {metres(aside.tower.left)}:"</b>" {explain(aside.fault)}"</li>
+      }
+    </ul>
+    <p>
+      "Each comes back if it fits again. "
+      <button class="link" on.click={discard_set_aside()}>"Discard them"</button>
+    </p>
+  </details>
+}
+
+fn discard_set_aside() {
+  ids = document.schedule.set_aside.map(aside => aside.tower.id)
+  document.change(project => project.towers.retain(tower => not ids.has(tower.id)))
+}
