@@ -1,5 +1,6 @@
 // How the plan stands, at the top of a screen's panel.
 import ./document
+import ./proposals { Proposals }
 import ./shortfalls { Shortfalls }
 import ./totals { Totals }
 import ./words { explain, metres }
@@ -7,6 +8,7 @@ import ./words { explain, metres }
 pub view Summary() {
   <section aria-label="How the plan stands">
     <Totals/>
+    <Proposals/>
     <Shortfalls folds/>
     if not document.schedule.set_aside.is_empty() { <SetAsideList/> }
   </section>

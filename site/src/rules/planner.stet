@@ -1,66 +1,14 @@
 // Proposes towers for a wall. It only proposes: `schedule_for` judges what it comes up with, just
 // as it does a tower that's placed by hand.
-import ./footings { Footing, Slot, footings }
-import ./goal { Goal, Strategy, strategies }
+import ./footings { Footing, footings }
+import ./goal { Strategy, strategies }
 import ./job { Job, whole_job }
 import ./project { Project }
+import ./rect { union }
 import ./schedule { schedule_for }
-import ./setup { Setup, try_erect }
+import ./search { best_setup_for, most_comfortable }
+import ./setup { Setup }
 import ./tower { Tower }
-
-type Rated { slot: Slot, worth: Int }
-type Candidate { setup: Setup, worth: Int }
-
-// The slots that are worth something, with the best first, and then the most comfortable.
-fn rate(footing: Footing, job: Job) -> List<Rated> {
-  var rated = footing.slots.map(slot => Rated { slot, worth: job.worth(slot.stance) })
-  rated.retain(each => each.worth > 0)
-  rated.sort_by(each => (-each.worth, -job.area_in(each.slot.stance.comfort(job.painter))))
-  rated
-}
-
-// Starts a tower with one platform, and adds as many of the others as the kit and headroom allow.
-fn load(
-  footing: Footing,
-  first: Rated,
-  others: [Rated],
-  goal: Goal,
-  project: Project,
-) -> Candidate {
-  tower = footing.tower.with_platform(first.slot.bay, first.slot.rung)
-  lone = try_erect(tower, project.wall, project.kit) else panic("a slot can always be built")
-  var loaded = Candidate { setup: lone, worth: first.worth }
-  for other in others {
-    // A higher platform would need longer poles, which might hide the point.
-    if goal is :point(_, _) and other.slot.rung > first.slot.rung { continue }
-    if not loaded.setup.can_take_platform(other.slot.bay, other.slot.rung, project.kit) { continue }
-    fuller = loaded.setup.tower.with_platform(other.slot.bay, other.slot.rung)
-    setup = try_erect(fuller, project.wall, project.kit) else continue
-    loaded = Candidate { setup, worth: loaded.worth + other.worth }
-  }
-
-  loaded
-}
-
-fn best_setup_for(goal: Goal, job: Job, options: [Footing], project: Project) -> Setup? {
-  var best: Setup? = none, best_worth = 0
-  for footing in options {
-    if not footing.window.meets(goal.area()) { continue }
-    nearby = job.near(footing.window)
-    rated = rate(footing, nearby)
-    for first in rated {
-      if not goal.is_met_from(first.slot.stance, job.painter) { continue }
-      loaded = load(footing, first, rated, goal, project)
-
-      // Where platforms overlap, their sum flatters the tower. The true worth takes longer to find.
-      if loaded.worth <= best_worth { continue }
-      worth = nearby.size() - nearby.after([loaded.setup]).size()
-      if worth > best_worth { (best, best_worth) = (loaded.setup, worth) }
-    }
-  }
-
-  best
-}
 
 // Every goal can be met, since the job has only what some slot reaches. So each round gets
 // something done, and the loop ends.
@@ -125,8 +73,28 @@ fn propose(project: Project) -> List<Tower> {
   fewest.map(setup => setup.tower)
 }
 
-pub fn with_proposal(project: Project) -> Project {
+// Keeps the project's setups, and adds those that it takes to finish.
+pub fn with_gaps_filled(project: Project) -> Project {
   var planned = project
   for tower in propose(project) { planned.add_tower(tower) }
   planned
+}
+
+pub fn planned_afresh(project: Project) -> Project {
+  with_gaps_filled(Project { ..project, towers: [] })
+}
+
+// A setup isn't worth putting up to ease less than this, in square centimetres.
+pub const least_easing = 5000
+
+// The one more tower that would spare the painter the most stooping and stretching.
+pub fn easing_tower(project: Project) -> Tower? {
+  awkward = schedule_for(project).shares().filter(share => share.grade != :comfortable)
+  job = Job {
+    painter: project.painter,
+    patches: union(awkward.map(share => share.area)),
+    faces: [],
+  }
+
+  most_comfortable(job, least_easing, footings(project.wall, project.kit), project)?.tower
 }

@@ -2,12 +2,13 @@ import ./helpers { kit_with, long_bay, project_with, rect, wall_with }
 import ./kit { Count, Part }
 import ./reach { Stance, platforms_of }
 import ./rect as rects { Rect }
+import ./setup as setups { try_erect }
 import ./sample
 import ./schedule { Schedule }
 import ./tower { Bay, Span }
 import ./wall { Item, Kind, Wall }
 
-fn planned(project: Project) -> Schedule { schedule_for(with_proposal(project)) }
+fn planned(project: Project) -> Schedule { schedule_for(with_gaps_filled(project)) }
 
 test "a scene that fits in one bay takes one setup" {
   wall = wall_with(1000, 800, [(:scene, rect(400, 300, 630, 700))])
@@ -38,7 +39,7 @@ test "what the painter's own setups reach isn't planned again" {
 
 test "the sample's faces are all served, and only the border over the grave is out of reach" {
   church = sample.sanctuary()
-  expect with_proposal(Project { ..church, towers: [] }) == church
+  expect planned_afresh(church) == church
 
   schedule = schedule_for(church)
   expect schedule.unserved_faces().is_empty() and schedule.setups.size == 7
@@ -46,6 +47,16 @@ test "the sample's faces are all served, and only the border over the grave is o
 
   // The last leg stands 10 cm short of the grave at 8.7 m, and the brush goes 40 cm past it.
   expect schedule.missed_area() == (940 - 900) * 40
+}
+
+test "one more setup puts a stooping strip within comfortable reach" {
+  wall = wall_with(1000, 800, [(:scene, rect(110, 300, 340, 460))])
+  var project = project_with(wall, kit_with([]), [long_bay(100, [6])])
+  project.add_tower(easing_tower(project) else panic("there's stooping to ease"))
+  expect project.towers[1] == Tower { ..long_bay(100, [4]), id: 2 }
+
+  // What's left is a strip of 12 cm.
+  expect easing_tower(project) is none
 }
 
 type Across = Int where 0 <= it <= 490

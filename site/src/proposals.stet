@@ -1,0 +1,81 @@
+// The buttons that ask the planner for help. It runs in a worker, since a large wall takes seconds.
+import icons { Icon }
+import worker
+import widgets/menus
+import widgets/toasts
+import ./document
+import ./focus
+import ./rules/planner { easing_tower, least_easing, planned_afresh, with_gaps_filled }
+import ./rules/project { Project }
+import ./words { square_metres }
+
+type Request = afresh | fill_gaps | ease
+
+fn answer(request: Request, project: Project) -> Project {
+  match request {
+    :afresh => planned_afresh(project)
+    :fill_gaps => with_gaps_filled(project)
+    :ease => {
+      var eased = project
+      if easing_tower(project) is some(tower) { eased.add_tower(tower) }
+      eased
+    }
+  }
+}
+
+action ask(request: Request) {
+  skip if running
+
+  asked = document.project
+
+  // If no worker can be started, the page does the work itself.
+  from_worker = await worker.run(() => answer(request, asked))
+  answered = from_worker else answer(request, asked)
+  if document.project != asked {
+    toasts.show("The plan changed while that was being worked out. Ask again.", kind: :warning)
+    return
+  }
+
+  document.replace_with(answered)
+  added = answered.towers.size - asked.towers.size
+  if request == :afresh {
+    focus.show_whole_plan()
+    toasts.show(report_afresh(answered.towers.size, is_same: answered == asked))
+  } else if added > 0 {
+    focus.show_tower(answered.towers[asked.towers.size].id)
+    toasts.show("Added {added.with_noun("setup", "setups")}.")
+  } else {
+    toasts.show(why_nothing_was_added(request))
+  }
+}
+
+fn report_afresh(count: Int, is_same: Bool) -> Text {
+  if count == 0 { return why_nothing_was_added(:afresh) }
+  if is_same {
+    "This is already the plan that's proposed."
+  } else {
+    "Proposed {count.with_noun("setup", "setups")}."
+  }
+}
+
+fn why_nothing_was_added(request: Request) -> Text {
+  if request == :ease {
+    return "No one setup would ease as much as {square_metres(least_easing)} more."
+  }
+
+  if document.schedule.is_complete() { return "There's nothing left that needs a tower." }
+  "No tower from these parts can reach what's left."
+}
+
+pub view Proposals() {
+  <div class="proposals">
+    <button class="primary" aria-busy={ask.running} on.click={ask(:afresh)}>
+      <Icon name={icons.sparkles}/>"Propose setups"
+    </button>
+    <menus.Menu disabled={ask.running}>
+      view label() { "Improve" <Icon name={icons.chevron_down}/> }
+      <menus.MenuItem on.click={ask(:fill_gaps)}>"Keep my setups and fill the gaps"</menus.MenuItem>
+      <menus.MenuItem on.click={ask(:ease)}>"Add a setup to spare my back"</menus.MenuItem>
+    </menus.Menu>
+  </div>
+}

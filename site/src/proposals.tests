@@ -1,0 +1,59 @@
+import test_tabs { wait }
+import ./helpers { open_with, saved_in, small_church, totals }
+
+with test_tabs
+
+test "a proposal takes the place of the plan, and can be undone" {
+  tab = open_with(small_church())
+  tab.click("Propose setups")
+  wait(1s)
+  expect tab.is_visible("Proposed 2 setups.") and tab.is_visible("The whole plan")
+  expect tab.is_visible("Every scene is reached, and every fine face has its platform.")
+
+  tab.click("Propose setups")
+  wait(1s)
+  expect tab.is_visible("This is already the plan that's proposed.")
+  tab.click("Undo")
+  expect saved_in(tab) == small_church()
+}
+
+test "filling the gaps keeps the painter's own setups" {
+  tab = open_with(small_church())
+  for message in ["Added 1 setup.", "There's nothing left that needs a tower."] {
+    tab.click("Improve")
+    tab.click("Keep my setups and fill the gaps")
+    wait(1s)
+    expect tab.is_visible(message)
+  }
+
+  expect totals(tab)[2] == "100%" and saved_in(tab).towers[..2] == small_church().towers
+}
+
+test "one more setup spares his back" {
+  tab = open_with(small_church())
+  tab.click("Improve")
+  tab.click("Add a setup to spare my back")
+  wait(1s)
+
+  // A platform at 2 m makes 2 × 0.68 m² more comfortable, and one at 4 m another 2 × 0.2.
+  expect totals(tab) == ["3", "2", "90%", "74%"]
+}
+
+test "with too few parts, it says so" {
+  var church = small_church()
+  church.kit.counts[:jack] = 3
+  tab = open_with(church)
+  tab.click("Propose setups")
+  wait(1s)
+  expect tab.is_visible("No tower from these parts can reach what's left.")
+}
+
+test "a change made while the planner works isn't lost" {
+  tab = open_with(small_church())
+  tab.click("Parts")
+  tab.click("Propose setups")
+  tab.click("One tall frame more")
+  wait(1s)
+  expect tab.is_visible("The plan changed while that was being worked out. Ask again.")
+  expect tab.value("Tall frames") == "7" and saved_in(tab).towers == small_church().towers
+}

@@ -1,0 +1,77 @@
+// Finds the best single setup for a purpose, by trying each footing.
+import ./footings { Footing, Slot }
+import ./goal { Goal }
+import ./job { Job }
+import ./project { Project }
+import ./setup { Setup, try_erect }
+
+type Rated { slot: Slot, worth: Int }
+type Candidate { setup: Setup, worth: Int }
+
+// The slots that are worth something, with the best first, and then the most comfortable.
+fn rate(footing: Footing, job: Job) -> List<Rated> {
+  var rated = footing.slots.map(slot => Rated { slot, worth: job.worth(slot.stance) })
+  rated.retain(each => each.worth > 0)
+  rated.sort_by(each => (-each.worth, -job.area_in(each.slot.stance.comfort(job.painter))))
+  rated
+}
+
+// Starts a tower with one platform, and adds as many of the others as the kit and headroom allow.
+fn load(footing: Footing, first: Rated, others: [Rated], project: Project) -> Candidate {
+  tower = footing.tower.with_platform(first.slot.bay, first.slot.rung)
+  lone = try_erect(tower, project.wall, project.kit) else panic("a slot can always be built")
+  var loaded = Candidate { setup: lone, worth: first.worth }
+  for other in others {
+    if not loaded.setup.can_take_platform(other.slot.bay, other.slot.rung, project.kit) { continue }
+    fuller = loaded.setup.tower.with_platform(other.slot.bay, other.slot.rung)
+    setup = try_erect(fuller, project.wall, project.kit) else continue
+    loaded = Candidate { setup, worth: loaded.worth + other.worth }
+  }
+
+  loaded
+}
+
+// The setup that meets the goal, and gets the most else done.
+pub fn best_setup_for(goal: Goal, job: Job, options: [Footing], project: Project) -> Setup? {
+  var best: Setup? = none, best_worth = 0
+  for footing in options {
+    if not footing.window.meets(goal.area()) { continue }
+    nearby = job.near(footing.window)
+    rated = rate(footing, nearby)
+    for first in rated {
+      if not goal.is_met_from(first.slot.stance, job.painter) { continue }
+
+      // A higher platform would need longer poles, which might hide the point.
+      others = rated.filter(other => goal is :face(_) or other.slot.rung <= first.slot.rung)
+      loaded = load(footing, first, others, project)
+
+      // Where platforms overlap, their sum flatters the tower. The true worth takes longer to find.
+      if loaded.worth <= best_worth { continue }
+      worth = nearby.size() - nearby.after([loaded.setup]).size()
+      if worth > best_worth { (best, best_worth) = (loaded.setup, worth) }
+    }
+  }
+
+  best
+}
+
+// The setup that has the most of the job's patches within comfortable reach, if any has
+// `least_area`.
+pub fn most_comfortable(job: Job, least_area: Int, options: [Footing], project: Project) -> Setup? {
+  var best: Setup? = none, best_worth = least_area - 1
+  for footing in options {
+    nearby = job.near(footing.window)
+    var rated = footing.slots.map(slot => Rated {
+      slot,
+      worth: nearby.area_in(slot.stance.comfort(job.painter)),
+    })
+
+    rated.retain(each => each.worth > 0)
+    rated.sort_by(each => -each.worth)
+    first = rated.first() else continue
+    loaded = load(footing, first, rated, project)
+    if loaded.worth > best_worth { (best, best_worth) = (loaded.setup, loaded.worth) }
+  }
+
+  best
+}
