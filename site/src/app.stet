@@ -7,20 +7,23 @@ import ./document
 import ./drawing/shades { Textures }
 import ./parts/screen as parts { PartsScreen }
 import ./screens { Screen }
+import ./setups/pointer
 import ./setups/screen as setups { SetupsScreen }
 
-type Command = undo | redo
+type Command = undo | redo | let_go
 
 const commands: List<shortcuts.Command<Command>> = [
   shortcuts.Command { id: :undo, label: "Undo", keys: "mod+z" },
   shortcuts.Command { id: :redo, label: "Redo", keys: "mod+shift+z" },
   shortcuts.Command { id: :redo, label: "Redo", keys: "mod+y" },
+  shortcuts.Command { id: :let_go, label: "Cancel a drag", keys: "escape" },
 ]
 
 fn run(command: Command) {
   match command {
     :undo => document.step_back()
     :redo => document.step_forward()
+    :let_go => pointer.cancel()
   }
 }
 

@@ -39,3 +39,25 @@ pub fn shade(tab: BrowserTab, name: Str) -> Text {
 // The setups, the moves, what's reached, and what's reached in comfort.
 pub fn totals(tab: BrowserTab) -> List<Text> { tab.texts(css(".totals dd")) }
 pub fn shortfalls(tab: BrowserTab) -> List<Text> { tab.texts(css(".verdict li")) }
+
+// The newest notice, without its button.
+pub fn toast(tab: BrowserTab) -> Text {
+  (tab.texts(css(".toast")).first() else "").replace(" ×", "")
+}
+
+// Moves the pointer to a point of the wall, given in centimetres.
+pub fn aim(tab: BrowserTab, x: Int, y: Int) { tab.point_at(css("#board"), F64(x), F64(-y)) }
+
+pub fn hold(tab: BrowserTab, from: (Int, Int), to: (Int, Int)) {
+  aim(tab, from.0, from.1)
+  tab.pointer_down()
+  aim(tab, to.0, to.1)
+}
+
+pub fn drag(tab: BrowserTab, from: (Int, Int), to: (Int, Int)) {
+  hold(tab, from, to)
+  tab.pointer_up()
+}
+
+pub fn click_at(tab: BrowserTab, x: Int, y: Int) { drag(tab, (x, y), (x, y)) }
+pub fn caption(tab: BrowserTab) -> Text { tab.texts(css(".board .caption")).join("") }

@@ -26,12 +26,12 @@ fn answer(request: Request, project: Project) -> Project {
 action ask(request: Request) {
   skip if running
 
-  asked = document.project
+  asked = document.settled
 
   // If no worker can be started, the page does the work itself.
   from_worker = await worker.run(() => answer(request, asked))
   answered = from_worker else answer(request, asked)
-  if document.project != asked {
+  if document.settled != asked {
     toasts.show("The plan changed while that was being worked out. Ask again.", kind: :warning)
     return
   }

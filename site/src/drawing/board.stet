@@ -1,22 +1,28 @@
 // The frame round a large drawing, which can be zoomed and panned.
 import extra/zoomable { Zoomable }
+import ../rules/rect { Point }
 import ../rules/wall { Wall }
 import ./room { BareWall, Scales, view_box, view_of }
 
 // Where on the wall a pointer is, given an event that the Board's own handler heard.
-pub fn point_of(event: PointerEvent, wall: Wall) -> (Int, Int) {
+pub fn point_of(event: PointerEvent, wall: Wall) -> Point {
   shown = view_of(wall)
   x = F64(shown.left) + event.x / event.width * F64(shown.width())
   y = F64(shown.top) - event.y / event.height * F64(shown.height())
-  (
-    x.floor().to_int_clamped(shown.left, shown.right),
-    y.floor().to_int_clamped(shown.bottom, shown.top),
-  )
+  Point {
+    x: x.round().to_int_clamped(shown.left, shown.right),
+    y: y.round().to_int_clamped(shown.bottom, shown.top),
+  }
 }
 
-pub view Board(wall: Wall, label: Str, children: view(), ...svg) {
+// A press is only a drag once it has gone a few pixels, since no hand is quite still.
+pub fn has_left(press: PointerEvent, event: PointerEvent) -> Bool {
+  (event.client_x - press.client_x).abs() + (event.client_y - press.client_y).abs() > 5.0
+}
+
+pub view Board(wall: Wall, label: Str, caption: view(), children: view(), ...svg) {
   shown = view_of(wall)
-  <div class="board" style.--aspect="{F64(shown.width()) / F64(shown.height())}">
+  <div class="board light" style.--aspect="{F64(shown.width()) / F64(shown.height())}">
     <Zoomable label={label} most={6.0}>
       <svg id="board" viewBox={view_box(shown)} ...>
         <BareWall wall={wall}/>
@@ -24,5 +30,6 @@ pub view Board(wall: Wall, label: Str, children: view(), ...svg) {
         children()
       </svg>
     </Zoomable>
+    <p class="caption">caption()</p>
   </div>
 }

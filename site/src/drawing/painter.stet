@@ -1,11 +1,12 @@
 // The painter, seen from behind, with his brush on a point of the wall.
 import ../rules/reach { Painter }
+import ../rules/rect { Point }
 
 // He's drawn for a height of 170 with his feet at the origin, and is then scaled.
-pub view PainterFigure(painter: Painter, x: Int, level: Int, brush_x: Int, brush_y: Int) {
+pub view PainterFigure(painter: Painter, feet: Point, brush: Point) {
   (hand_x, hand_y) =
-    ((brush_x - x) * 170 / painter.height, (level - brush_y) * 170 / painter.height)
-  is_crouching = brush_y - level < painter.stoops_below()
+    ((brush.x - feet.x) * 170 / painter.height, (feet.y - brush.y) * 170 / painter.height)
+  is_crouching = brush.y - feet.y < painter.stoops_below()
   hip = if is_crouching { -24 } else { -84 }
   shoulder = hip - 56
   side = if hand_x < 0 { -1 } else { 1 }
@@ -13,7 +14,7 @@ pub view PainterFigure(painter: Painter, x: Int, level: Int, brush_x: Int, brush
   (elbow_x, elbow_y) = ((side * 17 + hand_x) / 2 + side * 7, (shoulder + hand_y) / 2 + 12)
   (wrist_x, wrist_y) = (hand_x + (elbow_x - hand_x) / 3, hand_y + (elbow_y - hand_y) / 3)
 
-  <g class="painter" transform="translate({x} {-level}) scale({F64(painter.height) / 170.0})">
+  <g class="painter" transform="translate({feet.x} {-feet.y}) scale({F64(painter.height) / 170.0})">
     <Limb d={legs} width={13}/>
     <path class="skin" d="M-21 0q0-7 9-7t7 7zM21 0q0-7-9-7t-7 7z"/>
     <path class="brush" d="M{wrist_x} {wrist_y}L{hand_x} {hand_y}"/>

@@ -9,7 +9,7 @@ pub fn lettering(wall: Wall) -> Int { max(wall.width, wall.height * 3 / 2) / 64 
 // The part of the plane that a drawing shows, which has margins for the scales.
 pub fn view_of(wall: Wall) -> Rect {
   unit = lettering(wall)
-  Rect { left: -3 * unit, bottom: -5 * unit, right: wall.width + unit, top: wall.height + unit }
+  Rect { left: -3 * unit, bottom: -7 * unit / 2, right: wall.width + unit, top: wall.height + unit }
 }
 
 pub fn view_box(shown: Rect) -> Text {

@@ -10,5 +10,5 @@
 .rail { stroke: #27394a; stroke-width: 4 }
 
 @media (prefers-reduced-motion: no-preference) {
-  .scaffold, .platform { transition: translate var(--slide, 0s) ease-in-out }
+  .slides, .slides .platform { transition: translate 0.45s ease-in-out }
 }

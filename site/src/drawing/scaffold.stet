@@ -5,11 +5,11 @@ import ../rules/setup { Lift, Setup }
 import ../rules/wall { Wall }
 
 // It's drawn from its left leg, so that it slides there as one piece.
-pub view Scaffold(setup: Setup, wall: Wall) {
+pub view Scaffold(setup: Setup, wall: Wall, slides: Bool = false) {
   tower = setup.tower
   lifts = setup.lifts()
 
-  <g class="scaffold" style.translate="{tower.left}px 0">
+  <g class="scaffold" class.slides={slides} style.translate="{tower.left}px 0">
     for i, bay in tower.bays key i {
       (left, right) = (tower.leg_x(i) - tower.left, tower.leg_x(i + 1) - tower.left)
       for lift in lifts key lift.bottom {

@@ -5,7 +5,7 @@ import ../drawing/painter { PainterFigure }
 import ../drawing/shades { Shading }
 import ../rules/kit { Count, Part }
 import ../rules/reach { Painter, Stature }
-import ../rules/rect { Rect }
+import ../rules/rect { Point, Rect }
 import ../rules/shading { Shade, Shaded }
 import ../summary { Summary }
 import ../words { metres }
@@ -101,10 +101,8 @@ view ReachChart(painter: Painter) {
     <rect class="deck" x="-4" y="0" width="178" height="8" rx="2"/>
     <PainterFigure
       painter={painter}
-      x={65}
-      level={0}
-      brush_x={125}
-      brush_y={painter.height * 9 / 10}
+      feet={Point { x: 65, y: 0 }}
+      brush={Point { x: 125, y: painter.height * 9 / 10 }}
     />
   </svg>
 }

@@ -3,7 +3,7 @@ import ./kit { Kit }
 import ./reach { Stance, on_platform, side_reach }
 import ./rect { Rect }
 import ./setup { erect, footing }
-import ./tower { Bay, Bays, Position, Rung, Span, Tower, max_bays, position_step }
+import ./tower { Bay, Bays, Position, Rung, Span, Tower, all_rungs, max_bays, position_step }
 import ./wall { Wall }
 
 // A platform that can be built, and where the painter would stand if it were the highest.
@@ -26,10 +26,7 @@ fn layouts() -> List<List<Bay>> {
 fn slots_of(tower: Tower, wall: Wall, kit: Kit) -> List<Slot> {
   var slots = List<Slot>()
   for bay in 0..tower.bays.size {
-    var next = 1
-    while Rung.of(next) is some(rung) {
-      next += 1
-
+    for rung in all_rungs() {
       // A fixture rules out the low rungs. Any other fault rules out all that are higher too.
       setup = erect(tower.with_platform(bay, rung), wall, kit) catch fault {
         if fault is :platform_hits(_) { continue }

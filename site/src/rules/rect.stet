@@ -5,6 +5,8 @@ import json { Json }
 // its left and bottom edges but not its right and top ones, and two that touch share no point.
 pub data Rect is Json { left: Int, bottom: Int, right: Int, top: Int }
 
+pub data Point { x: Int, y: Int }
+
 pub fn Rect.width(self) -> Int { @right - @left }
 pub fn Rect.height(self) -> Int { @top - @bottom }
 pub fn Rect.is_empty(self) -> Bool { @right <= @left or @top <= @bottom }

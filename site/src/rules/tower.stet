@@ -18,8 +18,12 @@ pub table Span | label: Str | length: Int {
 
 Span is Json
 
-pub type Rung = Int where 1 <= it <= 24
+pub const max_rung = 24
+
+pub type Rung = Int where 1 <= it <= max_rung
 pub type Position = Int where 0 <= it <= 2000
+
+pub fn all_rungs() -> List<Rung> { List.filled_by(max_rung, i => Rung(i + 1)) }
 
 // `rungs` has one for each platform, counted from the foot of the frames.
 pub data Bay is Json { span: Span, rungs: List<Rung> = [] }
@@ -86,4 +90,28 @@ pub fn Tower.without_platform(self, bay: Int, rung: Rung) -> Tower {
   var changed = self
   changed.bays[bay].rungs.retain(other => other != rung)
   changed
+}
+
+pub fn Tower.with_platform_moved(self, bay: Int, from: Rung, to: Rung) -> Tower {
+  var changed = @without_platform(bay, from)
+  changed.bays[bay].rungs.push(to)
+  changed.bays[bay].rungs.sort()
+  changed
+}
+
+pub fn Tower.with_span(self, bay: Int, span: Span) -> Tower {
+  var changed = self
+  changed.bays[bay].span = span
+  changed
+}
+
+// Taking off the first bay leaves the others where they stand.
+pub fn Tower.without_bay(self, bay: Int) -> Tower {
+  left = if bay == 0 { Position(@leg_x(1)) } else { @left }
+  Tower { id: @id, left, bays: @bays[..bay] + @bays[bay + 1..] }
+}
+
+// The nearest place to `x` at which a tower may be put.
+pub fn position_near(x: Int) -> Position {
+  (x + position_step / 2).clamp(0, 2000) / position_step * position_step
 }

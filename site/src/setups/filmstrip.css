@@ -13,4 +13,6 @@ button {
 }
 
 button :global(svg) { width: 100%; height: 3.2rem }
+.add { place-content: center; border: 1px dashed var(--muted-foreground) }
+.add :global(svg) { height: 1.4rem }
 button[aria-pressed="true"] { border-color: var(--primary); font-weight: 600 }

@@ -1,8 +1,10 @@
 // The stages in order, to choose one from.
+import icons { Icon }
 import ../document
 import ../drawing/thumbnail { Thumbnail }
 import ../focus
 import ../words { stage_name }
+import ./towers
 
 pub view Filmstrip() {
   <div class="filmstrip" role="group" aria-label="The order of work">
@@ -14,6 +16,9 @@ pub view Filmstrip() {
         on.click={focus.show_stage(stage)}
       />
     }
+    <button class="plain add" on.click={towers.add_new()}>
+      <Icon name={icons.plus}/>"New setup"
+    </button>
   </div>
 }
 

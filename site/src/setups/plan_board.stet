@@ -2,16 +2,33 @@
 import ../document
 import ../drawing/board { Board }
 import ../drawing/mural { Mural }
+import ../drawing/painter { PainterFigure }
 import ../drawing/room { Furnishings, lettering }
 import ../drawing/scaffold { Scaffold }
 import ../drawing/shades { FaceMark, Key, Shading }
+import ../drawing/shapes { Block }
 import ../focus
+import ../rules/handling { Pose, is_on_tower, pose_for, resting_pose, spot_at }
+import ../rules/rect { Rect }
 import ../rules/schedule { FaceWork }
+import ../rules/setup { Setup }
 import ../rules/shading { plan_shading, stage_shading }
+import ../words { explain, metres }
+import ./pointer
+
+live wall = document.project.wall
+
+// The painter follows the pointer with his brush, wherever he can.
+live pointed_pose: Pose? = if focus.stage is some(stage)
+    and pointer.hover is some(point)
+    and pointer.wish is none {
+  pose_for(document.schedule, stage, document.project.painter, point)
+} else {
+  none
+}
 
 pub view PlanBoard() {
   var is_shaded = true
-  live wall = document.project.wall
   live layers = match focus.stage {
     some(stage) => stage_shading(document.schedule, stage, @wall, document.project.painter)
     none => plan_shading(document.schedule)
@@ -23,17 +40,87 @@ pub view PlanBoard() {
       <input type="checkbox" role="switch" checked={edit @is_shaded}/>"Shading"
     </label>
   </div>
-  <Board wall={@wall} label="The wall and the scaffold" class="plan">
+  <Board
+    wall={@wall}
+    label="The wall and the scaffold"
+    class="plan"
+    class.grabs={
+      focus.setup is some(setup) and pointer.hover is some(point) and is_on_tower(setup, point)
+    }
+    on.pointerdown={pointer.press(event)}
+    on.pointermove={pointer.move(event)}
+    on.pointerup={pointer.release(event)}
+    on.pointercancel={pointer.cancel()}
+    on.pointerleave={pointer.leave()}
+  >
+    view caption() {
+      <span class.danger={pointer.fault is not none}>{hint()}</span>
+    }
     <g class="painting" class.faded={@is_shaded}><Mural wall={@wall}/></g>
     <Furnishings wall={@wall}/>
     if @is_shaded { <Shading layers={@layers}/> }
-    if focus.setup is some(setup) { <Scaffold setup={setup} wall={@wall}/> }
-    for work in document.schedule.faces key work.face.id {
-      if focus.stage is none or work.place is none or work.place?.stage == focus.stage {
-        <FaceMark work={work} mark={badge(work)} unit={lettering(@wall)}/>
-      }
+    <FaceMarks/>
+    if focus.stage is some(stage) { <AtWork stage={stage}/> }
+    if focus.setup is some(setup) {
+      <Scaffold setup={setup} wall={@wall} slides={pointer.wish is none}/>
+      <Ghost setup={setup}/>
     }
   </Board>
+}
+
+fn hint() -> Text {
+  if pointer.fault is some(fault) { return explain(fault) }
+  if pointer.wish is some(tower) { return "Left leg at {metres(tower.left)}" }
+  if @pointed_pose is some(pose) { return "{pose.grade.label}, {metres(pose.brush.y)} up" }
+  if focus.setup is not none {
+    return "Drag the tower or a platform. Click at a rung to hang a platform or take it off."
+  }
+
+  if focus.stage is none {
+    "Each part is shaded by the easiest way that any setup reaches it."
+  } else {
+    "This is what he reaches with no tower."
+  }
+}
+
+view AtWork(stage: Int) {
+  live resting = resting_pose(document.schedule, stage, document.project.painter)
+
+  if pointer.wish is not none { return }
+
+  pose = @pointed_pose else @resting else return
+
+  <PainterFigure painter={document.project.painter} feet={pose.feet} brush={pose.brush}/>
+}
+
+// It outlines a tower that's dragged to where it can't stand, or the rung that a click would use.
+view Ghost(setup: Setup) {
+  if pointer.wish is some(wish) {
+    if pointer.fault is none { return }
+    <Block
+      class="refused"
+      area={Rect { left: wish.left, bottom: 0, right: wish.right(), top: setup.frame_top() }}
+    />
+  } else if pointer.hover is some(point) and spot_at(setup, point) is some(spot) {
+    level = setup.level_of(spot.rung)
+    <Block
+      class="ghost-platform"
+      area={Rect {
+        left: setup.tower.leg_x(spot.bay),
+        bottom: level - 10,
+        right: setup.tower.leg_x(spot.bay + 1),
+        top: level,
+      }}
+    />
+  }
+}
+
+view FaceMarks() {
+  for work in document.schedule.faces key work.face.id {
+    if focus.stage is none or work.place is none or work.place?.stage == focus.stage {
+      <FaceMark work={work} mark={badge(work)} unit={lettering(@wall)}/>
+    }
+  }
 }
 
 fn badge(work: FaceWork) -> Text {

@@ -5,7 +5,7 @@ import ./filmstrip { Filmstrip }
 import ./plan_board { PlanBoard }
 
 pub view SetupsScreen() {
-  <div class="workspace" style.--board-room="14.5rem">
+  <div class="workspace" style.--board-room="16rem">
     <section class="drawing" aria-label="Drawing">
       <PlanBoard/>
       <Filmstrip/>

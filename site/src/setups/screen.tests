@@ -8,7 +8,8 @@ with test_tabs
 
 test "a setup is shaded round its platform" {
   tab = open_with(small_church())
-  expect tab.texts(css(".filmstrip button")) == ["Whole plan", "Setup 1", "Setup 2", "Floor"]
+  expect tab.texts(css(".filmstrip button"))
+    == ["Whole plan", "Setup 1", "Setup 2", "Floor", "New setup"]
   expect shade(tab, "comfortable") == "M110 -468H340V-380H110Z"
   expect shade(tab, "stooping")
     == "M60 -380H90V-300H60ZM110 -380H340V-300H110ZM360 -380H390V-300H360Z"
