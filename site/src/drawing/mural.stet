@@ -8,8 +8,9 @@ pub view Mural(wall: Wall) {
   faces = wall.all(:face)
 
   <g stroke="#2a1c14" stroke-width="1.3" stroke-linejoin="round" stroke-linecap="round">
-    for scene in wall.all(:scene) {
-      <Scene scene={scene} faces={faces.filter(face => face.belongs_to(scene))}/>
+    // A small scene goes over a large one.
+    for scene in wall.all(:scene).sorted_by(scene => -scene.area.area()) {
+      <Scene scene={scene} faces={faces.filter(face => wall.scene_of(face)?.id == scene.id)}/>
     }
     for face in faces {
       <AtFace face={face.area}>

@@ -43,10 +43,6 @@ pub data Item is Json {
 
 pub fn Item.is_fine_face(self) -> Bool { @kind == :face and @is_fine }
 
-pub fn Item.belongs_to(self, scene: Item) -> Bool {
-  @kind == :face and scene.kind == :scene and scene.area.has(@area.middle_x(), @area.middle_y())
-}
-
 pub fn Item.title(self) -> Text {
   if @name.is_blank() { "Unnamed {@kind.label.lower_ascii()}" } else { @name.trim() }
 }
@@ -82,6 +78,13 @@ pub fn Wall.new(width: Width, height: Height) -> Wall { Wall { width, height, it
 pub fn Wall.bounds(self) -> Rect { Rect { left: 0, bottom: 0, right: @width, top: @height } }
 pub fn Wall.find(self, id: Int) -> Item? { @items.first_where(item => item.id == id) }
 pub fn Wall.all(self, kind: Kind) -> List<Item> { @items.filter(item => item.kind == kind) }
+
+// A face belongs to the smallest scene that its middle is in.
+pub fn Wall.scene_of(self, face: Item) -> Item? {
+  @all(:scene)
+    .filter(scene => scene.area.has(face.area.middle_x(), face.area.middle_y()))
+    .min_by(scene => scene.area.area())
+}
 
 pub fn Wall.unused_id(self) -> Int {
   var id = 1

@@ -1,0 +1,119 @@
+// Drawing on the wall. What's drawn snaps to a grid, and is kept inside the wall.
+import ./rect { Point, Rect }
+import ./wall { Item, Kind, Motif, Wall, least_side }
+
+const grid = 10
+
+fn snap(cm: Int) -> Int { (cm + grid / 2).floor_div(grid) * grid }
+
+table usual_size(kind: Kind) -> (Int, Int) {
+  :scene      => (200, 200)
+  :face       => (40, 50)
+  :step       => (200, 20)
+  :fixture    => (80, 100)
+  :off_limits => (100, least_side)
+}
+
+// The stretch between two marks, widened if it has to be, and inside 0 to `limit`.
+fn stretch(first: Int, second: Int, limit: Int) -> (Int, Int) {
+  low = min(first, second).clamp(0, limit - least_side)
+  (low, max(first, second).clamp(low + least_side, limit))
+}
+
+// What stands on the floor reaches down to it, and forbidden floor has no height to speak of.
+fn between(wall: Wall, kind: Kind, first: Point, second: Point) -> Rect {
+  (left, right) = stretch(first.x, second.x, wall.width)
+  (bottom, top) = match kind {
+    :scene | :face => stretch(first.y, second.y, wall.height)
+    :step | :fixture => stretch(0, max(first.y, second.y), wall.height)
+    :off_limits => (0, least_side)
+  }
+
+  Rect { left, bottom, right, top }
+}
+
+fn snapped(point: Point) -> Point { Point { x: snap(point.x), y: snap(point.y) } }
+
+fn new_item(wall: Wall, kind: Kind, area: Rect) -> Item {
+  var number = wall.all(kind).size + 1
+  while wall.items.any(item => item.name == "{kind.label} {number}") { number += 1 }
+  motif = Motif.all.first_where(each => each.kind == kind) else :saints
+  Item { id: wall.unused_id(), kind, name: "{kind.label} {number}", area, motif }
+}
+
+// A new item that's dragged out from corner to corner.
+pub fn drawn(wall: Wall, kind: Kind, from: Point, to: Point) -> Item {
+  new_item(wall, kind, between(wall, kind, snapped(from), snapped(to)))
+}
+
+// A new item of the usual size, with its middle as near a point as the wall allows.
+pub fn placed(wall: Wall, kind: Kind, middle: Point) -> Item {
+  (width, height) = usual_size(kind)
+  left = snap(middle.x - width / 2).clamp(0, wall.width - width)
+  bottom = if kind.is_on_floor {
+    0
+  } else {
+    snap(middle.y - height / 2).clamp(0, wall.height - height)
+  }
+
+  new_item(wall, kind, Rect { left, bottom, right: left + width, top: bottom + height })
+}
+
+// An item with one corner dragged away from the opposite one, which stays at `anchor`.
+pub fn resized(wall: Wall, item: Item, anchor: Point, to: Point) -> Item {
+  Item { ..item, area: between(wall, item.kind, anchor, snapped(to)) }
+}
+
+pub fn with_item(wall: Wall, item: Item) -> Wall? {
+  var changed = wall
+  if changed.put(item) { changed } else { none }
+}
+
+// A scene takes its faces along. It's none if any of them would leave the wall.
+pub fn shifted(wall: Wall, item: Item, across: Int, up: Int) -> Wall? {
+  var changed = wall
+  for moving in with_its_faces(wall, item) {
+    if not changed.put(Item { ..moving, area: moving.area.shifted(across, up) }) { return none }
+  }
+
+  changed
+}
+
+// Like `shifted`, but it snaps, and stops at the edges of the wall.
+pub fn dragged(wall: Wall, item: Item, from: Point, to: Point) -> Wall {
+  var across = snap(to.x - from.x), up = if item.kind.is_on_floor { 0 } else { snap(to.y - from.y) }
+  for moving in with_its_faces(wall, item) {
+    across = across.clamp(-moving.area.left, wall.width - moving.area.right)
+    up = up.clamp(-moving.area.bottom, wall.height - moving.area.top)
+  }
+
+  shifted(wall, item, across, up) else panic("it was kept inside the wall")
+}
+
+pub fn erased(wall: Wall, item: Item) -> Wall {
+  var changed = wall
+  for going in with_its_faces(wall, item) { changed.remove(going.id) }
+  changed
+}
+
+fn with_its_faces(wall: Wall, item: Item) -> List<Item> {
+  wall.items.filter(
+    other => other.id == item.id or (other.kind == :face and wall.scene_of(other)?.id == item.id)
+  )
+}
+
+// Forbidden floor is drawn in the ground, so that's where it's picked up.
+pub fn outline_of(item: Item, ground_depth: Int) -> Rect {
+  if item.kind == :off_limits {
+    Rect { ..item.area, bottom: -ground_depth, top: 0 }
+  } else {
+    item.area
+  }
+}
+
+// The smallest item under a point, so that a large one never hides a small one.
+pub fn item_at(wall: Wall, point: Point, ground_depth: Int) -> Item? {
+  wall.items
+    .filter(item => outline_of(item, ground_depth).has(point.x, point.y))
+    .min_by(item => item.area.area())
+}
