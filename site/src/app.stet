@@ -9,6 +9,7 @@ import ./parts/screen as parts { PartsScreen }
 import ./screens { Screen }
 import ./setups/pointer
 import ./setups/screen as setups { SetupsScreen }
+import ./wall/screen as wall { WallScreen }
 
 type Command = undo | redo | let_go
 
@@ -38,6 +39,7 @@ view Page() {
     <main>
       <tabs.Panel id="screens">
         match screens.current {
+          :wall => <WallScreen/>
           :parts => <PartsScreen/>
           :setups => <SetupsScreen/>
         }

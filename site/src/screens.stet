@@ -1,5 +1,6 @@
 // The page's screens, in the order that a new plan goes through them.
 pub table Screen | label: Str {
+  wall           | "Wall"
   parts          | "Parts"
   setups         | "Setups"
 }

@@ -14,7 +14,7 @@ pub view Summary() {
   </section>
 }
 
-view SetAsideList() {
+pub view SetAsideList() {
   set_aside = document.schedule.set_aside
 
   <details class="set-aside" open>

@@ -6,6 +6,8 @@ import ./shapes { Block }
 // Lettering grows with the wall, so that it's about the same size on the screen.
 pub fn lettering(wall: Wall) -> Int { max(wall.width, wall.height * 3 / 2) / 64 + 1 }
 
+pub fn ground_depth(wall: Wall) -> Int { lettering(wall) * 3 / 2 }
+
 // The part of the plane that a drawing shows, which has margins for the scales.
 pub fn view_of(wall: Wall) -> Rect {
   unit = lettering(wall)
@@ -17,10 +19,11 @@ pub fn view_box(shown: Rect) -> Text {
 }
 
 pub view BareWall(wall: Wall) {
-  unit = lettering(wall)
-
   <Block area={wall.bounds()} class="plaster"/>
-  <Block area={Rect { left: 0, bottom: -unit * 3 / 2, right: wall.width, top: 0 }} class="ground"/>
+  <Block
+    area={Rect { left: 0, bottom: -ground_depth(wall), right: wall.width, top: 0 }}
+    class="ground"
+  />
 }
 
 pub view Scales(wall: Wall) {
@@ -32,7 +35,7 @@ pub view Scales(wall: Wall) {
       <text x={-unit * 3 / 4} y={-y + unit / 3} text-anchor="end">"{y / 100}"</text>
     }
     for x in 0..=wall.width by 100 {
-      <path d="M{x} {unit * 3 / 2}v{unit / 2}"/>
+      <path d="M{x} {ground_depth(wall)}v{unit / 2}"/>
       <text x={x} y={unit * 3} text-anchor="middle">
         if x == 0 { "0 m" } else { "{x / 100}" }
       </text>
@@ -45,11 +48,11 @@ pub view Furnishings(wall: Wall) {
   for item in wall.all(:step).sorted_by(step => -step.area.top) {
     <Block area={item.area} class="step"/>
   }
-  for item in wall.all(:off_limits) { <Forbidden item={item} unit={lettering(wall)}/> }
+  for item in wall.all(:off_limits) { <Forbidden item={item} wall={wall}/> }
 }
 
-view Forbidden(item: Item, unit: Int) {
-  depth = unit * 3 / 2
+view Forbidden(item: Item, wall: Wall) {
+  (unit, depth) = (lettering(wall), ground_depth(wall))
 
   <g class="forbidden">
     <Block area={Rect { ..item.area, bottom: -depth, top: 0 }}/>

@@ -1,0 +1,73 @@
+import test_tabs { BrowserTab, css }
+import ../helpers { open_with, saved_in, shortfalls, small_church, toast }
+import ../rules/helpers as rules { rect }
+
+with test_tabs
+
+fn open_wall() -> BrowserTab {
+  tab = open_with(small_church())
+  tab.click("Wall")
+  tab
+}
+
+fn enter(tab: BrowserTab, field: Str, text: Str) {
+  tab.type(field, text)
+  tab.press("enter")
+}
+
+test "the wall is resized, within its limits and round what's on it" {
+  tab = open_wall()
+  enter(tab, "Wall width", "12.35")
+  expect saved_in(tab).wall.bounds() == rect(0, 0, 1235, 700)
+  enter(tab, "Wall height", "4.9")
+  expect toast(tab) == "That would leave “Scene 1” off the wall. Move it first."
+  enter(tab, "Wall height", "700")
+  expect toast(tab) == "A wall can be 2 to 20 m wide, and 2 to 12 m high."
+  expect tab.value("Wall height") == "7.00"
+}
+
+test "a scene is measured in, and takes its face along" {
+  tab = open_wall()
+  tab.click("Scene 1")
+  enter(tab, "From the left", "1.5")
+  enter(tab, "From the floor", "2")
+  enter(tab, "Width", "2.25")
+  enter(tab, "Height", "3")
+  expect saved_in(tab).wall.items[..2].map(item => item.area)
+    == [rect(150, 200, 375, 500), rect(230, 300, 270, 350)]
+
+  for (field, text) in [("Width", "0"), ("Height", "9"), ("From the left", "-1")] {
+    enter(tab, field, text)
+  }
+
+  expect toast(tab) == "It has to stay on the wall, and be at least 0.1 m each way."
+  expect saved_in(tab).wall.items[0].area == rect(150, 200, 375, 500)
+}
+
+test "a name that's half typed goes to its own item when another is chosen" {
+  tab = open_wall()
+  tab.click("Scene 3")
+  tab.type("Name", "Nativity")
+  tab.click("Scene 1")
+  expect tab.value("Name") == "Scene 1"
+  tab.click("Setups")
+  expect shortfalls(tab) == ["Nativity is partly unreachable: 0.50 m²."]
+}
+
+test "a face that no longer needs fine work isn't given a platform" {
+  tab = open_wall()
+  tab.click("Face 2")
+  tab.click("Needs fine work")
+  expect tab.texts(css(".chips small")) == ["Scenes", "Other faces", "On the floor"]
+  tab.click("Setups")
+  expect tab.texts(css(".work li")) == ["Scene 1 4.00 m²"]
+}
+
+test "floor that's marked off limits sets aside the tower on it, until it's erased" {
+  tab = open_wall()
+  tab.click("Add")
+  tab.click("Add off limits")
+  expect tab.texts(css(".set-aside li")) == ["At 5.0 m: The floor at “Off limits 2” is off limits."]
+  tab.click("Erase")
+  expect tab.count(css(".set-aside")) == 0 and saved_in(tab) == small_church()
+}
