@@ -9,22 +9,27 @@ import ./parts/screen as parts { PartsScreen }
 import ./screens { Screen }
 import ./setups/pointer
 import ./setups/screen as setups { SetupsScreen }
+import ./wall/editor
+import ./wall/pen
 import ./wall/screen as wall { WallScreen }
 
-type Command = undo | redo | let_go
+type Command = undo | redo | let_go | erase
 
 const commands: List<shortcuts.Command<Command>> = [
   shortcuts.Command { id: :undo, label: "Undo", keys: "mod+z" },
   shortcuts.Command { id: :redo, label: "Redo", keys: "mod+shift+z" },
   shortcuts.Command { id: :redo, label: "Redo", keys: "mod+y" },
   shortcuts.Command { id: :let_go, label: "Cancel a drag", keys: "escape" },
+  shortcuts.Command { id: :erase, label: "Erase", keys: "delete" },
+  shortcuts.Command { id: :erase, label: "Erase", keys: "backspace" },
 ]
 
 fn run(command: Command) {
   match command {
     :undo => document.step_back()
     :redo => document.step_forward()
-    :let_go => pointer.cancel()
+    :let_go => if screens.current == :wall { pen.let_go() } else { pointer.cancel() }
+    :erase => if screens.current == :wall { editor.erase_selected() }
   }
 }
 

@@ -61,3 +61,9 @@ pub fn drag(tab: BrowserTab, from: (Int, Int), to: (Int, Int)) {
 
 pub fn click_at(tab: BrowserTab, x: Int, y: Int) { drag(tab, (x, y), (x, y)) }
 pub fn caption(tab: BrowserTab) -> Text { tab.texts(css(".board .caption")).join("") }
+
+pub fn open_wall() -> BrowserTab {
+  tab = open_with(small_church())
+  tab.click("Wall")
+  tab
+}

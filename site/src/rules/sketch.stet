@@ -117,3 +117,31 @@ pub fn item_at(wall: Wall, point: Point, ground_depth: Int) -> Item? {
     .filter(item => outline_of(item, ground_depth).has(point.x, point.y))
     .min_by(item => item.area.area())
 }
+
+// A corner that an item is resized by, and the opposite one, which stays put.
+pub data Handle { at: Point, anchor: Point }
+
+pub fn handles(item: Item) -> List<Handle> {
+  area = item.area
+  heights: List<(Int, Int)> = match item.kind {
+    :scene | :face => [(area.top, area.bottom), (area.bottom, area.top)]
+    :step | :fixture => [(area.top, 0)]
+    :off_limits => [(0, 0)]
+  }
+
+  heights.flat_map(((y, other_y)) => [
+    Handle { at: Point { x: area.left, y }, anchor: Point { x: area.right, y: other_y } },
+    Handle { at: Point { x: area.right, y }, anchor: Point { x: area.left, y: other_y } },
+  ])
+}
+
+// The middle of an item is always left for moving it by, however small it is.
+pub fn handle_near(item: Item, point: Point, distance: Int) -> Handle? {
+  across = min(distance, item.area.width() / 3)
+  handles(item)
+    .filter(
+      handle => (handle.at.x - point.x).abs() <= across
+        and (handle.at.y - point.y).abs() <= distance
+    )
+    .min_by(handle => (handle.at.y - point.y).abs())
+}

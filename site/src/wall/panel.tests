@@ -1,14 +1,8 @@
 import test_tabs { BrowserTab, css }
-import ../helpers { open_with, saved_in, shortfalls, small_church, toast }
+import ../helpers { open_wall, saved_in, shortfalls, small_church, toast }
 import ../rules/helpers as rules { rect }
 
 with test_tabs
-
-fn open_wall() -> BrowserTab {
-  tab = open_with(small_church())
-  tab.click("Wall")
-  tab
-}
 
 fn enter(tab: BrowserTab, field: Str, text: Str) {
   tab.type(field, text)

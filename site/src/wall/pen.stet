@@ -1,0 +1,110 @@
+// What the pointer is doing on the drawing of the wall.
+import ../document
+import ../drawing/board { has_left, point_of }
+import ../drawing/room { ground_depth, lettering }
+import ../rules/project { Project }
+import ../rules/rect { Point }
+import ../rules/sketch
+import ../rules/wall { Item, Kind, Wall }
+import ../screens
+import ./editor
+
+type Deed = draw(Kind) | move(Item) | resize(Item, anchor: Point)
+type Stroke { press: PointerEvent, from: Point, deed: Deed, is_drag: Bool = false }
+
+var stroke: Stroke? = none
+
+// With no tool, the pointer selects and moves things.
+pub var tool: Kind? = none
+
+pub fn choose(kind: Kind?) {
+  @tool = kind
+  if kind is not none { editor.select(none) }
+}
+
+// A stroke can't go on once what it began from has changed, as at an Undo.
+task drop_stale_stroke {
+  restart on document.settled, screens.current
+
+  cancel()
+}
+
+fn deed_at(point: Point, wall: Wall) -> Deed? {
+  if @tool is some(kind) { return Deed.draw(kind) }
+  if editor.selected is some(item)
+      and sketch.handle_near(item, point, lettering(wall)) is some(handle) {
+    return Deed.resize(item, handle.anchor)
+  }
+
+  Deed.move(try sketch.item_at(wall, point, ground_depth(wall)))
+}
+
+pub fn press(event: PointerEvent) {
+  // A second finger means a pinch.
+  if @stroke is not none { return cancel() }
+  if event.button != 0 { return }
+
+  from = point_of(event, document.settled.wall)
+  deed = deed_at(from, document.settled.wall) else return editor.select(none)
+
+  // This keeps the drawing from being panned.
+  event.stop_propagation()
+  if deed is :move(item) { editor.select(item.id) }
+  @stroke = Stroke { press: event, from, deed }
+}
+
+fn outcome(held: Stroke, to: Point, wall: Wall) -> Wall {
+  item = match held.deed {
+    :move(moved) => return sketch.dragged(wall, moved, held.from, to)
+    :resize(resized, anchor) => sketch.resized(wall, resized, anchor, to)
+    :draw(kind) if held.is_drag => sketch.drawn(wall, kind, held.from, to)
+    :draw(kind) => sketch.placed(wall, kind, held.from)
+  }
+
+  sketch.with_item(wall, item) else panic("what's drawn is kept inside the wall")
+}
+
+pub fn move(event: PointerEvent) {
+  held = @stroke else return
+  if event.id != held.press.id or not (held.is_drag or has_left(held.press, event)) { return }
+
+  wall = document.settled.wall
+  dragging = Stroke { ..held, is_drag: true }
+  @stroke = dragging
+  if held.deed is :draw(_) { editor.select(wall.unused_id()) }
+  document.show_preview(Project {
+    ..document.settled,
+    wall: outcome(dragging, point_of(event, wall), wall),
+  })
+}
+
+pub fn release(event: PointerEvent) {
+  held = @stroke else return
+  if event.id != held.press.id { return }
+  cancel()
+
+  wall = copy document.settled.wall
+  if held.deed is :draw(_) {
+    editor.select(wall.unused_id())
+    @tool = none
+  } else if not held.is_drag {
+    return
+  }
+
+  editor.keep(outcome(held, point_of(event, wall), wall))
+}
+
+pub fn cancel() {
+  if @stroke.take() is not none { document.end_preview() }
+}
+
+// Escape lets go of one thing at a time.
+pub fn let_go() {
+  if @stroke is not none {
+    cancel()
+  } else if @tool is not none {
+    @tool = none
+  } else {
+    editor.select(none)
+  }
+}

@@ -1,0 +1,72 @@
+import test_tabs { BrowserTab, css }
+import ../helpers { caption, click_at, drag, hold, open_wall, saved_in, small_church }
+import ../rules/helpers as rules { rect }
+import ../rules/rect as rects { Rect }
+
+with test_tabs
+
+fn areas(tab: BrowserTab) -> List<Rect> { saved_in(tab).wall.items.map(item => item.area) }
+
+test "each tool draws its own kind of thing, whichever way it's dragged" {
+  tab = open_wall()
+  for tool in ["Scene", "Face", "Step", "Fixture", "Off limits"] {
+    tab.click(tool)
+    drag(tab, (802, 61), (698, 29))
+  }
+
+  expect areas(tab)[4..] == [
+    rect(700, 30, 800, 60), rect(700, 30, 800, 60), rect(700, 0, 800, 60), rect(700, 0, 800, 60),
+    rect(700, 0, 800, 10),
+  ]
+  expect saved_in(tab).wall.items[4..].map(item => item.kind) == Kind.all
+  expect caption(tab) == "Off limits 2, 1.0 m"
+}
+
+test "a click places a face of the usual size, and the next only selects" {
+  tab = open_wall()
+  tab.click("Face")
+  click_at(tab, 600, 397)
+  expect areas(tab)[4..] == [rect(580, 370, 620, 420)]
+  click_at(tab, 150, 320)
+  expect areas(tab).size == 5 and caption(tab) == "Scene 1, 2.0 m by 2.0 m"
+}
+
+test "a scene is dragged with its face, and resized by a corner" {
+  tab = open_wall()
+  drag(tab, (150, 320), (200, 420))
+  expect areas(tab)[..2] == [rect(170, 400, 370, 600), rect(250, 500, 290, 550)]
+  drag(tab, (370, 400), (450, 250))
+  expect areas(tab)[..2] == [rect(170, 250, 450, 600), rect(250, 500, 290, 550)]
+
+  tab.click("Undo")
+  tab.click("Undo")
+  expect saved_in(tab) == small_church()
+}
+
+test "forbidden floor is picked up by its stripes, and stays on the floor" {
+  tab = open_wall()
+  drag(tab, (950, -12), (750, 300))
+  expect areas(tab)[3] == rect(700, 0, 800, 10)
+}
+
+test "Escape drops a stroke that's half drawn" {
+  tab = open_wall()
+  tab.click("Scene")
+  hold(tab, (700, 600), (900, 300))
+  expect caption(tab) == "Scene 4, 2.0 m by 3.0 m"
+  tab.press("escape")
+  tab.pointer_up()
+  expect saved_in(tab) == small_church() and tab.count(css(".selection")) == 0
+}
+
+test "Delete erases what's selected, even in the middle of a drag, but not from a field" {
+  tab = open_wall()
+  click_at(tab, 600, 400)
+  tab.press_in("Name", "delete")
+  expect areas(tab).size == 4
+
+  hold(tab, (600, 400), (700, 400))
+  tab.press("delete")
+  tab.pointer_up()
+  expect saved_in(tab).wall.items.map(item => item.name) == ["Scene 1", "Face 2", "Off limits 4"]
+}
