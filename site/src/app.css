@@ -28,3 +28,7 @@ main > :global([role="tabpanel"]) { margin: 0; padding: 0 }
   h1 { font-size: 1.05rem }
   main { padding: 0.75rem }
 }
+
+@media print {
+  .masthead { display: none }
+}

@@ -9,6 +9,7 @@ import ./parts/screen as parts { PartsScreen }
 import ./screens { Screen }
 import ./setups/pointer
 import ./setups/screen as setups { SetupsScreen }
+import ./sheet/screen as sheet { SheetScreen }
 import ./wall/editor
 import ./wall/pen
 import ./wall/screen as wall { WallScreen }
@@ -47,6 +48,7 @@ view Page() {
           :wall => <WallScreen/>
           :parts => <PartsScreen/>
           :setups => <SetupsScreen/>
+          :sheet => <SheetScreen/>
         }
       </tabs.Panel>
     </main>

@@ -3,6 +3,7 @@ pub table Screen | label: Str {
   wall           | "Wall"
   parts          | "Parts"
   setups         | "Setups"
+  sheet          | "Sheet"
 }
 
 pub var current = Screen.setups

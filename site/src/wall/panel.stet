@@ -29,8 +29,8 @@ pub view WallPanel() {
     </div>
   </section>
   if editor.selected is some(item) { <ItemFields item={item} key={item.id}/> }
-  <Contents/>
   if not document.schedule.set_aside.is_empty() { <SetAsideList/> }
+  <Contents/>
 }
 
 fn rename(title: Text) { document.change(project => project.title = copy title) }

@@ -1,0 +1,73 @@
+import test_tabs { css }
+import ../helpers { open_with, shortfalls, small_church }
+import ../rules/helpers as rules { rect }
+import ../rules/project { Project }
+import ../rules/tower { Bay, Tower }
+import ../rules/wall { Item }
+
+with test_tabs
+
+// The right leg of the lower tower is on a step, and has a short bay beyond it.
+fn church_with_a_step() -> Project {
+  var church = small_church()
+  expect church.wall.put(Item { id: 5, kind: :step, name: "Step", area: rect(600, 0, 900, 20) })
+  church.kit.counts[:short_frame] = 3
+  church.replace_tower(Tower {
+    id: 1,
+    left: 450,
+    bays: [Bay { span: :long, rungs: [4] }, Bay { span: :short }],
+  })
+
+  church
+}
+
+test "the sheet lists the most that any setup needs, and who reaches each scene" {
+  tab = open_with(church_with_a_step())
+  tab.click("Sheet")
+  expect tab.texts(css("#borrow tbody td")).chunks(4).map(row => "{row[0]}: {row[2]} of {row[3]}")
+    == [
+      "Tall frame: 4 of 6",
+      "Short frame: 3 of 3",
+      "Base jack: 6 of 40",
+      "Long brace: 2 of 40",
+      "Short brace: 2 of 40",
+      "Long platform: 1 of 2",
+      "Long guardrail: 1 of 40",
+    ]
+
+  expect tab.texts(css("#scenes tbody td"))
+    == ["Scene 1", "Setup 1", "44%", "None", "Scene 3", "Setup 2", "38%", "0.30 m²"]
+  expect shortfalls(tab) == ["Scene 3 is partly unreachable: 0.30 m²."]
+  expect tab.texts(css(".stage h3")) == ["Setup 1", "Setup 2", "Floor"]
+  expect tab.texts(css(".stage dd"))[3..] == [
+    "4.5 m (jacked up 0.2 m), 7.0 m, 8.5 m",
+    "1 tall frame, then 1 short frame",
+    "Long, platform at 2.2 m (rung 4)",
+    "Short, no platform",
+  ]
+}
+
+test "the message has every setup with its parts" {
+  tab = open_with(small_church())
+  tab.click("Sheet")
+  tab.click("Copy as a message")
+  expect tab.copied() == """
+    Test
+    To borrow: 4 tall frames, 2 short frames, 4 base jacks, 2 long braces, 1 long platform, 1 long guardrail
+    Legs are measured from the left corner, and platforms from the lowest floor.
+
+    Setup 1. Put the tower up 1.0 m from the left corner.
+    Legs at: 1.0 m, 3.5 m
+    Each leg: 2 tall frames
+    Bay 1: Long, platform at 3.0 m (rung 6)
+    Parts: 4 tall frames, 4 base jacks, 2 long braces, 1 long platform, 1 long guardrail
+
+    Setup 2. Move the tower 4.0 m to the right.
+    Legs at: 5.0 m, 7.5 m
+    Each leg: 1 tall frame, then 1 short frame
+    Bay 1: Long, platform at 2.0 m (rung 4)
+    Parts: 2 tall frames, 2 short frames, 4 base jacks, 2 long braces, 1 long platform, 1 long guardrail
+
+    {caution}
+    """
+}

@@ -1,0 +1,70 @@
+// What has to be borrowed, and which setups reach each scene.
+import fields { Fields }
+import extra/data_table { column }
+import ../document
+import ../rules/kit { Part }
+import ../words { percent, square_metres, stage_list }
+
+data PartRow { part: Text, size: Text, needed: Int, available: Int }
+data SceneRow { id: Int, scene: Text, stages: Text, comfortable: Int, missed: Int }
+
+PartRow is Fields
+SceneRow is Fields
+
+pub view BorrowTable() {
+  live rows = Part.all
+    .map(part => PartRow {
+      part: part.label,
+      size: part.size,
+      needed: document.schedule.most_needed(part),
+      available: document.project.kit.available(part),
+    })
+    .filter(row => row.needed > 0)
+  live columns = [
+    column("part", "Part"),
+    column("size", "Size"),
+    column("needed", "Needed", numeric: true),
+    column("available", "Available", numeric: true),
+  ]
+  live table = data_table.table(@rows, row => row.part, @columns, is_paged: false)
+
+  <data_table.Table
+    table={@table}
+    label="Parts to borrow"
+    empty="No parts are needed."
+    cards={false}
+    id="borrow"
+  />
+}
+
+pub view SceneTable() {
+  live rows = document.schedule.scenes.map(work => SceneRow {
+    id: work.scene.id,
+    scene: work.scene.title(),
+    stages: stage_list(document.schedule, work.coverage.stages()),
+    comfortable: percent(work.coverage.area_at(:comfortable), work.scene.area.area()),
+    missed: work.coverage.missed_area(),
+  })
+
+  live columns = [
+    column("scene", "Scene"),
+    column("stages", "Painted from"),
+    column("comfortable", "In comfort", numeric: true),
+    column("missed", "Unreachable", numeric: true),
+  ]
+  live table = data_table.table(@rows, row => "{row.id}", @columns, is_paged: false)
+
+  <data_table.Table table={@table} label="Scenes" empty="No scenes are drawn." id="scenes">
+    view cell(row, field) {
+      match field {
+        "comfortable" => "{row.comfortable}%"
+        "missed" => if row.missed == 0 {
+          "None"
+        } else {
+          <b class="danger">{square_metres(row.missed)}</b>
+        }
+        else => "{@table.cell_text(row, field)}"
+      }
+    }
+  </data_table.Table>
+}
