@@ -39,7 +39,7 @@ pub view WorkList(stage: Int) {
       place = work.place else continue
       <li>
         <span><Icon name={icons.eye}/>"Face: {work.face.title()}"</span>" "
-        <span>"standing at {metres(place.stance.level)}"</span>
+        <span>"from {metres(place.stance.level)}"</span>
       </li>
     }
   </ul>

@@ -56,7 +56,7 @@ test "the totals and the lists for the whole plan" {
 test "each stage lists its move, its parts and its work" {
   tab = open_with(small_church())
   expect tab.is_visible("Put the tower up 1.0 m from the left corner.")
-  expect tab.texts(css(".work li")) == ["Scene 1 4.00 m²", "Face: Face 2 standing at 3.0 m"]
+  expect tab.texts(css(".work li")) == ["Scene 1 4.00 m²", "Face: Face 2 from 3.0 m"]
 
   tab.click("Setup 2")
   expect tab.is_visible("Move the tower 4.0 m to the right.")

@@ -11,7 +11,7 @@ pub const caution = "This plan counts parts and reach. It doesn't check loads, t
 
 pub data Instruction { key subject: Text, detail: Text }
 
-// Legs are measured from the left corner of the wall, and platforms from the lowest floor.
+// Legs are measured from the left corner of the wall, and platforms from the main floor.
 pub fn instructions(setup: Setup, wall: Wall) -> List<Instruction> {
   legs = setup.tower.legs().map(x => {
     raised = setup.base - floor.level_at(wall, x)
@@ -47,7 +47,7 @@ fn parts_in_words(count_of: fn(Part) -> Int) -> Text {
 // The whole sheet as plain text, to send from a phone.
 pub fn message(project: Project, schedule: Schedule) -> Text {
   var text = "{project.title}\nTo borrow: {parts_in_words(part => schedule.most_needed(part))}\n"
-  text += "Legs are measured from the left corner, and platforms from the lowest floor.\n"
+  text += "Legs are measured from the left corner, and platforms from the main floor.\n"
   for stage, setup in schedule.setups {
     text += "\nSetup {stage + 1}. {change_before(schedule, stage)}\n"
     for each in instructions(setup, project.wall) { text += "{each.subject}: {each.detail}\n" }

@@ -28,7 +28,7 @@ pub view SheetScreen() {
       <div>
         <h2>{document.project.title}</h2>
         <p class="muted">
-          "The wall is {metres(wall.width)} wide and {metres(wall.height)} high. Legs are measured from its left corner, and platforms from the lowest floor."
+          "The wall is {metres(wall.width)} wide and {metres(wall.height)} high. Legs are measured from its left corner, and platforms from the main floor."
         </p>
       </div>
       <div class="send">

@@ -54,7 +54,7 @@ test "the message has every setup with its parts" {
   expect tab.copied() == """
     Test
     To borrow: 4 tall frames, 2 short frames, 4 base jacks, 2 long braces, 1 long platform, 1 long guardrail
-    Legs are measured from the left corner, and platforms from the lowest floor.
+    Legs are measured from the left corner, and platforms from the main floor.
 
     Setup 1. Put the tower up 1.0 m from the left corner.
     Legs at: 1.0 m, 3.5 m

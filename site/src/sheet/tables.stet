@@ -26,7 +26,7 @@ pub view BorrowTable() {
     column("needed", "Needed", numeric: true),
     column("available", "Available", numeric: true),
   ]
-  live table = data_table.table(@rows, row => row.part, @columns, is_paged: false)
+  live table = data_table.table(@rows, row => row.part, @columns)
 
   <data_table.Table
     table={@table}
