@@ -5,6 +5,7 @@ import widgets/toasts
 import widgets/tooltips
 import ./document
 import ./drawing/shades { Textures }
+import ./file_menu { FileMenu }
 import ./parts/screen as parts { PartsScreen }
 import ./screens { Screen }
 import ./setups/pointer
@@ -43,6 +44,11 @@ view Page() {
   >
     <Masthead/>
     <main>
+      if document.is_unreadable {
+        <p class="alert warning" role="alert">
+          "The plan that was saved in this browser couldn't be read, so this is the sample."
+        </p>
+      }
       <tabs.Panel id="screens">
         match screens.current {
           :wall => <WallScreen/>
@@ -94,6 +100,7 @@ view Masthead() {
       >
         <Icon name={icons.redo_2}/>
       </button>
+      <FileMenu/>
     </div>
   </header>
 }

@@ -1,14 +1,19 @@
 // The project that's open, which is kept in the browser, and its history.
 import storage
 import extra/undo
-import ./rules/project { Project }
+import ./rules/project { Project, read_project }
 import ./rules/sample
 import ./rules/schedule { schedule_for }
 
 var history = undo.History<Project>.new(max_steps: 200)
 
 // Undo would erase what another tab has done, so the history ends there.
-live saved = storage.slot("project", sample.sanctuary(), on.outside_change: @history.clear())
+live saved = storage.slot(
+  "project",
+  sample.sanctuary(),
+  from_text: read_project,
+  on.outside_change: @history.clear(),
+)
 
 // What a drag would make of the project. It shows everywhere, but isn't saved.
 var preview: Project? = none
@@ -17,6 +22,7 @@ pub live settled = @saved.value
 pub live project = @preview else @settled
 pub live schedule = schedule_for(@project)
 
+pub live is_unreadable = @saved.is_unreadable
 pub live can_undo = @history.can_undo()
 pub live can_redo = @history.can_redo()
 

@@ -43,16 +43,17 @@ view Scene(scene: Item, faces: List<Item>) {
 }
 
 view Figure(face: Item, scene: Item) {
+  dress = face.id.floor_mod(6)
   room_below = (face.area.middle_y() - scene.area.bottom) * 50 / face.area.height()
 
   <AtFace face={face.area}>
     match scene.motif {
-      :angels => <Wings outer={pigment(face.id % 2 * 3)} inner={:white}/>
+      :angels => <Wings outer={pigment(dress % 2 * 3)} inner={:white}/>
       :rider => <Rider/>
       :saints => <Robe
         hem={room_below.clamp(80, 300)}
-        cloak={pigment((face.id + 1) % 2)}
-        tunic={pigment(3 + face.id % 3)}
+        cloak={pigment((dress + 1) % 2)}
+        tunic={pigment(3 + dress % 3)}
       />
       else => {}
     }

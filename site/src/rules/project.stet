@@ -29,3 +29,10 @@ pub fn Project.replace_tower(edit self, tower: Tower) {
 }
 
 pub fn Project.remove_tower(edit self, id: Int) { @towers.retain(tower => tower.id != id) }
+
+// Reads a project that may have been edited by hand. The types check all but the towers' ids.
+pub fn read_project(text: Str) -> Project? {
+  project = try json.try_decode<Project>(text)
+  if Set.of(project.towers.map(tower => tower.id)).size < project.towers.size { return none }
+  project
+}

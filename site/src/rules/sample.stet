@@ -19,9 +19,7 @@ fn small_kit() -> Kit {
   kit
 }
 
-pub fn blank() -> Project {
-  Project { title: "A new wall", wall: Wall(800, 600), kit: small_kit() }
-}
+pub fn blank_wall() -> Wall { Wall(800, 600) }
 
 fn draw(
   edit wall: Wall,

@@ -50,14 +50,13 @@ pub view SheetScreen() {
 
 view StageCard(stage: Int) {
   (schedule, wall) = (document.schedule, document.project.wall)
-  setup = schedule.setups.get(stage)
 
   <section class="stage">
     <Thumbnail wall={wall} schedule={schedule} stage={stage}/>
     <div>
       <h3>{stage_name(schedule, stage)}</h3>
       <p>{change_before(schedule, stage)}</p>
-      if setup is some(standing) {
+      if schedule.setups.get(stage) is some(standing) {
         <dl>
           for each in instructions(standing, wall) { <dt>{each.subject}</dt><dd>{each.detail}</dd> }
         </dl>

@@ -70,3 +70,12 @@ test "Delete erases what's selected, even in the middle of a drag, but not from 
   tab.pointer_up()
   expect saved_in(tab).wall.items.map(item => item.name) == ["Scene 1", "Face 2", "Off limits 4"]
 }
+
+test "a drag that begins while a name is half typed keeps both" {
+  tab = open_wall()
+  tab.click("Scene 3")
+  tab.type("Name", "Nativity")
+  drag(tab, (600, 400), (700, 400))
+  moved = saved_in(tab).wall.items[2]
+  expect (moved.name, moved.area) == ("Nativity", rect(650, 350, 750, 450))
+}
