@@ -13,7 +13,8 @@ import ../rules/rect { Rect }
 import ../rules/schedule { FaceWork }
 import ../rules/setup { Setup }
 import ../rules/shading { plan_shading, stage_shading }
-import ../words { explain, metres }
+import ../words { change_before, explain, metres }
+import ./playback { MuralSoFar, PlayButton }
 import ./pointer
 
 live wall = document.project.wall
@@ -36,9 +37,10 @@ pub view PlanBoard() {
 
   <div class="toolbar">
     <Key shades={@layers.map(layer => layer.shade)}/>
-    <label class="end">
-      <input type="checkbox" role="switch" checked={edit @is_shaded}/>"Shading"
-    </label>
+    <div class="row end">
+      <label><input type="checkbox" role="switch" checked={edit @is_shaded}/>"Shading"</label>
+      <PlayButton/>
+    </div>
   </div>
   <Board
     wall={@wall}
@@ -56,10 +58,15 @@ pub view PlanBoard() {
     view caption() {
       <span class.danger={pointer.fault is not none}>{hint()}</span>
     }
-    <g class="painting" class.faded={@is_shaded}><Mural wall={@wall}/></g>
-    <Furnishings wall={@wall}/>
-    if @is_shaded { <Shading layers={@layers}/> }
-    <FaceMarks/>
+    if playback.is_playing and focus.stage is some(stage) {
+      <MuralSoFar stage={stage}/>
+      <Furnishings wall={@wall}/>
+    } else {
+      <g class="painting" class.faded={@is_shaded}><Mural wall={@wall}/></g>
+      <Furnishings wall={@wall}/>
+      if @is_shaded { <Shading layers={@layers}/> }
+      <FaceMarks/>
+    }
     if focus.stage is some(stage) { <AtWork stage={stage}/> }
     if focus.setup is some(setup) {
       <Scaffold setup={setup} wall={@wall} slides={pointer.wish is none}/>
@@ -69,6 +76,10 @@ pub view PlanBoard() {
 }
 
 fn hint() -> Text {
+  if playback.is_playing and focus.stage is some(stage) {
+    return change_before(document.schedule, stage)
+  }
+
   if pointer.fault is some(fault) { return explain(fault) }
   if pointer.wish is some(tower) { return "Left leg at {metres(tower.left)}" }
   if @pointed_pose is some(pose) { return "{pose.grade.label}, {metres(pose.brush.y)} up" }
@@ -90,7 +101,9 @@ view AtWork(stage: Int) {
 
   pose = @pointed_pose else @resting else return
 
-  <PainterFigure painter={document.project.painter} feet={pose.feet} brush={pose.brush}/>
+  <g class="arrives" key={stage}>
+    <PainterFigure painter={document.project.painter} feet={pose.feet} brush={pose.brush}/>
+  </g>
 }
 
 // It outlines a tower that's dragged to where it can't stand, or the rung that a click would use.

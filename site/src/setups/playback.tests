@@ -1,0 +1,30 @@
+import test_tabs { BrowserTab, css, wait }
+import ../helpers { open_with, small_church }
+
+with test_tabs
+
+fn chosen(tab: BrowserTab) -> List<Text> { tab.texts(css(".filmstrip [aria-pressed=true]")) }
+fn colored(tab: BrowserTab) -> Text { tab.attribute(css("#painted-now path"), "d") else "" }
+
+test "each stage colors what it paints, and then the whole plan shows" {
+  tab = open_with(small_church())
+  tab.click("Floor")
+  tab.click("Watch it painted")
+  expect chosen(tab) == ["Setup 1"]
+  expect colored(tab) == "M120 -468H320V-380H120ZM120 -380H320V-300H120ZM120 -500H320V-468H120Z"
+
+  wait(2s)
+  expect chosen(tab) == ["Setup 2"] and colored(tab).contains("M550 -368H650V-350H550Z")
+  wait(4s)
+  expect chosen(tab) == ["Whole plan"] and tab.is_visible("Watch it painted")
+}
+
+test "it stops when the painter does something else" {
+  control = each("Stop", "Floor", "Move right", "Parts")
+  tab = open_with(small_church())
+  tab.click("Watch it painted")
+  tab.click(control)
+  wait(10s)
+  tab.click("Setups")
+  expect chosen(tab) == [if control == "Floor" { "Floor" } else { "Setup 1" }]
+}
