@@ -29,6 +29,11 @@ main > :global([role="tabpanel"]) { margin: 0; padding: 0 }
   main { padding: 0.75rem }
 }
 
+@media (width < 30rem) {
+  .name img { display: none }
+  .actions { gap: 0 }
+}
+
 @media print {
   .masthead { display: none }
 }

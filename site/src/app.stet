@@ -3,6 +3,7 @@ import widgets/shortcuts
 import widgets/tabs
 import widgets/toasts
 import widgets/tooltips
+import ./about { About, AboutButton }
 import ./document
 import ./drawing/shades { Textures }
 import ./file_menu { FileMenu }
@@ -58,6 +59,7 @@ view Page() {
         }
       </tabs.Panel>
     </main>
+    <About/>
     <Textures/>
     <toasts.ToastList/>
     <tooltips.Tooltips/>
@@ -100,6 +102,7 @@ view Masthead() {
       >
         <Icon name={icons.redo_2}/>
       </button>
+      <AboutButton/>
       <FileMenu/>
     </div>
   </header>

@@ -5,6 +5,7 @@ import json
 import uploads
 import widgets/menus
 import widgets/toasts
+import ./about
 import ./document
 import ./focus
 import ./rules/project { Project, read_project }
@@ -17,7 +18,7 @@ fn open(project: Project, screen: Screen, news: Str) {
   editor.select(none)
   focus.show_whole_plan()
   screens.go_to(screen)
-  toasts.show(if document.can_undo { "{news} Undo brings back the last one." } else { news })
+  toasts.show(if document.can_undo { "{news} Undo brings your plan back." } else { news })
 }
 
 // The same parts and the same painter are likely to serve for the next wall.
@@ -61,5 +62,6 @@ pub view FileMenu() {
       "Open the sample church"
     </menus.MenuItem>
     <menus.MenuItem on.click={save_file()}>"Save as a file"</menus.MenuItem>
+    <menus.MenuItem class="narrow-only" on.click={about.show()}>"How it works"</menus.MenuItem>
   </menus.Menu>
 }

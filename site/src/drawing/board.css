@@ -6,4 +6,4 @@
 #board { display: block; width: 100% }
 
 /* The caption shares the bottom of the board with the zoom buttons. */
-.board > .caption { display: flex; align-items: center; width: auto; min-height: 2.6rem; margin: 0; padding: 0 7.5rem 0.3rem 0.9rem; color: var(--faint-ink); font-size: 0.85rem; line-height: 1.25 }
+.board > .caption { display: flex; align-items: center; width: auto; min-height: 2.6rem; margin: 0; padding: 0 7.5rem 0.3rem 0.9rem; color: var(--faint-ink); font-size: 0.85rem; line-height: 1.25; overflow-wrap: anywhere }

@@ -10,3 +10,7 @@
 
 .forbidden { fill: #b92d1e }
 .forbidden path { stroke: #fbf4e2; stroke-width: 3px; vector-effect: non-scaling-stroke }
+
+@media screen and (width < 36rem) {
+  .scales text { font-size: 1.7em }
+}

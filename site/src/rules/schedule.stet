@@ -101,8 +101,8 @@ fn erect_all(project: Project) -> (List<Setup>, List<SetAside>) {
   (standing, set_aside)
 }
 
-// The highest work comes first, so that no paint drips on what's finished. Setups of one height go
-// across the wall, and those of the next height come back, which keeps the moves short.
+// The setup with the highest platform comes first. Setups of one height go across the wall, and
+// those of the next height come back, which keeps the moves short.
 fn top_down(setups: [Setup]) -> List<Setup> {
   claim is_permutation(result, setups)
   claim every i in 1..result.size { result[i - 1].top_level() >= result[i].top_level() }

@@ -1,4 +1,6 @@
-.tools { flex-wrap: wrap }
+@media (width < 36rem) {
+  .tools { display: grid; grid-template-columns: repeat(3, 1fr); width: 100% }
+}
 
 /* A finger scrolls the page, unless there's something for it to draw or drag. */
 .draws { cursor: crosshair; touch-action: none }
