@@ -1,9 +1,11 @@
 // Proposes towers for a wall. It only proposes: `schedule_for` judges what it comes up with, just
 // as it does a tower that's placed by hand.
+import ./coverage { Place }
 import ./footings { Footing, footings }
 import ./goal { Strategy, strategies }
 import ./job { Job, whole_job }
 import ./project { Project }
+import ./reach { on_platform }
 import ./rect { union }
 import ./schedule { schedule_for }
 import ./search { best_setup_for, most_comfortable }
@@ -77,7 +79,32 @@ fn propose(project: Project) -> List<Tower> {
 pub fn with_gaps_filled(project: Project) -> Project {
   var planned = project
   for tower in propose(project) { planned.add_tower(tower) }
+  drop_idle_platforms(edit planned, project.towers.size)
   planned
+}
+
+// A platform is idle if all that it reaches is painted more easily from somewhere else.
+fn drop_idle_platforms(edit project: Project, first_new: Int) {
+  schedule = schedule_for(project)
+  busy = Set.of(
+    schedule.shares().map(share => share.place) + schedule.faces.filter_map(work => work.place)
+  )
+  for tower in copy project.towers[first_new..] {
+    stage = schedule.stage_of(tower.id) else panic("a proposed tower can be built")
+    var lighter = copy tower
+    for i, edit bay in lighter.bays {
+      bay.rungs.retain(rung => busy.has(Place {
+        stage,
+        stance: on_platform(schedule.setups[stage], i, rung),
+      }))
+    }
+
+    if lighter.platform_count() == 0 {
+      project.remove_tower(tower.id)
+    } else {
+      project.replace_tower(lighter)
+    }
+  }
 }
 
 pub fn planned_afresh(project: Project) -> Project {

@@ -1,6 +1,6 @@
 import ./helpers { kit_with, long_bay, project_with, rect, wall_with }
 import ./kit { Count, Part }
-import ./reach { Stance, platforms_of }
+import ./reach as reaches { Painter, Stance, platforms_of }
 import ./rect as rects { Rect }
 import ./setup as setups { try_erect }
 import ./sample
@@ -20,6 +20,16 @@ test "with one platform, that scene takes two" {
   wall = wall_with(1000, 800, [(:scene, rect(400, 300, 630, 700))])
   schedule = planned(project_with(wall, kit_with([(:long_platform, 1), (:short_platform, 0)])))
   expect schedule.is_complete() and schedule.setups.size == 2
+}
+
+test "a platform that nothing would be painted from is left out" {
+  wall = wall_with(350, 1200, [(:scene, rect(80, 500, 280, 700))])
+  project = Project {
+    ..project_with(wall, kit_with([(:tall_frame, 6), (:short_frame, 2)])),
+    painter: Painter { height: 170 },
+  }
+
+  expect planned(project).setups.map(setup => setup.tower.bays[0].rungs) == [[10]]
 }
 
 test "nothing is proposed for what the floor reaches, or with no parts" {
