@@ -1,10 +1,11 @@
 // Everything that keeps the plan from being complete.
 import icons { Icon }
 import ./document
+import ./rules/coverage { near_miss }
 import ./rules/reach { Painter }
 import ./rules/schedule { Schedule }
 import ./rules/wall { Item }
-import ./words { metres, square_metres }
+import ./words { metres, square_metres, stage_list }
 
 data Shortfall { key item_id: Int, subject: Text, trouble: Text }
 
@@ -40,7 +41,7 @@ fn shortfalls_of(schedule: Schedule, painter: Painter) -> List<Shortfall> {
     Shortfall {
       item_id: work.face.id,
       subject: work.face.title(),
-      trouble: why_unserved(work.face, painter),
+      trouble: why_unserved(work.face, schedule, painter),
     }
   })
 
@@ -51,10 +52,16 @@ fn shortfalls_of(schedule: Schedule, painter: Painter) -> List<Shortfall> {
   })
 }
 
-fn why_unserved(face: Item, painter: Painter) -> Text {
+fn why_unserved(face: Item, schedule: Schedule, painter: Painter) -> Text {
   band = painter.stretches_above() - painter.stoops_below()
   if face.area.height() > band {
     return "is too tall for fine work from one platform, which allows {metres(band)}."
+  }
+
+  if near_miss(face.area, schedule.places, painter) is some(miss) {
+    way = if miss.rise > 0 { "low" } else { "high" }
+    from = stage_list(schedule, [miss.place.stage]).lower_ascii()
+    return "is {miss.rise.abs()} cm too {way} for fine work from {from}."
   }
 
   "is fine work, and no one platform has it within comfortable reach."

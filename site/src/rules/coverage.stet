@@ -130,6 +130,29 @@ pub fn place_for_face(face: Rect, places: [Place], painter: Painter) -> Place? {
   places.first_where(place => place.stance.comfort(painter).encloses(face))
 }
 
+// How far a face would have to rise, or fall if that's negative, to be comfortable from a place.
+pub data NearMiss { place: Place, rise: Int }
+
+// The place that comes nearest to serving a face, if any is within a hand's breadth or two.
+pub fn near_miss(face: Rect, places: [Place], painter: Painter) -> NearMiss? {
+  misses = places.filter_map(place => {
+    comfort = place.stance.comfort(painter)
+    rise = if face.bottom < comfort.bottom {
+      comfort.bottom - face.bottom
+    } else {
+      comfort.top - face.top
+    }
+
+    if rise.abs() <= 20 and comfort.encloses(face.shifted(0, rise)) {
+      NearMiss { place, rise }
+    } else {
+      none
+    }
+  })
+
+  misses.min_by(miss => miss.rise.abs())
+}
+
 pub spec fn is_all_comfortable(face: Rect, stance: Stance, painter: Painter) -> Bool {
   every x: Int, y: Int {
     if face.has(x, y) { grade_at(painter, stance, x, y) == Grade.comfortable }

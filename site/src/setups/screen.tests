@@ -89,11 +89,17 @@ test "a face without a platform is named, with the reason" {
   church.wall.remove(3)
   expect church.wall.put(Item { id: 5, kind: :face, name: "Low", area: rect(150, 370, 180, 400) })
   expect church.wall.put(Item { id: 6, kind: :face, name: "Huge", area: rect(250, 380, 320, 469) })
+  expect church.wall.put(Item { id: 7, kind: :face, name: "High", area: rect(150, 440, 180, 471) })
+  expect church.wall.put(Item { id: 8, kind: :face, name: "Far", area: rect(20, 400, 50, 440) })
   tab = open_with(church)
+  expect shortfalls(tab).size == 2
+  tab.click("Show 2 more")
   expect shortfalls(tab) == [
-    "Low is fine work, and no one platform has it within comfortable reach.",
+    "Low is 10 cm too low for fine work from setup 1.",
     "Huge is too tall for fine work from one platform, which allows 0.88 m.",
+    "High is 3 cm too high for fine work from setup 1.",
+    "Far is fine work, and no one platform has it within comfortable reach.",
   ]
 
-  expect tab.texts(css("#board .face-mark")) == ["✓", "!", "!"]
+  expect tab.texts(css("#board .face-mark")) == ["✓", "!", "!", "!", "!"]
 }
