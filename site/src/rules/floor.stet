@@ -30,8 +30,20 @@ fn is_free(wall: Wall, left: Int, right: Int) -> Bool {
   not wall.items.any(item => item.kind is :fixture | :off_limits and item.is_over(left, right))
 }
 
+spec fn is_allowed(tread: Tread, wall: Wall) -> Bool {
+  every item in wall.items {
+    if item.kind == :off_limits {
+      every x: Int {
+        not (tread.left <= x < tread.right and item.area.left <= x < item.area.right)
+      }
+    }
+  }
+}
+
 // The stretches that the painter may stand on, from left to right.
 pub fn treads(wall: Wall) -> List<Tread> {
+  claim every tread in result { is_allowed(tread, wall) }
+
   var edges: List<Int> = [0, wall.width]
   for item in wall.items {
     if item.kind.is_on_floor { edges.extend([item.area.left, item.area.right]) }
@@ -41,6 +53,8 @@ pub fn treads(wall: Wall) -> List<Tread> {
 
   var found = List<Tread>()
   for i in 1..edges.size {
+    invariant every tread in found { is_allowed(tread, wall) }
+
     (left, right) = (edges[i - 1], edges[i])
     if left == right or not is_free(wall, left, right) { continue }
 

@@ -4,13 +4,13 @@ import ./coverage {
   Coverage, Place, Share, accounts_for, is_all_comfortable, place_for_face, share_out,
 }
 import ./floor
+import ./kit { Part }
 import ./project { Project }
-import ./reach { Grade, Painter, Stance, is_platform_of, on_platform, on_tread, platforms_of }
-import ./rect { Rect, area_of, union }
+import ./reach { Grade, Painter, is_platform_of, on_platform, on_tread, platforms_of }
+import ./rect { Rect, area_of, covers, union }
 import ./setup { Fault, Setup, erect, is_within_kit, keeps_off_forbidden_floor }
 import ./tower { Tower }
 import ./wall { Item, Wall }
-import ./kit { Part }
 
 // A tower that a later change to the wall or the kit has ruled out. It counts for nothing.
 pub data SetAside { tower: Tower, fault: Fault }
@@ -28,12 +28,13 @@ pub type Schedule {
 }
 
 // The places are the setups' platforms, all of them, and otherwise only the floor.
-spec fn are_places_of(places: [Place], setups: [Setup]) -> Bool {
+spec fn are_places_of(places: [Place], setups: [Setup], wall: Wall) -> Bool {
   (every place in places {
     if 0 <= place.stage < setups.size {
       is_platform_of(setups[place.stage], place.stance)
     } else {
-      place.stage == setups.size and place.stance.pole_top is none
+      place.stage == setups.size
+        and any tread in floor.treads(wall) { place.stance == on_tread(tread) }
     }
   })
     and every stage, setup in setups {
@@ -53,7 +54,7 @@ pub fn schedule_for(project: Project) -> Schedule {
   }
 
   claim result.setups.size + result.set_aside.size == project.towers.size
-  claim are_places_of(result.places, result.setups)
+  claim are_places_of(result.places, result.setups, wall)
   claim result.scenes.map(work => work.scene) == wall.all(:scene)
   claim every work in result.scenes {
     accounts_for(work.coverage, work.scene.area, result.places, painter)
@@ -116,11 +117,19 @@ fn top_down(setups: [Setup]) -> List<Setup> {
   across.sorted_by(setup => -setup.top_level())
 }
 
-pub fn places_of(setups: [Setup], wall: Wall) -> List<Place> {
-  claim are_places_of(result, setups)
+fn places_of(setups: [Setup], wall: Wall) -> List<Place> {
+  claim are_places_of(result, setups, wall)
 
   var places = List<Place>()
   for stage, setup in setups {
+    invariant every place in places {
+      0 <= place.stage < stage and is_platform_of(setups[place.stage], place.stance)
+    }
+
+    invariant every done in 0..stage {
+      every stance in platforms_of(setups[done]) { places.has(Place { stage: done, stance }) }
+    }
+
     places.append(platforms_of(setup).map(stance => Place { stage, stance }))
   }
 
@@ -148,10 +157,6 @@ pub fn Schedule.most_needed(self, part: Part) -> Int {
   @setups.map(setup => setup.needs(part)).max() else 0
 }
 
-pub fn Schedule.stances_at(self, stage: Int) -> List<Stance> {
-  @places.filter(place => place.stage == stage).map(place => place.stance)
-}
-
 pub fn Schedule.shares(self) -> List<Share> { @scenes.flat_map(work => work.coverage.shares) }
 pub fn Schedule.missed(self) -> List<Rect> { @scenes.flat_map(work => work.coverage.missed) }
 
@@ -168,6 +173,12 @@ pub fn Schedule.area_at(self, grade: Grade) -> Int {
 }
 
 pub fn Schedule.unreachable_scenes(self) -> List<SceneWork> {
+  claim every work in @scenes {
+    every x: Int, y: Int {
+      if covers(work.coverage.missed, x, y) { result.has(work) }
+    }
+  }
+
   @scenes.filter(work => not work.coverage.missed.is_empty())
 }
 

@@ -161,6 +161,15 @@ pub fn erect(tower: Tower, wall: Wall, kit: Kit) -> Setup fails Fault {
     is_within_kit(result, kit) and keeps_off_forbidden_floor(tower, wall)
   }
 
+  // Whatever the footprint is taken to be, no leg comes down on forbidden floor.
+  claim if succeeds {
+    every leg in 0..tower.leg_count() {
+      every item in wall.items {
+        item.kind != :off_limits or not item.area.left <= tower.leg_x(leg) <= item.area.right
+      }
+    }
+  }
+
   // The parts list can't be kept short by leaving a platform without frames to hold its guardrail.
   claim if succeeds {
     every bay in tower.bays {
