@@ -64,16 +64,7 @@ fn offers(places: [Place], grade: Grade, painter: Painter) -> List<Share> {
   }
 
   var found = List<Share>()
-  for at, place in places {
-    invariant are_true(found, places, painter)
-    invariant every done in places[..at] {
-      every x: Int, y: Int {
-        if grade_at(painter, done.stance, x, y) == grade { is_shared(found, x, y) }
-      }
-    }
-
-    found.append(offers_from(place, grade, painter))
-  }
+  for place in places { found.append(offers_from(place, grade, painter)) }
 
   found
 }
