@@ -70,7 +70,7 @@ fn why_nothing_was_added(request: Request) -> Text {
 pub view Proposals() {
   <div class="proposals">
     <button class="primary" aria-busy={ask.running} on.click={ask(:afresh)}>
-      <Icon name={icons.sparkles}/>"Propose setups"
+      if ask.running { "Working it out…" } else { <Icon name={icons.sparkles}/>"Propose setups" }
     </button>
     <menus.Menu disabled={ask.running}>
       view label() { "Improve" <Icon name={icons.chevron_down}/> }

@@ -33,13 +33,19 @@ fn load(footing: Footing, first: Rated, others: [Rated], project: Project) -> Ca
 
 // The setup that meets the goal, and gets the most else done.
 pub fn best_setup_for(goal: Goal, job: Job, options: [Footing], project: Project) -> Setup? {
+  platform_count = project.kit.available(:long_platform) + project.kit.available(:short_platform)
   var best: Setup? = none, best_worth = 0
   for footing in options {
     if not footing.window.meets(goal.area()) { continue }
+    if not footing.slots.any(slot => goal.is_met_from(slot.stance, job.painter)) { continue }
     nearby = job.near(footing.window)
+    if nearby.size() <= best_worth { continue }
+
     rated = rate(footing, nearby)
+    most_from_others = rated[..min(rated.size, platform_count - 1)].sum(each => each.worth)
     for first in rated {
       if not goal.is_met_from(first.slot.stance, job.painter) { continue }
+      if first.worth + most_from_others <= best_worth { break }
 
       // A higher platform would need longer poles, which might hide the point.
       others = rated.filter(other => goal is :face(_) or other.slot.rung <= first.slot.rung)
