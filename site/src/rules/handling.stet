@@ -5,16 +5,20 @@ import ./reach { Grade, Painter }
 import ./rect { Point, Rect }
 import ./schedule { Schedule }
 import ./setup { Setup }
-import ./tower { Rung, Tower, position_near, position_step }
+import ./tower { Rung, Tower, max_rung, position_near, position_step }
 
 // A rung in a bay, where there may or may not be a platform.
 pub data Spot { bay: Int, rung: Rung }
+
+fn rung_near(setup: Setup, height: Int) -> Int {
+  (height - setup.base + rung_spacing / 2).floor_div(rung_spacing)
+}
 
 // The nearest spot to a point. Those above the frames count too, since more can be stacked.
 pub fn spot_at(setup: Setup, point: Point) -> Spot? {
   bay = try setup.tower.legs().find_last_where(x => x <= point.x)
   if bay == setup.tower.bays.size { return none }
-  Spot { bay, rung: try Rung.of((point.y - setup.base + rung_spacing / 2).floor_div(rung_spacing)) }
+  Spot { bay, rung: try Rung.of(rung_near(setup, point.y)) }
 }
 
 pub fn Spot.has_platform(self, tower: Tower) -> Bool { tower.bays[@bay].rungs.has(@rung) }
@@ -39,12 +43,8 @@ pub fn dragged(setup: Setup, from: Point, to: Point, wall_width: Int) -> Tower {
   tower = setup.tower
   (across, up) = (to.x - from.x, to.y - from.y)
   if spot_at(setup, from) is some(held) and held.has_platform(tower) and up.abs() > across.abs() {
-    target = spot_at(setup, Point { x: from.x, y: setup.level_of(held.rung) + up })
-    return tower.with_platform_moved(
-      held.bay,
-      held.rung,
-      target?.rung else if up < 0 { 1 } else { held.rung },
-    )
+    rung = rung_near(setup, setup.level_of(held.rung) + up).clamp(1, max_rung)
+    return tower.with_platform_moved(held.bay, held.rung, rung)
   }
 
   last = (wall_width - foot_margin - (tower.right() - tower.left)) / position_step * position_step
