@@ -1,4 +1,4 @@
-import test_tabs { css, open_tab }
+import test_tabs { css, open_tab, role }
 import ../helpers { open_with, saved_in, shortfalls, small_church, totals }
 
 with test_tabs
@@ -83,4 +83,13 @@ test "a change in another tab shows here, and can't be undone from here" {
   other.click("One short frame more")
   expect (tab.value("Tall frames"), tab.value("Short frames")) == ("7", "3")
   expect tab.is_disabled("Undo")
+}
+
+test "work goes on when the browser's storage is full" {
+  tab = open_with(small_church())
+  tab.set_storage_full(true)
+  tab.click("Parts")
+  tab.click("One tall frame more")
+  expect tab.value("Tall frames") == "7" and saved_in(tab) == small_church()
+  expect tab.has_text(role(:alert), "save")
 }

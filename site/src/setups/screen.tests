@@ -1,7 +1,7 @@
 import test_tabs { css }
 import ../helpers { open_with, shade, shortfalls, small_church, totals }
 import ../rules/helpers as rules { long_bay, rect }
-import ../rules/tower { Tower }
+import ../rules/tower { Bay, Tower }
 import ../rules/wall { Item }
 
 with test_tabs
@@ -102,4 +102,46 @@ test "a face without a platform is named, with the reason" {
   ]
 
   expect tab.texts(css("#board .face-mark")) == ["✓", "!", "!", "!", "!"]
+}
+
+test "a move to the left, and a change of bays, are each named" {
+  var church = small_church()
+  church.replace_tower(Tower { ..long_bay(30, [4]), id: 1 })
+  church.add_tower(Tower { left: 30, bays: [Bay { span: :short, rungs: [2] }] })
+  tab = open_with(church)
+  tab.click("Setup 2")
+  expect tab.is_visible("Move the tower 0.7 m to the left.")
+  tab.click("Setup 3")
+  expect tab.is_visible("Keep the left leg where it is, and change the bays.")
+  expect totals(tab)[..2] == ["3", "2"]
+}
+
+test "work that's done from the floor is listed and marked as such" {
+  var church = small_church()
+  expect church.wall.put(Item { id: 5, kind: :scene, name: "Tall", area: rect(600, 100, 700, 300) })
+  expect church.wall.put(Item { id: 6, kind: :face, name: "Monk", area: rect(620, 110, 650, 150) })
+  tab = open_with(church)
+  tab.click("Whole plan")
+  expect tab.texts(css(".scenes dd")) == ["Setup 1", "Setup 2", "Setup 2 and the floor"]
+  expect tab.texts(css(".faces dd")) == ["Setup 1, platform at 3.0 m", "The floor"]
+  expect tab.texts(css("#board .face-mark")) == ["1", "F"]
+}
+
+test "legs are drawn where they stand, with a jack down to the floor and the painter on his platform" {
+  var church = small_church()
+  expect church.wall.put(Item { id: 5, kind: :step, name: "Step", area: rect(0, 0, 200, 30) })
+  tab = open_with(church)
+  drawn = [
+    ".jack[x='-2'][y='-30'][height='0']", ".jack[x='248'][y='-30'][height='30']",
+    ".frame[x='246'][y='-430'][height='200']",
+  ]
+  expect drawn.map(part => tab.count(css("#board {part}"))) == [1, 1, 1]
+  expect tab.attribute(css("#board .painter"), "transform")?.starts_with("translate(170 -330)")
+    == true
+}
+
+test "each small picture colors what its own setup paints" {
+  tab = open_with(small_church())
+  expect tab.attribute(css(".filmstrip button:nth-of-type(3) .painted"), "d")
+    == "M550 -368H650V-350H550ZM550 -400H650V-368H550Z"
 }
