@@ -40,6 +40,7 @@ test "a damaged file changes nothing" {
     (`"id":2,"left"`, `"id":1,"left"`),
     (`"width":1000`, `"width":300`),
     ("[6]", "[99]"),
+    (`"left":100`, `"left":95`),
   )
   tab = open_with(small_church())
   tab.add_file("plan.json", "application/json", json.encode(small_church()).replace(from, to).bytes)
@@ -56,6 +57,24 @@ test "a file can't bring in a setup that breaks the rules" {
   tab.type(css("input[type=file]"), "plan.json")
   wait(1s)
   expect totals(tab)[0] == "1" and tab.is_visible("1 setup set aside")
+}
+
+// This is as the page saved it while a tower could be at any centimetre.
+const earlier_plan = `{"title":"Old","wall":{"width":800,"height":600,"items":[]},"kit":{"counts":[["tall_frame",4],["jack",4],["long_brace",2],["long_platform",1],["long_rail",1]]},"painter":{"height":170},"towers":[{"id":1,"left":95,"bays":[{"span":"long","rungs":[6]}]},{"id":2,"left":400,"bays":[{"span":"long","rungs":[2]}]}]}`
+
+test "an earlier plan's tower that's between two positions opens at the nearer one" {
+  is_from_file = each(true, false)
+  tab = open_blank_tab()
+  if not is_from_file { tab.store(:local, "project", earlier_plan) }
+  tab.visit("/")
+  if is_from_file {
+    tab.add_file("plan.json", "application/json", earlier_plan.bytes)
+    tab.type(css("input[type=file]"), "plan.json")
+    wait(1s)
+  }
+
+  tab.click("Sheet")
+  expect tab.texts(css(".stage dd:first-of-type")) == ["1.0 m, 3.5 m", "4.0 m, 6.5 m"]
 }
 
 test "the page says so if what it saved can't be read" {

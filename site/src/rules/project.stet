@@ -5,13 +5,15 @@ import ./reach { Painter }
 import ./tower { Tower }
 import ./wall { Wall }
 
-pub data Project is Json {
+pub data Project {
   title: Text,
   wall: Wall,
   kit: Kit,
   painter: Painter = Painter {},
   towers: List<Tower> = [],
 }
+
+pub Project is Json { is_saved = true }
 
 pub fn Project.tower(self, id: Int) -> Tower? { @towers.first_where(tower => tower.id == id) }
 

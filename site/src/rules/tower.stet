@@ -21,7 +21,7 @@ Span is Json
 pub const max_rung = 24
 
 pub type Rung = Int where 1 <= it <= max_rung
-pub type Position = Int where 0 <= it <= 2000
+pub type Position = Int where 0 <= it <= 2000 and it % position_step == 0
 
 pub fn all_rungs() -> List<Rung> { List.filled_by(max_rung, i => Rung(i + 1)) }
 
@@ -30,7 +30,22 @@ pub data Bay is Json { span: Span, rungs: List<Rung> = [] }
 pub type Bays = List<Bay> where 1 <= it.size <= max_bays
 
 // A leg is a stack of frames, seen edge on. There's one at each end of each bay.
-pub data Tower is Json { key id: Int = 0, left: Position, bays: Bays }
+pub data Tower { key id: Int = 0, left: Position, bays: Bays }
+
+pub Tower is Json {
+  version = 2
+
+  fn upgrade(take old: TowerV1) -> Tower {
+    Tower { id: old.id, left: position_near(old.left), bays: old.bays }
+  }
+}
+
+// A tower could once be saved at any centimetre. It now goes to the nearest position, as it would
+// if that were typed, so that the rest of its plan isn't lost.
+type AnyCentimetre = Int where 0 <= it <= 2000
+data TowerV1 { key id: Int = 0, left: AnyCentimetre, bays: Bays }
+
+pub TowerV1 is Json
 
 pub fn Tower.leg_count(self) -> Int { @bays.size + 1 }
 
@@ -113,5 +128,7 @@ pub fn Tower.without_bay(self, bay: Int) -> Tower {
 
 // The nearest place to `x` at which a tower may be put.
 pub fn position_near(x: Int) -> Position {
+  claim if 0 <= x <= 2000 { -5 < result - x <= 5 }
+
   (x + position_step / 2).clamp(0, 2000) / position_step * position_step
 }
