@@ -118,7 +118,29 @@ pub fn place_for_face(face: Rect, places: [Place], painter: Painter) -> Place? {
     every place in places { not place.stance.comfort(painter).encloses(face) }
   }
 
-  places.first_where(place => place.stance.comfort(painter).encloses(face))
+  claim if result is none and not face.is_empty() {
+    every place in places { not is_all_comfortable(face, place.stance, painter) }
+  }
+
+  places.first_where(place => serves(place.stance, face, painter))
+}
+
+fn serves(stance: Stance, face: Rect, painter: Painter) -> Bool {
+  claim result == stance.comfort(painter).encloses(face)
+  claim if not face.is_empty() { result == is_all_comfortable(face, stance, painter) }
+
+  comfort = stance.comfort(painter)
+
+  // Two opposite corners settle it.
+  prove if is_all_comfortable(face, stance, painter) and not face.is_empty() {
+    comfort.encloses(face)
+  } by {
+    prove face.has(face.left, face.bottom) and face.has(face.right - 1, face.top - 1)
+    prove grade_at(painter, stance, face.left, face.bottom) == Grade.comfortable
+    prove grade_at(painter, stance, face.right - 1, face.top - 1) == Grade.comfortable
+  }
+
+  comfort.encloses(face)
 }
 
 // How far a face would have to rise, or fall if that's negative, to be comfortable from a place.

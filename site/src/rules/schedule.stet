@@ -3,10 +3,12 @@
 import ./coverage {
   Coverage, Place, Share, accounts_for, is_all_comfortable, place_for_face, share_out,
 }
-import ./floor
+import ./floor { Tread, can_stand_on }
 import ./kit { Part }
 import ./project { Project }
-import ./reach { Grade, Painter, is_platform_of, on_platform, on_tread, platforms_of }
+import ./reach {
+  Grade, Painter, Stance, can_reach, is_platform_of, on_platform, on_tread, platforms_of,
+}
 import ./rect { Rect, area_of, covers, union }
 import ./setup { Fault, Setup, erect, is_within_kit, keeps_off_forbidden_floor }
 import ./tower { Tower }
@@ -27,7 +29,7 @@ pub type Schedule {
   pub readonly faces: List<FaceWork>,
 }
 
-// The places are the setups' platforms, all of them, and otherwise only the floor.
+// The places are all of the setups' platforms and all of the floor's treads, and nothing else.
 spec fn are_places_of(places: [Place], setups: [Setup], wall: Wall) -> Bool {
   (every place in places {
     if 0 <= place.stage < setups.size {
@@ -39,6 +41,31 @@ spec fn are_places_of(places: [Place], setups: [Setup], wall: Wall) -> Bool {
   })
     and every stage, setup in setups {
       every stance in platforms_of(setup) { places.has(Place { stage, stance }) }
+    }
+    and every tread in floor.treads(wall) {
+      places.has(Place { stage: setups.size, stance: on_tread(tread) })
+    }
+}
+
+spec fn is_part_of(stretch: Tread, stance: Stance) -> Bool {
+  stance.pole_top is none
+    and stance.level == stretch.level
+    and stance.left <= stretch.left
+    and stretch.right <= stance.right
+}
+
+// This says which floor is among the places, without reference to how it was found.
+spec fn has_the_open_floor(places: [Place], floor_stage: Int, wall: Wall) -> Bool {
+  (every place in places {
+    if place.stage == floor_stage {
+      stance = place.stance
+      can_stand_on(wall, Tread { left: stance.left, right: stance.right, level: stance.level })
+    }
+  })
+    and every stretch: Tread {
+      if can_stand_on(wall, stretch) {
+        any place in places { is_part_of(stretch, place.stance) }
+      }
     }
 }
 
@@ -55,6 +82,7 @@ pub fn schedule_for(project: Project) -> Schedule {
 
   claim result.setups.size + result.set_aside.size == project.towers.size
   claim are_places_of(result.places, result.setups, wall)
+  claim has_the_open_floor(result.places, result.setups.size, wall)
   claim result.scenes.map(work => work.scene) == wall.all(:scene)
   claim every work in result.scenes {
     accounts_for(work.coverage, work.scene.area, result.places, painter)
@@ -67,6 +95,27 @@ pub fn schedule_for(project: Project) -> Schedule {
         result.places.has(place) and is_all_comfortable(work.face.area, place.stance, painter)
       none => every place in result.places {
         not place.stance.comfort(painter).encloses(work.face.area)
+          and not is_all_comfortable(work.face.area, place.stance, painter)
+      }
+    }
+  }
+
+  // The painter is never told that something is out of reach, or that a face has no place, when he
+  // could do it from the floor.
+  claim every stretch: Tread {
+    if can_stand_on(wall, stretch) {
+      every work in result.scenes {
+        every x: Int, y: Int {
+          not (covers(work.coverage.missed, x, y) and can_reach(painter, on_tread(stretch), x, y))
+        }
+      }
+    }
+  }
+
+  claim every stretch: Tread {
+    if can_stand_on(wall, stretch) {
+      every work in result.faces {
+        work.place is not none or not is_all_comfortable(work.face.area, on_tread(stretch), painter)
       }
     }
   }
@@ -79,6 +128,17 @@ pub fn schedule_for(project: Project) -> Schedule {
   faces = project.wall.items
     .filter(item => item.is_fine_face())
     .map(face => FaceWork { face, place: place_for_face(face.area, places, project.painter) })
+  prove every stretch: Tread {
+    every place in places {
+      every work in faces {
+        if is_part_of(stretch, place.stance)
+            and is_all_comfortable(work.face.area, on_tread(stretch), painter) {
+          is_all_comfortable(work.face.area, place.stance, painter)
+        }
+      }
+    }
+  }
+
   Schedule { setups, set_aside, places, scenes, faces }
 }
 
@@ -119,6 +179,7 @@ fn top_down(setups: [Setup]) -> List<Setup> {
 
 fn places_of(setups: [Setup], wall: Wall) -> List<Place> {
   claim are_places_of(result, setups, wall)
+  claim has_the_open_floor(result, setups.size, wall)
 
   var places = List<Place>()
   for stage, setup in setups {
