@@ -5,6 +5,7 @@ import ./coverage {
 }
 import ./floor { Tread, can_stand_on }
 import ./kit { Part }
+import ./pieces { count_in }
 import ./project { Project }
 import ./reach {
   Grade, Painter, Stance, can_reach, is_platform_of, on_platform, on_tread, platforms_of,
@@ -215,6 +216,13 @@ pub fn Schedule.move_count(self) -> Int {
 
 // The most that any one setup uses, which is how many have to be borrowed.
 pub fn Schedule.most_needed(self, part: Part) -> Int {
+  claim every setup in @setups { count_in(setup, part) <= result }
+  claim if @setups.is_empty() {
+    result == 0
+  } else {
+    any setup in @setups { count_in(setup, part) == result }
+  }
+
   @setups.map(setup => setup.needs(part)).max() else 0
 }
 

@@ -4,6 +4,7 @@ import ./kit {
   Kit, Part, foot_margin, jack_travel, rail_height, rung_spacing, short_frame_height,
   tall_frame_height,
 }
+import ./pieces { count_all, count_in, frames_in_a_leg, height_of }
 import ./tower { Span, Tower }
 import ./wall { Wall }
 
@@ -28,18 +29,30 @@ pub type Setup {
   pub readonly tall_lifts: Int,
   pub readonly short_lifts: Int,
 }
+  claim @tall_lifts >= 0 and @short_lifts >= 0
 
 pub fn Setup.level_of(self, rung: Int) -> Int { @base + rung * rung_spacing }
 pub fn Setup.top_level(self) -> Int { @level_of(@tower.top_rung()) }
 
 pub fn Setup.frame_top(self) -> Int {
+  claim result == @base + frames_in_a_leg(self).sum(height_of)
+
   @base + @tall_lifts * tall_frame_height + @short_lifts * short_frame_height
 }
 
 // One storey of frames.
 pub data Lift { is_tall: Bool, bottom: Int, top: Int }
 
+// These are what's drawn. They're the frames that are counted, each standing on the one below.
 pub fn Setup.lifts(self) -> List<Lift> {
+  spec frames = frames_in_a_leg(self)
+  claim result.size == frames.size
+  claim every i, lift in result {
+    lift.is_tall == (frames[i] == :tall_frame)
+      and lift.bottom == (if i == 0 { @base } else { result[i - 1].top })
+      and lift.top == lift.bottom + height_of(frames[i])
+  }
+
   var lifts = List<Lift>(), bottom = @base
   for i in 0..@tall_lifts + @short_lifts {
     is_tall = i < @tall_lifts
@@ -62,6 +75,9 @@ fn Setup.platforms(self, span: Span) -> Int {
 // A frame stands on two jacks, each bay has a cross brace for each lift of frames, and each
 // platform has a guardrail.
 pub fn Setup.needs(self, part: Part) -> Int {
+  claim result == count_in(self, part)
+
+  proof count_all(self, part)
   match part {
     :tall_frame => @tower.leg_count() * @tall_lifts
     :short_frame => @tower.leg_count() * @short_lifts
@@ -80,7 +96,7 @@ pub fn Setup.can_take_platform(self, bay: Int, rung: Int, kit: Kit) -> Bool {
 }
 
 pub spec fn is_within_kit(setup: Setup, kit: Kit) -> Bool {
-  every part: Part { setup.needs(part) <= kit.available(part) }
+  every part: Part { count_in(setup, part) <= (kit.counts.get(part) else 0) }
 }
 
 // Nothing from the first sole plate to the last is over floor that's marked off limits.
