@@ -14,6 +14,12 @@ pub spec fn height_of(frame: Part) -> Int {
   if frame == :tall_frame { 200 } else { 100 }
 }
 
+pub spec fn stack_height(setup: Setup) -> Int {
+  claim result == setup.tall_lifts * 200 + setup.short_lifts * 100
+
+  frames_in_a_leg(setup).sum(height_of)
+}
+
 spec fn pieces_of_a_leg(setup: Setup) -> [Part] {
   opaque
 

@@ -4,7 +4,10 @@ import ./kit {
   Kit, Part, foot_margin, jack_travel, rail_height, rung_spacing, short_frame_height,
   tall_frame_height,
 }
-import ./pieces { count_all, count_in, frames_in_a_leg, height_of }
+import ./pieces { count_all, count_in, frames_in_a_leg, height_of, stack_height }
+import ./soundness {
+  can_be_built, has_clear_platforms, has_frames_that_fit, is_firm, is_sound, stands_at,
+}
 import ./tower { Span, Tower }
 import ./wall { Wall }
 
@@ -35,7 +38,7 @@ pub fn Setup.level_of(self, rung: Int) -> Int { @base + rung * rung_spacing }
 pub fn Setup.top_level(self) -> Int { @level_of(@tower.top_rung()) }
 
 pub fn Setup.frame_top(self) -> Int {
-  claim result == @base + frames_in_a_leg(self).sum(height_of)
+  claim result == @base + stack_height(self)
 
   @base + @tall_lifts * tall_frame_height + @short_lifts * short_frame_height
 }
@@ -111,6 +114,10 @@ pub spec fn keeps_off_forbidden_floor(tower: Tower, wall: Wall) -> Bool {
 // Returns the height that the tower's frames would start at, whatever its platforms.
 pub fn footing(tower: Tower, wall: Wall) -> Int fails Fault {
   claim if succeeds { keeps_off_forbidden_floor(tower, wall) }
+  claim if succeeds { stands_at(tower, wall, result) }
+  claim every base: Int {
+    if stands_at(tower, wall, base) { succeeds and result == base }
+  }
 
   (left, right) = tower.footprint()
   if left < 0 or right > wall.width { fail Fault.past_the_wall }
@@ -131,6 +138,11 @@ pub fn footing(tower: Tower, wall: Wall) -> Int fails Fault {
 }
 
 fn level_under_foot(wall: Wall, x: Int) -> Int fails Fault {
+  claim if succeeds { is_firm(wall, x, result) }
+  claim every level: Int {
+    if is_firm(wall, x, level) { succeeds and result == level }
+  }
+
   (left, right) = (x - foot_margin, x + foot_margin)
   for item in wall.items {
     if item.kind == :fixture and item.is_over(left, right) { fail Fault.foot_on(item.title()) }
@@ -138,6 +150,14 @@ fn level_under_foot(wall: Wall, x: Int) -> Int fails Fault {
 
   if not floor.is_level(wall, left, right) { fail Fault.foot_on_edge }
   floor.level_at(wall, x)
+}
+
+spec fn will_do(tall: Int, short: Int, top_rung: Int, legs: Int, kit: Kit) -> Bool {
+  tall >= 0
+    and short >= 0
+    and legs * tall <= (kit.counts.get(:tall_frame) else 0)
+    and legs * short <= (kit.counts.get(:short_frame) else 0)
+    and tall * 200 + short * 100 >= top_rung * 50 + 100
 }
 
 // Returns how many tall and short frames go in each leg. It makes the lowest stack that it can from
@@ -148,6 +168,16 @@ fn choose_lifts(top_rung: Int, legs: Int, kit: Kit) -> (Int, Int) {
   claim result.0 * tall_frame_height + result.1 * short_frame_height
     >= top_rung * rung_spacing + rail_height
 
+  // If the kit has the frames for some stack that's high enough, it has them for this one, which is
+  // no higher and needs no more braces.
+  claim every tall: Int, short: Int {
+    if will_do(tall, short, top_rung, legs, kit) {
+      will_do(result.0, result.1, top_rung, legs, kit)
+        and result.0 * 200 + result.1 * 100 <= tall * 200 + short * 100
+        and result.0 + result.1 <= tall + short
+    }
+  }
+
   metres = (top_rung * rung_spacing + rail_height).ceil_div(short_frame_height)
   tall_to_hand = min(kit.available(:tall_frame) / legs, metres / 2)
   short_to_hand = min(kit.available(:short_frame) / legs, metres - 2 * tall_to_hand)
@@ -157,6 +187,8 @@ fn choose_lifts(top_rung: Int, legs: Int, kit: Kit) -> (Int, Int) {
 
 // A bay may straddle a fixture or a step, as long as its platforms are above it.
 fn check_platforms(setup: Setup, wall: Wall) fails Fault {
+  claim succeeds == has_clear_platforms(setup.tower, wall, setup.base)
+
   for i, bay in setup.tower.bays {
     if not bay.has_headroom() { fail Fault.no_headroom }
     lowest = bay.rungs.min() else continue
@@ -173,6 +205,8 @@ fn check_platforms(setup: Setup, wall: Wall) fails Fault {
 
 pub fn erect(tower: Tower, wall: Wall, kit: Kit) -> Setup fails Fault {
   claim if succeeds { result.tower == tower }
+  claim if succeeds { is_sound(result, wall, kit) }
+  claim if fails { not can_be_built(tower, wall, kit) }
   claim if succeeds {
     is_within_kit(result, kit) and keeps_off_forbidden_floor(tower, wall)
   }
@@ -197,10 +231,32 @@ pub fn erect(tower: Tower, wall: Wall, kit: Kit) -> Setup fails Fault {
 
   base = footing(tower, wall)
   top_rung = tower.top_rung()
+  prove every bay in tower.bays { bay.rungs.is_empty() or 1 <= bay.rungs[0] <= top_rung }
   if top_rung < 1 { fail Fault.no_platform }
 
   (tall_lifts, short_lifts) = choose_lifts(top_rung, tower.leg_count(), kit)
   setup = Setup { tower, base, tall_lifts, short_lifts }
+
+  // If any frames would do, these will.
+  prove every other: Setup {
+    if other.tower == tower and is_sound(other, wall, kit) {
+      has_frames_that_fit(setup, wall) and is_within_kit(setup, kit)
+    }
+  } by {
+    count_all(other, :tall_frame)
+    count_all(other, :short_frame)
+    prove other.base == base
+    prove stack_height(other) >= top_rung * 50 + 100
+    prove will_do(other.tall_lifts, other.short_lifts, top_rung, tower.leg_count(), kit)
+    prove will_do(tall_lifts, short_lifts, top_rung, tower.leg_count(), kit)
+    prove tall_lifts + short_lifts <= other.tall_lifts + other.short_lifts
+    prove stack_height(setup) <= stack_height(other)
+    prove every part: Part { count_in(setup, part) <= kit.available(part) } by {
+      count_all(setup, part)
+      count_all(other, part)
+    }
+  }
+
   check_platforms(setup, wall)
   if setup.frame_top() > wall.height { fail Fault.too_tall }
   for part in Part.all {

@@ -2,6 +2,7 @@
 // built is for setup.stet to say.
 import json { Json }
 import ./kit { foot_margin }
+import ./soundness { leaves_headroom }
 
 pub const max_bays = 3
 
@@ -49,7 +50,13 @@ pub TowerV1 is Json
 
 pub fn Tower.leg_count(self) -> Int { @bays.size + 1 }
 
-pub fn Tower.leg_x(self, leg: Int) -> Int { @left + @bays[..leg].sum(bay => bay.span.length) }
+pub fn Tower.leg_x(self, leg: Int) -> Int {
+  require 0 <= leg <= @bays.size
+  claim never panics
+  claim result == @left + @bays[..leg].sum(bay => if bay.span == :long { 250 } else { 150 })
+
+  @left + @bays[..leg].sum(bay => bay.span.length)
+}
 
 pub fn Tower.right(self) -> Int { @leg_x(@bays.size) }
 pub fn Tower.legs(self) -> List<Int> { List.filled_by(@leg_count(), leg => @leg_x(leg)) }
@@ -71,6 +78,10 @@ pub fn Tower.top_rung(self) -> Int {
     every rung in bay.rungs { rung <= result }
   }
 
+  claim result == 0 or any bay in @bays {
+    any rung in bay.rungs { rung == result }
+  }
+
   var highest = 0
   for bay in @bays {
     for rung in bay.rungs { highest = max(highest, rung) }
@@ -84,6 +95,8 @@ pub fn Bay.has_room_at(self, rung: Int) -> Bool {
 }
 
 pub fn Bay.has_headroom(self) -> Bool {
+  claim result == leaves_headroom(self)
+
   for i, rung in @rungs {
     if @rungs[..i].any(other => (other - rung).abs() < headroom_rungs) { return false }
   }
