@@ -12,7 +12,8 @@ import ./reach {
 }
 import ./rect { Rect, area_of, covers, union }
 import ./setup { Fault, Setup, erect, is_within_kit, keeps_off_forbidden_floor }
-import ./tower { Tower }
+import ./soundness { can_be_built, is_sound }
+import ./tower { Tower, have_the_same_legs }
 import ./wall { Item, Wall }
 
 // A tower that a later change to the wall or the kit has ruled out. It counts for nothing.
@@ -70,6 +71,21 @@ spec fn has_the_open_floor(places: [Place], floor_stage: Int, wall: Wall) -> Boo
     }
 }
 
+spec fn towers_in(setups: [Setup], set_aside: [SetAside]) -> [Tower] {
+  setups.map(setup => setup.tower) + set_aside.map(aside => aside.tower)
+}
+
+// No platform of the one is above every platform of the other.
+spec fn is_no_higher(later: Setup, earlier: Setup) -> Bool {
+  every bay in later.tower.bays {
+    every rung in bay.rungs {
+      any other in earlier.tower.bays {
+        any high in other.rungs { later.base + rung * 50 <= earlier.base + high * 50 }
+      }
+    }
+  }
+}
+
 pub fn schedule_for(project: Project) -> Schedule {
   spec wall = project.wall
   spec painter = project.painter
@@ -81,7 +97,16 @@ pub fn schedule_for(project: Project) -> Schedule {
     result.setups[i - 1].top_level() >= result.setups[i].top_level()
   }
 
+  claim every stage in 1..result.setups.size {
+    is_no_higher(result.setups[stage], result.setups[stage - 1])
+  }
+
+  // Each tower is either a setup or is set aside, once, and it's set aside only if it has to be.
   claim result.setups.size + result.set_aside.size == project.towers.size
+  claim is_permutation(towers_in(result.setups, result.set_aside), project.towers)
+  claim every setup in result.setups { is_sound(setup, wall, project.kit) }
+  claim every aside in result.set_aside { not can_be_built(aside.tower, wall, project.kit) }
+
   claim are_places_of(result.places, result.setups, wall)
   claim has_the_open_floor(result.places, result.setups.size, wall)
   claim result.scenes.map(work => work.scene) == wall.all(:scene)
@@ -123,6 +148,16 @@ pub fn schedule_for(project: Project) -> Schedule {
 
   (standing, set_aside) = erect_all(project)
   setups = top_down(standing)
+  prove every stage in 1..setups.size { is_no_higher(setups[stage], setups[stage - 1]) } by {
+    prove is_sound(setups[stage - 1], wall, project.kit)
+    prove setups[stage - 1].top_level() >= setups[stage].top_level()
+    prove setups[stage - 1].tower.top_rung() >= 1 by {
+      prove every bay in setups[stage - 1].tower.bays {
+        bay.rungs.is_empty() or 1 <= bay.rungs[0] <= setups[stage - 1].tower.top_rung()
+      }
+    }
+  }
+
   places = places_of(setups, project.wall)
   scenes = project.wall.all(:scene)
     .map(scene => SceneWork { scene, coverage: share_out(scene.area, places, project.painter) })
@@ -149,6 +184,9 @@ fn erect_all(project: Project) -> (List<Setup>, List<SetAside>) {
   }
 
   claim result.0.size + result.1.size == project.towers.size
+  claim is_permutation(towers_in(result.0, result.1), project.towers)
+  claim every setup in result.0 { is_sound(setup, project.wall, project.kit) }
+  claim every aside in result.1 { not can_be_built(aside.tower, project.wall, project.kit) }
 
   var standing = List<Setup>(), set_aside = List<SetAside>()
   for tower in project.towers {
@@ -206,6 +244,9 @@ pub fn Schedule.stage_of(self, tower_id: Int) -> Int? {
 
 // Rehanging platforms on legs that stay where they are isn't a move.
 pub fn Schedule.move_count(self) -> Int {
+  claim result == range_list(1, @setups.size)
+    .count(stage => not have_the_same_legs(@setups[stage].tower, @setups[stage - 1].tower))
+
   var moves = 0
   for i in 1..@setups.size {
     if not @setups[i].tower.stands_where(@setups[i - 1].tower) { moves += 1 }

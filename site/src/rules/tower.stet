@@ -64,7 +64,16 @@ pub fn Tower.legs(self) -> List<Int> { List.filled_by(@leg_count(), leg => @leg_
 // The stretch of floor that it takes, with its sole plates.
 pub fn Tower.footprint(self) -> (Int, Int) { (@left - foot_margin, @right() + foot_margin) }
 
-pub fn Tower.stands_where(self, other: Tower) -> Bool { @legs() == other.legs() }
+pub spec fn have_the_same_legs(one: Tower, other: Tower) -> Bool {
+  one.bays.size == other.bays.size
+    and every leg in 0..=one.bays.size { one.leg_x(leg) == other.leg_x(leg) }
+}
+
+pub fn Tower.stands_where(self, other: Tower) -> Bool {
+  claim result == have_the_same_legs(self, other)
+
+  @legs() == other.legs()
+}
 
 pub fn Tower.is_beside(self, other: Tower) -> Bool {
   @left <= other.right() and other.left <= @right()
@@ -78,6 +87,7 @@ pub fn Tower.top_rung(self) -> Int {
     every rung in bay.rungs { rung <= result }
   }
 
+  claim never panics
   claim result == 0 or any bay in @bays {
     any rung in bay.rungs { rung == result }
   }
