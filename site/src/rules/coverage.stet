@@ -1,6 +1,6 @@
 // Shares a part of the wall out among the places that the painter will stand.
 import ./reach { Grade, Painter, Stance, can_reach, grade_at }
-import ./rect { Rect, area_of, covers, within, without }
+import ./rect { Rect, area_of, covers, depth_at, within, without }
 
 // `stage` counts from 0, in the order of the work.
 pub data Place { stage: Int, stance: Stance }
@@ -45,8 +45,41 @@ pub spec fn accounts_for(
   }
 }
 
+spec fn Coverage.depth(self, x: Int, y: Int) -> Int {
+  @shares.count(share => share.area.has(x, y)) + depth_at(@missed, x, y)
+}
+
+// No point is painted twice, or is both painted and missed.
+pub spec fn has_each_point_once(coverage: Coverage, area: Rect) -> Bool {
+  every x: Int, y: Int {
+    coverage.depth(x, y) == if area.has(x, y) { 1 } else { 0 }
+  }
+}
+
+// No place would paint any of the share more easily.
+pub spec fn is_easiest(share: Share, places: [Place], painter: Painter) -> Bool {
+  every x: Int, y: Int {
+    if share.area.has(x, y) {
+      every place in places {
+        not is_easier(grade_at(painter, place.stance, x, y), share.grade)
+      }
+    }
+  }
+}
+
+spec fn is_easier(other: Grade?, grade: Grade) -> Bool {
+  match grade {
+    :comfortable => false
+    :stooping => other == Grade.comfortable
+    :stretching => other == Grade.comfortable or other == Grade.stooping
+  }
+}
+
 fn offers_from(place: Place, grade: Grade, painter: Painter) -> List<Share> {
-  claim every share in result { share.place == place and is_true(share, painter) }
+  claim every share in result {
+    share.place == place and share.grade == grade and is_true(share, painter)
+  }
+
   claim every x: Int, y: Int {
     if grade_at(painter, place.stance, x, y) == grade { is_shared(result, x, y) }
   }
@@ -57,6 +90,7 @@ fn offers_from(place: Place, grade: Grade, painter: Painter) -> List<Share> {
 // All that the places could paint at one grade. These overlap.
 fn offers(places: [Place], grade: Grade, painter: Painter) -> List<Share> {
   claim are_true(result, places, painter)
+  claim every share in result { share.grade == grade }
   claim every place in places {
     every x: Int, y: Int {
       if grade_at(painter, place.stance, x, y) == grade { is_shared(result, x, y) }
@@ -76,11 +110,16 @@ fn Coverage.accept(edit self, offer: Share) {
   }
 
   claim every x: Int, y: Int { @holds(x, y) == (old self).holds(x, y) }
+  claim every x: Int, y: Int { @depth(x, y) == (old self).depth(x, y) }
+  claim every piece in @missed { not piece.is_empty() }
   claim every share in @shares {
     (old @shares).has(share)
       or (share.place == offer.place
         and share.grade == offer.grade
-        and offer.area.encloses(share.area))
+        and offer.area.encloses(share.area)
+        and every x: Int, y: Int {
+          if share.area.has(x, y) { covers(old @missed, x, y) }
+        })
   }
 
   @shares.append(within(@missed, offer.area).map(area => Share { ..offer, area }))
@@ -90,6 +129,11 @@ fn Coverage.accept(edit self, offer: Share) {
 // Each point goes to the place that paints it most easily, and to the earliest if there's a tie.
 pub fn share_out(area: Rect, places: [Place], painter: Painter) -> Coverage {
   claim accounts_for(result, area, places, painter)
+  claim has_each_point_once(result, area)
+  claim every share in result.shares { is_easiest(share, places, painter) }
+  claim if not area.is_empty() {
+    every piece in result.missed { not piece.is_empty() }
+  }
 
   easiest_first = offers(places, :comfortable, painter)
     + offers(places, :stooping, painter)
@@ -97,9 +141,20 @@ pub fn share_out(area: Rect, places: [Place], painter: Painter) -> Coverage {
   var coverage = Coverage { shares: [], missed: [area] }
   for at, offer in easiest_first {
     invariant are_true(coverage.shares, places, painter)
+    invariant has_each_point_once(coverage, area)
+    invariant every share in coverage.shares { is_easiest(share, places, painter) }
     invariant every x: Int, y: Int { coverage.holds(x, y) == area.has(x, y) }
     invariant every x: Int, y: Int {
       not (covers(coverage.missed, x, y) and is_shared(easiest_first[..at], x, y))
+    }
+
+    // Whatever a place reaches more easily has been offered already.
+    prove every place in places {
+      every x: Int, y: Int {
+        if is_easier(grade_at(painter, place.stance, x, y), offer.grade) {
+          is_shared(easiest_first[..at], x, y)
+        }
+      }
     }
 
     if offer.area.meets(area) { coverage.accept(offer) }

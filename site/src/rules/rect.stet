@@ -44,9 +44,18 @@ pub spec fn covers(region: [Rect], x: Int, y: Int) -> Bool {
   any piece in region { piece.has(x, y) }
 }
 
+// How many of the pieces have the point. It's never more than 1 if they don't overlap.
+pub spec fn depth_at(region: [Rect], x: Int, y: Int) -> Int {
+  region.count(piece => piece.has(x, y))
+}
+
 // What's left of this once the hole is cut out, in pieces that don't overlap.
 fn Rect.minus(self, hole: Rect) -> List<Rect> {
   claim every x: Int, y: Int { covers(result, x, y) == (@has(x, y) and not hole.has(x, y)) }
+  claim every x: Int, y: Int {
+    depth_at(result, x, y) == if @has(x, y) and not hole.has(x, y) { 1 } else { 0 }
+  }
+
   claim every piece in result { not piece.is_empty() }
 
   var pieces = List<Rect>()
@@ -67,6 +76,10 @@ pub fn without(region: [Rect], hole: Rect) -> List<Rect> {
     covers(result, x, y) == (covers(region, x, y) and not hole.has(x, y))
   }
 
+  claim every x: Int, y: Int {
+    depth_at(result, x, y) == if hole.has(x, y) { 0 } else { depth_at(region, x, y) }
+  }
+
   claim every piece in result { not piece.is_empty() }
 
   var pieces = List<Rect>()
@@ -78,6 +91,10 @@ pub fn without(region: [Rect], hole: Rect) -> List<Rect> {
 pub fn within(region: [Rect], window: Rect) -> List<Rect> {
   claim every x: Int, y: Int {
     covers(result, x, y) == (covers(region, x, y) and window.has(x, y))
+  }
+
+  claim every x: Int, y: Int {
+    depth_at(result, x, y) == if window.has(x, y) { depth_at(region, x, y) } else { 0 }
   }
 
   claim every piece in result { not piece.is_empty() and window.encloses(piece) }
@@ -92,6 +109,10 @@ pub fn within(region: [Rect], window: Rect) -> List<Rect> {
 
 // Everything that the rectangles cover, in pieces that don't overlap.
 pub fn union(rects: [Rect]) -> List<Rect> {
+  claim every x: Int, y: Int {
+    depth_at(result, x, y) == if covers(rects, x, y) { 1 } else { 0 }
+  }
+
   var pieces = List<Rect>()
   for rect in rects {
     pieces = without(pieces, rect)

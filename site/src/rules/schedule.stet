@@ -1,7 +1,8 @@
 // The order of the work, and who paints what. The page draws nothing about a plan that doesn't come
 // from here, so the rules hold whether a tower was proposed, placed by hand or read from a file.
 import ./coverage {
-  Coverage, Place, Share, accounts_for, is_all_comfortable, place_for_face, share_out,
+  Coverage, Place, Share, accounts_for, has_each_point_once, is_easiest, is_all_comfortable,
+  place_for_face, share_out,
 }
 import ./floor { Tread, can_stand_on }
 import ./kit { Part }
@@ -112,6 +113,11 @@ pub fn schedule_for(project: Project) -> Schedule {
   claim result.scenes.map(work => work.scene) == wall.all(:scene)
   claim every work in result.scenes {
     accounts_for(work.coverage, work.scene.area, result.places, painter)
+  }
+
+  claim every work in result.scenes {
+    has_each_point_once(work.coverage, work.scene.area)
+      and every share in work.coverage.shares { is_easiest(share, result.places, painter) }
   }
 
   claim result.faces.map(work => work.face) == wall.items.filter(item => item.is_fine_face())
