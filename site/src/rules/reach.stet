@@ -1,6 +1,7 @@
 // What a painter can reach from one place to stand.
 import json { Json }
 import ./floor { Tread }
+import ./pieces { stack_height }
 import ./rect { Rect, covers, within, without }
 import ./setup { Setup }
 
@@ -30,6 +31,10 @@ pub table Grade | label: Str {
 pub data Stance { left: Int, right: Int, level: Int, pole_top: Int? }
 
 pub fn on_platform(setup: Setup, bay: Int, rung: Int) -> Stance {
+  claim result.left == setup.tower.leg_x(bay) and result.right == setup.tower.leg_x(bay + 1)
+  claim result.level == setup.base + rung * 50
+  claim result.pole_top is some(top) and top == setup.base + stack_height(setup)
+
   Stance {
     left: setup.tower.leg_x(bay),
     right: setup.tower.leg_x(bay + 1),
@@ -39,6 +44,9 @@ pub fn on_platform(setup: Setup, bay: Int, rung: Int) -> Stance {
 }
 
 pub fn on_tread(tread: Tread) -> Stance {
+  claim (result.left, result.right, result.level) == (tread.left, tread.right, tread.level)
+  claim result.pole_top is none
+
   Stance { left: tread.left, right: tread.right, level: tread.level, pole_top: none }
 }
 
@@ -62,26 +70,24 @@ pub spec fn is_platform_of(setup: Setup, stance: Stance) -> Bool {
   }
 }
 
-// The next three say what reach means, point by point. The code below works in rectangles, and is
-// proved to agree with them.
+// The next three say what reach means, point by point, with README.md's numbers written out
+// afresh. The code below works in rectangles, and is proved to agree with them.
 
 spec fn is_in_line_with_pole(stance: Stance, x: Int) -> Bool {
-  stance.pole_top is not none
-    and (-pole_shadow <= x - stance.left < pole_shadow
-      or -pole_shadow <= x - stance.right < pole_shadow)
+  stance.pole_top is not none and (-10 <= x - stance.left < 10 or -10 <= x - stance.right < 10)
 }
 
 pub spec fn can_reach(painter: Painter, stance: Stance, x: Int, y: Int) -> Bool {
-  stance.left - side_reach <= x < stance.right + side_reach
-    and 0 <= y - stance.level < painter.highest_reach()
+  stance.left - 40 <= x < stance.right + 40
+    and 0 <= y - stance.level < painter.height * 125 / 100
     and not (is_in_line_with_pole(stance, x) and y < (stance.pole_top else 0))
 }
 
 pub spec fn grade_at(painter: Painter, stance: Stance, x: Int, y: Int) -> Grade? {
   if not can_reach(painter, stance, x, y) { return none }
-  if y - stance.level < painter.stoops_below() { return Grade.stooping }
+  if y - stance.level < painter.height / 2 { return Grade.stooping }
   is_in_front = stance.left <= x < stance.right and not is_in_line_with_pole(stance, x)
-  if is_in_front and y - stance.level < painter.stretches_above() {
+  if is_in_front and y - stance.level < painter.height * 105 / 100 {
     Grade.comfortable
   } else {
     Grade.stretching

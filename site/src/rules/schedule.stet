@@ -31,6 +31,9 @@ pub type Schedule {
   pub readonly scenes: List<SceneWork>,
   pub readonly faces: List<FaceWork>,
 }
+  claim every work in @scenes {
+    every piece in work.coverage.missed { not piece.is_empty() }
+  }
 
 // The places are all of the setups' platforms and all of the floor's treads, and nothing else.
 spec fn are_places_of(places: [Place], setups: [Setup], wall: Wall) -> Bool {
@@ -110,7 +113,7 @@ pub fn schedule_for(project: Project) -> Schedule {
 
   claim are_places_of(result.places, result.setups, wall)
   claim has_the_open_floor(result.places, result.setups.size, wall)
-  claim result.scenes.map(work => work.scene) == wall.all(:scene)
+  claim result.scenes.map(work => work.scene) == wall.items.filter(item => item.kind == :scene)
   claim every work in result.scenes {
     accounts_for(work.coverage, work.scene.area, result.places, painter)
   }
@@ -120,7 +123,8 @@ pub fn schedule_for(project: Project) -> Schedule {
       and every share in work.coverage.shares { is_easiest(share, result.places, painter) }
   }
 
-  claim result.faces.map(work => work.face) == wall.items.filter(item => item.is_fine_face())
+  claim result.faces.map(work => work.face)
+    == wall.items.filter(item => item.kind == :face and item.is_fine)
   claim every work in result.faces {
     match work.place {
       some(place) =>
@@ -295,10 +299,26 @@ pub fn Schedule.unreachable_scenes(self) -> List<SceneWork> {
     }
   }
 
+  // No scene is listed for nothing.
+  claim every work in result {
+    @scenes.has(work) and any x: Int, y: Int { covers(work.coverage.missed, x, y) }
+  }
+
+  prove every work in @scenes {
+    if work.coverage.missed.first() is some(piece) {
+      covers(work.coverage.missed, piece.left, piece.bottom)
+    }
+  }
+
   @scenes.filter(work => not work.coverage.missed.is_empty())
 }
 
-pub fn Schedule.unserved_faces(self) -> List<FaceWork> { @faces.filter(work => work.place is none) }
+pub fn Schedule.unserved_faces(self) -> List<FaceWork> {
+  claim every work in @faces { result.has(work) == (work.place is none) }
+  claim every work in result { @faces.has(work) }
+
+  @faces.filter(work => work.place is none)
+}
 
 pub fn Schedule.is_complete(self) -> Bool {
   claim result
@@ -306,4 +326,47 @@ pub fn Schedule.is_complete(self) -> Bool {
       and every work in @faces { work.place is not none })
 
   @unreachable_scenes().is_empty() and @unserved_faces().is_empty()
+}
+
+// The painter who's told that his plan is complete never finds a part of a scene that he can't get
+// to, or a fine face that he has to stoop or stretch for.
+pub proof fn a_complete_plan_can_be_painted(project: Project, item: Item) {
+  require project.wall.items.has(item)
+  claim if schedule_for(project) returns schedule {
+    if schedule.is_complete() and item.kind == :scene {
+      every x: Int, y: Int {
+        if item.area.has(x, y) {
+          any place in schedule.places { can_reach(project.painter, place.stance, x, y) }
+        }
+      }
+    }
+  }
+
+  claim if schedule_for(project) returns schedule {
+    if schedule.is_complete() and item.kind == :face and item.is_fine {
+      any place in schedule.places { is_all_comfortable(item.area, place.stance, project.painter) }
+    }
+  }
+
+  if schedule_for(project) returns schedule {
+    prove if item.kind == :scene { schedule.scenes.map(work => work.scene).has(item) }
+    prove if item.kind == :scene {
+      any work in schedule.scenes { work.scene == item }
+    }
+
+    prove if item.kind == :face and item.is_fine { schedule.faces.map(work => work.face).has(item) }
+    prove if item.kind == :face and item.is_fine {
+      any work in schedule.faces { work.face == item }
+    }
+
+    prove every work in schedule.scenes {
+      every x: Int, y: Int {
+        if work.coverage.missed.is_empty() and work.scene.area.has(x, y) {
+          any share in work.coverage.shares {
+            share.area.has(x, y) and can_reach(project.painter, share.place.stance, x, y)
+          }
+        }
+      }
+    }
+  }
 }
