@@ -1,7 +1,9 @@
+import random
 import ./project { Project }
 import ./reach { Painter }
 import ./kit { Count, Kit, Part }
-import ./tower { Bay, Position, Rung, Tower }
+import ./setup { try_erect }
+import ./tower { Bay, Position, Rung, Span, Tower }
 import ./rect { Rect }
 import ./wall { Height, Item, Kind, Wall, Width }
 
@@ -37,5 +39,73 @@ pub fn long_bay(left: Position, rungs: List<Rung>) -> Tower {
 pub fn project_with(wall: Wall, kit: Kit, towers: [Tower] = []) -> Project {
   var made = Project { title: "Test", wall, kit, painter: Painter { height: 160 } }
   for tower in towers { made.add_tower(tower) }
+  made
+}
+
+// The widest and the tallest that each kind of thing is drawn.
+table largest(kind: Kind) -> (Int, Int) {
+  :scene      => (400, 400)
+  :face       => (60, 90)
+  :step       => (300, 80)
+  :fixture    => (120, 250)
+  :off_limits => (100, 10)
+}
+
+fn any_wall(edit rng: random.Rng) -> Wall {
+  (width, height) = (rng.between(200, 900), rng.between(200, 800))
+  var items = List<(Kind, Rect)>()
+  for (kind, least, most) in [
+    (Kind.scene, 1, 3),
+    (Kind.face, 0, 3),
+    (Kind.step, 0, 2),
+    (Kind.fixture, 0, 1),
+    (Kind.off_limits, 0, 1),
+  ] {
+    for _ in 0..rng.between(least, most) {
+      across = rng.between(10, min(width, largest(kind).0))
+      up = rng.between(10, min(height, largest(kind).1))
+      left = rng.between(0, width - across)
+      bottom = if kind.is_on_floor { 0 } else { rng.between(0, height - up) }
+      items.push((kind, rect(left, bottom, left + across, bottom + up)))
+    }
+  }
+
+  wall_with(width, height, items)
+}
+
+fn any_tower(edit rng: random.Rng, wall: Wall) -> Tower {
+  var bays = List<Bay>()
+  for _ in 0..rng.between(1, 3) {
+    var bay = Bay { span: Span.all[rng.below(2)] }
+    for _ in 0..rng.between(0, 2) { bay.rungs.push(rng.between(1, wall.height / 50)) }
+    bays.push(bay)
+  }
+
+  Tower { left: rng.below(wall.width / 10) * 10, bays }
+}
+
+// A wall of any size up to 9 m by 8 m, with a painter of any height, a kit that's often short of
+// something, and up to three setups of his own. One time in three, he has a fourth tower, which
+// most likely can't be built. It's drawn from a seed, since a generated Tower would seldom stand.
+pub fn any_project(seed: u64) -> Project {
+  var rng = random.new(seed), kit = kit_with([])
+  for part in Part.all {
+    if rng.below(4) == 0 { kit.counts[part] = rng.below(9) }
+  }
+
+  var made = project_with(any_wall(edit rng), kit)
+  made.painter.height = rng.between(140, 200)
+  wanted = rng.between(0, 3)
+  for _ in 0..200 {
+    tower = any_tower(edit rng, made.wall)
+    if made.towers.size < wanted and try_erect(tower, made.wall, kit) is not none {
+      made.add_tower(tower)
+    }
+  }
+
+  if rng.below(3) == 0 { made.add_tower(any_tower(edit rng, made.wall)) }
+
+  // A setup that he has removed leaves a gap among the ids.
+  if made.towers.size > 1 and rng.below(3) == 0 { made.remove_tower(1) }
   made
 }

@@ -1,7 +1,7 @@
-import ./helpers { kit_with, long_bay, project_with, rect, wall_with }
+import ./helpers { any_project, kit_with, long_bay, project_with, rect, wall_with }
 import ./kit { Count, Part }
 import ./reach as reaches { Painter, Stance, platforms_of }
-import ./rect as rects { Rect }
+import ./rect as rects { Rect, area_of, within }
 import ./setup as setups { try_erect }
 import ./sample
 import ./schedule { Schedule }
@@ -123,6 +123,96 @@ test "a proposal can be built, and leaves out nothing that some platform reaches
     expect not schedule.unserved_faces()
       .any(work => stance.comfort(project.painter).encloses(work.face.area))
   }
+}
+
+// Each platform that a tower of one, two or three bays could have. A second platform would only
+// raise the poles, so no tower reaches more than these do.
+fn every_platform(project: Project) -> List<Stance> {
+  var stances = Set<Stance>()
+  for bay_count in 1..=3 {
+    for spans in 0..1 << bay_count {
+      bays = List.filled_by(bay_count, i => Bay { span: Span.all[(spans >> i) & 1] })
+      for left in 0..project.wall.width by 10 {
+        for bay in 0..bay_count {
+          for rung in 1..=project.wall.height / 50 {
+            var tower = Tower { left, bays }
+            tower.bays[bay].rungs.push(rung)
+            setup = try_erect(tower, project.wall, project.kit) else continue
+            stances.add(platforms_of(setup)[0])
+          }
+        }
+      }
+    }
+  }
+
+  stances.keys()
+}
+
+test "filling the gaps keeps what he has, and leaves only what no tower reaches" (seed: u64) {
+  set_time_limit(120s)
+  project = any_project(seed)
+  filled = with_gaps_filled(project)
+  expect Project { ..filled, towers: filled.towers[..project.towers.size] } == project
+  expect Set.of(filled.towers.map(tower => tower.id)).size == filled.towers.size
+
+  schedule = schedule_for(filled)
+  expect schedule.set_aside == schedule_for(project).set_aside
+
+  (missed, unserved) = (schedule.missed(), schedule.unserved_faces())
+  for stance in every_platform(project) {
+    expect stance.reach(project.painter).all(reached => within(missed, reached).is_empty())
+    expect not unserved.any(work => stance.comfort(project.painter).encloses(work.face.area))
+  }
+
+  expect with_gaps_filled(filled) == filled
+}
+
+test "every setup that fills a gap is needed, and has no idle platform" (seed: u64) {
+  set_time_limit(120s)
+  project = any_project(seed)
+  filled = with_gaps_filled(project)
+  schedule = schedule_for(filled)
+  for stage, setup in schedule.setups {
+    if project.tower(setup.tower.id) is not none { continue }
+    for stance in platforms_of(setup) {
+      place = Place { stage, stance }
+      expect schedule.shares().any(share => share.place == place)
+        or schedule.faces.any(work => work.place == place)
+    }
+
+    var fewer = copy filled
+    fewer.remove_tower(setup.tower.id)
+    lacking = schedule_for(fewer)
+    expect lacking.missed_area() > schedule.missed_area()
+      or lacking.unserved_faces().size > schedule.unserved_faces().size
+  }
+}
+
+test "a setup to spare his back eases half a square metre, and as much as any one platform would" (
+  seed: u64,
+) {
+  set_time_limit(120s)
+  project = any_project(seed)
+  before = schedule_for(project)
+  awkward =
+    union(before.shares().filter(share => share.grade != :comfortable).map(share => share.area))
+  best_platform = every_platform(project)
+      .map(stance => area_of(within(awkward, stance.comfort(project.painter))))
+      .max()
+    else 0
+  tower = easing_tower(project) else {
+    expect best_platform < 5000
+    return
+  }
+
+  var eased = copy project
+  eased.add_tower(tower)
+  after = schedule_for(eased)
+  expect after.set_aside == before.set_aside
+
+  comfortable =
+    union(after.shares().filter(share => share.grade == :comfortable).map(share => share.area))
+  expect comfortable.sum(piece => area_of(within(awkward, piece))) >= max(5000, best_platform)
 }
 
 test "the largest wall is planned, with few platforms and with many" {
