@@ -69,6 +69,15 @@ test "one more setup puts a stooping strip within comfortable reach" {
   expect easing_tower(project) is none
 }
 
+test "two platforms ease enough between them, though the best one would crowd both out" {
+  // The scene is past the end of his platforms. Rungs 5 to 7 would each ease 30 × 88 cm of it, and
+  // rungs 4 and 8 would each ease 30 × 85.
+  wall = wall_with(1000, 800, [(:scene, rect(360, 283, 390, 565))])
+  eased = easing_tower(project_with(wall, kit_with([]), [long_bay(100, [4, 8])]))
+    else panic("half a square metre can be eased")
+  expect eased.bays.map(bay => bay.rungs) == [[4, 8]]
+}
+
 type Across = Int where 0 <= it <= 490
 type Up = Int where 0 <= it <= 490
 type Side = Int where 10 <= it <= 300
@@ -213,6 +222,16 @@ test "a setup to spare his back eases half a square metre, and as much as any on
   comfortable =
     union(after.shares().filter(share => share.grade == :comfortable).map(share => share.area))
   expect comfortable.sum(piece => area_of(within(awkward, piece))) >= max(5000, best_platform)
+
+  // There's no platform to spare that would ease more.
+  for bay in 0..tower.bays.size {
+    for rung in 1..=24 {
+      var fuller = copy tower
+      fuller.bays[bay].rungs.push(rung)
+      setup = try_erect(fuller, project.wall, project.kit) else continue
+      expect within(awkward, on_platform(setup, bay, rung).comfort(project.painter)).is_empty()
+    }
+  }
 }
 
 test "the largest wall is planned, with few platforms and with many" {

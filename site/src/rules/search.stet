@@ -2,8 +2,10 @@
 import ./footings { Footing, Slot }
 import ./goal { Goal }
 import ./job { Job }
+import ./kit { Kit }
 import ./project { Project }
 import ./setup { Setup, try_erect }
+import ./tower { Span, Tower, headroom_rungs }
 
 type Rated { slot: Slot, worth: Int }
 type Candidate { setup: Setup, worth: Int }
@@ -61,10 +63,41 @@ pub fn best_setup_for(goal: Goal, job: Job, options: [Footing], project: Project
   best
 }
 
+// The slots, `limit` of them at most, that are worth the most together and leave each other
+// headroom. They come in order of bay and then of rung, and stay so.
+fn best_together(rated: [Rated], limit: Int) -> List<Rated> {
+  // Each slot can go with this many of the first ones.
+  clear = rated.map(each => rated.partition_point(other => {
+    (other.slot.bay, other.slot.rung + headroom_rungs) <= (each.slot.bay, Int(each.slot.rung))
+  }))
+
+  // most[count][end] is what up to `count` of the slots before `end` can be worth.
+  var most: List<List<Int>> = [List.filled(rated.size + 1, 0)]
+  for fewer in 0..min(limit, rated.size) {
+    var row: List<Int> = [0]
+    for i, each in rated { row.push(max(row[i], each.worth + most[fewer][clear[i]])) }
+    if row == most[fewer] { break }
+    most.push(row)
+  }
+
+  var chosen = List<Rated>(), end = rated.size
+  while end > 0 {
+    row = most[most.size - 1 - chosen.size]
+    if row[end] == row[end - 1] {
+      end -= 1
+    } else {
+      chosen.push(rated[end - 1])
+      end = clear[end - 1]
+    }
+  }
+
+  chosen.reversed()
+}
+
 // The setup that has the most of the job's patches within comfortable reach, if any has
-// `least_area`.
+// `least_area`. No two platforms are comfortable for the same point, so their areas add up.
 pub fn most_comfortable(job: Job, least_area: Int, options: [Footing], project: Project) -> Setup? {
-  var best: Setup? = none, best_worth = least_area - 1
+  var best: Tower? = none, best_worth = least_area - 1
   for footing in options {
     nearby = job.near(footing.window)
     var rated = footing.slots.map(slot => Rated {
@@ -73,11 +106,29 @@ pub fn most_comfortable(job: Job, least_area: Int, options: [Footing], project: 
     })
 
     rated.retain(each => each.worth > 0)
-    rated.sort_by(each => -each.worth)
-    first = rated.first() else continue
-    loaded = load(footing, first, rated, project)
-    if loaded.worth > best_worth { (best, best_worth) = (loaded.setup, loaded.worth) }
+    chosen = Span.all.flat_map(
+      span => best_together(
+        rated.filter(each => footing.tower.bays[each.slot.bay].span == span),
+        platforms_to_hand(span, project.kit),
+      )
+    )
+
+    worth = chosen.sum(each => each.worth)
+    if worth <= best_worth { continue }
+
+    var loaded = copy footing.tower
+    for each in chosen { loaded.bays[each.slot.bay].rungs.push(each.slot.rung) }
+    (best, best_worth) = (loaded, worth)
   }
 
-  best
+  try_erect(try best, project.wall, project.kit)
+    else panic("the kit and the headroom allow these slots")
+}
+
+// A platform is no use without its guardrail.
+fn platforms_to_hand(span: Span, kit: Kit) -> Int {
+  match span {
+    :long => min(kit.available(:long_platform), kit.available(:long_rail))
+    :short => min(kit.available(:short_platform), kit.available(:short_rail))
+  }
 }
