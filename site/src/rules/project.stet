@@ -17,8 +17,19 @@ pub Project is Json { is_saved = true }
 
 pub fn Project.tower(self, id: Int) -> Tower? { @towers.first_where(tower => tower.id == id) }
 
+// A tower is known by its id, so two that shared one would be changed or removed together.
+pub spec fn have_their_own_ids(towers: [Tower]) -> Bool {
+  every later in 0..towers.size {
+    every earlier in 0..later { towers[earlier].id != towers[later].id }
+  }
+}
+
 // Returns the id that the tower was given.
 pub fn Project.add_tower(edit self, tower: Tower) -> ignorable Int {
+  claim identical(self, Project { ..old self, towers: @towers })
+  claim @towers == old @towers + [Tower { ..tower, id: result }]
+  claim every other in old @towers { other.id != result }
+
   var id = 1
   while @towers.any(other => other.id == id) { id += 1 }
   @towers.push(Tower { ..tower, id })
@@ -26,6 +37,11 @@ pub fn Project.add_tower(edit self, tower: Tower) -> ignorable Int {
 }
 
 pub fn Project.replace_tower(edit self, tower: Tower) {
+  claim identical(self, Project { ..old self, towers: @towers })
+  claim if have_their_own_ids(old @towers) {
+    @towers == (old @towers).map(other => if other.id == tower.id { tower } else { other })
+  }
+
   at = @towers.find_where(other => other.id == tower.id) else return
   @towers[at] = tower
 }
@@ -34,6 +50,8 @@ pub fn Project.remove_tower(edit self, id: Int) { @towers.retain(tower => tower.
 
 // Reads a project that may have been edited by hand. The types check all but the towers' ids.
 pub fn read_project(text: Str) -> Project? {
+  claim if result is some(project) { have_their_own_ids(project.towers) }
+
   project = try json.try_decode<Project>(text)
   if Set.of(project.towers.map(tower => tower.id)).size < project.towers.size { return none }
   project

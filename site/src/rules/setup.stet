@@ -272,6 +272,8 @@ pub fn try_erect(tower: Tower, wall: Wall, kit: Kit) -> Setup? {
 }
 
 pub fn fault_in(tower: Tower, wall: Wall, kit: Kit) -> Fault? {
+  claim (result is none) == can_be_built(tower, wall, kit)
+
   _ = erect(tower, wall, kit) catch fault { return fault }
   none
 }

@@ -11,6 +11,10 @@ import ../words { explain }
 pub fn refuse(reason: Str) { toasts.show(reason, kind: :warning) }
 
 pub fn rebuild(tower: Tower) {
+  claim before document.change(_) {
+    fault_in(tower, document.project.wall, document.project.kit) returned none
+  }
+
   if fault_in(tower, document.project.wall, document.project.kit) is some(fault) {
     return refuse(explain(fault))
   }
