@@ -1,4 +1,4 @@
-import ./helpers { kit_with, long_bay, project_with, rect, wall_with }
+import ./helpers { any_project, kit_with, long_bay, project_with, rect, wall_with }
 
 test "setups go from the top down, and back and forth" {
   towers = [long_bay(100, [4]), long_bay(400, [10]), long_bay(400, [4]), long_bay(100, [6, 10])]
@@ -48,4 +48,44 @@ test "wall that two scenes share is counted once" {
   schedule = schedule_for(project_with(wall, kit_with([])))
   expect (schedule.scene_area(), schedule.missed_area()) == (150 * 200, 150 * 100)
   expect Grade.all.map(grade => schedule.area_at(grade)) == [150 * 68, 0, 150 * 32]
+}
+
+test "where two setups reach a point as easily, the earlier one paints it" {
+  wall = wall_with(1000, 800, [(:scene, rect(220, 400, 320, 450))])
+  schedule =
+    schedule_for(project_with(wall, kit_with([]), [long_bay(200, [6]), long_bay(100, [6])]))
+  expect schedule.scenes[0].coverage.stages() == [0]
+}
+
+// It measures each column of the wall, a centimetre at a time.
+fn area_by_counting(rects: [Rect]) -> Int {
+  var area = 0
+  for x in 0..(rects.map(each => each.right).max() else 0) {
+    var counted_to = 0
+    for each in rects.filter(one => one.left <= x < one.right).sorted_by(one => one.bottom) {
+      area += max(0, each.top - max(each.bottom, counted_to))
+      counted_to = max(counted_to, each.top)
+    }
+  }
+
+  area
+}
+
+test "the totals measure the wall that they're about, and add up" (seed: u64) {
+  project = any_project(seed)
+  schedule = schedule_for(project)
+  whole = area_by_counting(project.wall.all(:scene).map(scene => scene.area))
+  expect schedule.scene_area() == whole
+  expect schedule.missed_area()
+    == area_by_counting(schedule.scenes.flat_map(work => work.coverage.missed))
+  expect schedule.missed_area() + Grade.all.sum(grade => schedule.area_at(grade)) == whole
+
+  stages = List.filled_by(schedule.setups.size + 1, stage => stage)
+  for work in schedule.scenes {
+    coverage = work.coverage
+    reached = area_by_counting([work.scene.area]) - coverage.missed_area()
+    expect Grade.all.sum(grade => coverage.area_at(grade)) == reached
+    expect stages.sum(stage => coverage.area_from(stage)) == reached
+    expect coverage.stages() == stages.filter(stage => coverage.area_from(stage) > 0)
+  }
 }

@@ -1,4 +1,5 @@
-import ./helpers { kit_with, long_bay, project_with, rect }
+import ./helpers { any_project, kit_with, long_bay, project_with, rect }
+import ./reach as reaches { Stance }
 import ./rect as rects { area_of }
 import ./schedule { schedule_for }
 
@@ -11,4 +12,60 @@ test "a pole hides the wall from the lowest platform up to its own top" {
   )
   expect area_of(hidden) == 2 * 20 * 300
   expect layers.sum(layer => area_of(layer.pieces)) == 330 * 400
+}
+
+// This is worked out afresh from README.md, so that it shares nothing with the code.
+fn plain_shade(stance: Stance, stature: Int, x: Int, y: Int) -> Shade? {
+  up = y - stance.level
+  if x < stance.left - 40 or x >= stance.right + 40 or up < 0 or (up + 1) * 100 > stature * 125 {
+    return none
+  }
+
+  is_by_a_pole = stance.pole_top is not none
+    and [stance.left, stance.right].any(pole => pole - 10 <= x < pole + 10)
+  if is_by_a_pole and y < (stance.pole_top else 0) { return Shade.behind_pole }
+  if (up + 1) * 2 <= stature { return Shade.stooping }
+  is_at_ease =
+    stance.left <= x < stance.right and not is_by_a_pole and (up + 1) * 100 <= stature * 105
+  if is_at_ease { Shade.comfortable } else { Shade.stretching }
+}
+
+fn best_shade(places: [Place], stature: Int, x: Int, y: Int) -> Shade? {
+  places.filter_map(place => plain_shade(place.stance, stature, x, y)).min_by(shade => Int(shade))
+}
+
+// There's one for each piece that has the point.
+fn shades_at(layers: [Shaded], x: Int, y: Int) -> List<Shade> {
+  layers.flat_map(layer => layer.pieces.filter(piece => piece.has(x, y)).map(_ => layer.shade))
+}
+
+test "each point of a stage has the shade of its easiest platform" (seed: u64) {
+  project = any_project(seed)
+  schedule = schedule_for(project)
+  for stage in 0..=schedule.floor_stage() {
+    layers = stage_shading(schedule, stage, project.wall, project.painter)
+    places = schedule.places.filter(place => place.stage == stage)
+    for x in 0..project.wall.width by 17 {
+      for y in 0..project.wall.height by 19 {
+        found = shades_at(layers, x, y)
+        expect found.size <= 1 and found.first() == best_shade(places, project.painter.height, x, y)
+      }
+    }
+  }
+}
+
+test "the whole plan shades each point of a scene, and no other" (seed: u64) {
+  project = any_project(seed)
+  schedule = schedule_for(project)
+  (layers, scenes) = (plan_shading(schedule), project.wall.all(:scene))
+  for x in 0..project.wall.width by 17 {
+    for y in 0..project.wall.height by 19 {
+      best = best_shade(schedule.places, project.painter.height, x, y) else :unreached
+      shade: Shade = if best == :behind_pole { :unreached } else { best }
+
+      // Scenes that overlap each have a piece there, and it's of the same shade.
+      expect shades_at(layers, x, y)
+        == List.filled(scenes.count(scene => scene.area.has(x, y)), shade)
+    }
+  }
 }
