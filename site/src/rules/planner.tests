@@ -22,6 +22,12 @@ test "with one platform, that scene takes two" {
   expect schedule.is_complete() and schedule.setups.size == 2
 }
 
+test "a band that's as wide as three bays, and above their poles, takes one setup" {
+  wall = wall_with(1000, 800, [(:scene, rect(100, 400, 850, 500))])
+  schedule = planned(project_with(wall, kit_with([])))
+  expect schedule.is_complete() and schedule.setups.map(setup => setup.tower.bays.size) == [3]
+}
+
 test "a platform that nothing would be painted from is left out" {
   wall = wall_with(350, 1200, [(:scene, rect(80, 500, 280, 700))])
   project = Project {
