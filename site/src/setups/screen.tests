@@ -104,6 +104,13 @@ test "a face without a platform is named, with the reason" {
   expect tab.texts(css("#board .face-mark")) == ["✓", "!", "!", "!", "!"]
 }
 
+test "a face that's just as tall as the comfortable band isn't called too tall" {
+  var church = small_church()
+  church.wall.remove(3)
+  expect church.wall.put(Item { id: 5, kind: :face, name: "Tall", area: rect(150, 375, 180, 463) })
+  expect shortfalls(open_with(church)) == ["Tall is 5 cm too low for fine work from setup 1."]
+}
+
 test "a move to the left, and a change of bays, are each named" {
   var church = small_church()
   church.replace_tower(Tower { ..long_bay(30, [4]), id: 1 })

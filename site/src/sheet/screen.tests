@@ -47,6 +47,29 @@ test "the sheet lists the most that any setup needs, and who reaches each scene"
   ]
 }
 
+test "the printed sheet names every scene that's unreachable, however many there are" {
+  var church = small_church()
+  for i in 0..120 {
+    area = rect(i * 8, 600, i * 8 + 10, 610)
+    expect church.wall.put(Item { id: 10 + i, kind: :scene, name: "Star {i}", area })
+  }
+
+  tab = open_with(church)
+  tab.click("Sheet")
+  tab.set_printing(true)
+  expect shortfalls(tab)[1..]
+    == List.filled_by(120, i => "Star {i} is wholly unreachable: 0.01 m².")
+  expect tab.count(css("#scenes tbody tr")) == 122
+}
+
+test "a scene's row names each setup that paints it, and the floor" {
+  var church = small_church()
+  expect church.wall.put(Item { id: 5, kind: :scene, name: "Wide", area: rect(200, 100, 600, 320) })
+  tab = open_with(church)
+  tab.click("Sheet")
+  expect tab.texts(css("#scenes tbody td"))[8..10] == ["Wide", "Setups 1, 2 and the floor"]
+}
+
 test "the message has every setup with its parts" {
   tab = open_with(small_church())
   tab.click("Sheet")
