@@ -141,8 +141,6 @@ pub fn share_out(area: Rect, places: [Place], painter: Painter) -> Coverage {
   var coverage = Coverage { shares: [], missed: [area] }
   for at, offer in easiest_first {
     invariant are_true(coverage.shares, places, painter)
-    invariant has_each_point_once(coverage, area)
-    invariant every share in coverage.shares { is_easiest(share, places, painter) }
     invariant every x: Int, y: Int { coverage.holds(x, y) == area.has(x, y) }
     invariant every x: Int, y: Int {
       not (covers(coverage.missed, x, y) and is_shared(easiest_first[..at], x, y))
@@ -190,7 +188,6 @@ fn serves(stance: Stance, face: Rect, painter: Painter) -> Bool {
   prove if is_all_comfortable(face, stance, painter) and not face.is_empty() {
     comfort.encloses(face)
   } by {
-    prove face.has(face.left, face.bottom) and face.has(face.right - 1, face.top - 1)
     prove grade_at(painter, stance, face.left, face.bottom) == Grade.comfortable
     prove grade_at(painter, stance, face.right - 1, face.top - 1) == Grade.comfortable
   }

@@ -7,7 +7,7 @@ const least_tread = 30
 // A stretch of floor that's all at one height.
 pub data Tread { left: Int, right: Int, level: Int }
 
-// The next three say what the floor is, centimetre by centimetre. The code below works from the
+// The next few say what the floor is, centimetre by centimetre. The code below works from the
 // edges of things, and is proved to agree with them.
 
 // Where steps overlap, the highest one is the floor.
@@ -138,11 +138,12 @@ pub fn treads(wall: Wall) -> List<Tread> {
 
     (left, right) = (edges[i - 1], edges[i])
     if left == right { continue }
+
+    // This is why one look at each piece is enough.
     proof same_between_edges(wall, left, right)
     if not is_free(wall, left, right) { continue }
 
     level = level_at(wall, left)
-    spec before = found
 
     // An even stretch that runs on into this piece began on the last tread.
     prove every stretch: Tread {
@@ -152,25 +153,13 @@ pub fn treads(wall: Wall) -> List<Tread> {
           and found[found.size - 1].encloses(Tread { ..stretch, right: left })
       }
     } by {
-      prove has_level(wall, left, stretch.level)
       prove is_even(wall, Tread { ..stretch, right: left })
-      prove any tread in found { tread.encloses(Tread { ..stretch, right: left }) }
     }
 
     if found.last() is some(last) and last.right == left and last.level == level {
       found[found.size - 1].right = right
     } else {
       found.push(Tread { left, right, level })
-    }
-
-    prove every at, tread in before { found[at].encloses(tread) }
-    prove every stretch: Tread {
-      if stretch.left < stretch.right and left < stretch.right <= right and is_even(wall, stretch) {
-        found[found.size - 1].encloses(stretch)
-      }
-    } by {
-      prove has_level(wall, stretch.right - 1, stretch.level)
-      prove has_level(wall, stretch.right - 1, level)
     }
   }
 

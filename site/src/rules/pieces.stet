@@ -57,11 +57,6 @@ proof fn count_a_leg(setup: Setup, part: Part) {
     :jack => 2
     else => 0
   }
-
-  prove range_list(0, setup.tall_lifts).map(_ => Part.tall_frame).count(piece => piece == part)
-    == if part == :tall_frame { setup.tall_lifts } else { 0 }
-  prove range_list(0, setup.short_lifts).map(_ => Part.short_frame).count(piece => piece == part)
-    == if part == :short_frame { setup.short_lifts } else { 0 }
 }
 
 proof fn count_a_bay(setup: Setup, bay: Bay, part: Part) {

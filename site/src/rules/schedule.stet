@@ -158,6 +158,8 @@ pub fn schedule_for(project: Project) -> Schedule {
 
   (standing, set_aside) = erect_all(project)
   setups = top_down(standing)
+
+  // Each setup has a platform, so its top level is that of a real one.
   prove every stage in 1..setups.size { is_no_higher(setups[stage], setups[stage - 1]) } by {
     prove is_sound(setups[stage - 1], wall, project.kit)
     prove setups[stage - 1].top_level() >= setups[stage].top_level()
@@ -174,6 +176,8 @@ pub fn schedule_for(project: Project) -> Schedule {
   faces = project.wall.items
     .filter(item => item.is_fine_face())
     .map(face => FaceWork { face, place: place_for_face(face.area, places, project.painter) })
+
+  // A face that's comfortable from part of a tread is comfortable from the whole of it.
   prove every stretch: Tread {
     every place in places {
       every work in faces {
@@ -232,10 +236,6 @@ fn places_of(setups: [Setup], wall: Wall) -> List<Place> {
 
   var places = List<Place>()
   for stage, setup in setups {
-    invariant every place in places {
-      0 <= place.stage < stage and is_platform_of(setups[place.stage], place.stance)
-    }
-
     invariant every done in 0..stage {
       every stance in platforms_of(setups[done]) { places.has(Place { stage: done, stance }) }
     }
@@ -349,14 +349,8 @@ pub proof fn a_complete_plan_can_be_painted(project: Project, item: Item) {
   }
 
   if schedule_for(project) returns schedule {
-    prove if item.kind == :scene { schedule.scenes.map(work => work.scene).has(item) }
     prove if item.kind == :scene {
       any work in schedule.scenes { work.scene == item }
-    }
-
-    prove if item.kind == :face and item.is_fine { schedule.faces.map(work => work.face).has(item) }
-    prove if item.kind == :face and item.is_fine {
-      any work in schedule.faces { work.face == item }
     }
 
     prove every work in schedule.scenes {

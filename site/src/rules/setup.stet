@@ -231,6 +231,8 @@ pub fn erect(tower: Tower, wall: Wall, kit: Kit) -> Setup fails Fault {
 
   base = footing(tower, wall)
   top_rung = tower.top_rung()
+
+  // Any platform at all makes the top rung at least 1.
   prove every bay in tower.bays { bay.rungs.is_empty() or 1 <= bay.rungs[0] <= top_rung }
   if top_rung < 1 { fail Fault.no_platform }
 
@@ -245,7 +247,6 @@ pub fn erect(tower: Tower, wall: Wall, kit: Kit) -> Setup fails Fault {
   } by {
     count_all(other, :tall_frame)
     count_all(other, :short_frame)
-    prove other.base == base
     prove stack_height(other) >= top_rung * 50 + 100
     prove will_do(other.tall_lifts, other.short_lifts, top_rung, tower.leg_count(), kit)
     prove will_do(tall_lifts, short_lifts, top_rung, tower.leg_count(), kit)
