@@ -4,6 +4,7 @@ import widgets/toasts
 import ../document
 import ../focus
 import ../rules/placing
+import ../rules/project { Project }
 import ../rules/setup { fault_in }
 import ../rules/tower { Tower }
 import ../words { explain }
@@ -11,9 +12,11 @@ import ../words { explain }
 pub fn refuse(reason: Str) { toasts.show(reason, kind: :warning) }
 
 pub fn rebuild(tower: Tower) {
-  claim before document.change(_) {
+  claim before document.replace_with(_) {
     fault_in(tower, document.project.wall, document.project.kit) returned none
   }
+
+  claim before Project.replace_tower(_, changed) { changed == tower }
 
   if fault_in(tower, document.project.wall, document.project.kit) is some(fault) {
     return refuse(explain(fault))
