@@ -89,3 +89,10 @@ test "the totals measure the wall that they're about, and add up" (seed: u64) {
     expect coverage.stages() == stages.filter(stage => coverage.area_from(stage) > 0)
   }
 }
+
+test "a face that another platform runs across has no place" {
+  wall = wall_with(1000, 800, [(:face, rect(200, 460, 240, 510))])
+  var project = project_with(wall, kit_with([]), [long_bay(100, [6, 10])])
+  project.painter.height = 200
+  expect schedule_for(project).unserved_faces().size == 1
+}
