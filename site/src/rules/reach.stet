@@ -66,7 +66,10 @@ pub fn platforms_of(setup: Setup) -> List<Stance> {
 
 pub spec fn is_platform_of(setup: Setup, stance: Stance) -> Bool {
   any i, bay in setup.tower.bays {
-    any rung in bay.rungs { stance == on_platform(setup, i, rung) }
+    stance.left == setup.tower.leg_x(i)
+      and stance.right == setup.tower.leg_x(i + 1)
+      and (stance.pole_top is some(top) and top == setup.base + stack_height(setup))
+      and any rung in bay.rungs { stance.level == setup.base + rung * 50 }
   }
 }
 
