@@ -55,7 +55,7 @@ test "a taller painter reaches more" {
   tab.type("Height in centimetres", "200")
   tab.press("enter")
   expect tab.texts(css(".reach text"))
-    == ["Stretching to 2.5 m", "Comfortable to 2.1 m", "Stooping to 1.0 m"]
+    == ["Stretching to 2.5 m", "Comfortable to 2.0 m", "Stooping to 1.0 m"]
   expect tab.is_visible("Every scene is reached, and every fine face has its platform.")
 }
 

@@ -1,9 +1,11 @@
 // What a painter can reach from one place to stand.
 import json { Json }
 import ./floor { Tread }
+import ./kit { rung_spacing }
 import ./pieces { stack_height }
 import ./rect { Rect, covers, within, without }
 import ./setup { Setup }
+import ./tower { headroom_rungs }
 
 // How far a brush goes past the end of a platform.
 pub const side_reach = 40
@@ -14,9 +16,14 @@ pub const pole_shadow = 10
 pub type Stature = Int where 140 <= it <= 200, "Enter a height from 140 to 200 cm."
 pub data Painter is Json { height: Stature = 170 }
 
-// He works at ease from his hips to just over his head. Each is measured from his feet.
+// He works at ease from his hips to just over his head, but no higher than the next platform may
+// hang. Each is measured from his feet.
 pub fn Painter.stoops_below(self) -> Int { @height / 2 }
-pub fn Painter.stretches_above(self) -> Int { @height * 21 / 20 }
+
+pub fn Painter.stretches_above(self) -> Int {
+  min(@height * 21 / 20, headroom_rungs * rung_spacing)
+}
+
 pub fn Painter.highest_reach(self) -> Int { @height * 5 / 4 }
 
 // The best comes first.
@@ -90,7 +97,7 @@ pub spec fn grade_at(painter: Painter, stance: Stance, x: Int, y: Int) -> Grade?
   if not can_reach(painter, stance, x, y) { return none }
   if y - stance.level < painter.height / 2 { return Grade.stooping }
   is_in_front = stance.left <= x < stance.right and not is_in_line_with_pole(stance, x)
-  if is_in_front and y - stance.level < painter.height * 105 / 100 {
+  if is_in_front and y - stance.level < min(painter.height * 105 / 100, 200) {
     Grade.comfortable
   } else {
     Grade.stretching
