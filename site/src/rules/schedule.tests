@@ -96,3 +96,10 @@ test "a face that another platform runs across has no place" {
   project.painter.height = 200
   expect schedule_for(project).unserved_faces().size == 1
 }
+
+test "the tower isn't sent away from a place that it has to come back to" {
+  towers = [long_bay(100, [10]), long_bay(100, [6]), long_bay(500, [6])]
+  schedule = schedule_for(project_with(Wall(1000, 800), kit_with([]), towers))
+  expect schedule.setups.map(setup => setup.tower.id) == [1, 2, 3]
+  expect schedule.move_count() == 1
+}
