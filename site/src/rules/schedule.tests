@@ -1,4 +1,6 @@
+import random
 import ./helpers { any_project, kit_with, long_bay, project_with, rect, wall_with }
+import ./tower { Bay, Span }
 
 test "setups go from the top down, and back and forth" {
   towers = [long_bay(100, [4]), long_bay(400, [10]), long_bay(400, [4]), long_bay(100, [6, 10])]
@@ -102,4 +104,29 @@ test "the tower isn't sent away from a place that it has to come back to" {
   schedule = schedule_for(project_with(Wall(1000, 800), kit_with([]), towers))
   expect schedule.setups.map(setup => setup.tower.id) == [1, 2, 3]
   expect schedule.move_count() == 1
+}
+
+// Tries every order that goes from the top down.
+fn fewest_moves(standing: Setup?, waiting: [Setup]) -> Int {
+  highest = waiting.map(setup => setup.top_level()).max() else return 0
+  var fewest = waiting.size
+  for i, next in waiting {
+    if next.top_level() < highest { continue }
+    moves = if standing is some(last) and last.tower.legs() != next.tower.legs() { 1 } else { 0 }
+    fewest = min(fewest, moves + fewest_moves(next, waiting[..i] + waiting[i + 1..]))
+  }
+
+  fewest
+}
+
+// There are few places and few heights, so that setups often share them.
+test "no other order from the top down has fewer moves" (seed: u64) {
+  var rng = random.new(seed), towers = List<Tower>()
+  for _ in 0..rng.between(0, 8) {
+    bay = Bay { span: Span.all[rng.below(4) / 3], rungs: [rng.between(1, 4)] }
+    towers.push(Tower { left: rng.between(1, 3) * 100, bays: [bay] })
+  }
+
+  schedule = schedule_for(project_with(Wall(1000, 800), kit_with([]), towers))
+  expect schedule.move_count() == fewest_moves(none, schedule.setups)
 }
