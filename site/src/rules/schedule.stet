@@ -6,6 +6,7 @@ import ./coverage {
 }
 import ./floor { Tread, can_stand_on }
 import ./kit { Part }
+import ./order { top_down }
 import ./pieces { count_in }
 import ./project { Project }
 import ./reach {
@@ -213,21 +214,6 @@ fn erect_all(project: Project) -> (List<Setup>, List<SetAside>) {
   }
 
   (standing, set_aside)
-}
-
-// The setup with the highest platform comes first. Setups of one height go across the wall, and
-// those of the next height come back, which keeps the moves short.
-fn top_down(setups: [Setup]) -> List<Setup> {
-  claim is_permutation(result, setups)
-  claim every i in 1..result.size { result[i - 1].top_level() >= result[i].top_level() }
-
-  levels = Set.of(setups.map(setup => setup.top_level()))
-  across = setups.sorted_by(setup => {
-    is_going_right = levels.count(level => level > setup.top_level()) % 2 == 0
-    if is_going_right { Int(setup.tower.left) } else { -setup.tower.left }
-  })
-
-  across.sorted_by(setup => -setup.top_level())
 }
 
 fn places_of(setups: [Setup], wall: Wall) -> List<Place> {
