@@ -22,6 +22,14 @@ test "with one platform, that scene takes two" {
   expect schedule.is_complete() and schedule.setups.size == 2
 }
 
+test "a narrow scene is painted by lowering the one platform, without moving the tower" {
+  wall =
+    wall_with(1000, 800, [(:scene, rect(300, 300, 400, 500)), (:scene, rect(350, 500, 450, 600))])
+  schedule = planned(project_with(wall, kit_with([(:long_platform, 1), (:short_platform, 0)])))
+  expect schedule.is_complete() and schedule.setups.size == 2
+  expect schedule.move_count() == 0
+}
+
 test "a band that's as wide as three bays, and above their poles, takes one setup" {
   wall = wall_with(1000, 800, [(:scene, rect(100, 400, 850, 500))])
   schedule = planned(project_with(wall, kit_with([])))
