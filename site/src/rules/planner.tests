@@ -211,6 +211,31 @@ test "every setup that fills a gap is needed, and has no idle platform" (seed: u
   }
 }
 
+// With one platform of each length, a wall takes more setups, and they're closer together.
+test "no setup that fills a gap would save a move by standing where another does" (
+  seed: u64,
+  has_few_platforms: Bool,
+) {
+  set_time_limit(120s)
+  var project = any_project(seed)
+  if has_few_platforms {
+    project.kit = kit_with([(:long_platform, 1), (:short_platform, 1)])
+  }
+
+  filled = with_gaps_filled(project)
+  schedule = schedule_for(filled)
+  for tower in filled.towers[project.towers.size..] {
+    for other in schedule.setups {
+      var changed = copy filled
+      changed.replace_tower(Tower { ..tower, left: other.tower.left })
+      rival = schedule_for(changed)
+      expect rival.move_count() >= schedule.move_count()
+        or rival.missed_area() > schedule.missed_area()
+        or rival.unserved_faces().size > schedule.unserved_faces().size
+    }
+  }
+}
+
 test "a setup to spare his back eases half a square metre, and as much as any one platform would" (
   seed: u64,
 ) {
