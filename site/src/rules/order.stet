@@ -1,5 +1,6 @@
 // The order of the setups: from the top down, with as few moves as that allows.
 import ./setup { Setup }
+import ./tower { have_the_same_legs }
 
 // Where each of a tower's legs stands.
 type Site = List<Int>
@@ -50,4 +51,17 @@ fn joined_up(take rows: List<Row>) -> List<Row> {
   }
 
   rows
+}
+
+// Rehanging platforms on legs that stay where they are isn't a move.
+pub fn moves_in(order: [Setup]) -> Int {
+  claim result
+    == range_list(1, order.size).count(i => not have_the_same_legs(order[i].tower, order[i - 1].tower))
+
+  var moves = 0
+  for i in 1..order.size {
+    if not order[i].tower.stands_where(order[i - 1].tower) { moves += 1 }
+  }
+
+  moves
 }

@@ -4,12 +4,13 @@ import ./coverage { Place }
 import ./footings { Footing, footings }
 import ./goal { Strategy, strategies }
 import ./job { Job, whole_job }
+import ./order { moves_in, top_down }
 import ./project { Project }
 import ./reach { on_platform }
 import ./rect { union }
 import ./schedule { schedule_for }
 import ./search { best_setup_for, most_comfortable }
-import ./setup { Setup }
+import ./setup { Setup, try_erect }
 import ./tower { Tower }
 
 // Every goal can be met, since the job has only what some slot reaches. So each round gets
@@ -65,6 +66,55 @@ fn possible_job(project: Project, options: [Footing]) -> Job {
   job.apart_from(impossible)
 }
 
+fn moves_with(setup: Setup, others: [Setup]) -> Int { moves_in(top_down(others + [setup])) }
+
+// Puts each setup where another stands, if it does its work from there and that saves a move.
+fn spare_moves(edit setups: List<Setup>, job: Job, project: Project) {
+  his_own = schedule_for(project).setups
+  for i in 0..setups.size {
+    others = his_own + setups[..i] + setups[i + 1..]
+    its_work = job.after(others)
+    for other in others {
+      tower = Tower { ..setups[i].tower, left: other.tower.left }
+      moved = try_erect(tower, project.wall, project.kit) else continue
+      if not its_work.after([moved]).is_done() { continue }
+      if moves_with(moved, others) < moves_with(setups[i], others) { setups[i] = moved }
+    }
+  }
+}
+
+// A platform is idle if all that it reaches is painted more easily from somewhere else. Each of the
+// setups has to be needed, so that it keeps a platform.
+fn drop_idle_platforms(edit setups: List<Setup>, project: Project) {
+  var planned = copy project
+  ids = setups.map(setup => planned.add_tower(setup.tower))
+  schedule = schedule_for(planned)
+  busy = Set.of(
+    schedule.shares().map(share => share.place) + schedule.faces.filter_map(work => work.place)
+  )
+  for at, edit setup in setups {
+    stage = schedule.stage_of(ids[at]) else panic("a proposed tower can be built")
+    var lighter = copy setup.tower
+    for i, edit bay in lighter.bays {
+      bay.rungs.retain(rung => busy.has(Place { stage, stance: on_platform(setup, i, rung) }))
+    }
+
+    setup = try_erect(lighter, project.wall, project.kit) else panic("it has a busy platform")
+  }
+}
+
+// Each of these can make way for another. A round that changes anything leaves fewer platforms, or
+// as many and fewer moves, so the loop ends.
+fn tidy(edit setups: List<Setup>, job: Job, project: Project) {
+  loop {
+    before = copy setups
+    drop_needless(edit setups, job)
+    drop_idle_platforms(edit setups, project)
+    spare_moves(edit setups, job, project)
+    if setups == before { return }
+  }
+}
+
 // Returns the towers to add to those that the project has.
 fn propose(project: Project) -> List<Tower> {
   options = footings(project.wall, project.kit)
@@ -72,6 +122,7 @@ fn propose(project: Project) -> List<Tower> {
   plans = strategies().map(strategy => work_through(job, strategy, options, project))
   var fewest = copy plans.min_by(plan => plan.size) else panic("there's always a strategy")
   while merge_a_pair(edit fewest, job, options, project) {}
+  tidy(edit fewest, job, project)
   fewest.map(setup => setup.tower)
 }
 
@@ -79,32 +130,7 @@ fn propose(project: Project) -> List<Tower> {
 pub fn with_gaps_filled(project: Project) -> Project {
   var planned = project
   for tower in propose(project) { planned.add_tower(tower) }
-  drop_idle_platforms(edit planned, project.towers.size)
   planned
-}
-
-// A platform is idle if all that it reaches is painted more easily from somewhere else.
-fn drop_idle_platforms(edit project: Project, first_new: Int) {
-  schedule = schedule_for(project)
-  busy = Set.of(
-    schedule.shares().map(share => share.place) + schedule.faces.filter_map(work => work.place)
-  )
-  for tower in copy project.towers[first_new..] {
-    stage = schedule.stage_of(tower.id) else panic("a proposed tower can be built")
-    var lighter = copy tower
-    for i, edit bay in lighter.bays {
-      bay.rungs.retain(rung => busy.has(Place {
-        stage,
-        stance: on_platform(schedule.setups[stage], i, rung),
-      }))
-    }
-
-    if lighter.platform_count() == 0 {
-      project.remove_tower(tower.id)
-    } else {
-      project.replace_tower(lighter)
-    }
-  }
 }
 
 pub fn planned_afresh(project: Project) -> Project {

@@ -2,7 +2,6 @@ import ./helpers { any_project, kit_with, long_bay, project_with, rect, wall_wit
 import ./kit { Count, Part }
 import ./reach as reaches { Painter, Stance, platforms_of }
 import ./rect as rects { Rect, area_of, within }
-import ./setup as setups { try_erect }
 import ./sample
 import ./schedule { Schedule }
 import ./tower { Bay, Span }

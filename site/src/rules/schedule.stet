@@ -6,7 +6,7 @@ import ./coverage {
 }
 import ./floor { Tread, can_stand_on }
 import ./kit { Part }
-import ./order { top_down }
+import ./order { moves_in, top_down }
 import ./pieces { count_in }
 import ./project { Project }
 import ./reach {
@@ -238,17 +238,11 @@ pub fn Schedule.stage_of(self, tower_id: Int) -> Int? {
   @setups.find_where(setup => setup.tower.id == tower_id)
 }
 
-// Rehanging platforms on legs that stay where they are isn't a move.
 pub fn Schedule.move_count(self) -> Int {
   claim result == range_list(1, @setups.size)
     .count(stage => not have_the_same_legs(@setups[stage].tower, @setups[stage - 1].tower))
 
-  var moves = 0
-  for i in 1..@setups.size {
-    if not @setups[i].tower.stands_where(@setups[i - 1].tower) { moves += 1 }
-  }
-
-  moves
+  moves_in(@setups)
 }
 
 // The most that any one setup uses, which is how many have to be borrowed.
