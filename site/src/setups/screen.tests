@@ -80,7 +80,9 @@ test "lowering a platform on the same legs isn't a move" {
   tab = open_with(church)
   tab.click("Setup 2")
   expect totals(tab)[..2] == ["2", "0"]
-  expect tab.is_visible("Leave the tower where it is, and rehang the platforms.")
+  expect tab.is_visible(
+    "Leave the tower where it is, restack its frames, and rehang the platforms."
+  )
   expect shortfalls(tab) == ["Scene 3 is wholly unreachable: 1.00 m²."]
 }
 
