@@ -1,5 +1,7 @@
-import ../rules/helpers { any_project }
+import ../rules/helpers { any_project, kit_with, long_bay, project_with }
+import ../rules/kit as kits { Count }
 import ../rules/schedule as schedules { schedule_for }
+import ../rules/tower { Rung }
 
 type Metres = Decimal(2)
 
@@ -98,4 +100,18 @@ test "a scaffolder who builds what the message says takes just the parts that it
     expect (taken.max() else 0) == count_of(part, details(text, "To borrow")[0])
     expect taken.all(count => count <= project.kit.available(part))
   }
+}
+
+test "a scaffolder who leaves the tower standing is told just when its frames have to change" (
+  first: Rung,
+  second: Rung,
+  short_frames: Count,
+) {
+  kit = kit_with([(:short_frame, short_frames)])
+  project = project_with(Wall(600, 1200), kit, [long_bay(100, [first]), long_bay(100, [second])])
+  text = message(project, schedule_for(project))
+  [before, after] = details(text, "Each leg")[..] else return
+  [change] = text.lines().filter(line => line.starts_with("Setup 2."))[..] else panic("it has one")
+  expect change.contains("Leave the tower where it is") and change.contains("rehang the platforms")
+  expect change.contains("frames") == (before != after)
 }
