@@ -51,10 +51,11 @@ pub fn change_before(schedule: Schedule, stage: Int) -> Text {
     return "Put the tower up {metres(setup.tower.left)} from the left corner."
   }
 
-  before = schedule.setups[stage - 1].tower
-  shift = setup.tower.left - before.left
-  if setup.tower.stands_where(before) {
-    return "Leave the tower where it is, and rehang the platforms."
+  before = schedule.setups[stage - 1]
+  shift = setup.tower.left - before.tower.left
+  if setup.tower.stands_where(before.tower) {
+    restack = if setup.lifts() == before.lifts() { "" } else { " restack its frames," }
+    return "Leave the tower where it is,{restack} and rehang the platforms."
   }
 
   if shift == 0 { return "Keep the left leg where it is, and change the bays." }
