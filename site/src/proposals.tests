@@ -39,13 +39,14 @@ test "one more setup spares his back" {
   expect totals(tab) == ["3", "2", "90%", "74%"]
 }
 
-test "with too few parts, it says so" {
+test "with too few parts, it says so, and keeps the setups that are set aside" {
   var church = small_church()
   church.kit.counts[:jack] = 3
   tab = open_with(church)
   tab.click("Propose setups")
   wait(1s)
   expect tab.is_visible("No tower from these parts can reach what's left.")
+  expect saved_in(tab) == church
 }
 
 test "a change made while the planner works isn't lost" {
