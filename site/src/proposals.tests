@@ -1,5 +1,6 @@
 import test_tabs { wait }
-import ./helpers { open_with, saved_in, small_church, totals }
+import ./helpers { open_with, saved_in, small_church, toast, totals }
+import ./rules/helpers as rules { any_project }
 
 with test_tabs
 
@@ -57,4 +58,23 @@ test "a change made while the planner works isn't lost" {
   wait(1s)
   expect tab.is_visible("The plan changed while that was being worked out. Ask again.")
   expect tab.value("Tall frames") == "7" and saved_in(tab).towers == small_church().towers
+}
+
+test "no button of the planner takes a setup away, unless it offers others and says so" {
+  set_time_limit(120s)
+  tab = open_with(any_project(u64(each(0..24))))
+  for presses in [
+    ["Improve", "Add a setup to spare my back"][..],
+    ["Improve", "Keep my setups and fill the gaps"][..],
+    ["Propose setups"][..],
+  ] {
+    before = saved_in(tab).towers
+    for label in presses { tab.click(label) }
+    wait(1s)
+    after = saved_in(tab).towers
+    if before.all(tower => after.has(tower)) { continue }
+    expect not after.is_empty() and toast(tab).contains("Undo")
+    tab.click("Undo")
+    expect saved_in(tab).towers == before
+  }
 }
