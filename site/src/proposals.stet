@@ -36,11 +36,14 @@ action ask(request: Request) {
     return
   }
 
+  // His own setups only make way for others.
+  if answered.towers.is_empty() { return toasts.show(why_nothing_was_added(request)) }
+
   document.replace_with(answered)
   added = answered.towers.size - asked.towers.size
   if request == :afresh {
     focus.show_whole_plan()
-    toasts.show(report_afresh(answered.towers.size, is_same: answered == asked))
+    toasts.show(report_afresh(asked, answered))
   } else if added > 0 {
     focus.show_tower(answered.towers[asked.towers.size].id)
     toasts.show("Added {added.with_noun("setup", "setups")}.")
@@ -49,12 +52,13 @@ action ask(request: Request) {
   }
 }
 
-fn report_afresh(count: Int, is_same: Bool) -> Text {
-  if count == 0 { return why_nothing_was_added(:afresh) }
-  if is_same {
-    "This is already the plan that's proposed."
+fn report_afresh(asked: Project, answered: Project) -> Text {
+  if answered == asked { return "This is already the plan that's proposed." }
+  news = "Proposed {answered.towers.size.with_noun("setup", "setups")}"
+  if asked.towers.is_empty() {
+    "{news}."
   } else {
-    "Proposed {count.with_noun("setup", "setups")}."
+    "{news} in place of yours. Undo brings yours back."
   }
 }
 

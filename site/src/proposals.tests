@@ -8,7 +8,8 @@ test "a proposal takes the place of the plan, and can be undone" {
   tab = open_with(small_church())
   tab.click("Propose setups")
   wait(1s)
-  expect tab.is_visible("Proposed 2 setups.") and tab.is_visible("The whole plan")
+  expect toast(tab) == "Proposed 2 setups in place of yours. Undo brings yours back."
+  expect tab.is_visible("The whole plan")
   expect tab.is_visible("Every scene is reached, and every fine face has its platform.")
 
   tab.click("Propose setups")
