@@ -83,3 +83,20 @@ test "the page says so if what it saved can't be read" {
   tab.visit("/")
   expect tab.has_text(role(:alert), "couldn't be read") and totals(tab)[0] == "7"
 }
+
+test "a wall isn't lost by choosing to start a new one, and then reloading" {
+  tab = open_with(small_church())
+  tab.click("Plan")
+  tab.click("Start a new wall")
+  tab.reload()
+  expect saved_in(tab) == small_church()
+}
+
+test "opening the plan that's already open doesn't send him to Undo his last change" {
+  tab = open_with(small_church())
+  tab.click("Move right")
+  tab.add_file("plan.json", "application/json", json.encode(saved_in(tab)).bytes)
+  tab.type(css("input[type=file]"), "plan.json")
+  wait(1s)
+  expect toast(tab) == "Opened the plan."
+}
