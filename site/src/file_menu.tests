@@ -100,3 +100,27 @@ test "opening the plan that's already open doesn't send him to Undo his last cha
   wait(1s)
   expect toast(tab) == "Opened the plan."
 }
+
+// The menu's items are read from the page, so that one that's added later is tried too.
+test "nothing in the Plan menu, and no file, saves over his plan unless he agrees" {
+  answer = each("", "Keep it", "Replace it")
+  tab = open_with(small_church())
+  tab.click("Plan")
+  for way in tab.texts(role(:menuitem)) + ["A file"] {
+    tab.store(:local, "project", json.encode(small_church()))
+    tab.reload()
+    if way == "A file" {
+      tab.add_file("plan.json", "application/json", earlier_plan.bytes)
+      tab.type(css("input[type=file]"), "plan.json")
+    } else {
+      tab.click("Plan")
+      tab.click(role(:menuitem, way))
+    }
+
+    wait(1s)
+    is_answered = answer != "" and tab.is_visible(answer)
+    if is_answered { tab.click(answer) }
+    tab.reload()
+    expect (saved_in(tab) != small_church()) == (is_answered and answer == "Replace it")
+  }
+}
