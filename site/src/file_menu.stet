@@ -1,8 +1,9 @@
-// Starting over, and plans as files. Each takes the place of the open plan, and can be undone.
+// Starting over, and plans as files. Each takes the place of the open plan, if the painter agrees.
 import browser
 import icons { Icon }
 import json
 import uploads
+import widgets/dialog
 import widgets/menus
 import widgets/toasts
 import ./about
@@ -13,12 +14,31 @@ import ./rules/sample
 import ./screens { Screen }
 import ./wall/editor
 
-fn open(project: Project, screen: Screen, news: Str) {
+action open(project: Project, screen: Screen, news: Str) {
+  queue if running
+
+  if would_lose_work(project) and not await agrees_to_replace() { return }
+
+  is_change = project != document.settled
   document.replace_with(project)
   editor.select(none)
   focus.show_whole_plan()
   screens.go_to(screen)
-  toasts.show(if document.can_undo { "{news} Undo brings your plan back." } else { news })
+  toasts.show(if is_change { "{news} Undo brings your plan back." } else { news })
+}
+
+fn would_lose_work(next: Project) -> Bool {
+  document.settled != next and document.settled != sample.sanctuary()
+}
+
+fn agrees_to_replace() -> Bool {
+  await dialog.confirm(
+    "Replace the plan that's open?",
+    detail: "This browser keeps one plan, and Undo only lasts until the page is closed or reloaded. If you'll want this one again, keep it for now, and choose Plan → Save as a file.",
+    accept: "Replace it",
+    decline: "Keep it",
+    is_destructive: true,
+  )
 }
 
 // The same parts and the same painter are likely to serve for the next wall.

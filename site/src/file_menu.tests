@@ -7,6 +7,7 @@ test "a new wall keeps the kit, and every screen has something to say about it" 
   tab = open_with(small_church())
   tab.click("Plan")
   tab.click("Start a new wall")
+  tab.click("Replace it")
   expect tab.is_visible("Nothing yet. Choose Scene above the wall, and drag one out.")
   expect saved_in(tab).kit == small_church().kit
   for screen in ["Parts", "Setups", "Sheet"] {
@@ -26,8 +27,10 @@ test "a plan that's saved as a file opens again" {
   [saved] = tab.downloads()[..] else panic("there's one file")
   tab.click("Plan")
   tab.click("Open the sample church")
+  tab.click("Replace it")
   expect totals(tab)[0] == "7"
 
+  // There's no question this time, since the sample has nothing of his in it.
   tab.add_file("plan.json", "application/json", saved.text().bytes)
   tab.type(css("input[type=file]"), "plan.json")
   wait(1s)
@@ -56,6 +59,7 @@ test "a file can't bring in a setup that breaks the rules" {
   tab.add_file("plan.json", "application/json", edited.bytes)
   tab.type(css("input[type=file]"), "plan.json")
   wait(1s)
+  tab.click("Replace it")
   expect totals(tab)[0] == "1" and tab.is_visible("1 setup set aside")
 }
 
