@@ -1,4 +1,4 @@
-import test_tabs { BrowserTab, css }
+import test_tabs { BrowserTab, css, wait }
 import ../helpers { caption, click_at, drag, hold, open_wall, saved_in, small_church }
 import ../rules/helpers as rules { rect }
 import ../rules/rect as rects { Rect }
@@ -78,4 +78,19 @@ test "a drag that begins while a name is half typed keeps both" {
   drag(tab, (600, 400), (700, 400))
   moved = saved_in(tab).wall.items[2]
   expect (moved.name, moved.area) == ("Nativity", rect(650, 350, 750, 450))
+}
+
+fn touch_at(tab: BrowserTab, x: Int, y: Int) {
+  tab.finger_down(css("#board"), F64(x), F64(-y))
+  wait(100ms)
+  tab.finger_up()
+  wait(100ms)
+}
+
+test "a name that's half typed is kept when a finger chooses another scene" {
+  tab = open_wall()
+  tab.click("Scene 3")
+  tab.type("Name", "Nativity")
+  touch_at(tab, 150, 320)
+  expect saved_in(tab).wall.items[2].name == "Nativity" and tab.value("Name") == "Scene 1"
 }
