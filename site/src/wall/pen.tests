@@ -1,3 +1,4 @@
+import json
 import test_tabs { BrowserTab, css, wait }
 import ../helpers { caption, click_at, drag, hold, open_wall, saved_in, small_church }
 import ../rules/helpers as rules { rect }
@@ -93,4 +94,32 @@ test "a name that's half typed is kept when a finger chooses another scene" {
   tab.type("Name", "Nativity")
   touch_at(tab, 150, 320)
   expect saved_in(tab).wall.items[2].name == "Nativity" and tab.value("Name") == "Scene 1"
+}
+
+test "wherever a finger goes next, what was typed counts as it would after Enter" {
+  set_time_limit(120s)
+  (field, text) = each(("Name", "Nativity"), ("From the left", "5.75"), ("Wall width", "10.2"))
+  tab = open_wall()
+  tab.click("Scene 3")
+  tab.type(field, text)
+  tab.press("enter")
+  entered = saved_in(tab)
+
+  // These are bare wall, another scene, the same scene and its corner.
+  spots = [(800, 600), (150, 320), (600, 400), (650, 450)]
+  controls = ["Scene 1", "Step", "Parts"]
+  for way in 0..spots.size + controls.size {
+    tab.store(:local, "project", json.encode(small_church()))
+    tab.reload()
+    tab.click("Wall")
+    tab.click("Scene 3")
+    tab.type(field, text)
+    match spots.get(way) {
+      some((x, y)) => touch_at(tab, x, y)
+      none => tab.tap(controls[way - spots.size])
+    }
+
+    tab.click("Sheet")
+    expect saved_in(tab) == entered
+  }
 }
