@@ -39,12 +39,30 @@ fn deed_at(point: Point, wall: Wall) -> Deed? {
   Deed.move(try sketch.item_at(wall, point, ground_depth(wall)))
 }
 
+fn is_typing() -> Bool {
+  not Window.find("input:focus:not([type=checkbox])", "id").is_empty()
+}
+
+// A mouse leaves a field before its press is heard, but a finger doesn't. So the selection has to
+// wait, or the field would be removed along with what's been typed in it.
+action leave_field_for(point: Point) {
+  restart if running
+
+  wall = document.settled.wall
+  touched = sketch.item_at(wall, point, ground_depth(wall))?.id
+  Window.focus("frame")
+  await next_draw()
+  editor.select(touched)
+}
+
 pub fn press(event: PointerEvent) {
   // A second finger means a pinch.
   if @stroke is not none { return cancel() }
   if event.button != 0 { return }
 
   from = point_of(event, document.settled.wall)
+  if (event.touch or event.pen) and is_typing() { return leave_field_for(from) }
+
   deed = deed_at(from, document.settled.wall) else return editor.select(none)
 
   // This keeps the drawing from being panned.
