@@ -1,6 +1,6 @@
 import test_tabs { BrowserTab, css }
-import ../helpers { open_wall, saved_in, shortfalls, small_church, toast }
-import ../rules/helpers as rules { rect }
+import ../helpers { open_wall, open_with, saved_in, shortfalls, small_church, toast }
+import ../rules/helpers as rules { kit_with, project_with, rect, wall_with }
 
 with test_tabs
 
@@ -64,4 +64,12 @@ test "floor that's marked off limits sets aside the tower on it, until it's eras
   expect tab.texts(css(".set-aside li")) == ["At 5.0 m: The floor at “Off limits 2” is off limits."]
   tab.click("Erase")
   expect tab.count(css(".set-aside")) == 0 and saved_in(tab) == small_church()
+}
+
+test "a scene that's added and then erased doesn't take another's face with it" {
+  wall =
+    wall_with(1000, 700, [(:scene, rect(300, 200, 700, 500)), (:face, rect(480, 330, 520, 380))])
+  tab = open_with(project_with(wall, kit_with([])))
+  for label in ["Wall", "Add", "Add scene", "Erase"] { tab.click(label) }
+  expect saved_in(tab).wall == wall
 }
