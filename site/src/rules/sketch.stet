@@ -59,6 +59,11 @@ pub fn placed(wall: Wall, kind: Kind, middle: Point) -> Item {
   new_item(wall, kind, Rect { left, bottom, right: left + width, top: bottom + height })
 }
 
+// A new item for someone who hasn't pointed at a place for it.
+pub fn added(wall: Wall, kind: Kind) -> Item {
+  placed(wall, kind, Point { x: wall.width / 2, y: wall.height / 2 })
+}
+
 // An item with one corner dragged away from the opposite one, which stays at `anchor`.
 pub fn resized(wall: Wall, item: Item, anchor: Point, to: Point) -> Item {
   Item { ..item, area: between(wall, item.kind, anchor, snapped(to)) }

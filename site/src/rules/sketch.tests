@@ -1,4 +1,5 @@
-import ./helpers { rect, wall_with }
+import random
+import ./helpers { any_project, rect, wall_with }
 import ./wall { Height, Width }
 
 type Near = Int where -100 <= it <= 2100
@@ -46,4 +47,25 @@ test "a face belongs to the smallest scene that it's in" {
   expect [(140, 140), (110, 110), (50, 50)].map(
     ((x, y)) => item_at(wall, Point { x, y }, 20)?.id else 0
   ) == [3, 1, 2]
+}
+
+type Crowding = Int where 0 <= it <= 80
+
+test "a thing that the page finds a spot for can be moved or erased without touching any other" (
+  seed: u64,
+  face_count: Crowding,
+  kind: Kind,
+) {
+  var rng = random.new(seed), wall = copy any_project(seed).wall
+  for _ in 0..face_count {
+    middle = Point { x: rng.below(wall.width), y: rng.below(wall.height) }
+    expect wall.put(placed(wall, :face, middle))
+  }
+
+  item = added(wall, kind)
+  fuller = with_item(wall, item) else panic("it doesn't fit")
+  expect item.kind == kind and erased(fuller, item) == wall
+
+  moved = dragged(fuller, item, Point { x: 0, y: 0 }, Point { x: 2000, y: 2000 })
+  expect moved.items[..wall.items.size] == wall.items
 }

@@ -1,7 +1,6 @@
 // What's selected on the wall, and the changes that are made to it.
 import widgets/toasts
 import ../document
-import ../rules/rect { Point }
 import ../rules/sketch
 import ../rules/wall { Height, Item, Kind, Wall, Width, least_side }
 import ../words { metres }
@@ -31,9 +30,8 @@ pub fn shift(item: Item, across: Int, up: Int) {
   keep_if_it_fits(sketch.shifted(document.settled.wall, item, across, up))
 }
 
-pub fn add_in_middle(kind: Kind) {
-  wall = document.settled.wall
-  item = sketch.placed(wall, kind, Point { x: wall.width / 2, y: wall.height / 2 })
+pub fn add(kind: Kind) {
+  item = sketch.added(document.settled.wall, kind)
   put(item)
   select(item.id)
 }

@@ -116,7 +116,7 @@ view Contents() {
       <menus.Menu class="ghost small">
         view label() { <Icon name={icons.plus}/>"Add" }
         for kind in Kind.all {
-          <menus.MenuItem on.click={editor.add_in_middle(kind)}>
+          <menus.MenuItem on.click={editor.add(kind)}>
             "Add {kind.label.lower_ascii()}"
           </menus.MenuItem>
         }
