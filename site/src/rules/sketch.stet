@@ -59,9 +59,38 @@ pub fn placed(wall: Wall, kind: Kind, middle: Point) -> Item {
   new_item(wall, kind, Rect { left, bottom, right: left + width, top: bottom + height })
 }
 
-// A new item for someone who hasn't pointed at a place for it.
+// A new item for someone who hasn't pointed at a place for it, as near the middle as it can be. A
+// scene keeps clear of the faces, which would go with it, and is made smaller if it has to be.
 pub fn added(wall: Wall, kind: Kind) -> Item {
-  placed(wall, kind, Point { x: wall.width / 2, y: wall.height / 2 })
+  usual = placed(wall, kind, Point { x: wall.width / 2, y: wall.height / 2 })
+  if kind != :scene { return usual }
+
+  var side = usual.area.width()
+  while side >= least_side {
+    nearest = squares_without_a_face(wall, side).min_by(area => {
+      (area.middle_x() - usual.area.middle_x()).abs()
+        + (area.middle_y() - usual.area.middle_y()).abs()
+    })
+
+    if nearest is some(area) { return Item { ..usual, area } }
+    side = side / 2 / grid * grid
+  }
+
+  // There's a face in every square of the grid.
+  usual
+}
+
+fn squares_without_a_face(wall: Wall, side: Int) -> List<Rect> {
+  faces = wall.all(:face)
+  var squares = List<Rect>()
+  for left in 0..=wall.width - side by grid {
+    for bottom in 0..=wall.height - side by grid {
+      square = Rect { left, bottom, right: left + side, top: bottom + side }
+      if not faces.any(face => face.is_in(square)) { squares.push(square) }
+    }
+  }
+
+  squares
 }
 
 // An item with one corner dragged away from the opposite one, which stays at `anchor`.

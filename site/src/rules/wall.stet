@@ -47,6 +47,9 @@ pub fn Item.title(self) -> Text {
   if @name.is_blank() { "Unnamed {@kind.label.lower_ascii()}" } else { @name.trim() }
 }
 
+// It's the middle that counts, since a face may stick out of its scene.
+pub fn Item.is_in(self, area: Rect) -> Bool { area.has(@area.middle_x(), @area.middle_y()) }
+
 // Whether any of the stretch of floor from `left` to `right` is under this.
 pub fn Item.is_over(self, left: Int, right: Int) -> Bool {
   @area.left < right and left < @area.right
@@ -79,10 +82,10 @@ pub fn Wall.bounds(self) -> Rect { Rect { left: 0, bottom: 0, right: @width, top
 pub fn Wall.find(self, id: Int) -> Item? { @items.first_where(item => item.id == id) }
 pub fn Wall.all(self, kind: Kind) -> List<Item> { @items.filter(item => item.kind == kind) }
 
-// A face belongs to the smallest scene that its middle is in.
+// A face belongs to the smallest scene that it's in.
 pub fn Wall.scene_of(self, face: Item) -> Item? {
   @all(:scene)
-    .filter(scene => scene.area.has(face.area.middle_x(), face.area.middle_y()))
+    .filter(scene => face.is_in(scene.area))
     .min_by(scene => scene.area.area())
 }
 

@@ -100,7 +100,7 @@ view ItemFields(item: Item) {
 }
 
 table meaning(kind: Kind) -> Str {
-  :scene      => "All of a scene has to be reached. The faces in it move with it."
+  :scene      => "All of a scene has to be reached. The faces in it are moved or erased with it."
   :face       => "Fine work has to be within comfortable reach from one platform."
   :step       => "A leg may stand on a step, and jacks bring the others level with it."
   :fixture    => "No leg stands on a fixture, but a bay may straddle it."
