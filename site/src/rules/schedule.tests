@@ -130,3 +130,13 @@ test "no other order from the top down has fewer moves" (seed: u64) {
   schedule = schedule_for(project_with(Wall(1000, 800), kit_with([]), towers))
   expect schedule.move_count() == fewest_moves(none, schedule.setups)
 }
+
+test "all of a fine face is painted at the stage that it's listed for" {
+  // The first setup is comfortable for the left half of the face, and the second for all of it.
+  face = rect(320, 400, 360, 450)
+  wall = wall_with(1000, 800, [(:scene, face), (:face, face)])
+  schedule =
+    schedule_for(project_with(wall, kit_with([]), [long_bay(100, [6]), long_bay(200, [6])]))
+  expect schedule.faces[0].place?.stage == 1
+  expect schedule.scenes[0].coverage.stages() == [1]
+}
