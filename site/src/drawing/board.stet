@@ -22,7 +22,12 @@ pub fn has_left(press: PointerEvent, event: PointerEvent) -> Bool {
 
 pub view Board(wall: Wall, label: Str, caption: view(), children: view(), ...svg) {
   shown = view_of(wall)
-  <div id="frame" tabindex="-1" class="board light" style.--aspect="{F64(shown.width()) / F64(shown.height())}">
+  <div
+    id="frame"
+    tabindex="-1"
+    class="board light"
+    style.--aspect="{F64(shown.width()) / F64(shown.height())}"
+  >
     <Zoomable label={label} most={6.0}>
       <svg id="board" viewBox={view_box(shown)} ...>
         <BareWall wall={wall}/>

@@ -55,8 +55,8 @@ fn joined_up(take rows: List<Row>) -> List<Row> {
 
 // Rehanging platforms on legs that stay where they are isn't a move.
 pub fn moves_in(order: [Setup]) -> Int {
-  claim result
-    == range_list(1, order.size).count(i => not have_the_same_legs(order[i].tower, order[i - 1].tower))
+  claim result == range_list(1, order.size)
+    .count(i => not have_the_same_legs(order[i].tower, order[i - 1].tower))
 
   var moves = 0
   for i in 1..order.size {

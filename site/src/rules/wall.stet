@@ -84,9 +84,7 @@ pub fn Wall.all(self, kind: Kind) -> List<Item> { @items.filter(item => item.kin
 
 // A face belongs to the smallest scene that it's in.
 pub fn Wall.scene_of(self, face: Item) -> Item? {
-  @all(:scene)
-    .filter(scene => face.is_in(scene.area))
-    .min_by(scene => scene.area.area())
+  @all(:scene).filter(scene => face.is_in(scene.area)).min_by(scene => scene.area.area())
 }
 
 pub fn Wall.unused_id(self) -> Int {
