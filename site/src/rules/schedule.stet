@@ -91,6 +91,17 @@ spec fn is_no_higher(later: Setup, earlier: Setup) -> Bool {
   }
 }
 
+// Where a share has some of a fine face that has a place, it's painted from that face's place. If
+// faces overlap, it's from that of one of them.
+spec fn keeps_faces_whole(share: Share, faces: [FaceWork]) -> Bool {
+  every x: Int, y: Int {
+    if share.area.has(x, y)
+        and any work in faces { work.place is not none and work.face.area.has(x, y) } {
+      any work in faces { work.place == share.place and work.face.area.has(x, y) }
+    }
+  }
+}
+
 pub fn schedule_for(project: Project) -> Schedule {
   spec wall = project.wall
   spec painter = project.painter
@@ -135,6 +146,10 @@ pub fn schedule_for(project: Project) -> Schedule {
           and not is_all_comfortable(work.face.area, place.stance, painter)
       }
     }
+  }
+
+  claim every work in result.scenes {
+    every share in work.coverage.shares { keeps_faces_whole(share, result.faces) }
   }
 
   // The painter is never told that something is out of reach, or that a face has no place, when he
