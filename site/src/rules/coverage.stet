@@ -126,8 +126,26 @@ fn Coverage.accept(edit self, offer: Share) {
   @missed = without(@missed, offer.area)
 }
 
-// Each point goes to the place that paints it most easily, and to the earliest if there's a tie.
-pub fn share_out(area: Rect, places: [Place], painter: Painter) -> Coverage {
+// Any point of the share that was promised to a place has gone to such a place.
+pub spec fn honors(share: Share, promised: [Share]) -> Bool {
+  every x: Int, y: Int {
+    if share.area.has(x, y) and is_shared(promised, x, y) {
+      any promise in promised { promise.place == share.place and promise.area.has(x, y) }
+    }
+  }
+}
+
+// Each point goes to the place that paints it most easily. If there's a tie, it goes to the one
+// that it's promised to, or else to the earliest.
+pub fn share_out(
+  area: Rect,
+  places: [Place],
+  painter: Painter,
+  promised: [Share] = [],
+) -> Coverage {
+  proved require are_true(promised, places, painter)
+  proved require every promise in promised { promise.grade == :comfortable }
+  claim every share in result.shares { honors(share, promised) }
   claim accounts_for(result, area, places, painter)
   claim has_each_point_once(result, area)
   claim every share in result.shares { is_easiest(share, places, painter) }
@@ -135,7 +153,8 @@ pub fn share_out(area: Rect, places: [Place], painter: Painter) -> Coverage {
     every piece in result.missed { not piece.is_empty() }
   }
 
-  easiest_first = offers(places, :comfortable, painter)
+  easiest_first = promised
+    + offers(places, :comfortable, painter)
     + offers(places, :stooping, painter)
     + offers(places, :stretching, painter)
   var coverage = Coverage { shares: [], missed: [area] }

@@ -187,11 +187,14 @@ pub fn schedule_for(project: Project) -> Schedule {
   }
 
   places = places_of(setups, project.wall)
-  scenes = project.wall.all(:scene)
-    .map(scene => SceneWork { scene, coverage: share_out(scene.area, places, project.painter) })
   faces = project.wall.items
     .filter(item => item.is_fine_face())
     .map(face => FaceWork { face, place: place_for_face(face.area, places, project.painter) })
+  promised = shares_for(faces)
+  scenes = project.wall.all(:scene).map(scene => SceneWork {
+    scene,
+    coverage: share_out(scene.area, places, project.painter, promised),
+  })
 
   // A face that's comfortable from part of a tread is comfortable from the whole of it.
   prove every stretch: Tread {
@@ -206,6 +209,14 @@ pub fn schedule_for(project: Project) -> Schedule {
   }
 
   Schedule { setups, set_aside, places, scenes, faces }
+}
+
+fn shares_for(faces: [FaceWork]) -> List<Share> {
+  faces.filter_map(work => Share {
+    place: try work.place,
+    grade: :comfortable,
+    area: work.face.area,
+  })
 }
 
 fn erect_all(project: Project) -> (List<Setup>, List<SetAside>) {
