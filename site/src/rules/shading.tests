@@ -25,8 +25,10 @@ fn plain_shade(stance: Stance, stature: Int, x: Int, y: Int) -> Shade? {
     and [stance.left, stance.right].any(pole => pole - 10 <= x < pole + 10)
   if is_by_a_pole and y < (stance.pole_top else 0) { return Shade.behind_pole }
   if (up + 1) * 2 <= stature { return Shade.stooping }
-  is_at_ease =
-    stance.left <= x < stance.right and not is_by_a_pole and (up + 1) * 100 <= stature * 105
+  is_at_ease = stance.left <= x < stance.right
+    and not is_by_a_pole
+    and (up + 1) * 100 <= stature * 105
+    and up < 200
   if is_at_ease { Shade.comfortable } else { Shade.stretching }
 }
 
