@@ -11,7 +11,14 @@ test "each stage colors what it paints, and then the whole plan shows" {
   tab.click("Floor")
   tab.click("Watch it painted")
   expect chosen(tab) == ["Setup 1"]
-  expect colored(tab) == "M120 -468H320V-380H120ZM120 -380H320V-300H120ZM120 -500H320V-468H120Z"
+
+  // These are the face, the four comfortable pieces round it, and the bands below and above.
+  expect colored(tab)
+    == [
+      "M200 -450H240V-400H200Z",
+      "M120 -468H320V-450H120ZM120 -450H200V-400H120ZM240 -450H320V-400H240ZM120 -400H320V-380H120Z",
+      "M120 -380H320V-300H120ZM120 -500H320V-468H120Z",
+    ].join("")
 
   wait(2s)
   expect chosen(tab) == ["Setup 2"] and colored(tab).contains("M550 -368H650V-350H550Z")
