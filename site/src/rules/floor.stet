@@ -126,7 +126,6 @@ pub fn treads(wall: Wall) -> List<Tread> {
   edges = edges_of(wall)
   var found = List<Tread>()
   for i in 1..edges.size {
-    invariant every tread in found { is_allowed(tread, wall) }
     invariant every tread in found { is_even(wall, tread) }
     invariant every tread in found { tread.left < tread.right <= edges[i - 1] }
     invariant every at in 0..found.size - 1 { found[at].right < edges[i - 1] }

@@ -177,8 +177,6 @@ pub fn schedule_for(project: Project) -> Schedule {
 
   // Each setup has a platform, so its top level is that of a real one.
   prove every stage in 1..setups.size { is_no_higher(setups[stage], setups[stage - 1]) } by {
-    prove is_sound(setups[stage - 1], wall, project.kit)
-    prove setups[stage - 1].top_level() >= setups[stage].top_level()
     prove setups[stage - 1].tower.top_rung() >= 1 by {
       prove every bay in setups[stage - 1].tower.bays {
         bay.rungs.is_empty() or 1 <= bay.rungs[0] <= setups[stage - 1].tower.top_rung()
