@@ -1,0 +1,65 @@
+import test_tabs { css, wait }
+import ./helpers { open_with, saved_in, shortfalls, totals }
+import ./rules/helpers as rules { rect, wall_with }
+import ./rules/project { Project }
+import ./rules/rect as rects { Rect }
+import ./rules/sample
+import ./rules/wall as walls { Kind }
+
+with test_tabs
+
+// The wall is 6 m by 4 m. It has the sample's parts, a painter of 170 cm, and no towers.
+fn chapel(things: [(Kind, Rect)]) -> Project {
+  var wall = wall_with(600, 400, things)
+  for fixture in wall.all(:fixture) { expect wall.put(Item { ..fixture, name: "Cupboard" }) }
+  Project { ..sample.sanctuary(), wall, towers: [] }
+}
+
+const low_scene = (Kind.scene, rect(100, 0, 400, 200))
+
+test "wall behind a cupboard isn't reached, though it is above floor that's off limits" {
+  tab = open_with(chapel([low_scene, (:fixture, rect(200, 0, 280, 250))]))
+  expect totals(tab) == ["0", "0", "73%", "34%"]
+  expect shortfalls(tab)
+    == ["Scene 1 is partly unreachable: 1.60 m², including what's hidden by “Cupboard”."]
+  expect tab.count(css(".verdict.met")) == 0
+
+  other = open_with(chapel([low_scene, (:off_limits, rect(200, 0, 280, 10))]))
+  expect totals(other)[2] == "100%" and other.count(css(".verdict.met")) == 1
+}
+
+test "what a step and a cupboard both hide counts once, and gets no setup" {
+  tab = open_with(chapel([
+    low_scene,
+    (:step, rect(200, 0, 300, 40)),
+    (:fixture, rect(220, 0, 280, 250)),
+  ]))
+  tab.click("Propose setups")
+  wait(1s)
+  expect saved_in(tab).towers.is_empty() and totals(tab)[2] == "77%"
+  expect shortfalls(tab) == [
+    "Scene 1 is partly unreachable: 1.36 m², including what's hidden by “Step 2” and “Cupboard”.",
+  ]
+}
+
+test "no setup is proposed for a scene that's all behind a cupboard" {
+  tab = open_with(chapel([(:scene, rect(200, 220, 230, 290)), (:fixture, rect(200, 0, 280, 300))]))
+  tab.click("Propose setups")
+  wait(1s)
+  expect totals(tab) == ["0", "0", "0%", "0%"]
+  expect shortfalls(tab)
+    == ["Scene 1 is wholly unreachable: 0.21 m², including what's hidden by “Cupboard”."]
+}
+
+test "a fine face that's partly behind a cupboard has no place, and the cupboard is named" {
+  tab = open_with(chapel([
+    low_scene,
+    (:fixture, rect(200, 0, 280, 130)),
+    (:face, rect(220, 100, 260, 150)),
+  ]))
+  expect tab.texts(css(".faces dd")) == ["No platform"]
+  expect shortfalls(tab) == [
+    "Face 3 is fine work, and is partly hidden by “Cupboard”.",
+    "Scene 1 is partly unreachable: 1.04 m², including what's hidden by “Cupboard”.",
+  ]
+}
