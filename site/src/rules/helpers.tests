@@ -23,6 +23,11 @@ pub fn wall_with(width: Width, height: Height, items: [(Kind, Rect)]) -> Wall {
   made
 }
 
+// The wall that nobody can get at. This is worked out afresh from README.md.
+pub fn covered_parts(wall: Wall) -> List<Rect> {
+  (wall.all(:fixture) + wall.all(:step)).map(item => item.area)
+}
+
 // There's plenty of each part that isn't named.
 pub fn kit_with(scarce: [(Part, Count)]) -> Kit {
   var made = Kit {}

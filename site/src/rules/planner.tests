@@ -1,4 +1,4 @@
-import ./helpers { any_project, kit_with, long_bay, project_with, rect, wall_with }
+import ./helpers { any_project, covered_parts, kit_with, long_bay, project_with, rect, wall_with }
 import ./kit { Count, Part }
 import ./reach as reaches { Painter, Stance, platforms_of }
 import ./rect as rects { Rect, area_of, within }
@@ -208,6 +208,22 @@ test "every setup that fills a gap is needed, and has no idle platform" (seed: u
     expect lacking.missed_area() > schedule.missed_area()
       or lacking.unserved_faces().size > schedule.unserved_faces().size
   }
+}
+
+test "no setup is proposed for a scene or a face that's behind something" (seed: u64) {
+  set_time_limit(120s)
+  var project = any_project(seed)
+  floor_items = project.wall.items.filter(item => item.kind.is_on_floor)
+  var things = floor_items.map(item => (item.kind, item.area))
+  for part in covered_parts(project.wall) {
+    // The face sticks out above what hides it.
+    face = rect(part.left, part.top - 1, part.left + 10, part.top + 9)
+    things.push((:scene, part))
+    if face.top <= project.wall.height { things.push((:face, face)) }
+  }
+
+  project.wall = wall_with(project.wall.width, project.wall.height, things)
+  expect propose(project).is_empty() and easing_tower(project) is none
 }
 
 // With one platform of each length, a wall takes more setups, and they're closer together.

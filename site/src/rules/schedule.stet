@@ -16,7 +16,7 @@ import ./rect { Rect, area_of, covers, union }
 import ./setup { Fault, Setup, erect, is_within_kit, keeps_off_forbidden_floor }
 import ./soundness { can_be_built, is_sound }
 import ./tower { Tower, have_the_same_legs }
-import ./wall { Item, Wall }
+import ./wall { Item, Wall, is_in_full_view }
 
 // A tower that a later change to the wall or the kit has ruled out. It counts for nothing.
 pub data SetAside { tower: Tower, fault: Fault }
@@ -151,6 +151,13 @@ pub fn schedule_for(project: Project) -> Schedule {
   claim every work in result.scenes {
     every share in work.coverage.shares { keeps_faces_whole(share, result.faces) }
   }
+
+  // The painter is never sent to paint wall that's behind a fixture or a step.
+  claim every work in result.scenes {
+    every share in work.coverage.shares { is_in_full_view(wall, share.area) }
+  }
+
+  claim every work in result.faces { work.place is none or is_in_full_view(wall, work.face.area) }
 
   // The painter is never told that something is out of reach, or that a face has no place, when he
   // could do it from the floor.

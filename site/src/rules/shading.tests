@@ -1,6 +1,8 @@
-import ./helpers { any_project, kit_with, long_bay, project_with, rect }
+import ./helpers { any_project, covered_parts, kit_with, long_bay, project_with, rect }
+import ./handling { pose_for }
+import ./project { Project }
 import ./reach as reaches { Stance }
-import ./rect as rects { area_of }
+import ./rect as rects { Point, area_of }
 import ./schedule { schedule_for }
 
 test "a pole hides the wall from the lowest platform up to its own top" {
@@ -32,8 +34,11 @@ fn plain_shade(stance: Stance, stature: Int, x: Int, y: Int) -> Shade? {
   if is_at_ease { Shade.comfortable } else { Shade.stretching }
 }
 
-fn best_shade(places: [Place], stature: Int, x: Int, y: Int) -> Shade? {
-  places.filter_map(place => plain_shade(place.stance, stature, x, y)).min_by(shade => Int(shade))
+fn best_shade(places: [Place], project: Project, x: Int, y: Int) -> Shade? {
+  if covered_parts(project.wall).any(part => part.has(x, y)) { return none }
+  places
+    .filter_map(place => plain_shade(place.stance, project.painter.height, x, y))
+    .min_by(shade => Int(shade))
 }
 
 // There's one for each piece that has the point.
@@ -50,7 +55,11 @@ test "each point of a stage has the shade of its easiest platform" (seed: u64) {
     for x in 0..project.wall.width by 17 {
       for y in 0..project.wall.height by 19 {
         found = shades_at(layers, x, y)
-        expect found.size <= 1 and found.first() == best_shade(places, project.painter.height, x, y)
+        expect found.size <= 1 and found.first() == best_shade(places, project, x, y)
+
+        // The painter's brush follows the pointer over just what's shaded as reachable.
+        expect (pose_for(schedule, stage, project.painter, Point { x, y }) is none)
+          == (found.is_empty() or found[0] == :behind_pole)
       }
     }
   }
@@ -62,7 +71,7 @@ test "the whole plan shades each point of a scene, and no other" (seed: u64) {
   (layers, scenes) = (plan_shading(schedule), project.wall.all(:scene))
   for x in 0..project.wall.width by 17 {
     for y in 0..project.wall.height by 19 {
-      best = best_shade(schedule.places, project.painter.height, x, y) else :unreached
+      best = best_shade(schedule.places, project, x, y) else :unreached
       shade: Shade = if best == :behind_pole { :unreached } else { best }
 
       // Scenes that overlap each have a piece there, and it's of the same shade.

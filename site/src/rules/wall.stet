@@ -82,6 +82,19 @@ pub fn Wall.bounds(self) -> Rect { Rect { left: 0, bottom: 0, right: @width, top
 pub fn Wall.find(self, id: Int) -> Item? { @items.first_where(item => item.id == id) }
 pub fn Wall.all(self, kind: Kind) -> List<Item> { @items.filter(item => item.kind == kind) }
 
+// A fixture or a step hides the wall inside its rectangle, however it's illustrated.
+pub spec fn hides(item: Item, x: Int, y: Int) -> Bool {
+  item.kind is :fixture | :step and item.area.has(x, y)
+}
+
+pub spec fn is_hidden(wall: Wall, x: Int, y: Int) -> Bool {
+  any item in wall.items { hides(item, x, y) }
+}
+
+pub spec fn is_in_full_view(wall: Wall, area: Rect) -> Bool {
+  every x: Int, y: Int { not (area.has(x, y) and is_hidden(wall, x, y)) }
+}
+
 // A face belongs to the smallest scene that it's in.
 pub fn Wall.scene_of(self, face: Item) -> Item? {
   @all(:scene).filter(scene => face.is_in(scene.area)).min_by(scene => scene.area.area())
