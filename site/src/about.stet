@@ -39,6 +39,7 @@ pub view About() {
           "You paint in comfort from your hips to just over your head, and can stretch {metres(side_reach)} past the end of a platform."
         </li>
         <li>"The {metres(pole_shadow)} on each side of a pole is left for another setup."</li>
+        <li>"A fixture or a step hides the wall behind it, and no setup reaches that."</li>
         <li>
           "A face that needs fine work has to be wholly within comfortable reach from one platform."
         </li>

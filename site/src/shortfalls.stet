@@ -2,17 +2,17 @@
 import icons { Icon }
 import ./document
 import ./rules/coverage { near_miss }
-import ./rules/reach { Painter }
+import ./rules/project { Project }
 import ./rules/schedule { Schedule }
 import ./rules/wall { Item }
-import ./words { metres, square_metres, stage_list }
+import ./words { metres, square_metres, stage_list, titles_of }
 
 data Shortfall { key item_id: Int, subject: Text, trouble: Text }
 
 // A list that `folds` shows only its first few until it's asked for the rest.
 pub view Shortfalls(folds: Bool = false) {
   var is_unfolded = false
-  live all = shortfalls_of(document.schedule, document.project.painter)
+  live all = shortfalls_of(document.schedule, document.project)
   live shown = if folds and not @is_unfolded and @all.size > 3 { 2 } else { @all.size }
 
   if document.schedule.scenes.is_empty() and document.schedule.faces.is_empty() {
@@ -36,23 +36,32 @@ pub view Shortfalls(folds: Bool = false) {
   }
 }
 
-fn shortfalls_of(schedule: Schedule, painter: Painter) -> List<Shortfall> {
+fn shortfalls_of(schedule: Schedule, project: Project) -> List<Shortfall> {
   faces = schedule.unserved_faces().map(work => {
     Shortfall {
       item_id: work.face.id,
       subject: work.face.title(),
-      trouble: why_unserved(work.face, schedule, painter),
+      trouble: why_unserved(work.face, schedule, project),
     }
   })
 
   faces + schedule.unreachable_scenes().map(work => {
     extent = if work.coverage.shares.is_empty() { "wholly" } else { "partly" }
-    trouble = "is {extent} unreachable: {square_metres(work.coverage.missed_area())}."
+    hiders = project.wall.hiders_of(work.scene.area)
+    cause = if hiders.is_empty() { "" } else { ", including what's hidden by {titles_of(hiders)}" }
+    trouble = "is {extent} unreachable: {square_metres(work.coverage.missed_area())}{cause}."
     Shortfall { item_id: work.scene.id, subject: work.scene.title(), trouble }
   })
 }
 
-fn why_unserved(face: Item, schedule: Schedule, painter: Painter) -> Text {
+fn why_unserved(face: Item, schedule: Schedule, project: Project) -> Text {
+  (wall, painter) = (project.wall, project.painter)
+  hiders = wall.hiders_of(face.area)
+  if not hiders.is_empty() {
+    extent = if wall.sight_of(face.area).in_view.is_empty() { "wholly" } else { "partly" }
+    return "is fine work, and is {extent} hidden by {titles_of(hiders)}."
+  }
+
   band = painter.stretches_above() - painter.stoops_below()
   if face.area.height() > band {
     return "is too tall for fine work from one platform, which allows {metres(band)}."

@@ -63,3 +63,16 @@ test "a fine face that's partly behind a cupboard has no place, and the cupboard
     "Scene 1 is partly unreachable: 1.04 m², including what's hidden by “Cupboard”.",
   ]
 }
+
+test "each thing that hides some of a face is named, and one that only touches it isn't" {
+  tab = open_with(chapel([
+    (:face, rect(200, 10, 260, 150)),
+    (:step, rect(100, 0, 210, 20)),
+    (:step, rect(250, 0, 300, 20)),
+    (:step, rect(260, 0, 300, 40)),
+    (:step, rect(100, 0, 300, 10)),
+    (:fixture, rect(200, 0, 260, 150)),
+  ]))
+  expect shortfalls(tab)
+    == ["Face 1 is fine work, and is wholly hidden by “Step 2”, “Step 3” and “Cupboard”."]
+}

@@ -4,6 +4,7 @@ import ./rules/kit { jack_travel, rung_spacing }
 import ./rules/schedule { Schedule }
 import ./rules/setup { Fault }
 import ./rules/tower { headroom_rungs }
+import ./rules/wall { Item }
 
 // It shows centimetres only where there are some, as in "4.5 m" and "4.55 m".
 pub fn metres(cm: Int) -> Text {
@@ -18,6 +19,13 @@ pub fn square_metres(square_cm: Int) -> Text {
 // It rounds down, so that only the whole reads as 100.
 pub fn percent(part: Int, whole: Int) -> Int {
   if whole == 0 { 0 } else { part * 100 / whole }
+}
+
+// As in “Step”, “Drum” and “Door”.
+pub fn titles_of(items: [Item]) -> Text {
+  var titles = items.map(item => "“{item.title()}”")
+  last = titles.pop() else return ""
+  if titles.is_empty() { last } else { "{titles.join(", ")} and {last}" }
 }
 
 pub fn stage_name(schedule: Schedule, stage: Int) -> Text {

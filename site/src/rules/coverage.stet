@@ -1,6 +1,7 @@
 // Shares a part of the wall out among the places that the painter will stand.
 import ./reach { Grade, Painter, Stance, can_reach, grade_at }
 import ./rect { Rect, area_of, covers, depth_at, within, without }
+import ./wall { Wall, is_hidden, is_in_full_view }
 
 // `stage` counts from 0, in the order of the work.
 pub data Place { stage: Int, stance: Stance }
@@ -30,16 +31,18 @@ spec fn are_true(shares: [Share], places: [Place], painter: Painter) -> Bool {
 }
 
 // Every point of the area is either given to a place that reaches it, or is listed as missed. It's
-// only missed if none of the places reaches it.
+// missed just when it's hidden, or none of the places reaches it.
 pub spec fn accounts_for(
   coverage: Coverage,
   area: Rect,
+  wall: Wall,
   places: [Place],
   painter: Painter,
 ) -> Bool {
   are_true(coverage.shares, places, painter) and every x: Int, y: Int {
     area.has(x, y) == coverage.holds(x, y)
-      and if covers(coverage.missed, x, y) {
+      and not (is_shared(coverage.shares, x, y) and is_hidden(wall, x, y))
+      and if covers(coverage.missed, x, y) and not is_hidden(wall, x, y) {
         every place in places { not can_reach(painter, place.stance, x, y) }
       }
   }
@@ -135,10 +138,11 @@ pub spec fn honors(share: Share, promised: [Share]) -> Bool {
   }
 }
 
-// Each point goes to the place that paints it most easily. If there's a tie, it goes to the one
-// that it's promised to, or else to the earliest.
+// Each point that's in view goes to the place that paints it most easily. If there's a tie, it goes
+// to the one that it's promised to, or else to the earliest.
 pub fn share_out(
   area: Rect,
+  wall: Wall,
   places: [Place],
   painter: Painter,
   promised: [Share] = [],
@@ -146,7 +150,7 @@ pub fn share_out(
   proved require are_true(promised, places, painter)
   proved require every promise in promised { promise.grade == :comfortable }
   claim every share in result.shares { honors(share, promised) }
-  claim accounts_for(result, area, places, painter)
+  claim accounts_for(result, area, wall, places, painter)
   claim has_each_point_once(result, area)
   claim every share in result.shares { is_easiest(share, places, painter) }
   claim if not area.is_empty() {
@@ -157,10 +161,12 @@ pub fn share_out(
     + offers(places, :comfortable, painter)
     + offers(places, :stooping, painter)
     + offers(places, :stretching, painter)
-  var coverage = Coverage { shares: [], missed: [area] }
+  sight = wall.sight_of(area)
+  var coverage = Coverage { shares: [], missed: copy sight.in_view }
   for at, offer in easiest_first {
     invariant are_true(coverage.shares, places, painter)
-    invariant every x: Int, y: Int { coverage.holds(x, y) == area.has(x, y) }
+    invariant every x: Int, y: Int { coverage.holds(x, y) == covers(sight.in_view, x, y) }
+    invariant every x: Int, y: Int { coverage.depth(x, y) == depth_at(sight.in_view, x, y) }
     invariant every x: Int, y: Int {
       not (covers(coverage.missed, x, y) and is_shared(easiest_first[..at], x, y))
     }
@@ -177,23 +183,26 @@ pub fn share_out(
     if offer.area.meets(area) { coverage.accept(offer) }
   }
 
+  coverage.missed.extend(sight.hidden)
   coverage
 }
 
-// The first place that has all of a face within comfortable reach.
-pub fn place_for_face(face: Rect, places: [Place], painter: Painter) -> Place? {
+// The first place that has all of a face within comfortable reach, if none of the face is hidden.
+pub fn place_for_face(face: Rect, wall: Wall, places: [Place], painter: Painter) -> Place? {
   claim if result is some(place) {
     places.has(place) and is_all_comfortable(face, place.stance, painter)
   }
 
-  claim if result is none {
+  claim result is none or is_in_full_view(wall, face)
+  claim if result is none and is_in_full_view(wall, face) {
     every place in places { not place.stance.comfort(painter).encloses(face) }
   }
 
-  claim if result is none and not face.is_empty() {
+  claim if result is none and is_in_full_view(wall, face) and not face.is_empty() {
     every place in places { not is_all_comfortable(face, place.stance, painter) }
   }
 
+  if not wall.hiders_of(face).is_empty() { return none }
   places.first_where(place => serves(place.stance, face, painter))
 }
 

@@ -1,7 +1,8 @@
 // What pointing at a tower means.
 import ./coverage { share_out }
 import ./kit { foot_margin, rung_spacing }
-import ./reach { Grade, Painter }
+import ./project { Project }
+import ./reach { Grade }
 import ./rect { Point, Rect }
 import ./schedule { Schedule }
 import ./setup { Setup }
@@ -55,14 +56,14 @@ pub fn dragged(setup: Setup, from: Point, to: Point, wall_width: Int) -> Tower {
 pub data Pose { feet: Point, brush: Point, grade: Grade }
 
 // It's none if he can't reach the point at this stage.
-pub fn pose_for(schedule: Schedule, stage: Int, painter: Painter, brush: Point) -> Pose? {
+pub fn pose_for(schedule: Schedule, stage: Int, project: Project, brush: Point) -> Pose? {
   dab = Rect { left: brush.x, bottom: brush.y, right: brush.x + 1, top: brush.y + 1 }
   places = schedule.places.filter(place => place.stage == stage)
-  share = try share_out(dab, places, painter).shares.first()
+  share = try share_out(dab, project.wall, places, project.painter).shares.first()
   stance = share.place.stance
 
   // He stands to the left of his work, unless it's near the left end or high overhead.
-  aside = if brush.y - stance.level >= painter.stretches_above() { 20 } else { 50 }
+  aside = if brush.y - stance.level >= project.painter.stretches_above() { 20 } else { 50 }
   margin = min(22, (stance.right - stance.left) / 2)
   wanted = if brush.x - aside < stance.left + margin { brush.x + aside } else { brush.x - aside }
   feet = Point { x: wanted.clamp(stance.left + margin, stance.right - margin), y: stance.level }
@@ -70,9 +71,9 @@ pub fn pose_for(schedule: Schedule, stage: Int, painter: Painter, brush: Point) 
 }
 
 // He's shown at a face if the stage has one, and otherwise at its largest piece of work.
-pub fn resting_pose(schedule: Schedule, stage: Int, painter: Painter) -> Pose? {
+pub fn resting_pose(schedule: Schedule, stage: Int, project: Project) -> Pose? {
   shares = schedule.shares().filter(share => share.place.stage == stage)
   largest = shares.min_by(share => (Int(share.grade), -share.area.area()))?.area
   area = schedule.faces_at(stage).first()?.face.area else try largest
-  pose_for(schedule, stage, painter, Point { x: area.left, y: area.middle_y() })
+  pose_for(schedule, stage, project, Point { x: area.left, y: area.middle_y() })
 }

@@ -19,7 +19,7 @@ test "a platform that's dragged too far stops at the first or the last rung" {
 
 test "the painter is only shown reaching what the chosen stage reaches" {
   project = project_with(Wall(1000, 800), kit_with([]), [long_bay(100, [8]), long_bay(100, [4])])
-  poses = [0, 1, 2].map(stage => pose_for(schedule_for(project), stage, project.painter, Point {
+  poses = [0, 1, 2].map(stage => pose_for(schedule_for(project), stage, project, Point {
     x: 200,
     y: 300,
   }))

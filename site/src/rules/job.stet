@@ -10,11 +10,14 @@ const face_worth = 20_000
 // The patches don't overlap. The faces are those that need fine work.
 pub data Job { painter: Painter, patches: List<Rect>, faces: List<Rect> }
 
+// It leaves out hidden wall, and a face that has any.
 pub fn whole_job(wall: Wall, painter: Painter) -> Job {
+  scenes = union(wall.all(:scene).map(scene => scene.area))
+  faces = wall.items.filter(item => item.is_fine_face()).map(face => face.area)
   Job {
     painter,
-    patches: union(wall.all(:scene).map(scene => scene.area)),
-    faces: wall.items.filter(item => item.is_fine_face()).map(face => face.area),
+    patches: scenes.flat_map(patch => wall.sight_of(patch).in_view),
+    faces: faces.filter(face => wall.hiders_of(face).is_empty()),
   }
 }
 

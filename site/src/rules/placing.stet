@@ -14,9 +14,10 @@ fn positions(project: Project) -> List<Position> {
 
 fn rungs_near(rung: Int) -> List<Rung> { all_rungs().sorted_by(other => (other - rung).abs()) }
 
-// A tower of one bay to start from, under something that isn't yet reached.
+// A tower of one bay to start from, under something that's in view and isn't yet reached.
 pub fn starter_tower(project: Project) -> Tower? {
-  target = schedule_for(project).missed().first()?.middle_x() else project.wall.width / 2
+  waiting = schedule_for(project).missed().flat_map(piece => project.wall.sight_of(piece).in_view)
+  target = waiting.first()?.middle_x() else project.wall.width / 2
   for span in Span.all {
     for left in positions(project).sorted_by(left => (left + span.length / 2 - target).abs()) {
       for rung in rungs_near(headroom_rungs) {

@@ -1,4 +1,4 @@
-import ./helpers { any_project, kit_with, long_bay, project_with }
+import ./helpers { any_project, kit_with, long_bay, project_with, rect, wall_with }
 import ./wall { Wall }
 
 fn is_buildable(tower: Tower, project: Project) -> Bool {
@@ -20,6 +20,14 @@ test "there's a tower to start from whenever one of a single bay can be built" (
 
   starter = starter_tower(project)
   expect starter.map(tower => is_buildable(tower, project)) == if is_possible { true } else { none }
+}
+
+test "a new tower starts under wall that it might reach, and not under what's hidden" {
+  wall = wall_with(1000, 800, [
+    (:scene, rect(100, 0, 150, 100)), (:fixture, rect(100, 0, 150, 100)),
+    (:scene, rect(700, 300, 750, 400)),
+  ])
+  expect starter_tower(project_with(wall, kit_with([]))) == long_bay(600, [4])
 }
 
 test "a nudge goes to the next place where the tower can stand" (seed: u64) {

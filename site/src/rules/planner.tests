@@ -1,7 +1,7 @@
 import ./helpers { any_project, covered_parts, kit_with, long_bay, project_with, rect, wall_with }
 import ./kit { Count, Part }
 import ./reach as reaches { Painter, Stance, platforms_of }
-import ./rect as rects { Rect, area_of, within }
+import ./rect as rects { Rect, area_of, within, without }
 import ./sample
 import ./schedule { Schedule }
 import ./tower { Bay, Span }
@@ -109,6 +109,17 @@ fn Drawn.area(self) -> Rect {
   rect(@left, bottom, min(500, @left + width), min(500, bottom + height))
 }
 
+// The wall that's missed and the faces that have no place, but for those that something hides.
+fn left_in_view(schedule: Schedule, wall: Wall) -> (List<Rect>, List<Rect>) {
+  var missed = schedule.missed(), unserved = schedule.unserved_faces().map(work => work.face.area)
+  for part in covered_parts(wall) {
+    missed = without(missed, part)
+    unserved.retain(face => not face.meets(part))
+  }
+
+  (missed, unserved)
+}
+
 // This tries each tower of one bay and one platform, without the planner's shortcuts.
 fn every_single_platform(project: Project) -> List<Stance> {
   var stances = List<Stance>()
@@ -138,12 +149,11 @@ test "a proposal can be built, and leaves out nothing that some platform reaches
   schedule = planned(project)
   expect schedule.set_aside.is_empty()
 
-  missed = schedule.scenes.flat_map(work => work.coverage.missed)
+  (missed, unserved) = left_in_view(schedule, wall)
   for stance in every_single_platform(project) {
     expect not stance.reach(project.painter)
       .any(reached => missed.any(piece => piece.meets(reached)))
-    expect not schedule.unserved_faces()
-      .any(work => stance.comfort(project.painter).encloses(work.face.area))
+    expect not unserved.any(face => stance.comfort(project.painter).encloses(face))
   }
 }
 
@@ -180,10 +190,10 @@ test "filling the gaps keeps what he has, and leaves only what no tower reaches"
   schedule = schedule_for(filled)
   expect schedule.set_aside == schedule_for(project).set_aside
 
-  (missed, unserved) = (schedule.missed(), schedule.unserved_faces())
+  (missed, unserved) = left_in_view(schedule, project.wall)
   for stance in every_platform(project) {
     expect stance.reach(project.painter).all(reached => within(missed, reached).is_empty())
-    expect not unserved.any(work => stance.comfort(project.painter).encloses(work.face.area))
+    expect not unserved.any(face => stance.comfort(project.painter).encloses(face))
   }
 
   expect with_gaps_filled(filled) == filled

@@ -16,7 +16,7 @@ import ./rect { Rect, area_of, covers, union }
 import ./setup { Fault, Setup, erect, is_within_kit, keeps_off_forbidden_floor }
 import ./soundness { can_be_built, is_sound }
 import ./tower { Tower, have_the_same_legs }
-import ./wall { Item, Wall, is_in_full_view }
+import ./wall { Item, Wall, is_hidden, is_in_full_view }
 
 // A tower that a later change to the wall or the kit has ruled out. It counts for nothing.
 pub data SetAside { tower: Tower, fault: Fault }
@@ -127,7 +127,7 @@ pub fn schedule_for(project: Project) -> Schedule {
   claim has_the_open_floor(result.places, result.setups.size, wall)
   claim result.scenes.map(work => work.scene) == wall.items.filter(item => item.kind == :scene)
   claim every work in result.scenes {
-    accounts_for(work.coverage, work.scene.area, result.places, painter)
+    accounts_for(work.coverage, work.scene.area, wall, result.places, painter)
   }
 
   claim every work in result.scenes {
@@ -141,7 +141,7 @@ pub fn schedule_for(project: Project) -> Schedule {
     match work.place {
       some(place) =>
         result.places.has(place) and is_all_comfortable(work.face.area, place.stance, painter)
-      none => every place in result.places {
+      none => not is_in_full_view(wall, work.face.area) or every place in result.places {
         not place.stance.comfort(painter).encloses(work.face.area)
           and not is_all_comfortable(work.face.area, place.stance, painter)
       }
@@ -160,12 +160,14 @@ pub fn schedule_for(project: Project) -> Schedule {
   claim every work in result.faces { work.place is none or is_in_full_view(wall, work.face.area) }
 
   // The painter is never told that something is out of reach, or that a face has no place, when he
-  // could do it from the floor.
+  // could do it from the floor and nothing hides it.
   claim every stretch: Tread {
     if can_stand_on(wall, stretch) {
       every work in result.scenes {
         every x: Int, y: Int {
-          not (covers(work.coverage.missed, x, y) and can_reach(painter, on_tread(stretch), x, y))
+          if covers(work.coverage.missed, x, y) and can_reach(painter, on_tread(stretch), x, y) {
+            is_hidden(wall, x, y)
+          }
         }
       }
     }
@@ -174,7 +176,9 @@ pub fn schedule_for(project: Project) -> Schedule {
   claim every stretch: Tread {
     if can_stand_on(wall, stretch) {
       every work in result.faces {
-        work.place is not none or not is_all_comfortable(work.face.area, on_tread(stretch), painter)
+        if work.place is none and is_all_comfortable(work.face.area, on_tread(stretch), painter) {
+          not is_in_full_view(wall, work.face.area)
+        }
       }
     }
   }
@@ -192,13 +196,15 @@ pub fn schedule_for(project: Project) -> Schedule {
   }
 
   places = places_of(setups, project.wall)
-  faces = project.wall.items
-    .filter(item => item.is_fine_face())
-    .map(face => FaceWork { face, place: place_for_face(face.area, places, project.painter) })
+  faces = project.wall.items.filter(item => item.is_fine_face()).map(face => FaceWork {
+    face,
+    place: place_for_face(face.area, project.wall, places, project.painter),
+  })
+
   promised = shares_for(faces)
   scenes = project.wall.all(:scene).map(scene => SceneWork {
     scene,
-    coverage: share_out(scene.area, places, project.painter, promised),
+    coverage: share_out(scene.area, project.wall, places, project.painter, promised),
   })
 
   // A face that's comfortable from part of a tread is comfortable from the whole of it.
@@ -356,6 +362,12 @@ pub proof fn a_complete_plan_can_be_painted(project: Project, item: Item) {
   claim if schedule_for(project) returns schedule {
     if schedule.is_complete() and item.kind == :face and item.is_fine {
       any place in schedule.places { is_all_comfortable(item.area, place.stance, project.painter) }
+    }
+  }
+
+  claim if schedule_for(project) returns schedule {
+    if schedule.is_complete() and (item.kind == :scene or (item.kind == :face and item.is_fine)) {
+      is_in_full_view(project.wall, item.area)
     }
   }
 

@@ -30,10 +30,10 @@ fn by_grade(shares: [Share]) -> List<Shaded> {
 // Bare wall is shaded too, which shows what a change to the tower would gain.
 pub fn stage_shading(schedule: Schedule, stage: Int, wall: Wall, painter: Painter) -> List<Shaded> {
   places = schedule.places.filter(place => place.stage == stage)
-  coverage = share_out(wall.bounds(), places, painter)
+  coverage = share_out(wall.bounds(), wall, places, painter)
   shadows = union(places.flat_map(place => place.stance.shadows(painter)))
-  hidden = shadows.flat_map(shadow => within(coverage.missed, shadow))
-  by_grade(coverage.shares) + [Shaded { shade: :behind_pole, pieces: hidden }]
+  behind_poles = shadows.flat_map(shadow => within(coverage.missed, shadow))
+  by_grade(coverage.shares) + [Shaded { shade: :behind_pole, pieces: behind_poles }]
 }
 
 pub fn plan_shading(schedule: Schedule) -> List<Shaded> {

@@ -58,7 +58,7 @@ test "each point of a stage has the shade of its easiest platform" (seed: u64) {
         expect found.size <= 1 and found.first() == best_shade(places, project, x, y)
 
         // The painter's brush follows the pointer over just what's shaded as reachable.
-        expect (pose_for(schedule, stage, project.painter, Point { x, y }) is none)
+        expect (pose_for(schedule, stage, project, Point { x, y }) is none)
           == (found.is_empty() or found[0] == :behind_pole)
       }
     }

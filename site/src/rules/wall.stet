@@ -1,6 +1,6 @@
 // The wall as the painter draws it: the painting above, and what stands on the floor below.
 import json { Json }
-import ./rect { Rect }
+import ./rect { Rect, covers, depth_at, within, without }
 
 pub type Width = Int where 200 <= it <= 2000
 pub type Height = Int where 200 <= it <= 1200
@@ -93,6 +93,68 @@ pub spec fn is_hidden(wall: Wall, x: Int, y: Int) -> Bool {
 
 pub spec fn is_in_full_view(wall: Wall, area: Rect) -> Bool {
   every x: Int, y: Int { not (area.has(x, y) and is_hidden(wall, x, y)) }
+}
+
+// The things that hide some of an area.
+pub fn Wall.hiders_of(self, area: Rect) -> List<Item> {
+  claim every item: Item {
+    result.has(item)
+      == (@items.has(item) and any x: Int, y: Int { area.has(x, y) and hides(item, x, y) })
+  }
+
+  claim result.is_empty() == is_in_full_view(self, area)
+
+  @items.filter(item => item.is_in_front_of(area))
+}
+
+fn Item.is_in_front_of(self, area: Rect) -> Bool {
+  claim result == any x: Int, y: Int { area.has(x, y) and hides(self, x, y) }
+
+  shared = @area.overlap(area)
+  is_in_front = @kind is :fixture | :step and not shared.is_empty()
+  prove if is_in_front {
+    area.has(shared.left, shared.bottom) and hides(self, shared.left, shared.bottom)
+  }
+
+  is_in_front
+}
+
+// An area in pieces that don't overlap.
+pub data Sight { in_view: List<Rect>, hidden: List<Rect> }
+
+pub fn Wall.sight_of(self, area: Rect) -> Sight {
+  claim every x: Int, y: Int {
+    covers(result.in_view, x, y) == (area.has(x, y) and not is_hidden(self, x, y))
+  }
+
+  claim every x: Int, y: Int {
+    covers(result.hidden, x, y) == (area.has(x, y) and is_hidden(self, x, y))
+  }
+
+  claim every x: Int, y: Int {
+    depth_at(result.in_view, x, y) + depth_at(result.hidden, x, y)
+      == if area.has(x, y) { 1 } else { 0 }
+  }
+
+  claim if not area.is_empty() {
+    every piece in result.in_view { not piece.is_empty() }
+  }
+
+  claim every piece in result.hidden { not piece.is_empty() }
+
+  var in_view: List<Rect> = [area], hidden = List<Rect>()
+  for at, item in @items {
+    invariant every x: Int, y: Int {
+      covers(in_view, x, y)
+        == (area.has(x, y) and not any other in @items[..at] { hides(other, x, y) })
+    }
+
+    if not item.is_in_front_of(area) { continue }
+    hidden.append(within(in_view, item.area))
+    in_view = without(in_view, item.area)
+  }
+
+  Sight { in_view, hidden }
 }
 
 // A face belongs to the smallest scene that it's in.

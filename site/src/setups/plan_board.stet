@@ -23,7 +23,7 @@ live wall = document.project.wall
 live pointed_pose: Pose? = if focus.stage is some(stage)
     and pointer.hover is some(point)
     and pointer.wish is none {
-  pose_for(document.schedule, stage, document.project.painter, point)
+  pose_for(document.schedule, stage, document.project, point)
 } else {
   none
 }
@@ -95,7 +95,7 @@ fn hint() -> Text {
 }
 
 view AtWork(stage: Int) {
-  live resting = resting_pose(document.schedule, stage, document.project.painter)
+  live resting = resting_pose(document.schedule, stage, document.project)
 
   if pointer.wish is not none { return }
 

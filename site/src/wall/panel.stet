@@ -102,8 +102,8 @@ view ItemFields(item: Item) {
 table meaning(kind: Kind) -> Str {
   :scene      => "All of a scene has to be reached. The faces in it are moved or erased with it."
   :face       => "Fine work has to be within comfortable reach from one platform."
-  :step       => "A leg may stand on a step, and jacks bring the others level with it."
-  :fixture    => "No leg stands on a fixture, but a bay may straddle it."
+  :step       => "A step hides the wall behind it. A leg may stand on it, and jacks bring the others level."
+  :fixture    => "A fixture hides the wall behind it, so don't draw something that can be carried away. No leg stands on it, but a bay may straddle it."
   :off_limits => "No tower stands on this floor or bridges it, and the painter keeps off it too."
 }
 

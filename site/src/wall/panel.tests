@@ -73,3 +73,9 @@ test "a scene that's added and then erased doesn't take another's face with it" 
   for label in ["Wall", "Add", "Add scene", "Erase"] { tab.click(label) }
   expect saved_in(tab).wall == wall
 }
+
+test "a fixture's description says that what can be carried away shouldn't be drawn" {
+  tab = open_wall()
+  for label in ["Add", "Add fixture"] { tab.click(label) }
+  expect tab.has_text(css(".meaning"), "don't draw something that can be carried away")
+}
