@@ -1,4 +1,4 @@
-import test_tabs { BrowserTab, css }
+import test_tabs { BrowserTab, css, open_blank_tab, wait }
 import ../helpers { open_wall, open_with, saved_in, shortfalls, small_church, toast }
 import ../rules/helpers as rules { kit_with, project_with, rect, wall_with }
 
@@ -78,4 +78,65 @@ test "a fixture's description says that what can be carried away shouldn't be dr
   tab = open_wall()
   for label in ["Add", "Add fixture"] { tab.click(label) }
   expect tab.has_text(css(".meaning"), "don't draw something that can be carried away")
+}
+
+// This is as the page saved it before a face remembered its scene. The face is in A.
+const earlier_plan = `{"title":"Test","wall":{"width":1000,"height":700,"items":[{"id":1,"kind":"scene","name":"A","area":{"left":400,"bottom":100,"right":800,"top":400},"motif":"saints","is_fine":true},{"id":2,"kind":"face","name":"Mary","area":{"left":500,"bottom":200,"right":540,"top":250},"motif":"saints","is_fine":true},{"id":3,"kind":"scene","name":"B","area":{"left":100,"bottom":100,"right":300,"top":300},"motif":"saints","is_fine":true}]},"kit":{"counts":[]},"painter":{"height":160},"towers":[]}`
+
+fn open_earlier_plan() -> BrowserTab {
+  tab = open_blank_tab()
+  tab.store(:local, "project", earlier_plan)
+  tab.visit("/")
+  tab.click("Wall")
+  tab
+}
+
+fn scene_named_for_mary(tab: BrowserTab) -> Text {
+  tab.click("Mary")
+  tab.texts(css(".its-scene")).join("")
+}
+
+test "a scene that stops over another's face neither takes it along nor erases it" {
+  between = each("nothing", "reload", "file", "erase")
+  tab = open_earlier_plan()
+  tab.click("B")
+  enter(tab, "From the left", "4.5")
+  if between == "reload" { tab.reload() }
+  if between == "file" {
+    for label in ["Plan", "Save as a file", "Undo"] { tab.click(label) }
+    tab.add_file("plan.json", "application/json", tab.downloads()[0].text().bytes)
+    tab.type(css("input[type=file]"), "plan.json")
+    wait(1s)
+    tab.click("Replace it")
+  }
+
+  for label in ["Wall", "B"] { tab.click(label) }
+  if between == "erase" { tab.click("Erase") } else { enter(tab, "From the floor", "4.5") }
+  wall = saved_in(tab).wall
+  expect wall.find(3)?.area == if between == "erase" { none } else { rect(450, 450, 650, 650) }
+  expect wall.find(2)?.area == rect(500, 200, 540, 250)
+  expect scene_named_for_mary(tab) == "Its scene is “A”."
+}
+
+test "an earlier plan's face keeps its scene until the face itself is moved" {
+  tab = open_earlier_plan()
+  tab.click("A")
+  enter(tab, "Width", "0.5")
+  expect scene_named_for_mary(tab)
+    == "Its scene is “A”, which won't move or erase it while it's outside."
+
+  tab.click("A")
+  enter(tab, "Width", "4.0")
+  enter(tab, "From the left", "5.0")
+  expect saved_in(tab).wall.find(2)?.area == rect(600, 200, 640, 250)
+
+  tab.click("Mary")
+  enter(tab, "From the left", "2.0")
+  expect scene_named_for_mary(tab) == "Its scene is “B”."
+  for label in ["A", "Erase"] { tab.click(label) }
+  expect saved_in(tab).wall.items.map(item => item.name) == ["Mary", "B"]
+
+  tab.click("Mary")
+  enter(tab, "From the left", "7.0")
+  expect scene_named_for_mary(tab) == "It has no scene."
 }
