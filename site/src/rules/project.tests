@@ -1,14 +1,72 @@
-import ./helpers { any_project }
+import ./helpers { any_project, rect, wall_with }
 import ./schedule { schedule_for }
+import ./wall as walls { Height, Item, Width }
 
 test "a project reads back as it was saved" (seed: u64) {
   project = any_project(seed)
   expect read_project(json.encode(project)) == project
 }
 
-// The proofs are about calls that return, and a file may hold anything that the types allow.
-test "any project that can be read gets a schedule" (written: Project) {
+// The proofs are about calls that return, and a file may hold anything that the types allow. A
+// generated Item would seldom fit, so each is given an area on the wall.
+test "any project that can be read gets a schedule" (
+  title: Text,
+  size: (Width, Height),
+  items: List<(Item, [u16; 4])>,
+  kit: Kit,
+  painter: Painter,
+  towers: List<Tower>,
+) {
+  var wall = Wall(size.0, size.1)
+  for (item, marks) in items {
+    left = Int(marks[0]) % (wall.width - 9)
+    bottom = if item.kind.is_on_floor { 0 } else { Int(marks[1]) % (wall.height - 9) }
+    right = wall.width - Int(marks[2]) % (wall.width - left - 9)
+    top = wall.height - Int(marks[3]) % (wall.height - bottom - 9)
+    expect wall.put(Item { ..item, area: rect(left, bottom, right, top) })
+  }
+
+  written = Project { title, wall, kit, painter, towers }
   project = read_project(json.encode(written)) else return
   schedule = schedule_for(project)
   expect schedule.setups.size + schedule.set_aside.size == written.towers.size
+}
+
+test "in an earlier plan, each face gets the smallest scene that its middle is in" {
+  things = [
+    ("face", rect(130, 130, 160, 160)),
+    ("scene", rect(0, 0, 400, 400)),
+    ("scene", rect(100, 100, 200, 200)),
+    ("face", rect(180, 130, 220, 160)),
+    ("face", rect(390, 130, 430, 160)),
+  ]
+  var items = List<Text>()
+  for i, (kind, area) in things {
+    items.push(
+      `{"id":ID,"kind":"KIND","name":"","area":AREA}`
+        .replace("ID", "{i + 1}")
+        .replace("KIND", kind)
+        .replace("AREA", json.encode(area))
+    )
+  }
+
+  earlier = `{"title":"Old","wall":{"width":500,"height":400,"items":[ITEMS]},"kit":{}}`
+  text = earlier.replace("ITEMS", items.join(","))
+  wall = read_project(text)?.wall else panic("it's read")
+  expect wall.all(:face).map(face => wall.scene_of(face)?.id else 0) == [3, 2, 0]
+
+  // It's still held to the wall's rules.
+  expect read_project(text.replace("430", "501")) is none
+  expect read_project(text.replace(`"id":2`, `"id":1`)) is none
+}
+
+test "a face that has no scene isn't given one by being saved in a scene that stands over it" {
+  var project = Project {
+    ..any_project(0),
+    wall: wall_with(500, 400, [(:scene, rect(0, 0, 100, 100)), (:face, rect(200, 10, 230, 40))]),
+  }
+
+  expect project.wall.shift(project.wall.items[0], 150, 0)
+  wall = read_project(json.encode(project))?.wall else panic("it's read")
+  expect wall.scene_of(wall.items[1]) is none
 }

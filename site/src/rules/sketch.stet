@@ -60,7 +60,7 @@ pub fn placed(wall: Wall, kind: Kind, middle: Point) -> Item {
 }
 
 // A new item for someone who hasn't pointed at a place for it, as near the middle as it can be. A
-// scene keeps clear of the faces, which would go with it, and is made smaller if it has to be.
+// scene keeps clear of the faces, so that it takes none, and is made smaller if it has to be.
 pub fn added(wall: Wall, kind: Kind) -> Item {
   usual = placed(wall, kind, Point { x: wall.width / 2, y: wall.height / 2 })
   if kind != :scene { return usual }
@@ -106,17 +106,13 @@ pub fn with_item(wall: Wall, item: Item) -> Wall? {
 // A scene takes its faces along. It's none if any of them would leave the wall.
 pub fn shifted(wall: Wall, item: Item, across: Int, up: Int) -> Wall? {
   var changed = wall
-  for moving in with_its_faces(wall, item) {
-    if not changed.put(Item { ..moving, area: moving.area.shifted(across, up) }) { return none }
-  }
-
-  changed
+  if changed.shift(item, across, up) { changed } else { none }
 }
 
 // Like `shifted`, but it snaps, and stops at the edges of the wall.
 pub fn dragged(wall: Wall, item: Item, from: Point, to: Point) -> Wall {
   var across = snap(to.x - from.x), up = if item.kind.is_on_floor { 0 } else { snap(to.y - from.y) }
-  for moving in with_its_faces(wall, item) {
+  for moving in wall.items.filter(other => wall.goes_with(other, item)) {
     across = across.clamp(-moving.area.left, wall.width - moving.area.right)
     up = up.clamp(-moving.area.bottom, wall.height - moving.area.top)
   }
@@ -125,15 +121,41 @@ pub fn dragged(wall: Wall, item: Item, from: Point, to: Point) -> Wall {
 }
 
 pub fn erased(wall: Wall, item: Item) -> Wall {
+  claim every other in wall.items { result.items.has(other) == not wall.goes_with(other, item) }
+
   var changed = wall
-  for going in with_its_faces(wall, item) { changed.remove(going.id) }
+  for at, other in wall.items {
+    invariant every i, each in wall.items {
+      changed.items.has(each) == not (i < at and wall.goes_with(each, item))
+    }
+
+    if wall.goes_with(other, item) { changed.remove(other.id) }
+  }
+
   changed
 }
 
-fn with_its_faces(wall: Wall, item: Item) -> List<Item> {
-  wall.items.filter(
-    other => other.id == item.id or (other.kind == :face and wall.scene_of(other)?.id == item.id)
-  )
+// However the painter moves, resizes or erases a scene, a face that isn't its own stays as it is.
+// So does one of its own whose middle is outside it.
+pub proof fn a_scene_leaves_other_faces_alone(
+  wall: Wall,
+  scene: Item,
+  face: Item,
+  area: Rect,
+  from: Point,
+  to: Point,
+) {
+  require wall.items.has(scene) and scene.kind == :scene
+  require wall.items.has(face) and face.kind == :face
+  require wall.scene_id_of(face) != scene.id
+    or not scene.area.has(
+      (face.area.left + face.area.right) / 2,
+      (face.area.bottom + face.area.top) / 2,
+    )
+  claim if shifted(wall, scene, to.x, to.y) returns some(changed) { changed.items.has(face) }
+  claim if dragged(wall, scene, from, to) returns changed { changed.items.has(face) }
+  claim if with_item(wall, Item { ..scene, area }) returns some(changed) { changed.items.has(face) }
+  claim if erased(wall, scene) returns changed { changed.items.has(face) }
 }
 
 // Forbidden floor is drawn in the ground, so that's where it's picked up.

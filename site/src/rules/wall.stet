@@ -50,6 +50,10 @@ pub fn Item.title(self) -> Text {
 // It's the middle that counts, since a face may stick out of its scene.
 pub fn Item.is_in(self, area: Rect) -> Bool { area.has(@area.middle_x(), @area.middle_y()) }
 
+fn Item.shifted(self, across: Int, up: Int) -> Item {
+  Item { ..self, area: @area.shifted(across, up) }
+}
+
 // Whether any of the stretch of floor from `left` to `right` is under this.
 pub fn Item.is_over(self, left: Int, right: Int) -> Bool {
   @area.left < right and left < @area.right
@@ -63,20 +67,59 @@ fn Item.fits(self, width: Int, height: Int) -> Bool {
     and (@area.bottom == 0 or not @kind.is_on_floor)
 }
 
+fn has_one(items: [Item], id: Int, kind: Kind) -> Bool {
+  items.any(item => item.id == id and item.kind == kind)
+}
+
+// `scene_ids` goes from the id of each face that has a scene to the id of that scene.
 pub type Wall {
   pub readonly width: Width,
   pub readonly height: Height,
   pub readonly items: List<Item>,
+  scene_ids: Map<Int, Int>,
 }
   claim every item in @items { item.fits(@width, @height) }
   // allow(slow-guard): A wall has tens of items, which are drawn by hand.
   claim every later in 0..@items.size {
     every earlier in 0..later { @items[earlier].id != @items[later].id }
   }
+  // allow(slow-guard): As above.
+  claim every face_id, scene_id in @scene_ids {
+    has_one(@items, face_id, :face) and has_one(@items, scene_id, :scene)
+  }
 
-pub Wall is Json
+pub Wall is Json {
+  version = 2
 
-pub fn Wall.new(width: Width, height: Height) -> Wall { Wall { width, height, items: [] } }
+  fn upgrade(take old: WallV1) -> Wall {
+    var wall = Wall {
+      width: old.width,
+      height: old.height,
+      items: copy old.items,
+      scene_ids: Map(),
+    }
+
+    for item in old.items {
+      if item.kind == :face { wall.join_a_scene(item) }
+    }
+
+    wall
+  }
+}
+
+// A wall as it was saved before a face remembered its scene.
+type WallV1 { width: Width, height: Height, items: List<Item> }
+  claim every item in @items { item.fits(@width, @height) }
+  // allow(slow-guard): A wall has tens of items, which are drawn by hand.
+  claim every later in 0..@items.size {
+    every earlier in 0..later { @items[earlier].id != @items[later].id }
+  }
+
+pub WallV1 is Json
+
+pub fn Wall.new(width: Width, height: Height) -> Wall {
+  Wall { width, height, items: [], scene_ids: Map() }
+}
 
 pub fn Wall.bounds(self) -> Rect { Rect { left: 0, bottom: 0, right: @width, top: @height } }
 pub fn Wall.find(self, id: Int) -> Item? { @items.first_where(item => item.id == id) }
@@ -157,9 +200,14 @@ pub fn Wall.sight_of(self, area: Rect) -> Sight {
   Sight { in_view, hidden }
 }
 
-// A face belongs to the smallest scene that it's in.
-pub fn Wall.scene_of(self, face: Item) -> Item? {
-  @all(:scene).filter(scene => face.is_in(scene.area)).min_by(scene => scene.area.area())
+pub spec fn Wall.scene_id_of(self, face: Item) -> Int? { @scene_ids.get(face.id) }
+
+// The scene that a face belongs to, which may since have been moved or resized away from it.
+pub fn Wall.scene_of(self, face: Item) -> Item? { @find(try @scene_ids.get(face.id)) }
+
+// Whether `other` is moved or erased when `item` is.
+pub fn Wall.goes_with(self, other: Item, item: Item) -> Bool {
+  other.id == item.id or (@scene_ids.get(other.id) == item.id and other.is_in(item.area))
 }
 
 pub fn Wall.unused_id(self) -> Int {
@@ -170,19 +218,93 @@ pub fn Wall.unused_id(self) -> Int {
 
 // Adds an item, or replaces the one with its id. Returns false if it doesn't fit on the wall.
 pub fn Wall.put(edit self, item: Item) -> Bool {
+  claim result == item.fits(@width, @height)
   claim if result { @items.has(item) } else { identical(self, old self) }
+  claim every other in old @items { other.id == item.id or @items.has(other) }
+
+  // A scene that's changed neither gains nor loses a face.
+  claim if item.kind == :scene and has_one(old @items, item.id, :scene) {
+    identical(@scene_ids, old @scene_ids)
+  }
 
   if not item.fits(@width, @height) { return false }
-  match @items.find_where(other => other.id == item.id) {
-    some(at) => @items[at] = item
-    none => @items.push(item)
+  match @items.find_where(other => other.id == item.id and other.kind == item.kind) {
+    some(at) => {
+      is_moved = @items[at].area != item.area
+      @items[at] = item
+      if item.kind == :face and is_moved { @join_a_scene(item) }
+    }
+    none => {
+      @remove(item.id)
+      @items.push(item)
+      if item.kind == :face { @join_a_scene(item) }
+      if item.kind == :scene { @take_in_loose_faces(item) }
+    }
   }
 
   true
 }
 
+// A face joins the smallest scene that it's in, or none. An upgrade calls this, so it mustn't panic.
+fn Wall.join_a_scene(edit self, face: Item) {
+  proved require face.kind == :face and @items.has(face)
+  claim identical(self, Wall { ..old self, scene_ids: @scene_ids })
+  claim never panics
+
+  around = @items.filter(item => item.kind == :scene and face.is_in(item.area))
+  prove every scene in around {
+    0 < scene.area.width() <= 2000 and 0 < scene.area.height() <= 1200
+  }
+
+  match around.min_by(scene => scene.area.area()) {
+    some(scene) => @scene_ids[face.id] = scene.id
+    none => _ = @scene_ids.swap_remove(face.id)
+  }
+}
+
+fn Wall.take_in_loose_faces(edit self, scene: Item) {
+  proved require scene.kind == :scene and @items.has(scene)
+  claim identical(self, Wall { ..old self, scene_ids: @scene_ids })
+
+  for face in @items {
+    if face.kind == :face and face.is_in(scene.area) and not @scene_ids.has(face.id) {
+      @scene_ids[face.id] = scene.id
+    }
+  }
+}
+
+// Moves an item with all that goes with it. Returns false if any of that would leave the wall.
+pub fn Wall.shift(edit self, item: Item, across: Int, up: Int) -> Bool {
+  claim result or identical(self, old self)
+  claim if item.kind == :scene { identical(@scene_ids, old @scene_ids) }
+  claim if item.kind == :scene and result {
+    @items == (old @items).map(other => if (old self).goes_with(other, item) {
+      other.shifted(across, up)
+    } else {
+      other
+    })
+  }
+
+  if item.kind != :scene { return @put(item.shifted(across, up)) }
+
+  // The faces that are carried along keep their scene, whichever other they land in.
+  moved =
+    @items.map(other => if @goes_with(other, item) { other.shifted(across, up) } else { other })
+  if not moved.all(other => other.fits(@width, @height)) { return false }
+  @items = moved
+  true
+}
+
+// A scene's faces are left with none, even if another scene is later given its id.
 pub fn Wall.remove(edit self, id: Int) {
+  claim every item: Item {
+    @items.has(item) == ((old @items).has(item) and item.id != id)
+  }
+
+  claim (@width, @height) == (old @width, old @height)
+
   at = @items.find_where(item => item.id == id) else return
+  @scene_ids.retain((face_id, scene_id) => face_id != id and scene_id != id)
   _ = @items.remove(at)
 }
 

@@ -27,3 +27,11 @@ test "a saved wall that breaks its rules isn't read" {
   expect json.try_decode<Wall>(saved.replace("450", "501")) is none
   expect json.try_decode<Wall>(saved.replace(`"id":2`, `"id":1`)) is none
 }
+
+test "a saved wall isn't read if it gives a face a scene that it doesn't have" {
+  saved =
+    json.encode(wall_with(500, 400, [(:scene, rect(0, 0, 450, 300)), (:face, rect(0, 0, 30, 30))]))
+  expect saved.contains("[[2,1]]")
+  expect json.try_decode<Wall>(saved.replace("[[2,1]]", each("[[2,3]]", "[[2,2]]", "[[1,1]]")))
+    is none
+}

@@ -2,6 +2,7 @@
 .fields > :global(*) { min-width: 0 }
 .heading { display: flex; align-items: center; justify-content: space-between }
 .meaning { font-size: 0.85rem }
+.its-scene { overflow-wrap: anywhere }
 
 .chips { display: flex; min-width: 0; flex-wrap: wrap; gap: 0.25rem }
 .chips small { flex-basis: 100%; color: var(--muted-foreground) }

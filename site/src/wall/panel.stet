@@ -94,13 +94,20 @@ view ItemFields(item: Item) {
         />
         "Needs fine work"
       </label>
+      <p class="its-scene">{its_scene(item)}</p>
     }
     <p class="muted meaning">{meaning(item.kind)}</p>
   </section>
 }
 
+fn its_scene(face: Item) -> Text {
+  scene = document.project.wall.scene_of(face) else return "It has no scene."
+  if face.is_in(scene.area) { return "Its scene is “{scene.title()}”." }
+  "Its scene is “{scene.title()}”, which won't move or erase it while it's outside."
+}
+
 table meaning(kind: Kind) -> Str {
-  :scene      => "All of a scene has to be reached. The faces in it are moved or erased with it."
+  :scene      => "All of a scene has to be reached. Its own faces that are in it are moved or erased with it."
   :face       => "Fine work has to be within comfortable reach from one platform."
   :step       => "A step hides the wall behind it. A leg may stand on it, and jacks bring the others level."
   :fixture    => "A fixture hides the wall behind it, so don't draw something that can be carried away. No leg stands on it, but a bay may straddle it."
