@@ -128,3 +128,19 @@ test "nothing in the Plan menu, and no file, saves over his plan unless he agree
     expect (saved_in(tab) != small_church()) == (is_answered and answer == "Replace it")
   }
 }
+
+test "a saved plan that can't be read can be saved as a file, even after a change and a reload" {
+  tab = open_blank_tab()
+  tab.store(:local, "project", "damaged")
+  tab.visit("/")
+  tab.click("Wall")
+  tab.type("Wall width", "10")
+  tab.press("enter")
+  tab.reload()
+  expect saved_in(tab).wall.width == 1000
+
+  tab.click("Plan")
+  tab.click("Save the unreadable plan as a file")
+  expect tab.downloads().map(file => file.text()) == ["damaged"]
+  expect tab.has_text(role(:alert), "Plan menu")
+}
