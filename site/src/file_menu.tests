@@ -1,4 +1,4 @@
-import test_tabs { css, open_blank_tab, role, wait }
+import test_tabs { BrowserTab, css, open_blank_tab, open_tab, role, wait }
 import ./helpers { open_with, saved_in, small_church, toast, totals }
 
 with test_tabs
@@ -143,4 +143,58 @@ test "a saved plan that can't be read can be saved as a file, even after a chang
   tab.click("Save the unreadable plan as a file")
   expect tab.downloads().map(file => file.text()) == ["damaged"]
   expect tab.has_text(role(:alert), "Plan menu")
+}
+
+// Returns what's in each file that the Plan menu offers to save, but for the open plan.
+fn unreadable_files(tab: BrowserTab) -> List<Text> {
+  earlier = tab.downloads().size
+  tab.click("Plan")
+  offers = tab.texts(role(:menuitem)).filter(label => label.contains("unreadable"))
+  tab.press("escape")
+  for label in offers {
+    tab.click("Plan")
+    tab.click(label)
+    wait(200ms)
+  }
+
+  tab.downloads()[earlier..].map(file => file.text()).sorted()
+}
+
+test "every plan that couldn't be read is offered exactly as it was, whatever he does next" {
+  set_time_limit(120s)
+  deed = each("change", "undo", "reload", "full storage", "another tab")
+  later_plan = json.encode(small_church()).replace(`"stet_version":2`, `"stet_version":9`)
+  tab = open_with(small_church())
+  expect unreadable_files(tab).is_empty() and tab.count(css(".alert")) == 0
+
+  var held = List<Text>()
+  for text in [later_plan[..], "", "\u{feff} ሥዕል\r\n\n"] {
+    held.push(text)
+    tab.store(:local, "project", text)
+    tab.click("Parts")
+    expect unreadable_files(tab) == held.sorted()
+      and tab.has_text(css(".alert"), "this is the sample")
+
+    if deed == "full storage" {
+      tab.set_storage_full(true)
+      tab.click("One tall frame more")
+      expect unreadable_files(tab) == held.sorted()
+      tab.set_storage_full(false)
+    }
+
+    if deed == "another tab" {
+      other = open_tab("/")
+      for label in ["Parts", "One tall frame more"] { other.click(label) }
+      other.close()
+    } else {
+      tab.click("One tall frame more")
+    }
+
+    if deed == "undo" { tab.click("Undo") }
+    if deed == "reload" { tab.reload() }
+    expect tab.stored(:local, "project") != text
+    expect unreadable_files(tab) == held.sorted()
+    expect tab.has_text(css(".alert"), "Plan menu")
+      and not tab.has_text(css(".alert"), "this is the sample")
+  }
 }
