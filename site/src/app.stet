@@ -46,11 +46,7 @@ view Page() {
   >
     <Masthead/>
     <main>
-      if document.is_unreadable {
-        <p class="alert warning" role="alert">
-          "The plan that was saved in this browser couldn't be read, so this is the sample."
-        </p>
-      }
+      <UnreadableWarning/>
       <tabs.Panel id="screens">
         match screens.current {
           :wall => <WallScreen/>
@@ -66,6 +62,24 @@ view Page() {
     <toasts.ToastList/>
     <tooltips.Tooltips/>
   </div>
+}
+
+view UnreadableWarning() {
+  var is_dismissed = false
+  offer = "The Plan menu offers to save it as a file, exactly as it was."
+
+  if document.is_unreadable {
+    <p class="alert warning" role="alert">
+      "The plan that was saved in this browser couldn't be read, so this is the sample. {offer}"
+    </p>
+  } else if not document.unreadable_plans.is_empty() and not @is_dismissed {
+    <p class="alert warning held" role="alert">
+      <span>
+        "This browser still holds a plan that couldn't be read. {offer} "
+        <button class="link" on.click={@is_dismissed = true}>"Hide this"</button>
+      </span>
+    </p>
+  }
 }
 
 view Masthead() {

@@ -5,11 +5,13 @@ import ./rules/project { Project, read_project }
 import ./rules/sample
 import ./rules/schedule { schedule_for }
 
+const storage_key = "project"
+
 var history = undo.History<Project>.new(max_steps: 200)
 
 // Undo would erase what another tab has done, so the history ends there.
 live saved = storage.slot(
-  "project",
+  storage_key,
   sample.sanctuary(),
   from_text: read_project,
   on.outside_change: @history.clear(),
@@ -25,6 +27,25 @@ pub live schedule = schedule_for(@project)
 pub live is_unreadable = @saved.is_unreadable
 pub live can_undo = @history.can_undo()
 pub live can_redo = @history.can_redo()
+
+// The text of each plan that the browser holds and that couldn't be read.
+pub var unreadable_plans = List<Text>()
+
+live other_tabs = storage.watch(storage_key, on.outside_change: find_unreadable_plans())
+
+task follow_unreadable_plans {
+  restart on @is_unreadable
+
+  find_unreadable_plans()
+}
+
+// Before the slot saves over such text, it copies it to "project.unread", or to "project.unread.2"
+// and so on if that's taken.
+fn find_unreadable_plans() {
+  var keys = Storage.keys(:local).filter(name => name.starts_with("{storage_key}.unread"))
+  if @is_unreadable { keys.push(storage_key) }
+  @unreadable_plans = Set.of(keys.filter_map(name => Storage.get(:local, name))).keys()
+}
 
 // Each call is one step to undo, unless it changes nothing.
 pub fn replace_with(next: Project) {

@@ -82,6 +82,15 @@ pub view FileMenu() {
       "Open the sample church"
     </menus.MenuItem>
     <menus.MenuItem on.click={save_file()}>"Save as a file"</menus.MenuItem>
+    for i, text in document.unreadable_plans key i {
+      <menus.MenuItem on.click={Files.download(File([text], "unreadable-plan.json"))}>
+        if document.unreadable_plans.size == 1 {
+          "Save the unreadable plan as a file"
+        } else {
+          "Save unreadable plan {i + 1} as a file"
+        }
+      </menus.MenuItem>
+    }
     <menus.MenuItem class="narrow-only" on.click={about.show()}>"How it works"</menus.MenuItem>
   </menus.Menu>
 }

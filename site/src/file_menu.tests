@@ -198,3 +198,16 @@ test "every plan that couldn't be read is offered exactly as it was, whatever he
       and not tab.has_text(css(".alert"), "this is the sample")
   }
 }
+
+test "the warning of a plan that's still held isn't printed, and can be hidden" {
+  tab = open_blank_tab()
+  tab.store(:local, "project.unread", "damaged")
+  tab.visit("/")
+  expect tab.is_visible("Hide this")
+  tab.set_printing(true)
+  expect not tab.is_visible("Hide this")
+
+  tab.set_printing(false)
+  tab.click("Hide this")
+  expect tab.count(css(".alert")) == 0 and unreadable_files(tab) == ["damaged"]
+}
