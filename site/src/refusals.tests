@@ -1,5 +1,5 @@
-import test_tabs { BrowserTab, role }
-import ./helpers { open_with, saved_in, small_church }
+import test_tabs { BrowserTab, css, role, wait }
+import ./helpers { open_with, saved_in, small_church, toast }
 
 with test_tabs
 
@@ -20,4 +20,57 @@ test "an entry that's refused says what its field takes, and changes nothing" {
   tab.press("enter")
   expect notice(tab) == "{field}: {advice}"
   expect saved_in(tab) == small_church()
+}
+
+// They're read from the page, so that a field that's added later is tried too.
+fn number_fields(tab: BrowserTab) -> List<Text> {
+  labels = tab.screen().split('<').list()[1..].filter_map(field => {
+    (label, rest) = field.cut_text(`: "`)
+    _ = try (try rest).cut('"').0.to_float()
+    Text(label)
+  })
+
+  // A platform's height is chosen from a list.
+  typed = labels.filter(label => not label.contains("of bay"))
+  expect typed.size == tab.count(css("input[inputmode]")) and not typed.is_empty()
+  typed
+}
+
+test "every field that takes a number gives its unit, and its range or an example" {
+  set_time_limit(120s)
+  way_in = each(["Wall", "Face 2"][..], ["Parts"][..], ["Setups"][..])
+  typed = each("many", "-1", "999", "1.234", "10,5")
+  tab = open_with(small_church())
+  for label in way_in { tab.click(label) }
+  for field in number_fields(tab) {
+    tab.type(field, typed)
+    tab.press("tab")
+    said = notice(tab) + toast(tab)
+    units = if way_in[0] != "Parts" {
+      [" m.", " m ", "metres"][..]
+    } else if field == "Height in centimetres" {
+      [" cm"][..]
+    } else {
+      ["parts"][..]
+    }
+
+    expect units.any(unit => said.contains(unit))
+    expect said.contains("such as") or has_a_range(said)
+    expect saved_in(tab) == small_church()
+
+    // Nothing that was said is left to be taken for the next field's.
+    if notice(tab) != "" { tab.click(role(:button, "Dismiss")) }
+    wait(10s)
+  }
+}
+
+fn has_a_range(said: Str) -> Bool {
+  words = said.words().list()
+  for i in 1..words.size - 1 {
+    if words[i] == "to" and words[i - 1][0].is_digit() and words[i + 1][0].is_digit() {
+      return true
+    }
+  }
+
+  false
 }
