@@ -9,6 +9,7 @@ import ./document
 import ./drawing/shades { Textures }
 import ./file_menu { FileMenu }
 import ./parts/screen as parts { PartsScreen }
+import ./refusals { Refusals }
 import ./screens { Screen }
 import ./setups/pointer
 import ./setups/screen as setups { SetupsScreen }
@@ -59,6 +60,7 @@ view Page() {
     <About/>
     <Textures/>
     <dialog.ConfirmDialog/>
+    <Refusals/>
     <toasts.ToastList/>
     <tooltips.Tooltips/>
   </div>

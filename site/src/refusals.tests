@@ -1,4 +1,4 @@
-import test_tabs { BrowserTab, css, role, wait }
+import test_tabs { BrowserTab, css, open_blank_tab, role, wait }
 import ./helpers { open_with, saved_in, small_church, toast }
 
 with test_tabs
@@ -65,7 +65,7 @@ test "every field that takes a number gives its unit, and its range or an exampl
 }
 
 fn has_a_range(said: Str) -> Bool {
-  words = said.words().list()
+  words = said.words().list().filter(word => word != "m")
   for i in 1..words.size - 1 {
     if words[i] == "to" and words[i - 1][0].is_digit() and words[i + 1][0].is_digit() {
       return true
@@ -73,4 +73,22 @@ fn has_a_range(said: Str) -> Bool {
   }
 
   false
+}
+
+test "a length is still read as the painter's own language writes it" {
+  tab = open_blank_tab()
+  tab.set_language("fr")
+  tab.visit("/")
+  tab.click("Wall")
+  tab.type("Wall width", "10,5")
+  tab.press("enter")
+  expect saved_in(tab).wall.width == 1050 and notice(tab) == ""
+}
+
+test "the refusal is still given when he leaves the field for another screen" {
+  tab = open_with(small_church())
+  tab.click("Parts")
+  tab.type("Height in centimetres", "139")
+  tab.click("Sheet")
+  expect notice(tab) == "Height in centimetres: Enter a whole number from 140 to 200 cm."
 }

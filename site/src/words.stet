@@ -11,6 +11,8 @@ pub fn metres(cm: Int) -> Text {
   "{(F64(cm) / 100.0).to_fixed(if cm % 10 == 0 { 1 } else { 2 })} m"
 }
 
+pub fn range_advice(least: Int, most: Int) -> Text { "Enter {metres(least)} to {metres(most)}." }
+
 // It rounds up, so that a sliver never reads as nothing.
 pub fn square_metres(square_cm: Int) -> Text {
   "{(F64(square_cm.ceil_div(100)) / 100.0).to_fixed(2)} m²"

@@ -11,6 +11,10 @@ import ../summary { Summary }
 import ../words { metres }
 import ./part_picture { PartPicture }
 
+pub const stature_label = "Height in centimetres"
+
+pub fn count_label(part: Part) -> Text { "{part.label}s" }
+
 pub view PartsScreen() {
   <div class="workspace">
     <section class="kit">
@@ -52,7 +56,7 @@ view PartCard(part: Part) {
       </button>
       <input
         inputmode="numeric"
-        aria-label="{part.label}s"
+        aria-label={count_label(part)}
         value={count}
         on.change={set_count(part, value)}
       />
@@ -79,7 +83,7 @@ view PainterSettings() {
   <section>
     <h2>"The painter"</h2>
     <label>
-      "Height in centimetres"
+      {stature_label}
       <input inputmode="numeric" value={painter.height} on.change={set_height(value)}/>
     </label>
     <ReachChart painter={painter}/>

@@ -6,7 +6,7 @@ import ./reach { Grade }
 import ./rect { Point, Rect }
 import ./schedule { Schedule }
 import ./setup { Setup }
-import ./tower { Rung, Tower, max_rung, position_near, position_step }
+import ./tower { Rung, Tower, max_rung, position_near }
 
 // A rung in a bay, where there may or may not be a platform.
 pub data Spot { bay: Int, rung: Rung }
@@ -48,7 +48,7 @@ pub fn dragged(setup: Setup, from: Point, to: Point, wall_width: Int) -> Tower {
     return tower.with_platform_moved(held.bay, held.rung, rung)
   }
 
-  last = (wall_width - foot_margin - (tower.right() - tower.left)) / position_step * position_step
+  last = tower.last_position(wall_width)
   Tower { ..tower, left: position_near(max(foot_margin, min(tower.left + across, last))) }
 }
 

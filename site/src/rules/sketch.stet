@@ -109,14 +109,27 @@ pub fn shifted(wall: Wall, item: Item, across: Int, up: Int) -> Wall? {
   if changed.shift(item, across, up) { changed } else { none }
 }
 
-// Like `shifted`, but it snaps, and stops at the edges of the wall.
-pub fn dragged(wall: Wall, item: Item, from: Point, to: Point) -> Wall {
-  var across = snap(to.x - from.x), up = if item.kind.is_on_floor { 0 } else { snap(to.y - from.y) }
+// How far an item can be shifted each way before it, or a face that it takes along, leaves the
+// wall.
+pub data Leeway { left: Int, right: Int, down: Int, up: Int }
+
+pub fn leeway(wall: Wall, item: Item) -> Leeway {
+  var room = Leeway { left: wall.width, right: wall.width, down: wall.height, up: wall.height }
   for moving in wall.items.filter(other => wall.goes_with(other, item)) {
-    across = across.clamp(-moving.area.left, wall.width - moving.area.right)
-    up = up.clamp(-moving.area.bottom, wall.height - moving.area.top)
+    room.left = min(room.left, moving.area.left)
+    room.right = min(room.right, wall.width - moving.area.right)
+    room.down = min(room.down, moving.area.bottom)
+    room.up = min(room.up, wall.height - moving.area.top)
   }
 
+  room
+}
+
+// Like `shifted`, but it snaps, and stops at the edges of the wall.
+pub fn dragged(wall: Wall, item: Item, from: Point, to: Point) -> Wall {
+  room = leeway(wall, item)
+  across = snap(to.x - from.x).clamp(-room.left, room.right)
+  up = if item.kind.is_on_floor { 0 } else { snap(to.y - from.y).clamp(-room.down, room.up) }
   shifted(wall, item, across, up) else panic("it was kept inside the wall")
 }
 

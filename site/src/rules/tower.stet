@@ -64,6 +64,11 @@ pub fn Tower.legs(self) -> List<Int> { List.filled_by(@leg_count(), leg => @leg_
 // The stretch of floor that it takes, with its sole plates.
 pub fn Tower.footprint(self) -> (Int, Int) { (@left - foot_margin, @right() + foot_margin) }
 
+// The farthest along a wall that its left leg can go.
+pub fn Tower.last_position(self, wall_width: Int) -> Int {
+  (wall_width - foot_margin - (@right() - @left)) / position_step * position_step
+}
+
 pub spec fn have_the_same_legs(one: Tower, other: Tower) -> Bool {
   one.bays.size == other.bays.size
     and every leg in 0..=one.bays.size { one.leg_x(leg) == other.leg_x(leg) }

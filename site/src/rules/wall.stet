@@ -245,7 +245,8 @@ pub fn Wall.put(edit self, item: Item) -> Bool {
   true
 }
 
-// A face joins the smallest scene that it's in, or none. An upgrade calls this, so it mustn't panic.
+// A face joins the smallest scene that it's in, or none. An upgrade calls this, so it mustn't
+// panic.
 fn Wall.join_a_scene(edit self, face: Item) {
   proved require face.kind == :face and @items.has(face)
   claim identical(self, Wall { ..old self, scene_ids: @scene_ids })

@@ -4,7 +4,7 @@ import ../document
 import ../length_field { LengthField }
 import ../rules/kit { rail_height }
 import ../rules/setup { Setup }
-import ../rules/tower { Bay, Rung, Span, Tower, all_rungs, max_bays, position_near }
+import ../rules/tower { Bay, Rung, Span, all_rungs, max_bays }
 import ../words { metres }
 import ./towers
 
@@ -12,11 +12,7 @@ pub view TowerControls(setup: Setup) {
   tower = setup.tower
 
   <div class="position">
-    <LengthField
-      label="Left leg at"
-      cm={tower.left}
-      on.change={towers.rebuild(Tower { ..tower, left: position_near(value) })}
-    />
+    <LengthField label="Left leg at" cm={tower.left} on.change={towers.move_to(tower, value)}/>
     <button
       class="icon"
       aria-label="Move left"

@@ -13,7 +13,7 @@ test "a tower moves to a typed position, but not onto forbidden floor" {
 
   for (typed, reason) in [
     ("6.5", "The floor at “Off limits 4” is off limits."),
-    ("-3", "The tower would run past the end of the wall."),
+    ("-3", "The tower would run past the end of the wall. Enter 0.1 m to 7.4 m."),
   ] {
     tab.type("Left leg at", typed)
     tab.press("enter")

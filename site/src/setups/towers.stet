@@ -3,11 +3,12 @@
 import widgets/toasts
 import ../document
 import ../focus
+import ../rules/kit { foot_margin }
 import ../rules/placing
 import ../rules/project { Project }
 import ../rules/setup { fault_in }
-import ../rules/tower { Tower }
-import ../words { explain }
+import ../rules/tower { Tower, position_near }
+import ../words { explain, range_advice }
 
 pub fn refuse(reason: Str) { toasts.show(reason, kind: :warning) }
 
@@ -23,6 +24,16 @@ pub fn rebuild(tower: Tower) {
   }
 
   document.change(project => project.replace_tower(tower))
+}
+
+pub fn move_to(tower: Tower, left: Int) {
+  moved = Tower { ..tower, left: position_near(left) }
+  last = tower.last_position(document.project.wall.width)
+  if not foot_margin <= moved.left <= last {
+    return refuse("{explain(:past_the_wall)} {range_advice(foot_margin, last)}")
+  }
+
+  rebuild(moved)
 }
 
 pub fn add_new() {

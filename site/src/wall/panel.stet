@@ -3,7 +3,6 @@ import icons { Icon }
 import widgets/menus
 import ../document
 import ../length_field { LengthField }
-import ../rules/rect { Rect }
 import ../rules/wall { Item, Kind, Motif }
 import ../summary { SetAsideList }
 import ./editor
@@ -60,29 +59,17 @@ view ItemFields(item: Item) {
       }
     </div>
     <div class="fields">
-      <LengthField
-        label="From the left"
-        cm={area.left}
-        on.change={editor.shift(item, value - area.left, 0)}
-      />
+      <LengthField label="From the left" cm={area.left} on.change={editor.set_left(item, value)}/>
       if not item.kind.is_on_floor {
         <LengthField
           label="From the floor"
           cm={area.bottom}
-          on.change={editor.shift(item, 0, value - area.bottom)}
+          on.change={editor.set_bottom(item, value)}
         />
       }
-      <LengthField
-        label="Width"
-        cm={area.width()}
-        on.change={editor.put(Item { ..item, area: Rect { ..area, right: area.left + value } })}
-      />
+      <LengthField label="Width" cm={area.width()} on.change={editor.set_width(item, value)}/>
       if item.kind != :off_limits {
-        <LengthField
-          label="Height"
-          cm={area.height()}
-          on.change={editor.put(Item { ..item, area: Rect { ..area, top: area.bottom + value } })}
-        />
+        <LengthField label="Height" cm={area.height()} on.change={editor.set_height(item, value)}/>
       }
     </div>
     if item.kind == :face {

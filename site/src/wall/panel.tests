@@ -30,12 +30,29 @@ test "a scene is measured in, and takes its face along" {
   expect saved_in(tab).wall.items[..2].map(item => item.area)
     == [rect(150, 200, 375, 500), rect(230, 300, 270, 350)]
 
-  for (field, text) in [("Width", "0"), ("Height", "9"), ("From the left", "-1")] {
+  for (field, text, range) in [
+    ("Width", "0", "0.1 m to 8.5 m"),
+    ("Height", "9", "0.1 m to 5.0 m"),
+    ("From the left", "-1", "0.0 m to 7.75 m"),
+    ("From the floor", "4.01", "0.0 m to 4.0 m"),
+  ] {
     enter(tab, field, text)
+    expect toast(tab)
+      == "It has to stay on the wall, and be at least 0.1 m each way. Enter {range}."
   }
 
-  expect toast(tab) == "It has to stay on the wall, and be at least 0.1 m each way."
   expect saved_in(tab).wall.items[0].area == rect(150, 200, 375, 500)
+}
+
+test "the range that's given for a scene's place allows for a face that sticks out of it" {
+  wall =
+    wall_with(500, 400, [(:scene, rect(100, 100, 300, 300)), (:face, rect(270, 200, 320, 250))])
+  tab = open_with(project_with(wall, kit_with([])))
+  for label in ["Wall", "Scene 1"] { tab.click(label) }
+  enter(tab, "From the left", "2.81")
+  expect toast(tab).ends_with("Enter 0.0 m to 2.8 m.")
+  enter(tab, "From the left", "2.8")
+  expect saved_in(tab).wall.items[1].area.right == 500
 }
 
 test "a name that's half typed goes to its own item when another is chosen" {
