@@ -2,9 +2,9 @@
 import ./rules/coverage { Place }
 import ./rules/kit { jack_travel, rung_spacing }
 import ./rules/schedule { Schedule }
-import ./rules/setup { Fault }
+import ./rules/setup { Fault, Setup }
 import ./rules/tower { headroom_rungs }
-import ./rules/wall { Item }
+import ./rules/wall { Item, Wall }
 
 // It shows centimetres only where there are some, as in "4.5 m" and "4.55 m".
 pub fn metres(cm: Int) -> Text {
@@ -70,6 +70,13 @@ pub fn change_before(schedule: Schedule, stage: Int) -> Text {
 
   if shift == 0 { return "Keep the left leg where it is, and change the bays." }
   "Move the tower {metres(shift.abs())} to the {if shift > 0 { "right" } else { "left" }}."
+}
+
+// It's none for a bay that has no fixture between its legs.
+pub fn straddle_warning(setup: Setup, bay: Int, wall: Wall) -> Text? {
+  fixtures = setup.fixtures_in(bay, wall)
+  if fixtures.is_empty() { return none }
+  "It straddles {titles_of(fixtures)}, so check that the braces clear {if fixtures.size == 1 { "it" } else { "them" }}."
 }
 
 pub fn explain(fault: Fault) -> Text {

@@ -9,7 +9,7 @@ import ./soundness {
   can_be_built, has_clear_platforms, has_frames_that_fit, is_firm, is_sound, stands_at,
 }
 import ./tower { Span, Tower }
-import ./wall { Wall }
+import ./wall { Item, Wall }
 
 // Why a tower can't be built. Each Text is the title of the item that's in the way.
 pub type Fault =
@@ -41,6 +41,11 @@ pub fn Setup.frame_top(self) -> Int {
   claim result == @base + stack_height(self)
 
   @base + @tall_lifts * tall_frame_height + @short_lifts * short_frame_height
+}
+
+// The fixtures between a bay's legs, which its braces may run into.
+pub fn Setup.fixtures_in(self, bay: Int, wall: Wall) -> List<Item> {
+  wall.all(:fixture).filter(item => item.is_over(@tower.leg_x(bay), @tower.leg_x(bay + 1)))
 }
 
 // One storey of frames.

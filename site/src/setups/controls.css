@@ -8,3 +8,4 @@
 .platforms { display: flex; flex-wrap: wrap; align-items: center; gap: 0.3rem 0.2rem }
 .platform { display: inline-flex; align-items: center }
 .platform select { width: auto; min-width: 0 }
+.straddle { font-size: 0.85rem; overflow-wrap: anywhere }

@@ -5,7 +5,7 @@ import ../length_field { LengthField }
 import ../rules/kit { rail_height }
 import ../rules/setup { Setup }
 import ../rules/tower { Bay, Rung, Span, all_rungs, max_bays }
-import ../words { metres }
+import ../words { metres, straddle_warning }
 import ./towers
 
 pub view TowerControls(setup: Setup) {
@@ -84,6 +84,9 @@ view BayControls(setup: Setup, index: Int, bay: Bay) {
         <Icon name={icons.plus}/>"Platform"
       </button>
     </div>
+    if straddle_warning(setup, index, document.project.wall) is some(warning) {
+      <p class="warning straddle">{warning}</p>
+    }
   </div>
 }
 

@@ -5,7 +5,7 @@ import ../rules/project { Project }
 import ../rules/schedule { Schedule }
 import ../rules/setup { Setup }
 import ../rules/wall { Wall }
-import ../words { change_before, metres }
+import ../words { change_before, metres, straddle_warning }
 
 pub const caution = "This plan counts parts and reach. It doesn't check loads, ties or stability, which are for the scaffolder to judge."
 
@@ -33,7 +33,11 @@ pub fn instructions(setup: Setup, wall: Wall) -> List<Instruction> {
       "{if platforms.size == 1 { "platform" } else { "platforms" }} at {platforms.join(", ")}"
     }
 
-    found.push(Instruction { subject: "Bay {i + 1}", detail: "{bay.span.label}, {detail}" })
+    warning = straddle_warning(setup, i, wall).map(sentence => ". {sentence}") else ""
+    found.push(Instruction {
+      subject: "Bay {i + 1}",
+      detail: "{bay.span.label}, {detail}{warning}",
+    })
   }
 
   found

@@ -62,7 +62,16 @@ fn build(text: Str, wall: Wall) -> List<Part> {
 
   bays = details(text, "Bay ")
   expect bays.size == legs.size - 1
-  for i, bay in bays {
+  for i, line in bays {
+    (bay, warning) = line.cut_text(". It straddles ")
+    between =
+      wall.all(:fixture).filter(item => xs[i] < item.area.left and item.area.right < xs[i + 1])
+    expect (warning is none) == between.is_empty()
+    if warning is some(words) {
+      expect wall.items.filter(item => words.contains("“{item.name}”")) == between
+      expect words.contains("check that the braces clear")
+    }
+
     (length, brace, platform, rail) = if bay.starts_with("Long") {
       (250, Part.long_brace, Part.long_platform, Part.long_rail)
     } else {

@@ -23,6 +23,7 @@ header > :first-child { flex: 1 1 20rem }
 
 .stage > :global(svg) { max-height: 16rem }
 dl { display: grid; grid-template-columns: auto 1fr; gap: 0.1rem 0.75rem; padding-bottom: 0.4rem; border-bottom: 1px dashed var(--border); font-size: 0.9rem }
+dd { overflow-wrap: anywhere }
 dt { color: var(--muted-foreground); font-size: inherit; font-weight: 400 }
 .caution { padding-top: 1rem; border-top: 1px solid var(--border); font-size: 0.9rem }
 

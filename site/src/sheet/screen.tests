@@ -1,6 +1,6 @@
-import test_tabs { css }
-import ../helpers { open_with, shortfalls, small_church }
-import ../rules/helpers as rules { rect }
+import test_tabs { css, open_tab }
+import ../helpers { open_with, shortfalls, small_church, totals }
+import ../rules/helpers as rules { kit_with, project_with, rect, wall_with }
 import ../rules/project { Project }
 import ../rules/tower { Bay, Tower }
 import ../rules/wall { Item }
@@ -93,4 +93,42 @@ test "the message has every setup with its parts" {
 
     {caution}
     """
+}
+
+test "the sample's setups each name what they straddle, on the sheet, in the message and on screen" {
+  tab = open_tab("/")
+  expect totals(tab) == ["7", "6", "99%", "50%"]
+  expected = ["", "Drum", "Sanctuary door", "Drum", "Drum", "Drum", ""].map(name => {
+    if name == "" { Text("") } else { "It straddles “{name}”, so check that the braces clear it." }
+  })
+
+  for i, warning in expected {
+    tab.click("Setup {i + 1}")
+    expect tab.texts(css(".bay .straddle")).join("") == warning
+  }
+
+  tab.click("Sheet")
+  tab.click("Copy as a message")
+  in_message = (tab.copied() else "").lines().filter(line => line.starts_with("Bay "))
+  on_sheet = tab.texts(css(".stage dd:last-of-type"))
+  expect in_message.map(line => Text(line.cut_text("). ").1 else "")) == expected
+  expect on_sheet.map(line => Text(line.cut_text("). ").1 else "")) == expected
+}
+
+test "each bay names all of its own fixtures, even if it has no platform, and no step" {
+  wall = wall_with(1000, 700, [
+    (:fixture, rect(380, 0, 400, 80)),
+    (:fixture, rect(420, 0, 490, 300)),
+    (:step, rect(150, 0, 200, 20)),
+    (:fixture, rect(510, 0, 550, 80)),
+  ])
+  tower = Tower { left: 100, bays: [Bay { span: :long, rungs: [4] }, Bay { span: :short }] }
+  tab = open_with(project_with(wall, kit_with([]), [tower]))
+  warning = "It straddles “Fixture 1” and “Fixture 2”, so check that the braces clear them."
+  expect tab.texts(css(".straddle")) == [warning]
+  expect tab.texts(css(".bay[aria-label='Bay 2'] .straddle")) == [warning]
+
+  tab.click("Sheet")
+  expect tab.texts(css(".stage dd"))[2..]
+    == ["Long, platform at 2.0 m (rung 4)", "Short, no platform. {warning}"]
 }
