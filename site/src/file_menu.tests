@@ -143,6 +143,11 @@ test "a saved plan that can't be read can be saved as a file, even after a chang
   tab.click("Save the unreadable plan as a file")
   expect tab.downloads().map(file => file.text()) == ["damaged"]
   expect tab.has_text(role(:alert), "Plan menu")
+
+  tab.click("Parts")
+  tab.type("Height in centimetres", "210")
+  tab.press("enter")
+  expect tab.has_text(css(".refusals"), "140 to 200 cm") and saved_in(tab).painter.height == 170
 }
 
 // Returns what's in each file that the Plan menu offers to save, but for the open plan.

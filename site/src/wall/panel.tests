@@ -98,7 +98,7 @@ test "a fixture's description says that what can be carried away shouldn't be dr
 }
 
 // This is as the page saved it before a face remembered its scene. The face is in A.
-const earlier_plan = `{"title":"Test","wall":{"width":1000,"height":700,"items":[{"id":1,"kind":"scene","name":"A","area":{"left":400,"bottom":100,"right":800,"top":400},"motif":"saints","is_fine":true},{"id":2,"kind":"face","name":"Mary","area":{"left":500,"bottom":200,"right":540,"top":250},"motif":"saints","is_fine":true},{"id":3,"kind":"scene","name":"B","area":{"left":100,"bottom":100,"right":300,"top":300},"motif":"saints","is_fine":true}]},"kit":{"counts":[]},"painter":{"height":160},"towers":[]}`
+const earlier_plan = `{"title":"Test","wall":{"width":1000,"height":700,"items":[{"id":1,"kind":"scene","name":"A","area":{"left":400,"bottom":100,"right":800,"top":400},"motif":"saints","is_fine":true},{"id":2,"kind":"face","name":"Mary","area":{"left":500,"bottom":200,"right":540,"top":250},"motif":"saints","is_fine":true},{"id":3,"kind":"scene","name":"B","area":{"left":100,"bottom":100,"right":300,"top":300},"motif":"saints","is_fine":true}]},"kit":{"counts":[["tall_frame",4],["jack",4],["long_brace",2],["long_platform",1],["long_rail",1]]},"painter":{"height":160},"towers":[]}`
 
 fn open_earlier_plan() -> BrowserTab {
   tab = open_blank_tab()
@@ -114,7 +114,7 @@ fn scene_named_for_mary(tab: BrowserTab) -> Text {
 }
 
 test "a scene that stops over another's face neither takes it along nor erases it" {
-  between = each("nothing", "reload", "file", "erase")
+  between = each("nothing", "reload", "file", "propose", "erase")
   tab = open_earlier_plan()
   tab.click("B")
   enter(tab, "From the left", "4.5")
@@ -125,6 +125,13 @@ test "a scene that stops over another's face neither takes it along nor erases i
     tab.type(css("input[type=file]"), "plan.json")
     wait(1s)
     tab.click("Replace it")
+  }
+
+  // The planner's worker is sent the wall, and sends it back.
+  if between == "propose" {
+    for label in ["Setups", "Propose setups"] { tab.click(label) }
+    wait(1s)
+    expect not saved_in(tab).towers.is_empty()
   }
 
   for label in ["Wall", "B"] { tab.click(label) }
