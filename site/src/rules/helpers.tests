@@ -2,6 +2,7 @@ import random
 import ./project { Project }
 import ./reach { Painter }
 import ./kit { Count, Kit, Part }
+import ./sample
 import ./setup { try_erect }
 import ./tower { Bay, Position, Rung, Span, Tower }
 import ./rect { Rect }
@@ -46,6 +47,20 @@ pub fn project_with(wall: Wall, kit: Kit, towers: [Tower] = []) -> Project {
   for tower in towers { made.add_tower(tower) }
   made
 }
+
+// The wall is 8 m by 6 m. It has the sample's parts, and a painter of 170 cm.
+pub fn plain_church(things: [(Kind, Rect)], towers: [Tower] = []) -> Project {
+  Project {
+    ..project_with(wall_with(800, 600, things), sample.sanctuary().kit, towers),
+    painter: Painter { height: 170 },
+  }
+}
+
+// One long bay whose left leg is at 1 m is as wide as this.
+pub const tall_scene = (Kind.scene, rect(120, 100, 320, 580))
+
+// The first has platforms at 1 m and 4 m, and the second fills in between them, from 2.5 m.
+pub const crossed_setups: List<Tower> = [long_bay(100, [2, 8]), long_bay(100, [5])]
 
 // The widest and the tallest that each kind of thing is drawn.
 table largest(kind: Kind) -> (Int, Int) {

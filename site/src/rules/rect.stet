@@ -109,6 +109,7 @@ pub fn within(region: [Rect], window: Rect) -> List<Rect> {
 
 // Everything that the rectangles cover, in pieces that don't overlap.
 pub fn union(rects: [Rect]) -> List<Rect> {
+  claim every x: Int, y: Int { covers(result, x, y) == covers(rects, x, y) }
   claim every x: Int, y: Int {
     depth_at(result, x, y) == if covers(rects, x, y) { 1 } else { 0 }
   }

@@ -12,7 +12,8 @@ import ./project { Project }
 import ./reach {
   Grade, Painter, Stance, can_reach, is_platform_of, on_platform, on_tread, platforms_of,
 }
-import ./rect { Rect, area_of, covers, union }
+import ./rect { Rect, area_of, covers, depth_at, union }
+import ./risk { is_at_risk, risk_in }
 import ./setup { Fault, Setup, erect, is_within_kit, keeps_off_forbidden_floor }
 import ./soundness { can_be_built, is_sound }
 import ./tower { Tower, have_the_same_legs }
@@ -307,6 +308,15 @@ pub fn Schedule.missed_area(self) -> Int { area_of(union(@missed())) }
 
 pub fn Schedule.area_at(self, grade: Grade) -> Int {
   area_of(union(@shares().filter(share => share.grade == grade).map(share => share.area)))
+}
+
+// The wall that later work may drip on, in pieces that don't overlap.
+pub fn Schedule.at_risk(self) -> List<Rect> {
+  claim every x: Int, y: Int {
+    depth_at(result, x, y) == if is_at_risk(@shares(), x, y) { 1 } else { 0 }
+  }
+
+  union(risk_in(@shares()))
 }
 
 pub fn Schedule.unreachable_scenes(self) -> List<SceneWork> {
