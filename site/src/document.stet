@@ -23,6 +23,7 @@ var preview: Project? = none
 pub live settled = @saved.value
 pub live project = @preview else @settled
 pub live schedule = schedule_for(@project)
+pub live at_risk = @schedule.at_risk()
 
 pub live is_unreadable = @saved.is_unreadable
 pub live can_undo = @history.can_undo()

@@ -37,7 +37,8 @@ pub fn shade(tab: BrowserTab, name: Str) -> Text {
 }
 
 // The setups, the moves, what's reached, and what's reached in comfort.
-pub fn totals(tab: BrowserTab) -> List<Text> { tab.texts(css(".totals dd")) }
+pub fn totals(tab: BrowserTab) -> List<Text> { tab.texts(css(".totals :not(.risk) > dd")) }
+pub fn at_risk(tab: BrowserTab) -> Text { tab.texts(css(".totals .risk dd")).join("") }
 pub fn shortfalls(tab: BrowserTab) -> List<Text> { tab.texts(css(".verdict li")) }
 
 // The newest notice, without its button.

@@ -1,6 +1,7 @@
 // The few figures by which a plan is judged.
 import ./document
-import ./words { percent }
+import ./rules/rect { area_of }
+import ./words { percent, square_metres }
 
 pub view Totals() {
   schedule = document.schedule
@@ -11,5 +12,8 @@ pub view Totals() {
     <div><dt>"Tower moves"</dt><dd>{schedule.move_count()}</dd></div>
     <div><dt>"Reached"</dt><dd>"{percent(whole - schedule.missed_area(), whole)}%"</dd></div>
     <div><dt>"In comfort"</dt><dd>"{percent(schedule.area_at(:comfortable), whole)}%"</dd></div>
+    <div class="risk">
+      <dt>"At risk from drips"</dt><dd>{square_metres(area_of(document.at_risk))}</dd>
+    </div>
   </dl>
 }

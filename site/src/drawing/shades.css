@@ -9,6 +9,7 @@
 .stretching { fill: url(#stretching) }
 .behind_pole { fill: url(#behind_pole) }
 .unreached { fill: url(#unreached) }
+.at_risk { fill: url(#at_risk); pointer-events: none }
 .shade.comfortable { opacity: 0.6 }
 .shade.behind_pole, .shade.unreached { opacity: 0.82 }
 

@@ -1,4 +1,5 @@
 // The shading of reach, its key, and the marks on faces that need fine work.
+import ../rules/rect { Rect }
 import ../rules/schedule { FaceWork }
 import ../rules/shading { Shade, Shaded }
 import ./shapes { Block, Region }
@@ -35,6 +36,15 @@ pub view Textures() {
       <rect width="10" height="10" fill="#e0201a"/>
       <path d="M5 0V10M0 5H10" stroke="#fff" stroke-width="1.6"/>
     </pattern>
+    <pattern id="at_risk" width="16" height="20" patternUnits="userSpaceOnUse">
+      <rect width="16" height="20" fill="#2a1c14" fill-opacity="0.22"/>
+      <path
+        d="M4 1L6.2 6A2.4 2.4 0 1 1 1.8 6ZM12 11L14.2 16A2.4 2.4 0 1 1 9.8 16Z"
+        fill="#2a1c14"
+        stroke="#fff"
+        stroke-width="0.7"
+      />
+    </pattern>
   </svg>
 }
 
@@ -45,7 +55,12 @@ pub view Shading(layers: List<Shaded>) {
   }
 }
 
-pub view Key(shades: List<Shade>) {
+// It lies over the shades, which show through it.
+pub view RiskMarks(pieces: [Rect]) {
+  <Region pieces={pieces} class="at_risk"/>
+}
+
+pub view Key(shades: List<Shade>, shows_risk: Bool) {
   <ul class="key" aria-label="Key to the shading">
     for shade in shades {
       <li>
@@ -53,6 +68,14 @@ pub view Key(shades: List<Shade>) {
           <rect width="24" height="24" class={shade.name}/>
         </svg>
         {shade.label}
+      </li>
+    }
+    if shows_risk {
+      <li>
+        <svg viewBox="0 0 16 20" aria-hidden="true">
+          <rect width="16" height="20" class="at_risk"/>
+        </svg>
+        "At risk"
       </li>
     }
   </ul>

@@ -5,7 +5,7 @@ import ../drawing/mural { Mural }
 import ../drawing/painter { PainterFigure }
 import ../drawing/room { Furnishings, lettering }
 import ../drawing/scaffold { Scaffold }
-import ../drawing/shades { FaceMark, Key, Shading }
+import ../drawing/shades { FaceMark, Key, RiskMarks, Shading }
 import ../drawing/shapes { Block }
 import ../focus
 import ../rules/handling { Pose, is_on_tower, pose_for, resting_pose, spot_at }
@@ -36,7 +36,7 @@ pub view PlanBoard() {
   }
 
   <div class="toolbar">
-    <Key shades={@layers.map(layer => layer.shade)}/>
+    <Key shades={@layers.map(layer => layer.shade)} shows_risk={focus.stage is none}/>
     <div class="row end">
       <label><input type="checkbox" role="switch" checked={edit @is_shaded}/>"Shading"</label>
       <PlayButton/>
@@ -65,6 +65,7 @@ pub view PlanBoard() {
       <g class="painting" class.faded={@is_shaded}><Mural wall={@wall}/></g>
       <Furnishings wall={@wall}/>
       if @is_shaded { <Shading layers={@layers}/> }
+      if focus.stage is none { <RiskMarks pieces={document.at_risk}/> }
       <FaceMarks/>
     }
     if focus.stage is some(stage) { <AtWork stage={stage}/> }

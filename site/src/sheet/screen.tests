@@ -36,7 +36,7 @@ test "the sheet lists the most that any setup needs, and who reaches each scene"
     ]
 
   expect tab.texts(css("#scenes tbody td"))
-    == ["Scene 1", "Setup 1", "44%", "None", "Scene 3", "Setup 2", "38%", "0.30 m²"]
+    == ["Scene 1", "Setup 1", "44%", "None", "None", "Scene 3", "Setup 2", "38%", "0.30 m²", "None"]
   expect shortfalls(tab) == ["Scene 3 is partly unreachable: 0.30 m²."]
   expect tab.texts(css(".stage h3")) == ["Setup 1", "Setup 2", "Floor"]
   expect tab.texts(css(".stage dd"))[3..] == [
@@ -67,7 +67,7 @@ test "a scene's row names each setup that paints it, and the floor" {
   expect church.wall.put(Item { id: 5, kind: :scene, name: "Wide", area: rect(200, 100, 600, 320) })
   tab = open_with(church)
   tab.click("Sheet")
-  expect tab.texts(css("#scenes tbody td"))[8..10] == ["Wide", "Setups 1, 2 and the floor"]
+  expect tab.texts(css("#scenes tbody td"))[10..12] == ["Wide", "Setups 1, 2 and the floor"]
 }
 
 test "the message has every setup with its parts" {

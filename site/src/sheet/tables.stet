@@ -3,10 +3,11 @@ import fields { Fields }
 import extra/data_table { column }
 import ../document
 import ../rules/kit { Part }
+import ../rules/rect { area_of, within }
 import ../words { percent, square_metres, stage_list }
 
 data PartRow { part: Text, size: Text, needed: Int, available: Int }
-data SceneRow { id: Int, scene: Text, stages: Text, comfortable: Int, missed: Int }
+data SceneRow { id: Int, scene: Text, stages: Text, comfortable: Int, missed: Int, at_risk: Int }
 
 PartRow is Fields
 SceneRow is Fields
@@ -44,6 +45,7 @@ pub view SceneTable() {
     stages: stage_list(document.schedule, work.coverage.stages()),
     comfortable: percent(work.coverage.area_at(:comfortable), work.scene.area.area()),
     missed: work.coverage.missed_area(),
+    at_risk: area_of(within(document.at_risk, work.scene.area)),
   })
 
   live columns = [
@@ -51,6 +53,7 @@ pub view SceneTable() {
     column("stages", "Painted from"),
     column("comfortable", "In comfort", numeric: true),
     column("missed", "Unreachable", numeric: true),
+    column("at_risk", "At risk", numeric: true),
   ]
   live table = data_table.table(@rows, row => "{row.id}", @columns, is_paged: false)
 
@@ -58,13 +61,14 @@ pub view SceneTable() {
     view cell(row, field) {
       match field {
         "comfortable" => "{row.comfortable}%"
-        "missed" => if row.missed == 0 {
-          "None"
-        } else {
-          <b class="danger">{square_metres(row.missed)}</b>
-        }
+        "missed" => <Trouble area={row.missed}/>
+        "at_risk" => <Trouble area={row.at_risk}/>
         else => "{@table.cell_text(row, field)}"
       }
     }
   </data_table.Table>
+}
+
+view Trouble(area: Int) {
+  if area == 0 { "None" } else { <b class="danger">{square_metres(area)}</b> }
 }
