@@ -39,6 +39,7 @@ pub fn shade(tab: BrowserTab, name: Str) -> Text {
 // The setups, the moves, what's reached, and what's reached in comfort.
 pub fn totals(tab: BrowserTab) -> List<Text> { tab.texts(css(".totals :not(.risk) > dd")) }
 pub fn at_risk(tab: BrowserTab) -> Text { tab.texts(css(".totals .risk dd")).join("") }
+pub fn is_complete(tab: BrowserTab) -> Bool { tab.count(css(".verdict.met")) == 1 }
 pub fn shortfalls(tab: BrowserTab) -> List<Text> { tab.texts(css(".verdict li")) }
 
 // The newest notice, without its button.

@@ -1,6 +1,8 @@
 // How the plan stands, at the top of a screen's panel.
 import ./document
 import ./proposals { Proposals }
+import ./rules/project { Project }
+import ./rules/schedule { with_drips_avoided }
 import ./shortfalls { Shortfalls }
 import ./totals { Totals }
 import ./words { explain, metres }
@@ -8,10 +10,33 @@ import ./words { explain, metres }
 pub view Summary() {
   <section aria-label="How the plan stands">
     <Totals/>
+    <DripSwitch/>
     <Proposals/>
     <Shortfalls folds/>
     if not document.schedule.set_aside.is_empty() { <SetAsideList/> }
   </section>
+}
+
+view DripSwitch() {
+  <label>
+    <input
+      type="checkbox"
+      role="switch"
+      checked={document.project.avoids_drips}
+      on.change={avoid_drips(checked)}
+    />
+    "Avoid drips"
+  </label>
+}
+
+fn avoid_drips(is_on: Bool) {
+  document.replace_with(
+    if is_on {
+      with_drips_avoided(document.settled)
+    } else {
+      Project { ..document.settled, avoids_drips: false }
+    }
+  )
 }
 
 pub view SetAsideList() {

@@ -1,11 +1,8 @@
-// The cases of the ticket on drips, as the painter meets them.
 import test_tabs { BrowserTab, css, open_tab }
-import ./helpers { at_risk, open_with, totals }
+import ./helpers { at_risk, is_complete, open_with, totals }
 import ./rules/helpers as rules { crossed_setups, plain_church, tall_scene }
 
 with test_tabs
-
-fn is_complete(tab: BrowserTab) -> Bool { tab.count(css(".verdict.met")) == 1 }
 
 // Each scene's area at risk, from the sheet's table.
 fn risk_by_scene(tab: BrowserTab) -> List<Text> {

@@ -5,12 +5,14 @@ import ./reach { Painter }
 import ./tower { Tower }
 import ./wall { Wall }
 
+// While it avoids drips, the towers are in the order of the work.
 pub data Project {
   title: Text,
   wall: Wall,
   kit: Kit,
   painter: Painter = Painter {},
   towers: List<Tower> = [],
+  avoids_drips: Bool = false,
 }
 
 pub Project is Json { is_saved = true }
@@ -47,6 +49,19 @@ pub fn Project.replace_tower(edit self, tower: Tower) {
 }
 
 pub fn Project.remove_tower(edit self, id: Int) { @towers.retain(tower => tower.id != id) }
+
+// Every other tower keeps its place, even one that's between the two.
+pub fn Project.swap_towers(edit self, id: Int, other_id: Int) {
+  claim identical(self, Project { ..old self, towers: @towers })
+  claim is_permutation(@towers, old @towers)
+  claim every at, tower in old @towers {
+    tower.id == id or tower.id == other_id or @towers[at] == tower
+  }
+
+  one = @towers.find_where(tower => tower.id == id) else return
+  other = @towers.find_where(tower => tower.id == other_id) else return
+  @towers.swap(one, other)
+}
 
 // Reads a project that may have been edited by hand. The types check all but the towers' ids.
 pub fn read_project(text: Str) -> Project? {

@@ -92,6 +92,11 @@ spec fn is_no_higher(later: Setup, earlier: Setup) -> Bool {
   }
 }
 
+spec fn are_in_his_order(setups: [Setup], project: Project) -> Bool {
+  setups.map(setup => setup.tower)
+    == project.towers.filter(tower => can_be_built(tower, project.wall, project.kit))
+}
+
 // Where a share has some of a fine face that has a place, it's painted from that face's place. If
 // faces overlap, it's from that of one of them.
 spec fn keeps_faces_whole(share: Share, faces: [FaceWork]) -> Bool {
@@ -110,13 +115,15 @@ pub fn schedule_for(project: Project) -> Schedule {
     is_within_kit(setup, project.kit) and keeps_off_forbidden_floor(setup.tower, wall)
   }
 
-  claim every i in 1..result.setups.size {
+  claim project.avoids_drips or every i in 1..result.setups.size {
     result.setups[i - 1].top_level() >= result.setups[i].top_level()
   }
 
-  claim every stage in 1..result.setups.size {
+  claim project.avoids_drips or every stage in 1..result.setups.size {
     is_no_higher(result.setups[stage], result.setups[stage - 1])
   }
+
+  claim if project.avoids_drips { are_in_his_order(result.setups, project) }
 
   // Each tower is either a setup or is set aside, once, and it's set aside only if it has to be.
   claim result.setups.size + result.set_aside.size == project.towers.size
@@ -185,10 +192,12 @@ pub fn schedule_for(project: Project) -> Schedule {
   }
 
   (standing, set_aside) = erect_all(project)
-  setups = top_down(standing)
+  setups = if project.avoids_drips { standing } else { top_down(standing) }
 
   // Each setup has a platform, so its top level is that of a real one.
-  prove every stage in 1..setups.size { is_no_higher(setups[stage], setups[stage - 1]) } by {
+  prove every stage in 1..setups.size {
+    project.avoids_drips or is_no_higher(setups[stage], setups[stage - 1])
+  } by {
     prove setups[stage - 1].tower.top_rung() >= 1 by {
       prove every bay in setups[stage - 1].tower.bays {
         bay.rungs.is_empty() or 1 <= bay.rungs[0] <= setups[stage - 1].tower.top_rung()
@@ -223,6 +232,16 @@ pub fn schedule_for(project: Project) -> Schedule {
   Schedule { setups, set_aside, places, scenes, faces }
 }
 
+// The painter's order starts as the one that he's been shown.
+pub fn with_drips_avoided(project: Project) -> Project {
+  claim identical(result, Project { ..project, towers: result.towers, avoids_drips: true })
+  claim is_permutation(result.towers, project.towers)
+
+  shown = schedule_for(project)
+  towers = shown.setups.map(setup => setup.tower) + shown.set_aside.map(aside => aside.tower)
+  Project { ..project, towers, avoids_drips: true }
+}
+
 fn shares_for(faces: [FaceWork]) -> List<Share> {
   faces.filter_map(work => Share {
     place: try work.place,
@@ -238,6 +257,7 @@ fn erect_all(project: Project) -> (List<Setup>, List<SetAside>) {
 
   claim result.0.size + result.1.size == project.towers.size
   claim is_permutation(towers_in(result.0, result.1), project.towers)
+  claim are_in_his_order(result.0, project)
   claim every setup in result.0 { is_sound(setup, project.wall, project.kit) }
   claim every aside in result.1 { not can_be_built(aside.tower, project.wall, project.kit) }
 

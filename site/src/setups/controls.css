@@ -1,6 +1,7 @@
 .position { display: flex; align-items: end; gap: 0.3rem }
 .position > :global(label) { flex: 1; min-width: 0; font-size: 0.85rem }
 .position button { flex: none }
+.order { display: flex; gap: 0.3rem }
 
 .bay { display: grid; gap: 0.4rem; padding: 0.5rem 0.6rem; border: 1px solid var(--border); border-radius: var(--radius); background: var(--card) }
 .heading { display: flex; align-items: center; gap: 0.3rem }

@@ -44,6 +44,21 @@ pub view TowerControls(setup: Setup) {
   for index, bay in tower.bays key index { <BayControls setup={setup} index={index} bay={bay}/> }
 }
 
+pub view OrderControls(setup: Setup, stage: Int) {
+  <div class="order" role="group" aria-label="Place in the order">
+    <button class="small" disabled={stage == 0} on.click={towers.swap_with_stage(setup.tower, stage - 1)}>
+      <Icon name={icons.chevron_left}/>"Earlier"
+    </button>
+    <button
+      class="small"
+      disabled={stage + 1 == document.schedule.floor_stage()}
+      on.click={towers.swap_with_stage(setup.tower, stage + 1)}
+    >
+      "Later"<Icon name={icons.chevron_right}/>
+    </button>
+  </div>
+}
+
 view BayControls(setup: Setup, index: Int, bay: Bay) {
   tower = setup.tower
   name = "bay {index + 1}"

@@ -3,7 +3,7 @@ import ../document
 import ../focus
 import ../lists { PartsList, WorkList }
 import ../rules/reach { Grade }
-import ./controls { TowerControls }
+import ./controls { OrderControls, TowerControls }
 import ../words { change_before, place_name, square_metres, stage_list }
 
 pub view StageDetails(stage: Int) {
@@ -19,6 +19,7 @@ pub view StageDetails(stage: Int) {
       <p class="muted change">{change_before(document.schedule, stage)}</p>
     </div>
     if focus.setup is some(setup) {
+      if document.project.avoids_drips { <OrderControls setup={setup} stage={stage}/> }
       <TowerControls setup={setup} key={setup.tower.id}/>
       <h3>"Parts"</h3>
       <PartsList setup={setup}/>

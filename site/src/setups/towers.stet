@@ -51,6 +51,11 @@ pub fn remove(id: Int) {
   focus.show_whole_plan()
 }
 
+pub fn swap_with_stage(tower: Tower, stage: Int) {
+  other = document.schedule.setups.get(stage)?.tower.id else return
+  document.change(project => project.swap_towers(tower.id, other))
+}
+
 pub fn nudge(tower: Tower, is_rightward: Bool) {
   moved = placing.nudged(tower, is_rightward, document.project) else return refuse(
     "It can't stand any farther to the {if is_rightward { "right" } else { "left" }}."

@@ -1,0 +1,117 @@
+// The switch that avoids drips, and the order that it gives the painter.
+import json
+import test_tabs { BrowserTab, css, open_blank_tab, open_tab, wait }
+import ./helpers { at_risk, open_with, saved_in, small_church, totals }
+import ./rules/helpers as rules { long_bay, plain_church, rect }
+import ./rules/wall { Kind }
+
+with test_tabs
+
+// Where each setup's left leg is, and its platforms, as the scaffolder's message has them.
+fn order_in(tab: BrowserTab) -> List<Text> {
+  tab.click("Sheet")
+  tab.click("Copy as a message")
+  lines = (tab.copied() else "").lines()
+  legs = lines.filter_map(line => Text((try line.strip_prefix("Legs at: ")).cut(' ').0))
+  platforms = lines.filter_map(line => Text(try line.strip_prefix("Bay 1: Long, platform")))
+  expect tab.count(css(".stage h3")) == legs.size + 1
+  tab.click("Setups")
+  List.filled_by(legs.size, i => "{legs[i]}{platforms[i].cut_text(" (").0}")
+}
+
+fn two_columns() -> Project {
+  plain_church(
+    [(Kind.scene, rect(120, 200, 320, 580)), (Kind.scene, rect(470, 200, 670, 580))],
+    [long_bay(450, [4]), long_bay(100, [4]), long_bay(450, [8]), long_bay(100, [8])],
+  )
+}
+
+const top_down: List<Text> = ["1.0 at 4.0 m", "4.5 at 4.0 m", "4.5 at 2.0 m", "1.0 at 2.0 m"]
+const by_columns: List<Text> = ["1.0 at 4.0 m", "1.0 at 2.0 m", "4.5 at 4.0 m", "4.5 at 2.0 m"]
+
+test "he can work down one position before moving, and that order is kept" {
+  tab = open_with(two_columns())
+  expect totals(tab)[1] == "2" and order_in(tab) == top_down and not tab.is_visible("Earlier")
+
+  tab.click("Avoid drips")
+  expect order_in(tab) == top_down and tab.is_disabled("Earlier")
+  tab.click("Setup 4")
+  expect tab.is_disabled("Later")
+  for _ in 0..2 { tab.click("Earlier") }
+  expect tab.is_visible("Setup 2 of 4") and order_in(tab) == by_columns
+  expect totals(tab)[1] == "1" and at_risk(tab) == "0.00 m²"
+
+  tab.reload()
+  expect tab.is_checked("Avoid drips") and order_in(tab) == by_columns
+
+  tab.click("Plan")
+  tab.click("Save as a file")
+  other = open_tab("/", browser: "another")
+  other.add_file("plan.json", "application/json", tab.downloads()[0].text().bytes)
+  other.type(css("input[type=file]"), "plan.json")
+  wait(1s)
+  expect other.is_checked("Avoid drips") and order_in(other) == by_columns
+  expect totals(other)[1] == "1" and at_risk(other) == "0.00 m²"
+
+  tab.click("Later")
+  expect order_in(tab)[..2] == [by_columns[1], by_columns[0]] and at_risk(tab) == "4.00 m²"
+  tab.click("Avoid drips")
+  expect totals(tab)[1] == "2" and at_risk(tab) == "0.00 m²" and order_in(tab) == top_down
+}
+
+test "the switch is one step to undo" {
+  tab = open_with(two_columns())
+  tab.click("Avoid drips")
+  tab.click("Undo")
+  expect not tab.is_checked("Avoid drips") and saved_in(tab) == two_columns()
+  tab.click("Redo")
+  expect tab.is_checked("Avoid drips")
+}
+
+test "it's on for a new wall, and off for the sample and for an older plan" {
+  tab = open_tab("/")
+  expect not tab.is_checked("Avoid drips")
+  tab.click("Plan")
+  tab.click("Start a new wall")
+  tab.click("Setups")
+  expect tab.is_checked("Avoid drips")
+
+  older = json.encode(small_church()).replace(`,"avoids_drips":false`, "")
+  expect not older.contains("drips")
+  tab.store(:local, "project", older)
+  tab.reload()
+  expect not tab.is_checked("Avoid drips") and totals(tab) == ["2", "1", "90%", "38%"]
+}
+
+test "a new setup goes last, and one that's changed or set aside keeps its place" {
+  towers = [long_bay(100, [2]), long_bay(100, [8]), long_bay(450, [4])]
+  tab = open_with(Project { ..plain_church([], towers), avoids_drips: true })
+  tab.type("Height of platform 1 of bay 1", "0.5 m")
+  tab.click("New setup")
+  expect order_in(tab) == ["1.0 at 0.5 m", "1.0 at 4.0 m", "4.5 at 2.0 m", "2.7 at 2.0 m"]
+
+  // With three tall frames, the platform at 4 m is set aside, and Earlier goes past it.
+  tab.click("Parts")
+  for _ in 0..3 { tab.click("One tall frame fewer") }
+  tab.click("Setups")
+  tab.click("Setup 2")
+  tab.click("Earlier")
+  expect order_in(tab) == ["4.5 at 2.0 m", "1.0 at 0.5 m", "2.7 at 2.0 m"]
+
+  tab.click("Parts")
+  tab.click("One tall frame more")
+  expect order_in(tab) == ["4.5 at 2.0 m", "1.0 at 4.0 m", "1.0 at 0.5 m", "2.7 at 2.0 m"]
+}
+
+test "the playback follows his order" {
+  tab = open_with(Project { ..two_columns(), avoids_drips: true })
+  tab.click("Watch it painted")
+  for move in [
+    "Put the tower up 4.5 m from the left corner.",
+    "Move the tower 3.5 m to the left.",
+    "Move the tower 3.5 m to the right.",
+  ] {
+    expect tab.texts(css(".board .caption")) == [move]
+    wait(1.9s)
+  }
+}
