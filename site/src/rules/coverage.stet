@@ -26,7 +26,7 @@ spec fn is_true(share: Share, painter: Painter) -> Bool {
   }
 }
 
-spec fn are_true(shares: [Share], places: [Place], painter: Painter) -> Bool {
+pub spec fn are_true(shares: [Share], places: [Place], painter: Painter) -> Bool {
   every share in shares { places.has(share.place) and is_true(share, painter) }
 }
 
@@ -70,6 +70,18 @@ pub spec fn is_easiest(share: Share, places: [Place], painter: Painter) -> Bool 
   }
 }
 
+// No other platform of its setup would, or no other part of the floor.
+pub spec fn is_easiest_of_its_stage(share: Share, places: [Place], painter: Painter) -> Bool {
+  every x: Int, y: Int {
+    if share.area.has(x, y) {
+      every place in places {
+        place.stage != share.place.stage
+          or not is_easier(grade_at(painter, place.stance, x, y), share.grade)
+      }
+    }
+  }
+}
+
 spec fn is_easier(other: Grade?, grade: Grade) -> Bool {
   match grade {
     :comfortable => false
@@ -106,6 +118,13 @@ fn offers(places: [Place], grade: Grade, painter: Painter) -> List<Share> {
   found
 }
 
+// All that the places could paint, with the easiest first, and then in the order of the places.
+pub fn easiest_first(places: [Place], painter: Painter) -> List<Share> {
+  offers(places, :comfortable, painter)
+    + offers(places, :stooping, painter)
+    + offers(places, :stretching, painter)
+}
+
 // Gives the offer whatever it has of what's still missed.
 fn Coverage.accept(edit self, offer: Share) {
   claim every x: Int, y: Int {
@@ -138,44 +157,45 @@ pub spec fn honors(share: Share, promised: [Share]) -> Bool {
   }
 }
 
-// Each point that's in view goes to the place that paints it most easily. If there's a tie, it goes
-// to the one that it's promised to, or else to the earliest.
+// Each point that's in view goes to the place that it's promised to, or else to the one that it's
+// booked for. Any other goes to the place that paints it most easily, and a tie to the earliest.
 pub fn share_out(
   area: Rect,
   wall: Wall,
   places: [Place],
   painter: Painter,
   promised: [Share] = [],
+  booked: [Share] = [],
 ) -> Coverage {
   proved require are_true(promised, places, painter)
   proved require every promise in promised { promise.grade == :comfortable }
+  proved require are_true(booked, places, painter)
+  proved require every offer in booked { is_easiest_of_its_stage(offer, places, painter) }
   claim every share in result.shares { honors(share, promised) }
   claim accounts_for(result, area, wall, places, painter)
   claim has_each_point_once(result, area)
-  claim every share in result.shares { is_easiest(share, places, painter) }
+  claim every share in result.shares { is_easiest_of_its_stage(share, places, painter) }
+  claim if booked.is_empty() { every share in result.shares { is_easiest(share, places, painter) } }
   claim if not area.is_empty() {
     every piece in result.missed { not piece.is_empty() }
   }
 
-  easiest_first = promised
-    + offers(places, :comfortable, painter)
-    + offers(places, :stooping, painter)
-    + offers(places, :stretching, painter)
+  in_turn = promised + booked + easiest_first(places, painter)
   sight = wall.sight_of(area)
   var coverage = Coverage { shares: [], missed: copy sight.in_view }
-  for at, offer in easiest_first {
+  for at, offer in in_turn {
     invariant are_true(coverage.shares, places, painter)
     invariant every x: Int, y: Int { coverage.holds(x, y) == covers(sight.in_view, x, y) }
     invariant every x: Int, y: Int { coverage.depth(x, y) == depth_at(sight.in_view, x, y) }
     invariant every x: Int, y: Int {
-      not (covers(coverage.missed, x, y) and is_shared(easiest_first[..at], x, y))
+      not (covers(coverage.missed, x, y) and is_shared(in_turn[..at], x, y))
     }
 
-    // Whatever a place reaches more easily has been offered already.
-    prove every place in places {
+    // Unless it's booked, whatever a place reaches more easily has been offered already.
+    prove booked.has(offer) or every place in places {
       every x: Int, y: Int {
         if is_easier(grade_at(painter, place.stance, x, y), offer.grade) {
-          is_shared(easiest_first[..at], x, y)
+          is_shared(in_turn[..at], x, y)
         }
       }
     }
@@ -188,7 +208,8 @@ pub fn share_out(
 }
 
 // The first place that has all of a face within comfortable reach, if none of the face is hidden.
-pub fn place_for_face(face: Rect, wall: Wall, places: [Place], painter: Painter) -> Place? {
+// One that comes before `ready_stage` is taken only if there's no other.
+pub fn place_for_face(face: Rect, wall: Wall, places: [Place], painter: Painter, ready_stage: Int = 0) -> Place? {
   claim if result is some(place) {
     places.has(place) and is_all_comfortable(face, place.stance, painter)
   }
@@ -203,7 +224,8 @@ pub fn place_for_face(face: Rect, wall: Wall, places: [Place], painter: Painter)
   }
 
   if not wall.hiders_of(face).is_empty() { return none }
-  places.first_where(place => serves(place.stance, face, painter))
+  first = try places.first_where(place => serves(place.stance, face, painter))
+  places.first_where(place => place.stage >= ready_stage and serves(place.stance, face, painter)) else first
 }
 
 fn serves(stance: Stance, face: Rect, painter: Painter) -> Bool {

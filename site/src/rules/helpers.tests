@@ -1,10 +1,11 @@
 import random
 import ./project { Project }
-import ./reach { Painter }
+import ./reach { Painter, Stance }
 import ./kit { Count, Kit, Part }
 import ./sample
 import ./setup { try_erect }
-import ./tower { Bay, Position, Rung, Span, Tower }
+import ./shading { Shade }
+import ./tower { Bay, Position, Rung, Span, Tower, position_near }
 import ./rect { Rect }
 import ./wall { Height, Item, Kind, Wall, Width }
 
@@ -55,6 +56,8 @@ pub fn plain_church(things: [(Kind, Rect)], towers: [Tower] = []) -> Project {
     painter: Painter { height: 170 },
   }
 }
+
+pub fn avoiding_drips(project: Project) -> Project { Project { ..project, avoids_drips: true } }
 
 // One long bay whose left leg is at 1 m is as wide as this.
 pub const tall_scene = (Kind.scene, rect(120, 100, 320, 580))
@@ -128,4 +131,46 @@ pub fn any_project(seed: u64) -> Project {
   // A setup that he has removed leaves a gap among the ids.
   if made.towers.size > 1 and rng.below(3) == 0 { made.remove_tower(1) }
   made
+}
+
+// This adds up to eight towers of one bay, in any order and close together, and up to four fine
+// faces among them, so that there's often a choice of who paints what. It avoids drips.
+pub fn crowded_project(seed: u64) -> Project {
+  var made = avoiding_drips(any_project(seed)), rng = random.new(seed +% 1)
+  scene = copy made.wall.all(:scene)[0].area
+  for _ in 0..rng.between(0, 8) {
+    left = position_near(scene.left + rng.between(-2, 2) * 30)
+    var tower = Tower { left, bays: [Bay { span: Span.all[rng.below(4) / 3] }] }
+    for _ in 0..rng.between(1, 2) {
+      tower = tower.with_platform(0, rng.between(1, made.wall.height / 50 - 2))
+    }
+
+    made.add_tower(tower)
+  }
+
+  for _ in 0..rng.between(0, 4) {
+    (left, bottom) = (scene.left + rng.below(80), scene.bottom + rng.below(scene.height()))
+    area = rect(left, bottom, left + rng.between(10, 50), bottom + rng.between(10, 50))
+    _ = made.wall.put(Item { id: made.wall.unused_id(), kind: :face, name: "Face", area })
+  }
+
+  made
+}
+
+// This is worked out afresh from README.md, so that it shares nothing with the code.
+pub fn plain_shade(stance: Stance, stature: Int, x: Int, y: Int) -> Shade? {
+  up = y - stance.level
+  if x < stance.left - 40 or x >= stance.right + 40 or up < 0 or (up + 1) * 100 > stature * 125 {
+    return none
+  }
+
+  is_by_a_pole = stance.pole_top is not none
+    and [stance.left, stance.right].any(pole => pole - 10 <= x < pole + 10)
+  if is_by_a_pole and y < (stance.pole_top else 0) { return Shade.behind_pole }
+  if (up + 1) * 2 <= stature { return Shade.stooping }
+  is_at_ease = stance.left <= x < stance.right
+    and not is_by_a_pole
+    and (up + 1) * 100 <= stature * 105
+    and up < 200
+  if is_at_ease { Shade.comfortable } else { Shade.stretching }
 }

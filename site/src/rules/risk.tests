@@ -1,4 +1,7 @@
-import ./helpers { any_project, crossed_setups, long_bay, plain_church, rect, tall_scene }
+import ./helpers {
+  any_project, crossed_setups, crowded_project, long_bay, plain_church, rect, tall_scene,
+}
+import ./project { Project }
 import ./rect as rects { area_of, within }
 import ./wall { Kind }
 import ./schedule { schedule_for }
@@ -25,8 +28,8 @@ test "wall that's beside later work, and not under it, isn't at risk" {
   expect schedule_for(plain_church(scenes, crossed_setups)).at_risk() == [rect(200, 220, 201, 245)]
 }
 
-test "the wall at risk is what a walk down each strip finds" (seed: u64) {
-  project = any_project(seed)
+test "the wall at risk is what a walk down each strip finds" (seed: u64, avoids_drips: Bool) {
+  project = Project { ..crowded_project(seed), avoids_drips }
   schedule = schedule_for(project)
   (shares, pieces) = (schedule.shares(), schedule.at_risk())
   for x in 0..project.wall.width by 13 {

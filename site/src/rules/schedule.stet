@@ -1,9 +1,10 @@
 // The order of the work, and who paints what. The page draws nothing about a plan that doesn't come
 // from here, so the rules hold whether a tower was proposed, placed by hand or read from a file.
 import ./coverage {
-  Coverage, Place, Share, accounts_for, has_each_point_once, is_easiest, is_all_comfortable,
-  place_for_face, share_out,
+  Coverage, Place, Share, accounts_for, are_true, has_each_point_once, is_easiest,
+  is_easiest_of_its_stage, is_all_comfortable, place_for_face, share_out,
 }
+import ./drips { Booking, ready_stages, strip_bookings }
 import ./floor { Tread, can_stand_on }
 import ./kit { Part }
 import ./order { moves_in, top_down }
@@ -139,8 +140,13 @@ pub fn schedule_for(project: Project) -> Schedule {
   }
 
   claim every work in result.scenes {
-    has_each_point_once(work.coverage, work.scene.area)
-      and every share in work.coverage.shares { is_easiest(share, result.places, painter) }
+    has_each_point_once(work.coverage, work.scene.area) and every share in work.coverage.shares {
+      is_easiest_of_its_stage(share, result.places, painter)
+    }
+  }
+
+  claim project.avoids_drips or every work in result.scenes {
+    every share in work.coverage.shares { is_easiest(share, result.places, painter) }
   }
 
   claim result.faces.map(work => work.face)
@@ -206,15 +212,34 @@ pub fn schedule_for(project: Project) -> Schedule {
   }
 
   places = places_of(setups, project.wall)
-  faces = project.wall.items.filter(item => item.is_fine_face()).map(face => FaceWork {
+  fine_faces = project.wall.items.filter(item => item.is_fine_face())
+  ready = if project.avoids_drips {
+    ready_stages(fine_faces, project.wall, places, project.painter)
+  } else {
+    Map<Int, Int>()
+  }
+
+  faces = fine_faces.map(face => FaceWork {
     face,
-    place: place_for_face(face.area, project.wall, places, project.painter),
+    place: place_for_face(
+      face.area,
+      project.wall,
+      places,
+      project.painter,
+      ready_stage: ready.get(face.id) else 0,
+    ),
   })
 
   promised = shares_for(faces)
+  booked = if project.avoids_drips {
+    booked_shares(project, places, promised)
+  } else {
+    List<Share>()
+  }
+
   scenes = project.wall.all(:scene).map(scene => SceneWork {
     scene,
-    coverage: share_out(scene.area, project.wall, places, project.painter, promised),
+    coverage: share_out(scene.area, project.wall, places, project.painter, promised, booked),
   })
 
   // A face that's comfortable from part of a tread is comfortable from the whole of it.
@@ -248,6 +273,20 @@ fn shares_for(faces: [FaceWork]) -> List<Share> {
     grade: :comfortable,
     area: work.face.area,
   })
+}
+
+// Within its stage, each booking goes to the place that paints it most easily.
+fn booked_shares(project: Project, places: [Place], promised: [Share]) -> List<Share> {
+  claim are_true(result, places, project.painter)
+  claim every share in result { is_easiest_of_its_stage(share, places, project.painter) }
+
+  var shares = List<Share>()
+  for booking in strip_bookings(project.wall, places, project.painter, promised) {
+    at_stage = places.filter(place => place.stage == booking.stage)
+    shares.append(share_out(booking.area, project.wall, at_stage, project.painter).shares)
+  }
+
+  shares
 }
 
 fn erect_all(project: Project) -> (List<Setup>, List<SetAside>) {

@@ -1,4 +1,4 @@
-import ./helpers { any_project, covered_parts, kit_with, long_bay, project_with, rect }
+import ./helpers { any_project, covered_parts, kit_with, long_bay, plain_shade, project_with, rect }
 import ./handling { pose_for }
 import ./project { Project }
 import ./reach as reaches { Stance }
@@ -14,24 +14,6 @@ test "a pole hides the wall from the lowest platform up to its own top" {
   )
   expect area_of(hidden) == 2 * 20 * 300
   expect layers.sum(layer => area_of(layer.pieces)) == 330 * 400
-}
-
-// This is worked out afresh from README.md, so that it shares nothing with the code.
-fn plain_shade(stance: Stance, stature: Int, x: Int, y: Int) -> Shade? {
-  up = y - stance.level
-  if x < stance.left - 40 or x >= stance.right + 40 or up < 0 or (up + 1) * 100 > stature * 125 {
-    return none
-  }
-
-  is_by_a_pole = stance.pole_top is not none
-    and [stance.left, stance.right].any(pole => pole - 10 <= x < pole + 10)
-  if is_by_a_pole and y < (stance.pole_top else 0) { return Shade.behind_pole }
-  if (up + 1) * 2 <= stature { return Shade.stooping }
-  is_at_ease = stance.left <= x < stance.right
-    and not is_by_a_pole
-    and (up + 1) * 100 <= stature * 105
-    and up < 200
-  if is_at_ease { Shade.comfortable } else { Shade.stretching }
 }
 
 fn best_shade(places: [Place], project: Project, x: Int, y: Int) -> Shade? {
