@@ -46,6 +46,9 @@ pub view About() {
         <li>
           "Setups go from the highest to the lowest, and each part of a scene is given to the one that reaches it most easily."
         </li>
+        <li>
+          "Wall is at risk from drips if a scene is painted straight above it at a later stage. With Avoid drips on, you choose the order, and the work is shared to keep wall out of risk, even if that takes more stooping. Sideways splashes aren't counted."
+        </li>
       </ul>
       <p class="muted">{caution}</p>
       <footer><button class="primary" on.click={@is_open = false}>"Close"</button></footer>

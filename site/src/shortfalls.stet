@@ -3,16 +3,17 @@ import icons { Icon }
 import ./document
 import ./rules/coverage { near_miss }
 import ./rules/project { Project }
+import ./rules/rect { area_of, within }
 import ./rules/schedule { Schedule }
 import ./rules/wall { Item }
 import ./words { metres, square_metres, stage_list, titles_of }
 
-data Shortfall { key item_id: Int, subject: Text, trouble: Text }
+data Shortfall { subject: Text, trouble: Text }
 
 // A list that `folds` shows only its first few until it's asked for the rest.
 pub view Shortfalls(folds: Bool = false) {
   var is_unfolded = false
-  live all = shortfalls_of(document.schedule, document.project)
+  live all = shortfalls_of(document.schedule, document.project) + scenes_at_risk()
   live shown = if folds and not @is_unfolded and @all.size > 3 { 2 } else { @all.size }
 
   if document.schedule.scenes.is_empty() and document.schedule.faces.is_empty() {
@@ -25,7 +26,7 @@ pub view Shortfalls(folds: Bool = false) {
   } else {
     <div class="verdict unmet">
       <ul aria-label="What the plan leaves out">
-        for each in @all[..@shown] { <li><b>{each.subject}</b>" {each.trouble}"</li> }
+        for i, each in @all[..@shown] key i { <li><b>{each.subject}</b>" {each.trouble}"</li> }
       </ul>
       if @shown < @all.size {
         <button class="link" on.click={@is_unfolded = true}>
@@ -38,11 +39,7 @@ pub view Shortfalls(folds: Bool = false) {
 
 fn shortfalls_of(schedule: Schedule, project: Project) -> List<Shortfall> {
   faces = schedule.unserved_faces().map(work => {
-    Shortfall {
-      item_id: work.face.id,
-      subject: work.face.title(),
-      trouble: why_unserved(work.face, schedule, project),
-    }
+    Shortfall { subject: work.face.title(), trouble: why_unserved(work.face, schedule, project) }
   })
 
   faces + schedule.unreachable_scenes().map(work => {
@@ -50,7 +47,20 @@ fn shortfalls_of(schedule: Schedule, project: Project) -> List<Shortfall> {
     hiders = project.wall.hiders_of(work.scene.area)
     cause = if hiders.is_empty() { "" } else { ", including what's hidden by {titles_of(hiders)}" }
     trouble = "is {extent} unreachable: {square_metres(work.coverage.missed_area())}{cause}."
-    Shortfall { item_id: work.scene.id, subject: work.scene.title(), trouble }
+    Shortfall { subject: work.scene.title(), trouble }
+  })
+}
+
+// With the switch off, wall at risk is only counted.
+fn scenes_at_risk() -> List<Shortfall> {
+  if not document.schedule.avoids_drips { return [] }
+  document.schedule.scenes.filter_map(work => {
+    area = area_of(within(document.at_risk, work.scene.area))
+    if area == 0 { return none }
+    Shortfall {
+      subject: work.scene.title(),
+      trouble: "has {square_metres(area)} at risk from drips.",
+    }
   })
 }
 

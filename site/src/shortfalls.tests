@@ -1,6 +1,8 @@
-import test_tabs { css, wait }
-import ./helpers { open_with, saved_in, shortfalls, totals }
-import ./rules/helpers as rules { rect, wall_with }
+import test_tabs { css, open_tab, wait }
+import ./helpers { at_risk, is_complete, open_with, saved_in, shortfalls, totals }
+import ./rules/helpers as rules {
+  avoiding_drips, crossed_setups, long_bay, plain_church, rect, tall_scene, wall_with,
+}
 import ./rules/project { Project }
 import ./rules/rect as rects { Rect }
 import ./rules/sample
@@ -75,4 +77,58 @@ test "each thing that hides some of a face is named, and one that only touches i
   ]))
   expect shortfalls(tab)
     == ["Face 1 is fine work, and is wholly hidden by “Step 2”, “Step 3” and “Cupboard”."]
+}
+
+test "with the switch on, a scene with wall at risk is listed wherever unreachable ones are" {
+  tab = open_with(plain_church([tall_scene], crossed_setups))
+  tab.click("Avoid drips")
+  for screen in ["Setups", "Parts", "Sheet"] {
+    tab.click(screen)
+    expect shortfalls(tab) == ["Scene 1 has 2.00 m² at risk from drips."] and not is_complete(tab)
+  }
+}
+
+test "a third setup, added by hand, completes the plan for as long as it comes last" {
+  tab = open_with(avoiding_drips(plain_church([tall_scene], crossed_setups)))
+  tab.click("New setup")
+  tab.type("Left leg at", "1")
+  tab.press("enter")
+  tab.type("Height of platform 1 of bay 1", "1.0 m")
+  expect tab.texts(css(".work li")) == ["Scene 1 2.00 m²"]
+  expect totals(tab) == ["3", "0", "100%", "74%"] and at_risk(tab) == "0.00 m²" and is_complete(tab)
+
+  tab.click("Earlier")
+  expect at_risk(tab) == "2.00 m²" and not is_complete(tab)
+  tab.click("Undo")
+  expect at_risk(tab) == "0.00 m²" and is_complete(tab)
+}
+
+test "a scene is listed for its own wall at risk, and not for what it puts at risk" {
+  scenes = [(Kind.scene, rect(120, 330, 320, 390)), (Kind.scene, rect(120, 220, 320, 245))]
+  tab = open_with(avoiding_drips(plain_church(scenes, crossed_setups)))
+  expect shortfalls(tab) == ["Scene 2 has 0.50 m² at risk from drips."]
+
+  tab.click("Setup 2")
+  tab.click("Remove this setup")
+  expect shortfalls(tab) == ["Scene 1 is wholly unreachable: 1.20 m²."]
+    and at_risk(tab) == "0.00 m²"
+}
+
+// A pole hides 0.1 by 1.7 m of it, and 2.1 by 0.58 m is painted first from the low platform.
+test "a scene can be listed both as unreachable and as at risk" {
+  tab = open_with(
+    avoiding_drips(plain_church([(Kind.scene, rect(100, 220, 320, 390))], crossed_setups))
+  )
+  expect shortfalls(tab)
+    == ["Scene 1 is partly unreachable: 0.17 m².", "Scene 1 has 1.22 m² at risk from drips."]
+}
+
+test "with the switch on, only a little of the sample's Mary is at risk" {
+  tab = open_tab("/")
+  tab.click("Avoid drips")
+  expect totals(tab) == ["7", "6", "99%", "46%"] and at_risk(tab) == "0.17 m²"
+  expect shortfalls(tab) == [
+    "Harag border is partly unreachable: 0.16 m².",
+    "Mary and her Son has 0.17 m² at risk from drips.",
+  ]
 }

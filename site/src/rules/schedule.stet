@@ -33,6 +33,7 @@ pub type Schedule {
   pub readonly places: List<Place>,
   pub readonly scenes: List<SceneWork>,
   pub readonly faces: List<FaceWork>,
+  pub readonly avoids_drips: Bool,
 }
   claim every work in @scenes {
     every piece in work.coverage.missed { not piece.is_empty() }
@@ -124,6 +125,7 @@ pub fn schedule_for(project: Project) -> Schedule {
     is_no_higher(result.setups[stage], result.setups[stage - 1])
   }
 
+  claim result.avoids_drips == project.avoids_drips
   claim if project.avoids_drips { are_in_his_order(result.setups, project) }
 
   // Each tower is either a setup or is set aside, once, and it's set aside only if it has to be.
@@ -254,7 +256,7 @@ pub fn schedule_for(project: Project) -> Schedule {
     }
   }
 
-  Schedule { setups, set_aside, places, scenes, faces }
+  Schedule { setups, set_aside, places, scenes, faces, avoids_drips: project.avoids_drips }
 }
 
 // The painter's order starts as the one that he's been shown.
@@ -409,9 +411,16 @@ pub fn Schedule.unserved_faces(self) -> List<FaceWork> {
 pub fn Schedule.is_complete(self) -> Bool {
   claim result
     == ((every work in @scenes { work.coverage.missed.is_empty() })
-      and every work in @faces { work.place is not none })
+      and (every work in @faces { work.place is not none })
+      and not (@avoids_drips and any x: Int, y: Int { is_at_risk(@shares(), x, y) }))
 
-  @unreachable_scenes().is_empty() and @unserved_faces().is_empty()
+  @unreachable_scenes().is_empty() and @unserved_faces().is_empty() and not (@avoids_drips and @has_risk())
+}
+
+fn Schedule.has_risk(self) -> Bool {
+  claim result == any x: Int, y: Int { is_at_risk(@shares(), x, y) }
+
+  risk_in(@shares()).any(piece => not piece.is_empty())
 }
 
 // The painter who's told that his plan is complete never finds a part of a scene that he can't get
@@ -450,6 +459,25 @@ pub proof fn a_complete_plan_can_be_painted(project: Project, item: Item) {
         if work.coverage.missed.is_empty() and work.scene.area.has(x, y) {
           any share in work.coverage.shares {
             share.area.has(x, y) and can_reach(project.painter, share.place.stance, x, y)
+          }
+        }
+      }
+    }
+  }
+}
+
+// The painter who has asked to avoid drips, and is told that his plan is complete, is never sent to
+// paint above work that he finished at an earlier stage.
+pub proof fn a_complete_plan_drips_on_nothing(project: Project, x: Int, low: Int, high: Int) {
+  require project.avoids_drips and low < high
+  claim if schedule_for(project) returns schedule {
+    if schedule.is_complete() {
+      every lower in schedule.scenes {
+        every finished in lower.coverage.shares {
+          every upper in schedule.scenes {
+            every wet in upper.coverage.shares {
+              if finished.area.has(x, low) and wet.area.has(x, high) { wet.place.stage <= finished.place.stage }
+            }
           }
         }
       }

@@ -88,10 +88,11 @@ fn hint() -> Text {
     return "Drag the tower or a platform. Click at a rung to hang a platform or take it off."
   }
 
-  if focus.stage is none {
-    "Each part is shaded by the easiest way that any setup reaches it."
+  if focus.stage is not none { return "This is what he reaches with no tower." }
+  if document.project.avoids_drips {
+    "Each part is shaded by how easily it's reached from where it's painted."
   } else {
-    "This is what he reaches with no tower."
+    "Each part is shaded by the easiest way that any setup reaches it."
   }
 }
 
