@@ -44,7 +44,13 @@ fn agrees_to_replace() -> Bool {
 // The same parts and the same painter are likely to serve for the next wall.
 fn start_new_wall() {
   open(
-    Project { ..document.settled, title: "A new wall", wall: sample.blank_wall(), towers: [], avoids_drips: true },
+    Project {
+      ..document.settled,
+      title: "A new wall",
+      wall: sample.blank_wall(),
+      towers: [],
+      avoids_drips: true,
+    },
     :wall,
     "Started a new wall.",
   )

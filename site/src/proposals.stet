@@ -40,13 +40,13 @@ action ask(request: Request) {
   if answered.towers.is_empty() { return toasts.show(why_nothing_was_added(request)) }
 
   document.replace_with(answered)
-  added = answered.towers.size - asked.towers.size
+  added = answered.towers.filter(tower => asked.tower(tower.id) is none)
   if request == :afresh {
     focus.show_whole_plan()
     toasts.show(report_afresh(asked, answered))
-  } else if added > 0 {
-    focus.show_tower(answered.towers[asked.towers.size].id)
-    toasts.show("Added {added.with_noun("setup", "setups")}.")
+  } else if added.first() is some(first) {
+    focus.show_tower(first.id)
+    toasts.show("Added {added.size.with_noun("setup", "setups")}.")
   } else {
     toasts.show(why_nothing_was_added(request))
   }
@@ -68,6 +68,11 @@ fn why_nothing_was_added(request: Request) -> Text {
   }
 
   if document.schedule.is_complete() { return "There's nothing left that needs a tower." }
+  schedule = document.schedule
+  if schedule.unreachable_scenes().is_empty() and schedule.unserved_faces().is_empty() {
+    return "No setup was found that would take the rest out of risk."
+  }
+
   "No tower from these parts can reach what's left."
 }
 

@@ -1,6 +1,10 @@
-import test_tabs { wait }
-import ./helpers { open_with, saved_in, small_church, toast, totals }
-import ./rules/helpers as rules { any_project }
+import test_tabs { becomes_true, css, open_tab, wait }
+import ./helpers {
+  at_risk, is_complete, open_with, shortfalls, saved_in, small_church, toast, totals,
+}
+import ./rules/helpers as rules {
+  any_project, avoiding_drips, crossed_setups, long_bay, plain_church, tall_scene,
+}
 
 with test_tabs
 
@@ -78,4 +82,30 @@ test "no button of the planner takes a setup away, unless it offers others and s
     tab.click("Undo")
     expect saved_in(tab).towers == before
   }
+}
+
+test "with the switch on, the sample is proposed with nothing at risk" {
+  tab = open_tab("/")
+  for label in ["Avoid drips", "Propose setups"] { tab.click(label) }
+  expect becomes_true(60s, () => at_risk(tab) == "0.00 m²")
+  expect shortfalls(tab) == ["Harag border is partly unreachable: 0.16 m²."]
+  expect tab.count(css(".faces dd")) == 4 and not tab.texts(css(".faces dd")).has("No platform")
+}
+
+test "filling the gaps takes wall out of risk, and keeps his setups in their order" {
+  project = avoiding_drips(plain_church([tall_scene], crossed_setups))
+  tab = open_with(project)
+  for label in ["Improve", "Keep my setups and fill the gaps"] { tab.click(label) }
+  wait(1s)
+  expect toast(tab) == "Added 1 setup." and at_risk(tab) == "0.00 m²" and is_complete(tab)
+  expect saved_in(tab).towers.filter(tower => project.towers.has(tower)) == project.towers
+}
+
+test "a setup that's put between his own is the one that's then shown" {
+  tab = open_with(
+    avoiding_drips(plain_church([tall_scene], [long_bay(100, [8]), long_bay(100, [2])]))
+  )
+  for label in ["Improve", "Keep my setups and fill the gaps"] { tab.click(label) }
+  wait(1s)
+  expect tab.is_visible("Setup 2 of 3") and is_complete(tab)
 }

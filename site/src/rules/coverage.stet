@@ -175,7 +175,10 @@ pub fn share_out(
   claim accounts_for(result, area, wall, places, painter)
   claim has_each_point_once(result, area)
   claim every share in result.shares { is_easiest_of_its_stage(share, places, painter) }
-  claim if booked.is_empty() { every share in result.shares { is_easiest(share, places, painter) } }
+  claim if booked.is_empty() {
+    every share in result.shares { is_easiest(share, places, painter) }
+  }
+
   claim if not area.is_empty() {
     every piece in result.missed { not piece.is_empty() }
   }
@@ -209,7 +212,13 @@ pub fn share_out(
 
 // The first place that has all of a face within comfortable reach, if none of the face is hidden.
 // One that comes before `ready_stage` is taken only if there's no other.
-pub fn place_for_face(face: Rect, wall: Wall, places: [Place], painter: Painter, ready_stage: Int = 0) -> Place? {
+pub fn place_for_face(
+  face: Rect,
+  wall: Wall,
+  places: [Place],
+  painter: Painter,
+  ready_stage: Int = 0,
+) -> Place? {
   claim if result is some(place) {
     places.has(place) and is_all_comfortable(face, place.stance, painter)
   }
@@ -225,7 +234,8 @@ pub fn place_for_face(face: Rect, wall: Wall, places: [Place], painter: Painter,
 
   if not wall.hiders_of(face).is_empty() { return none }
   first = try places.first_where(place => serves(place.stance, face, painter))
-  places.first_where(place => place.stage >= ready_stage and serves(place.stance, face, painter)) else first
+  places.first_where(place => place.stage >= ready_stage and serves(place.stance, face, painter))
+    else first
 }
 
 fn serves(stance: Stance, face: Rect, painter: Painter) -> Bool {

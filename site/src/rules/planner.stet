@@ -1,6 +1,7 @@
 // Proposes towers for a wall. It only proposes: `schedule_for` judges what it comes up with, just
 // as it does a tower that's placed by hand.
 import ./coverage { Place }
+import ./drip_planner { with_drip_gaps_filled }
 import ./footings { Footing, footings }
 import ./goal { Strategy, strategies }
 import ./job { Job, whole_job }
@@ -54,10 +55,13 @@ fn merge_a_pair(edit setups: List<Setup>, job: Job, options: [Footing], project:
 }
 
 // What the floor and the project's own setups leave to do, without what no tower can reach.
-fn possible_job(project: Project, options: [Footing]) -> Job {
+pub fn possible_job(project: Project, options: [Footing]) -> Job {
   var job = whole_job(project.wall, project.painter)
   for place in schedule_for(project).places { job.paint_from(place.stance) }
+  within_reach(job, options)
+}
 
+pub fn within_reach(job: Job, options: [Footing]) -> Job {
   var impossible = copy job
   for footing in options {
     for slot in footing.slots { impossible.paint_from(slot.stance) }
@@ -89,18 +93,21 @@ fn drop_idle_platforms(edit setups: List<Setup>, project: Project) {
   var planned = copy project
   ids = setups.map(setup => planned.add_tower(setup.tower))
   schedule = schedule_for(planned)
-  busy = Set.of(
-    schedule.shares().map(share => share.place) + schedule.faces.filter_map(work => work.place)
-  )
+  busy = schedule.busy_places()
   for at, edit setup in setups {
     stage = schedule.stage_of(ids[at]) else panic("a proposed tower can be built")
-    var lighter = copy setup.tower
-    for i, edit bay in lighter.bays {
-      bay.rungs.retain(rung => busy.has(Place { stage, stance: on_platform(setup, i, rung) }))
-    }
-
+    lighter = without_idle_platforms(setup, stage, busy)
     setup = try_erect(lighter, project.wall, project.kit) else panic("it has a busy platform")
   }
+}
+
+pub fn without_idle_platforms(setup: Setup, stage: Int, busy: Set<Place>) -> Tower {
+  var lighter = copy setup.tower
+  for i, edit bay in lighter.bays {
+    bay.rungs.retain(rung => busy.has(Place { stage, stance: on_platform(setup, i, rung) }))
+  }
+
+  lighter
 }
 
 // Each of these can make way for another. A round that changes anything leaves fewer platforms, or
@@ -128,6 +135,8 @@ fn propose(project: Project) -> List<Tower> {
 
 // Keeps the project's setups, and adds those that it takes to finish.
 pub fn with_gaps_filled(project: Project) -> Project {
+  if project.avoids_drips { return with_drip_gaps_filled(project) }
+
   var planned = project
   for tower in propose(project) { planned.add_tower(tower) }
   planned

@@ -38,6 +38,12 @@ pub fn Project.add_tower(edit self, tower: Tower) -> ignorable Int {
   id
 }
 
+pub fn Project.insert_tower(edit self, at: Int, tower: Tower) {
+  @add_tower(tower)
+  added = @towers.pop() else panic("it was just added")
+  @towers.insert(at, added)
+}
+
 pub fn Project.replace_tower(edit self, tower: Tower) {
   claim identical(self, Project { ..old self, towers: @towers })
   claim if have_their_own_ids(old @towers) {

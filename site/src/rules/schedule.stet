@@ -359,6 +359,11 @@ pub fn Schedule.most_needed(self, part: Part) -> Int {
 pub fn Schedule.shares(self) -> List<Share> { @scenes.flat_map(work => work.coverage.shares) }
 pub fn Schedule.missed(self) -> List<Rect> { @scenes.flat_map(work => work.coverage.missed) }
 
+// The places that something is painted from.
+pub fn Schedule.busy_places(self) -> Set<Place> {
+  Set.of(@shares().map(share => share.place) + @faces.filter_map(work => work.place))
+}
+
 pub fn Schedule.faces_at(self, stage: Int) -> List<FaceWork> {
   @faces.filter(work => work.place?.stage == stage)
 }
@@ -414,7 +419,9 @@ pub fn Schedule.is_complete(self) -> Bool {
       and (every work in @faces { work.place is not none })
       and not (@avoids_drips and any x: Int, y: Int { is_at_risk(@shares(), x, y) }))
 
-  @unreachable_scenes().is_empty() and @unserved_faces().is_empty() and not (@avoids_drips and @has_risk())
+  @unreachable_scenes().is_empty()
+    and @unserved_faces().is_empty()
+    and not (@avoids_drips and @has_risk())
 }
 
 fn Schedule.has_risk(self) -> Bool {
@@ -476,7 +483,9 @@ pub proof fn a_complete_plan_drips_on_nothing(project: Project, x: Int, low: Int
         every finished in lower.coverage.shares {
           every upper in schedule.scenes {
             every wet in upper.coverage.shares {
-              if finished.area.has(x, low) and wet.area.has(x, high) { wet.place.stage <= finished.place.stage }
+              if finished.area.has(x, low) and wet.area.has(x, high) {
+                wet.place.stage <= finished.place.stage
+              }
             }
           }
         }

@@ -126,7 +126,7 @@ pub fn most_comfortable(job: Job, least_area: Int, options: [Footing], project: 
 }
 
 // A platform is no use without its guardrail.
-fn platforms_to_hand(span: Span, kit: Kit) -> Int {
+pub fn platforms_to_hand(span: Span, kit: Kit) -> Int {
   match span {
     :long => min(kit.available(:long_platform), kit.available(:long_rail))
     :short => min(kit.available(:short_platform), kit.available(:short_rail))

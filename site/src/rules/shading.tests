@@ -1,7 +1,6 @@
 import ./helpers { any_project, covered_parts, kit_with, long_bay, plain_shade, project_with, rect }
 import ./handling { pose_for }
 import ./project { Project }
-import ./reach as reaches { Stance }
 import ./rect as rects { Point, area_of }
 import ./schedule { schedule_for }
 

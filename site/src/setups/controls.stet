@@ -46,7 +46,11 @@ pub view TowerControls(setup: Setup) {
 
 pub view OrderControls(setup: Setup, stage: Int) {
   <div class="order" role="group" aria-label="Place in the order">
-    <button class="small" disabled={stage == 0} on.click={towers.swap_with_stage(setup.tower, stage - 1)}>
+    <button
+      class="small"
+      disabled={stage == 0}
+      on.click={towers.swap_with_stage(setup.tower, stage - 1)}
+    >
       <Icon name={icons.chevron_left}/>"Earlier"
     </button>
     <button
