@@ -5,7 +5,7 @@ import widgets/menus
 import widgets/toasts
 import ./document
 import ./focus
-import ./rules/planner { easing_tower, least_easing, planned_afresh, with_gaps_filled }
+import ./rules/planner { least_easing, planned_afresh, with_back_spared, with_gaps_filled }
 import ./rules/project { Project }
 import ./words { square_metres }
 
@@ -15,11 +15,7 @@ fn answer(request: Request, project: Project) -> Project {
   match request {
     :afresh => planned_afresh(project)
     :fill_gaps => with_gaps_filled(project)
-    :ease => {
-      var eased = project
-      if easing_tower(project) is some(tower) { eased.add_tower(tower) }
-      eased
-    }
+    :ease => with_back_spared(project)
   }
 }
 
@@ -64,7 +60,12 @@ fn report_afresh(asked: Project, answered: Project) -> Text {
 
 fn why_nothing_was_added(request: Request) -> Text {
   if request == :ease {
-    return "No one setup would ease as much as {square_metres(least_easing)} more."
+    least = square_metres(least_easing)
+    return if document.project.avoids_drips {
+      "No one setup was found that would ease as much as {least} more, and put no more at risk."
+    } else {
+      "No one setup would ease as much as {least} more."
+    }
   }
 
   if document.schedule.is_complete() { return "There's nothing left that needs a tower." }

@@ -3,8 +3,9 @@ import ./helpers {
   at_risk, is_complete, open_with, shortfalls, saved_in, small_church, toast, totals,
 }
 import ./rules/helpers as rules {
-  any_project, avoiding_drips, crossed_setups, long_bay, plain_church, tall_scene,
+  any_project, avoiding_drips, crossed_setups, long_bay, plain_church, rect, tall_scene,
 }
+import ./rules/wall { Kind }
 
 with test_tabs
 
@@ -108,4 +109,15 @@ test "a setup that's put between his own is the one that's then shown" {
   for label in ["Improve", "Keep my setups and fill the gaps"] { tab.click(label) }
   wait(1s)
   expect tab.is_visible("Setup 2 of 3") and is_complete(tab)
+}
+
+test "with the switch on, sparing his back is refused if it would only cause drips" {
+  tab = open_with(
+    avoiding_drips(plain_church([(Kind.scene, rect(120, 285, 320, 578))], [long_bay(100, [4, 8])]))
+  )
+  for label in ["Improve", "Add a setup to spare my back"] { tab.click(label) }
+  wait(1s)
+  expect toast(tab)
+    == "No one setup was found that would ease as much as 0.50 m² more, and put no more at risk."
+  expect totals(tab)[0] == "1" and is_complete(tab)
 }

@@ -2,6 +2,7 @@
 // as it does a tower that's placed by hand.
 import ./coverage { Place }
 import ./drip_planner { with_drip_gaps_filled }
+import ./easing { eased_without_drips }
 import ./footings { Footing, footings }
 import ./goal { Strategy, strategies }
 import ./job { Job, whole_job }
@@ -9,7 +10,7 @@ import ./order { moves_in, top_down }
 import ./project { Project }
 import ./reach { on_platform }
 import ./rect { union }
-import ./schedule { schedule_for }
+import ./schedule { Schedule, schedule_for }
 import ./search { best_setup_for, most_comfortable }
 import ./setup { Setup, try_erect }
 import ./tower { Tower }
@@ -149,14 +150,28 @@ pub fn planned_afresh(project: Project) -> Project {
 // A setup isn't worth putting up to ease less than this, in square centimetres.
 pub const least_easing = 5000
 
-// The one more tower that would spare the painter the most stooping and stretching.
-pub fn easing_tower(project: Project) -> Tower? {
-  awkward = schedule_for(project).shares().filter(share => share.grade != :comfortable)
-  job = Job {
-    painter: project.painter,
-    patches: union(awkward.map(share => share.area)),
-    faces: [],
-  }
+// What's painted stooping or stretching.
+pub fn awkward_work(schedule: Schedule, project: Project) -> Job {
+  awkward = schedule.shares().filter(share => share.grade != :comfortable)
+  Job { painter: project.painter, patches: union(awkward.map(share => share.area)), faces: [] }
+}
 
-  most_comfortable(job, least_easing, footings(project.wall, project.kit), project)?.tower
+// The one more tower that would spare the painter the most stooping and stretching.
+fn easing_tower(project: Project) -> Tower? {
+  most_comfortable(
+    awkward_work(schedule_for(project), project),
+    least_easing,
+    footings(project.wall, project.kit),
+    project,
+    (job, stance) => job.area_in(stance.comfort(job.painter)),
+  )?.tower
+}
+
+// It's the same project if no setup is worth adding.
+pub fn with_back_spared(project: Project) -> Project {
+  if project.avoids_drips { return eased_without_drips(project) else project }
+
+  var eased = project
+  if easing_tower(project) is some(tower) { eased.add_tower(tower) }
+  eased
 }

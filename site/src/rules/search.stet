@@ -4,6 +4,7 @@ import ./goal { Goal }
 import ./job { Job }
 import ./kit { Kit }
 import ./project { Project }
+import ./reach { Stance }
 import ./setup { Setup, try_erect }
 import ./tower { Span, Tower, headroom_rungs }
 
@@ -94,15 +95,15 @@ fn best_together(rated: [Rated], limit: Int) -> List<Rated> {
   chosen.reversed()
 }
 
-// The setup that has the most of the job's patches within comfortable reach, if any has
-// `least_area`. No two platforms are comfortable for the same point, so their areas add up.
-pub fn most_comfortable(job: Job, least_area: Int, options: [Footing], project: Project) -> Setup? {
+// The setup that eases the most of the job's patches, if any eases `least_area`. `eased_by` is how
+// much of a job one platform would do in comfort. No two platforms are comfortable for the same point, so their areas add up.
+pub fn most_comfortable(job: Job, least_area: Int, options: [Footing], project: Project, eased_by: fn(Job, Stance) -> Int) -> Setup? {
   var best: Tower? = none, best_worth = least_area - 1
   for footing in options {
     nearby = job.near(footing.window)
     var rated = footing.slots.map(slot => Rated {
       slot,
-      worth: nearby.area_in(slot.stance.comfort(job.painter)),
+      worth: eased_by(nearby, slot.stance),
     })
 
     rated.retain(each => each.worth > 0)
