@@ -48,6 +48,12 @@ action ask(request: Request) {
   }
 }
 
+// The plan only changes once there's an answer, so there's nothing to put back.
+fn stop_asking() {
+  ask.stop()
+  toasts.show("Stopped. The plan is as it was.")
+}
+
 fn report_afresh(asked: Project, answered: Project) -> Text {
   if answered == asked { return "This is already the plan that's proposed." }
   news = "Proposed {answered.towers.size.with_noun("setup", "setups")}"
@@ -87,5 +93,15 @@ pub view Proposals() {
       <menus.MenuItem on.click={ask(:fill_gaps)}>"Keep my setups and fill the gaps"</menus.MenuItem>
       <menus.MenuItem on.click={ask(:ease)}>"Add a setup to spare my back"</menus.MenuItem>
     </menus.Menu>
+    if ask.running {
+      <button
+        class="icon"
+        aria-label="Stop working it out"
+        data-tip="Stop working it out"
+        on.click={stop_asking()}
+      >
+        <Icon name={icons.square}/>
+      </button>
+    }
   </div>
 }

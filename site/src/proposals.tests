@@ -121,3 +121,23 @@ test "with the switch on, sparing his back is refused if it would only cause dri
     == "No one setup was found that would ease as much as 0.50 m² more, and put no more at risk."
   expect totals(tab)[0] == "1" and is_complete(tab)
 }
+
+test "each of the planner's buttons can be stopped, which leaves the plan as it was" {
+  presses = each(
+    ["Improve", "Add a setup to spare my back"][..],
+    ["Improve", "Keep my setups and fill the gaps"][..],
+    ["Propose setups"][..],
+  )
+  tab = open_with(small_church())
+  expect not tab.is_visible("Stop working it out")
+  for label in presses { tab.click(label) }
+  tab.click("Stop working it out")
+  wait(1s)
+  expect toast(tab) == "Stopped. The plan is as it was."
+    and not tab.is_visible("Stop working it out")
+  expect saved_in(tab) == small_church() and tab.is_disabled("Undo")
+
+  for label in presses { tab.click(label) }
+  wait(1s)
+  expect saved_in(tab) != small_church()
+}
