@@ -39,10 +39,10 @@ action ask(request: Request) {
   added = answered.towers.filter(tower => asked.tower(tower.id) is none)
   if request == :afresh {
     focus.show_whole_plan()
-    toasts.show(report_afresh(asked, answered))
+    toasts.show(with_word_of_hidden_wall(report_afresh(asked, answered)))
   } else if added.first() is some(first) {
     focus.show_tower(first.id)
-    toasts.show("Added {added.size.with_noun("setup", "setups")}.")
+    toasts.show(with_word_of_hidden_wall("Added {added.size.with_noun("setup", "setups")}."))
   } else {
     toasts.show(why_nothing_was_added(request))
   }
@@ -64,19 +64,38 @@ fn report_afresh(asked: Project, answered: Project) -> Text {
   }
 }
 
+const only_hidden = "Only hidden wall is left, which no tower can reach."
+
+fn is_only_hidden_wall_left() -> Bool {
+  document.schedule.lacks_only_hidden_wall(document.project.wall) and not is_risk_left()
+}
+
+fn is_risk_left() -> Bool {
+  document.project.avoids_drips and not document.at_risk.is_empty()
+}
+
+fn with_word_of_hidden_wall(news: Text) -> Text {
+  if is_only_hidden_wall_left() { "{news} {only_hidden}" } else { news }
+}
+
 fn why_nothing_was_added(request: Request) -> Text {
   if request == :ease {
     least = square_metres(least_easing)
-    return if document.project.avoids_drips {
-      "No one setup was found that would ease as much as {least} more, and put no more at risk."
-    } else {
-      "No one setup would ease as much as {least} more."
-    }
+    return with_word_of_hidden_wall(
+      if document.project.avoids_drips {
+        "No one setup was found that would ease as much as {least} more, and put no more at risk."
+      } else {
+        "No one setup would ease as much as {least} more."
+      }
+    )
   }
 
-  if document.schedule.is_complete() { return "There's nothing left that needs a tower." }
   schedule = document.schedule
-  if schedule.unreachable_scenes().is_empty() and schedule.unserved_faces().is_empty() {
+  if schedule.is_complete() { return "There's nothing left that needs a tower." }
+  if is_only_hidden_wall_left() { return only_hidden }
+
+  is_all_served = schedule.unreachable_scenes().is_empty() and schedule.unserved_faces().is_empty()
+  if is_all_served or schedule.lacks_only_hidden_wall(document.project.wall) {
     return "No setup was found that would take the rest out of risk."
   }
 

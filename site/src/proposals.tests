@@ -141,3 +141,44 @@ test "each of the planner's buttons can be stopped, which leaves the plan as it 
   wait(1s)
   expect saved_in(tab) != small_church()
 }
+
+const cupboard = (Kind.fixture, rect(200, 0, 280, 130))
+
+test "if only hidden wall is left, the planner says so, and doesn't blame the parts" {
+  avoids_drips = each(false, true)
+  presses = each(["Improve", "Keep my setups and fill the gaps"][..], ["Propose setups"][..])
+  things = [(Kind.scene, rect(100, 0, 400, 200)), (Kind.face, rect(220, 100, 260, 150)), cupboard]
+  tab = open_with(Project { ..plain_church(things), avoids_drips })
+  for label in presses { tab.click(label) }
+  wait(1s)
+  expect toast(tab) == "Only hidden wall is left, which no tower can reach."
+}
+
+test "it says so too once its own setups have done the rest, but not while other wall is missed" {
+  var church = plain_church([tall_scene, cupboard])
+  tab = open_with(church)
+  tab.click("Propose setups")
+  wait(1s)
+  expect toast(tab) == "Proposed 1 setup. Only hidden wall is left, which no tower can reach."
+
+  church.kit.counts[:jack] = 3
+  other = open_with(church)
+  other.click("Propose setups")
+  wait(1s)
+  expect toast(other) == "No tower from these parts can reach what's left."
+}
+
+test "if only wall at risk is left, the planner doesn't call it out of reach" {
+  // The frames are too few for the top of the scene, which is painted last, from the step.
+  things = [(Kind.scene, rect(370, 220, 400, 450)), (Kind.step, rect(400, 0, 500, 250))]
+  var church = avoiding_drips(plain_church(things, [long_bay(130, [2]), long_bay(110, [2])]))
+  church.kit.counts[:tall_frame] = 2
+  church.kit.counts[:short_frame] = 0
+  tab = open_with(church)
+  for _ in 0..2 {
+    for label in ["Improve", "Keep my setups and fill the gaps"] { tab.click(label) }
+    wait(1s)
+  }
+
+  expect toast(tab) == "No setup was found that would take the rest out of risk."
+}

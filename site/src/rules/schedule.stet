@@ -413,6 +413,14 @@ pub fn Schedule.unserved_faces(self) -> List<FaceWork> {
   @faces.filter(work => work.place is none)
 }
 
+// Something is left out, and no tower could help, since it's all behind fixtures and steps.
+pub fn Schedule.lacks_only_hidden_wall(self, wall: Wall) -> Bool {
+  (missed, faces) = (@missed(), @unserved_faces())
+  not (missed.is_empty() and faces.is_empty())
+    and missed.all(piece => wall.sight_of(piece).in_view.is_empty())
+    and faces.all(work => not wall.hiders_of(work.face.area).is_empty())
+}
+
 pub fn Schedule.is_complete(self) -> Bool {
   claim result
     == ((every work in @scenes { work.coverage.missed.is_empty() })
