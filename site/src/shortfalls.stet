@@ -3,8 +3,10 @@ import icons { Icon }
 import ./document
 import ./rules/coverage { near_miss }
 import ./rules/project { Project }
+import ./rules/reach { pole_shadow }
 import ./rules/rect { area_of, within }
 import ./rules/schedule { Schedule }
+import ./rules/tower { Span }
 import ./rules/wall { Item }
 import ./words { metres, square_metres, stage_list, titles_of }
 
@@ -73,6 +75,17 @@ fn why_unserved(face: Item, schedule: Schedule, project: Project) -> Text {
   }
 
   band = painter.stretches_above() - painter.stoops_below()
+  widest = Span.long.length - 2 * pole_shadow
+  if face.area.width() > widest {
+    also = if face.area.height() > band {
+      " It's also too tall for one platform, which allows {metres(band)}."
+    } else {
+      ""
+    }
+
+    return "is too wide for fine work from any bay, which allows {metres(widest)}.{also}"
+  }
+
   if face.area.height() > band {
     return "is too tall for fine work from one platform, which allows {metres(band)}."
   }

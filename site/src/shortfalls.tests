@@ -132,3 +132,20 @@ test "with the switch on, only a little of the sample's Mary is at risk" {
     "Mary and her Son has 0.17 m² at risk from drips.",
   ]
 }
+
+test "a face that's too wide for any bay gets that as its reason" {
+  (face, expected) = each(
+    (rect(110, 340, 341, 380), "is too wide for fine work from any bay, which allows 2.3 m."),
+    (rect(110, 330, 340, 380), "is 5 cm too low for fine work from setup 1."),
+    (
+      rect(110, 340, 341, 440),
+      "is too wide for fine work from any bay, which allows 2.3 m. It's also too tall for one platform, which allows 0.93 m.",
+    ),
+  )
+  tab = open_with(plain_church([(Kind.face, face)], [long_bay(100, [5])]))
+  expect shortfalls(tab) == ["Face 1 {expected}"]
+}
+
+test "a face that's wider than a bay can still be painted from the floor" {
+  expect is_complete(open_with(plain_church([(Kind.face, rect(100, 100, 400, 150))])))
+}
