@@ -12,7 +12,7 @@ test "a new wall keeps the kit, and every screen has something to say about it" 
   expect saved_in(tab).kit == small_church().kit
   for screen in ["Parts", "Setups", "Sheet"] {
     tab.click(screen)
-    expect totals(tab) == ["0", "0", "0%", "0%"]
+    expect totals(tab) == ["0", "0", "–", "–"]
     expect tab.is_visible("There's nothing to paint yet. Draw a scene on the wall.")
   }
 

@@ -10,10 +10,15 @@ pub view Totals() {
   <dl class="totals">
     <div><dt>"Setups"</dt><dd>{schedule.setups.size}</dd></div>
     <div><dt>"Tower moves"</dt><dd>{schedule.move_count()}</dd></div>
-    <div><dt>"Reached"</dt><dd>"{percent(whole - schedule.missed_area(), whole)}%"</dd></div>
-    <div><dt>"In comfort"</dt><dd>"{percent(schedule.area_at(:comfortable), whole)}%"</dd></div>
+    <div><dt>"Reached"</dt><dd>{share_of(whole - schedule.missed_area(), whole)}</dd></div>
+    <div><dt>"In comfort"</dt><dd>{share_of(schedule.area_at(:comfortable), whole)}</dd></div>
     <div class="risk">
       <dt>"At risk from drips"</dt><dd>{square_metres(area_of(document.at_risk))}</dd>
     </div>
   </dl>
+}
+
+// With no scene, there's nothing to take a share of.
+fn share_of(part: Int, whole: Int) -> Text {
+  if whole == 0 { "–" } else { "{percent(part, whole)}%" }
 }
