@@ -68,13 +68,14 @@ view Page() {
 
 view UnreadableWarning() {
   var is_dismissed = false
-  offer = "The Plan menu offers to save it as a file, exactly as it was."
+  offer = "The Plan menu offers to save it as a file, exactly as it was, or to discard it."
 
+  if document.unreadable_plans.is_empty() { return }
   if document.is_unreadable {
     <p class="alert warning" role="alert">
       "The plan that was saved in this browser couldn't be read, so this is the sample. {offer}"
     </p>
-  } else if not document.unreadable_plans.is_empty() and not @is_dismissed {
+  } else if not @is_dismissed {
     <p class="alert warning held" role="alert">
       <span>
         "This browser still holds a plan that couldn't be read. {offer} "

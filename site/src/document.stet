@@ -42,10 +42,23 @@ task follow_unreadable_plans {
 
 // Before the slot saves over such text, it copies it to "project.unread", or to "project.unread.2"
 // and so on if that's taken.
-fn find_unreadable_plans() {
+fn unreadable_keys() -> List<Text> {
   var keys = Storage.keys(:local).filter(name => name.starts_with("{storage_key}.unread"))
   if @is_unreadable { keys.push(storage_key) }
-  @unreadable_plans = Set.of(keys.filter_map(name => Storage.get(:local, name))).keys()
+  keys
+}
+
+fn find_unreadable_plans() {
+  @unreadable_plans = Set.of(unreadable_keys().filter_map(name => Storage.get(:local, name))).keys()
+}
+
+// It goes by the text, so that a plan that another tab has saved meanwhile is left alone.
+pub fn discard_unreadable_plan(text: Str) {
+  for name in unreadable_keys() {
+    if Storage.get(:local, name) == text { _ = Storage.set(:local, name, none) }
+  }
+
+  find_unreadable_plans()
 }
 
 // Each call is one step to undo, unless it changes nothing.

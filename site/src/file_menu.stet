@@ -70,6 +70,19 @@ fn save_file() {
   Files.download(File([json.encode(document.settled)], "scaffold-plan.json"))
 }
 
+action discard(text: Text) {
+  queue if running
+
+  agrees = await dialog.confirm(
+    "Discard the unreadable plan?",
+    detail: "This can't be undone. If you may want it again, keep it for now, and save it as a file from the Plan menu.",
+    accept: "Discard it",
+    decline: "Keep it",
+    is_destructive: true,
+  )
+  if agrees { document.discard_unreadable_plan(text) }
+}
+
 pub view FileMenu() {
   <uploads.FileButton
     class="ghost icon"
@@ -89,13 +102,15 @@ pub view FileMenu() {
     </menus.MenuItem>
     <menus.MenuItem on.click={save_file()}>"Save as a file"</menus.MenuItem>
     for i, text in document.unreadable_plans key i {
+      name: Text = if document.unreadable_plans.size == 1 {
+        "the unreadable plan"
+      } else {
+        "unreadable plan {i + 1}"
+      }
       <menus.MenuItem on.click={Files.download(File([text], "unreadable-plan.json"))}>
-        if document.unreadable_plans.size == 1 {
-          "Save the unreadable plan as a file"
-        } else {
-          "Save unreadable plan {i + 1} as a file"
-        }
+        "Save {name} as a file"
       </menus.MenuItem>
+      <menus.MenuItem on.click={discard(text)}>"Discard {name}"</menus.MenuItem>
     }
     <menus.MenuItem class="narrow-only" on.click={about.show()}>"How it works"</menus.MenuItem>
   </menus.Menu>

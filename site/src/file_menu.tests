@@ -154,7 +154,8 @@ test "a saved plan that can't be read can be saved as a file, even after a chang
 fn unreadable_files(tab: BrowserTab) -> List<Text> {
   earlier = tab.downloads().size
   tab.click("Plan")
-  offers = tab.texts(role(:menuitem)).filter(label => label.contains("unreadable"))
+  offers = tab.texts(role(:menuitem))
+    .filter(label => label.starts_with("Save") and label.contains("unreadable"))
   tab.press("escape")
   for label in offers {
     tab.click("Plan")
@@ -215,4 +216,68 @@ test "the warning of a plan that's still held isn't printed, and can be hidden" 
   tab.set_printing(false)
   tab.click("Hide this")
   expect tab.count(css(".alert")) == 0 and unreadable_files(tab) == ["damaged"]
+}
+
+fn answer_discard(tab: BrowserTab, name: Str, answer: Str) {
+  tab.click("Plan")
+  tab.click("Discard {name}")
+  tab.click(answer)
+}
+
+test "an unreadable plan is discarded only if he agrees, and the warning goes with the last one" {
+  tab = open_with(small_church())
+  for (key, text) in [
+    ("project.unread", "one"), ("project.unread.2", "two"), ("project.unread.3", "one"),
+  ] {
+    tab.store(:local, key, text)
+  }
+
+  answer_discard(tab, "unreadable plan 1", "Keep it")
+  held = unreadable_files(tab)
+  expect held == ["one", "two"]
+
+  tab.click("Plan")
+  tab.click("Save unreadable plan 2 as a file")
+  second = tab.downloads().last()?.text() else panic("it's saved")
+  answer_discard(tab, "unreadable plan 1", "Discard it")
+  expect unreadable_files(tab) == [second] and tab.count(css(".alert")) == 1
+
+  answer_discard(tab, "the unreadable plan", "Discard it")
+  expect unreadable_files(tab).is_empty() and tab.count(css(".alert")) == 0
+  tab.reload()
+  expect tab.count(css(".alert")) == 0 and saved_in(tab) == small_church()
+}
+
+test "a plan that's discarded before anything is saved over it doesn't come back" {
+  is_storage_full = each(false, true)
+  tab = open_blank_tab()
+  tab.store(:local, "project", "damaged")
+  tab.visit("/")
+  other = open_tab("/")
+  tab.click("Parts")
+  if is_storage_full {
+    tab.set_storage_full(true)
+    tab.click("One tall frame more")
+  }
+
+  answer_discard(tab, "the unreadable plan", "Discard it")
+  expect tab.count(css(".alert")) == 0 and other.count(css(".alert")) == 0
+  expect tab.value("Tall frames") == if is_storage_full { "7" } else { "6" }
+
+  tab.set_storage_full(false)
+  tab.click("One tall frame more")
+  tab.reload()
+  expect tab.count(css(".alert")) == 0 and unreadable_files(tab).is_empty()
+}
+
+test "a plan that another tab saves while he's being asked isn't discarded" {
+  tab = open_blank_tab()
+  tab.store(:local, "project", "damaged")
+  tab.visit("/")
+  tab.click("Plan")
+  tab.click("Discard the unreadable plan")
+  other = open_tab("/")
+  for label in ["Parts", "One tall frame more"] { other.click(label) }
+  tab.click("Discard it")
+  expect saved_in(tab).kit.available(:tall_frame) == 7 and tab.count(css(".alert")) == 0
 }
