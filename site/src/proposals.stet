@@ -113,14 +113,7 @@ pub view Proposals() {
       <menus.MenuItem on.click={ask(:ease)}>"Add a setup to spare my back"</menus.MenuItem>
     </menus.Menu>
     if ask.running {
-      <button
-        class="icon"
-        aria-label="Stop working it out"
-        data-tip="Stop working it out"
-        on.click={stop_asking()}
-      >
-        <Icon name={icons.square}/>
-      </button>
+      <button aria-label="Stop working it out" on.click={stop_asking()}>"Stop"</button>
     }
   </div>
 }

@@ -50,7 +50,7 @@ pub view SceneTable() {
 
   live columns = [
     column("scene", "Scene"),
-    column("stages", "Painted from"),
+    column("stages", "Painted from", cell_class: "wrap"),
     column("comfortable", "In comfort", numeric: true),
     column("missed", "Unreachable", numeric: true),
     column("at_risk", "At risk", numeric: true),
