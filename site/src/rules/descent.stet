@@ -19,7 +19,9 @@ pub fn open_to(job: Job, stance: Stance) -> Job {
 
   var barred = List<Rect>()
   for patch in job.patches {
-    if patch.top > sweep.top and and_below(patch).meets(sweep) { barred.push(and_below(patch)) }
+    if patch.top > sweep.top and patch.left < sweep.right and sweep.left < patch.right {
+      barred.push(and_below(patch))
+    }
   }
 
   for face in job.faces {
@@ -74,8 +76,7 @@ pub fn in_the_way_of(goal: Goal, job: Job) -> Goal? {
 // The part of the job that's straight above or below the areas. A face is painted all at once, so
 // one that's partly there brings in the rest of its strips.
 pub fn in_strips_of(job: Job, areas: [Rect]) -> Job {
-  top = (job.patches + job.faces).map(area => area.top).max() else 0
-  strips = union(areas.map(area => Rect { ..area, bottom: 0, top }))
+  strips = union(areas.map(area => Rect { ..area, bottom: 0, top: Int.max_value() }))
   faces = job.faces.filter(face => strips.any(strip => strip.meets(face)))
   if not faces.all(face => areas.has(face)) { return in_strips_of(job, areas + faces) }
   Job { painter: job.painter, patches: strips.flat_map(strip => within(job.patches, strip)), faces }

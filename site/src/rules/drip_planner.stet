@@ -77,6 +77,9 @@ fn brief_for(project: Project) -> Brief {
   Brief { project, options, needed, job }
 }
 
+// A face is taken up as soon as it's in the way, so there's no call to start with the faces.
+fn corner_strategies() -> List<Strategy> { strategies().filter(each => not each.is_faces_first) }
+
 // Puts visits into the plan until the job is done. Each meets a goal, so the loop ends.
 fn Brief.work_down(self, job: Job, take start: List<Entry>, strategy: Strategy) -> List<Entry> {
   var plan = start
@@ -201,7 +204,7 @@ fn Brief.with_risk_first(self, draft: Draft) -> Draft? {
     sparing.project.kit.counts[part] = min(1, @project.kit.available(part))
   }
 
-  starts = strategies().flat_map(strategy => {
+  starts = corner_strategies().flat_map(strategy => {
     [@work_down(at_risk, [], strategy), sparing.work_down(at_risk, [], strategy)]
   })
 
@@ -214,7 +217,7 @@ pub fn with_drip_gaps_filled(project: Project) -> Project {
   brief = brief_for(project)
   own = schedule_for(project).setups.map(setup => Entry { setup, is_new: false })
   var best = Draft { plan: copy own, rank: rank_of(own, project) }
-  for strategy in strategies() {
+  for strategy in corner_strategies() {
     draft = brief.tidied(brief.work_down(brief.job, copy own, strategy))
     if draft.rank < best.rank { best = draft }
   }

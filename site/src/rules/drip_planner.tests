@@ -1,6 +1,6 @@
 import ./helpers {
-  avoiding_drips, crossed_setups, crowded_project, kit_with, long_bay, plain_church, project_with,
-  rect, tall_scene, wall_with,
+  avoiding_drips, crossed_setups, crowded_project, kit_with, largest_church, long_bay, plain_church,
+  project_with, rect, tall_scene, wall_with,
 }
 import ./planner { planned_afresh, with_gaps_filled }
 import ./sample
@@ -131,4 +131,10 @@ test "filling the gaps keeps his setups in order, serves as much as ever, and ad
   }
 
   if risk(filled) == 0 { expect with_gaps_filled(filled) == filled }
+}
+
+test "the largest wall is planned without drips" {
+  set_time_limit(240s)
+  kit = kit_with([(:long_platform, 2), (:short_platform, 1)])
+  expect schedule_for(planned_afresh(avoiding_drips(largest_church(20, kit)))).is_complete()
 }

@@ -1,6 +1,5 @@
 // Spares the painter's back in a plan that avoids drips. There a platform only eases what it's free
 // to paint at its stage, so the setup and its place in the order are chosen together.
-import ./descent { and_below }
 import ./footings { Footing, footings }
 import ./job { Job }
 import ./planner { awkward_work, least_easing }
@@ -29,13 +28,17 @@ fn gap_before(stage: Int, schedule: Schedule, project: Project) -> Gap {
   }
 }
 
+fn Gap.near(self, window: Rect) -> Gap {
+  Gap { later: within(@later, window), unrepeatable: within(@unrepeatable, window) }
+}
+
 // An estimate. It leaves out each strip that has later work above the platform's reach, or earlier
 // work below it that can't be put off.
 fn Gap.eased_by(self, stance: Stance, awkward: Job) -> Int {
   sweep = stance.sweep(awkward.painter)
   var eased = within(awkward.patches, stance.comfort(awkward.painter))
   if eased.is_empty() { return 0 }
-  barred = @later.filter(area => area.top > sweep.top and and_below(area).meets(sweep))
+  barred = @later.filter(area => area.top > sweep.top)
     + @unrepeatable.filter(area => area.bottom < sweep.bottom)
   for area in barred {
     strip = Rect { ..sweep, left: area.left, right: area.right }
@@ -65,9 +68,11 @@ fn ideas_before(
   (gap, awkward) = (gap_before(stage, schedule, project), awkward_work(schedule, project))
   var estimates = Map<Stance, Int>(), lone = List<Idea>()
   for footing in near {
-    for slot in footing.slots {
-      if estimates.has(slot.stance) { continue }
-      estimate = gap.eased_by(slot.stance, awkward)
+    untried = footing.slots.filter(slot => not estimates.has(slot.stance))
+    if untried.is_empty() { continue }
+    (gap_here, awkward_here) = (gap.near(footing.window), awkward.near(footing.window))
+    for slot in untried {
+      estimate = gap_here.eased_by(slot.stance, awkward_here)
       estimates[slot.stance] = estimate
       if estimate >= least_easing {
         lone.push(Idea { tower: footing.tower.with_platform(slot.bay, slot.rung), stage, estimate })

@@ -65,6 +65,17 @@ pub const tall_scene = (Kind.scene, rect(120, 100, 320, 580))
 // The first has platforms at 1 m and 4 m, and the second fills in between them, from 2.5 m.
 pub const crossed_setups: List<Tower> = [long_bay(100, [2, 8]), long_bay(100, [5])]
 
+// The largest wall, all of it one scene.
+pub fn largest_church(face_count: Int, kit: Kit) -> Project {
+  var items: List<(Kind, Rect)> = [(:scene, rect(0, 0, 2000, 1200))]
+  for i in 0..face_count {
+    (left, bottom) = (50 + i * 95 % 1870, 200 + i * 170 % 900)
+    items.push((:face, rect(left, bottom, left + 30, bottom + 30)))
+  }
+
+  project_with(wall_with(2000, 1200, items), kit)
+}
+
 // The widest and the tallest that each kind of thing is drawn.
 table largest(kind: Kind) -> (Int, Int) {
   :scene      => (400, 400)

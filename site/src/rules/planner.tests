@@ -1,4 +1,6 @@
-import ./helpers { any_project, covered_parts, kit_with, long_bay, project_with, rect, wall_with }
+import ./helpers {
+  any_project, covered_parts, kit_with, largest_church, long_bay, project_with, rect, wall_with,
+}
 import ./kit { Count, Part }
 import ./reach as reaches { Painter, Stance, platforms_of }
 import ./rect as rects { Rect, area_of, within, without }
@@ -301,12 +303,7 @@ test "a setup to spare his back eases half a square metre, and as much as any on
 test "the largest wall is planned, with few platforms and with many" {
   platforms: Count = each(1, 40)
   set_time_limit(120s)
-  var items: List<(Kind, Rect)> = [(:scene, rect(0, 0, 2000, 1200))]
-  for i in 0..20 {
-    items.push((:face, rect(50 + i * 95, 200 + i * 170 % 900, 80 + i * 95, 230 + i * 170 % 900)))
-  }
-
   kit = kit_with([(:long_platform, platforms), (:short_platform, platforms)])
-  schedule = planned(project_with(wall_with(2000, 1200, items), kit))
+  schedule = planned(largest_church(20, kit))
   expect schedule.is_complete()
 }

@@ -38,7 +38,17 @@ pub fn Rect.overlap(self, other: Rect) -> Rect {
   }
 }
 
-pub fn Rect.meets(self, other: Rect) -> Bool { not @overlap(other).is_empty() }
+// This is asked very often, so it doesn't build the overlap.
+pub fn Rect.meets(self, other: Rect) -> Bool {
+  claim result == not @overlap(other).is_empty()
+
+  @left < other.right
+    and other.left < @right
+    and @bottom < other.top
+    and other.bottom < @top
+    and not @is_empty()
+    and not other.is_empty()
+}
 
 pub spec fn covers(region: [Rect], x: Int, y: Int) -> Bool {
   any piece in region { piece.has(x, y) }
@@ -83,7 +93,14 @@ pub fn without(region: [Rect], hole: Rect) -> List<Rect> {
   claim every piece in result { not piece.is_empty() }
 
   var pieces = List<Rect>()
-  for piece in region { pieces.append(piece.minus(hole)) }
+  for piece in region {
+    if piece.meets(hole) {
+      pieces.append(piece.minus(hole))
+    } else if not piece.is_empty() {
+      pieces.push(piece)
+    }
+  }
+
   pieces
 }
 
@@ -116,7 +133,7 @@ pub fn union(rects: [Rect]) -> List<Rect> {
 
   var pieces = List<Rect>()
   for rect in rects {
-    pieces = without(pieces, rect)
+    if pieces.any(piece => piece.meets(rect)) { pieces = without(pieces, rect) }
     if not rect.is_empty() { pieces.push(rect) }
   }
 

@@ -45,7 +45,9 @@ fn risk_to(share: Share, shares: [Share]) -> List<Rect> {
   var pieces = List<Rect>()
   for later in shares {
     if later.place.stage <= share.place.stage { continue }
+    if later.area.right <= share.area.left or share.area.right <= later.area.left { continue }
     piece = part_under(later.area, share.area)
+    if piece == share.area { return [piece] }
     if not piece.is_empty() { pieces.push(piece) }
   }
 

@@ -96,15 +96,19 @@ fn best_together(rated: [Rated], limit: Int) -> List<Rated> {
 }
 
 // The setup that eases the most of the job's patches, if any eases `least_area`. `eased_by` is how
-// much of a job one platform would do in comfort. No two platforms are comfortable for the same point, so their areas add up.
-pub fn most_comfortable(job: Job, least_area: Int, options: [Footing], project: Project, eased_by: fn(Job, Stance) -> Int) -> Setup? {
+// much of a job one platform would do in comfort. No two platforms are comfortable for the same
+// point, so their areas add up.
+pub fn most_comfortable(
+  job: Job,
+  least_area: Int,
+  options: [Footing],
+  project: Project,
+  eased_by: fn(Job, Stance) -> Int,
+) -> Setup? {
   var best: Tower? = none, best_worth = least_area - 1
   for footing in options {
     nearby = job.near(footing.window)
-    var rated = footing.slots.map(slot => Rated {
-      slot,
-      worth: eased_by(nearby, slot.stance),
-    })
+    var rated = footing.slots.map(slot => Rated { slot, worth: eased_by(nearby, slot.stance) })
 
     rated.retain(each => each.worth > 0)
     chosen = Span.all.flat_map(
