@@ -59,6 +59,10 @@ pub fn on_tread(tread: Tread) -> Stance {
 
 pub fn platforms_of(setup: Setup) -> List<Stance> {
   claim every stance in result { is_platform_of(setup, stance) }
+  claim every stance: Stance {
+    if is_platform_of(setup, stance) { result.has(stance) }
+  }
+
   claim every i, bay in setup.tower.bays {
     every rung in bay.rungs { result.has(on_platform(setup, i, rung)) }
   }

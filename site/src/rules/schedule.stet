@@ -40,7 +40,7 @@ pub type Schedule {
   }
 
 // The places are all of the setups' platforms and all of the floor's treads, and nothing else.
-spec fn are_places_of(places: [Place], setups: [Setup], wall: Wall) -> Bool {
+pub spec fn are_places_of(places: [Place], setups: [Setup], wall: Wall) -> Bool {
   (every place in places {
     if 0 <= place.stage < setups.size {
       is_platform_of(setups[place.stage], place.stance)
@@ -55,6 +55,15 @@ spec fn are_places_of(places: [Place], setups: [Setup], wall: Wall) -> Bool {
     and every tread in floor.treads(wall) {
       places.has(Place { stage: setups.size, stance: on_tread(tread) })
     }
+}
+
+// This says that no platform is left out, without reference to how they're listed.
+pub spec fn has_each_platform(places: [Place], setups: [Setup]) -> Bool {
+  every stage, setup in setups {
+    every stance: Stance {
+      if is_platform_of(setup, stance) { places.has(Place { stage, stance }) }
+    }
+  }
 }
 
 spec fn is_part_of(stretch: Tread, stance: Stance) -> Bool {
@@ -92,6 +101,21 @@ spec fn is_no_higher(later: Setup, earlier: Setup) -> Bool {
       }
     }
   }
+}
+
+// Whether a tower stands, and on what frames, depends on the wall and the kit and on nothing else.
+pub spec fn are_as_erected(setups: [Setup], project: Project) -> Bool {
+  (every setup in setups {
+    project.towers.has(setup.tower)
+      and can_be_built(setup.tower, project.wall, project.kit)
+      and erect(setup.tower, project.wall, project.kit) returns erected
+      and erected == setup
+  })
+    and every tower in project.towers {
+      if can_be_built(tower, project.wall, project.kit) {
+        any setup in setups { setup.tower == tower }
+      }
+    }
 }
 
 spec fn are_in_his_order(setups: [Setup], project: Project) -> Bool {
@@ -132,9 +156,11 @@ pub fn schedule_for(project: Project) -> Schedule {
   claim result.setups.size + result.set_aside.size == project.towers.size
   claim is_permutation(towers_in(result.setups, result.set_aside), project.towers)
   claim every setup in result.setups { is_sound(setup, wall, project.kit) }
+  claim are_as_erected(result.setups, project)
   claim every aside in result.set_aside { not can_be_built(aside.tower, wall, project.kit) }
 
   claim are_places_of(result.places, result.setups, wall)
+  claim has_each_platform(result.places, result.setups)
   claim has_the_open_floor(result.places, result.setups.size, wall)
   claim result.scenes.map(work => work.scene) == wall.items.filter(item => item.kind == :scene)
   claim every work in result.scenes {
@@ -153,16 +179,7 @@ pub fn schedule_for(project: Project) -> Schedule {
 
   claim result.faces.map(work => work.face)
     == wall.items.filter(item => item.kind == :face and item.is_fine)
-  claim every work in result.faces {
-    match work.place {
-      some(place) =>
-        result.places.has(place) and is_all_comfortable(work.face.area, place.stance, painter)
-      none => not is_in_full_view(wall, work.face.area) or every place in result.places {
-        not place.stance.comfort(painter).encloses(work.face.area)
-          and not is_all_comfortable(work.face.area, place.stance, painter)
-      }
-    }
-  }
+  claim every work in result.faces { is_placed_if_possible(work, wall, result.places, painter) }
 
   claim every work in result.scenes {
     every share in work.coverage.shares { keeps_faces_whole(share, result.faces) }
@@ -214,35 +231,8 @@ pub fn schedule_for(project: Project) -> Schedule {
   }
 
   places = places_of(setups, project.wall)
-  fine_faces = project.wall.items.filter(item => item.is_fine_face())
-  ready = if project.avoids_drips {
-    ready_stages(fine_faces, project.wall, places, project.painter)
-  } else {
-    Map<Int, Int>()
-  }
-
-  faces = fine_faces.map(face => FaceWork {
-    face,
-    place: place_for_face(
-      face.area,
-      project.wall,
-      places,
-      project.painter,
-      ready_stage: ready.get(face.id) else 0,
-    ),
-  })
-
-  promised = shares_for(faces)
-  booked = if project.avoids_drips {
-    booked_shares(project, places, promised)
-  } else {
-    List<Share>()
-  }
-
-  scenes = project.wall.all(:scene).map(scene => SceneWork {
-    scene,
-    coverage: share_out(scene.area, project.wall, places, project.painter, promised, booked),
-  })
+  faces = faces_placed(project, places)
+  scenes = scenes_shared(project, places, faces)
 
   // A face that's comfortable from part of a tread is comfortable from the whole of it.
   prove every stretch: Tread {
@@ -269,6 +259,86 @@ pub fn with_drips_avoided(project: Project) -> Project {
   Project { ..project, towers, avoids_drips: true }
 }
 
+// It has a place that has all of it in comfort, or else it's hidden or no place has.
+spec fn is_placed_if_possible(
+  work: FaceWork,
+  wall: Wall,
+  places: [Place],
+  painter: Painter,
+) -> Bool {
+  match work.place {
+    some(place) => places.has(place) and is_all_comfortable(work.face.area, place.stance, painter)
+    none => not is_in_full_view(wall, work.face.area) or every place in places {
+      not place.stance.comfort(painter).encloses(work.face.area)
+        and not is_all_comfortable(work.face.area, place.stance, painter)
+    }
+  }
+}
+
+fn faces_placed(project: Project, places: [Place]) -> List<FaceWork> {
+  claim result.map(work => work.face)
+    == project.wall.items.filter(item => item.kind == :face and item.is_fine)
+  claim every work in result {
+    is_placed_if_possible(work, project.wall, places, project.painter)
+  }
+
+  claim every work in result {
+    work.place is none or is_in_full_view(project.wall, work.face.area)
+  }
+
+  faces = project.wall.items.filter(item => item.is_fine_face())
+  ready = if project.avoids_drips {
+    ready_stages(faces, project.wall, places, project.painter)
+  } else {
+    Map<Int, Int>()
+  }
+
+  faces.map(face => FaceWork {
+    face,
+    place: place_for_face(
+      face.area,
+      project.wall,
+      places,
+      project.painter,
+      ready_stage: ready.get(face.id) else 0,
+    ),
+  })
+}
+
+fn scenes_shared(project: Project, places: [Place], faces: [FaceWork]) -> List<SceneWork> {
+  spec wall = project.wall
+  spec painter = project.painter
+  proved require every work in faces { is_placed_if_possible(work, wall, places, painter) }
+  claim result.map(work => work.scene) == wall.items.filter(item => item.kind == :scene)
+  claim every work in result {
+    accounts_for(work.coverage, work.scene.area, wall, places, painter)
+  }
+
+  claim every work in result { has_each_point_once(work.coverage, work.scene.area) }
+  claim every work in result {
+    every piece in work.coverage.missed { not piece.is_empty() }
+  }
+
+  claim every work in result {
+    every share in work.coverage.shares { is_easiest_of_its_stage(share, places, painter) }
+  }
+
+  claim project.avoids_drips or every work in result {
+    every share in work.coverage.shares { is_easiest(share, places, painter) }
+  }
+
+  claim every work in result {
+    every share in work.coverage.shares { keeps_faces_whole(share, faces) }
+  }
+
+  promised = shares_for(faces)
+  booked = booked_shares(project, places, promised)
+  project.wall.all(:scene).map(scene => SceneWork {
+    scene,
+    coverage: share_out(scene.area, project.wall, places, project.painter, promised, booked),
+  })
+}
+
 fn shares_for(faces: [FaceWork]) -> List<Share> {
   faces.filter_map(work => Share {
     place: try work.place,
@@ -281,8 +351,10 @@ fn shares_for(faces: [FaceWork]) -> List<Share> {
 fn booked_shares(project: Project, places: [Place], promised: [Share]) -> List<Share> {
   claim are_true(result, places, project.painter)
   claim every share in result { is_easiest_of_its_stage(share, places, project.painter) }
+  claim project.avoids_drips or result.is_empty()
 
   var shares = List<Share>()
+  if not project.avoids_drips { return shares }
   for booking in strip_bookings(project.wall, places, project.painter, promised) {
     at_stage = places.filter(place => place.stage == booking.stage)
     shares.append(share_out(booking.area, project.wall, at_stage, project.painter).shares)
@@ -300,6 +372,7 @@ fn erect_all(project: Project) -> (List<Setup>, List<SetAside>) {
   claim is_permutation(towers_in(result.0, result.1), project.towers)
   claim are_in_his_order(result.0, project)
   claim every setup in result.0 { is_sound(setup, project.wall, project.kit) }
+  claim are_as_erected(result.0, project)
   claim every aside in result.1 { not can_be_built(aside.tower, project.wall, project.kit) }
 
   var standing = List<Setup>(), set_aside = List<SetAside>()
@@ -317,6 +390,7 @@ fn erect_all(project: Project) -> (List<Setup>, List<SetAside>) {
 
 fn places_of(setups: [Setup], wall: Wall) -> List<Place> {
   claim are_places_of(result, setups, wall)
+  claim has_each_platform(result, setups)
   claim has_the_open_floor(result, setups.size, wall)
 
   var places = List<Place>()
@@ -435,7 +509,9 @@ pub fn Schedule.is_complete(self) -> Bool {
 fn Schedule.has_risk(self) -> Bool {
   claim result == any x: Int, y: Int { is_at_risk(@shares(), x, y) }
 
-  risk_in(@shares()).any(piece => not piece.is_empty())
+  piece = risk_in(@shares()).first_where(each => not each.is_empty()) else return false
+  prove is_at_risk(@shares(), piece.left, piece.bottom)
+  true
 }
 
 // The painter who's told that his plan is complete never finds a part of a scene that he can't get
@@ -499,5 +575,13 @@ pub proof fn a_complete_plan_drips_on_nothing(project: Project, x: Int, low: Int
         }
       }
     }
+  }
+
+  if schedule_for(project) returns schedule {
+    prove every work in schedule.scenes {
+      every share in work.coverage.shares { schedule.shares().has(share) }
+    }
+
+    prove schedule.is_complete() == false or not is_at_risk(schedule.shares(), x, low)
   }
 }
