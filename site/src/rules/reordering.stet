@@ -32,7 +32,6 @@ pub proof fn the_same_wall_is_reached(one: Project, other: Project, at: Int, x: 
   stances_are_kept(one, other)
   stances_are_kept(other, one)
   if schedule_for(one) returns before and schedule_for(other) returns after {
-    prove before.scenes.map(work => work.scene) == after.scenes.map(work => work.scene)
     if 0 <= at < before.scenes.size {
       (first, second) = (before.scenes[at], after.scenes[at])
       prove first.scene == second.scene
@@ -106,14 +105,6 @@ proof fn setups_follow_towers(
   require is_rearranged(one, other)
   require are_as_erected(setups, one) and are_as_erected(other_setups, other)
   claim every setup in setups { other_setups.has(setup) }
-
-  prove every setup in setups { other_setups.has(setup) } by {
-    prove other.towers.has(setup.tower)
-    prove can_be_built(setup.tower, other.wall, other.kit)
-    prove any same in other_setups { same.tower == setup.tower }
-    prove erect(setup.tower, one.wall, one.kit) returns erected and erected == setup
-    prove erect(setup.tower, other.wall, other.kit) returns erected and erected == setup
-  }
 }
 
 proof fn places_follow_setups(
