@@ -5,8 +5,8 @@ import ./footings { Footing, footings }
 import ./goal { Goal, Strategy, strategies }
 import ./job { Job, whole_job }
 import ./kit { Part }
-import ./order { moves_in }
-import ./planner { possible_job, within_reach, without_idle_platforms }
+import ./order { moves_in, top_down }
+import ./planner { possible_job, propose, within_reach, without_idle_platforms }
 import ./project { Project }
 import ./reach { platforms_of }
 import ./rect { Rect, area_of, union, within }
@@ -212,13 +212,25 @@ fn Brief.with_risk_first(self, draft: Draft) -> Draft? {
   drafts.filter(other => other.rank < draft.rank).min_by(other => other.rank)
 }
 
+// What would be added with the switch off. On a small wall it's often the shortest, and safe too.
+fn heedless_setups(project: Project) -> List<Setup> {
+  towers = propose(Project { ..project, avoids_drips: false })
+  top_down(
+    towers.map(
+      tower => try_erect(tower, project.wall, project.kit)
+        else panic("a proposed tower can be built")
+    )
+  )
+}
+
 // Keeps the project's setups in their order, and adds those that it takes to finish without drips.
 pub fn with_drip_gaps_filled(project: Project) -> Project {
   brief = brief_for(project)
   own = schedule_for(project).setups.map(setup => Entry { setup, is_new: false })
   var best = Draft { plan: copy own, rank: rank_of(own, project) }
-  for strategy in corner_strategies() {
-    draft = brief.tidied(brief.work_down(brief.job, copy own, strategy))
+  plans = corner_strategies().map(strategy => brief.work_down(brief.job, copy own, strategy))
+  for plan in plans + [own + as_new(heedless_setups(project))] {
+    draft = brief.tidied(plan)
     if draft.rank < best.rank { best = draft }
   }
 

@@ -4,7 +4,7 @@ import ./helpers {
 }
 import ./planner { planned_afresh, with_gaps_filled }
 import ./sample
-import ./schedule { Schedule }
+import ./schedule { Schedule, with_drips_avoided }
 import ./wall { Kind }
 
 const wide_scene = (Kind.scene, rect(20, 100, 780, 580))
@@ -137,4 +137,17 @@ test "the largest wall is planned without drips" {
   set_time_limit(240s)
   kit = kit_with([(:long_platform, 2), (:short_platform, 1)])
   expect schedule_for(planned_afresh(avoiding_drips(largest_church(20, kit)))).is_complete()
+}
+
+test "if what's proposed with the switch off can be painted without drips, it's no shorter" (
+  seed: u64,
+) {
+  set_time_limit(120s)
+  project = crowded_project(seed)
+  heedless =
+    schedule_for(with_drips_avoided(planned_afresh(Project { ..project, avoids_drips: false })))
+  schedule = schedule_for(planned_afresh(project))
+  if heedless.at_risk().is_empty() {
+    expect schedule.at_risk().is_empty() and effort(schedule) <= effort(heedless)
+  }
 }

@@ -123,8 +123,8 @@ fn tidy(edit setups: List<Setup>, job: Job, project: Project) {
   }
 }
 
-// Returns the towers to add to those that the project has.
-fn propose(project: Project) -> List<Tower> {
+// Returns the towers to add to those that the project has. It pays no heed to drips.
+pub fn propose(project: Project) -> List<Tower> {
   options = footings(project.wall, project.kit)
   job = possible_job(project, options)
   plans = strategies().map(strategy => work_through(job, strategy, options, project))
