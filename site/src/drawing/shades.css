@@ -15,7 +15,7 @@
 
 .key { display: flex; flex-wrap: wrap; gap: 0.25rem 0.9rem; margin: 0; padding: 0; list-style: none; font-size: 0.85rem }
 .key li { display: flex; align-items: center; gap: 0.35rem; margin: 0 }
-.key svg { width: 1rem; height: 1rem; border-radius: 3px }
+.key svg { width: 1rem; height: 1rem; border-radius: 3px; background: var(--paper) }
 
 .face-mark { --mark: #12602f; pointer-events: none }
 .face-mark.unserved { --mark: #d3170f }

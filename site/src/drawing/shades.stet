@@ -37,7 +37,7 @@ pub view Textures() {
       <path d="M5 0V10M0 5H10" stroke="#fff" stroke-width="1.6"/>
     </pattern>
     <pattern id="at_risk" width="16" height="20" patternUnits="userSpaceOnUse">
-      <rect width="16" height="20" fill="#2a1c14" fill-opacity="0.22"/>
+      <rect width="16" height="20" fill="#2a1c14" fill-opacity="0.3"/>
       <path
         d="M4 1L6.2 6A2.4 2.4 0 1 1 1.8 6ZM12 11L14.2 16A2.4 2.4 0 1 1 9.8 16Z"
         fill="#2a1c14"
