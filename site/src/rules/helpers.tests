@@ -5,6 +5,7 @@ import ./kit { Count, Kit, Part }
 import ./sample
 import ./setup { try_erect }
 import ./shading { Shade }
+import ./sketch
 import ./tower { Bay, Position, Rung, Span, Tower, position_near }
 import ./rect { Rect }
 import ./wall { Height, Item, Kind, Wall, Width }
@@ -58,6 +59,26 @@ pub fn plain_church(things: [(Kind, Rect)], towers: [Tower] = []) -> Project {
 }
 
 pub fn avoiding_drips(project: Project) -> Project { Project { ..project, avoids_drips: true } }
+
+pub fn ticked(project: Project, scene_ids: [Int]) -> Project {
+  var changed = project
+  for id in scene_ids {
+    scene = project.wall.find(id) else panic("it's on the wall")
+    if not changed.wall.put(Item { ..scene, is_painted: true }) { panic("it hasn't moved") }
+  }
+
+  changed
+}
+
+// How the painter planned what's left before there was a tick.
+pub fn without_painted(project: Project) -> Project {
+  var changed = project
+  for scene in project.wall.all(:scene) {
+    if scene.is_painted { changed.wall = sketch.erased(changed.wall, scene) }
+  }
+
+  changed
+}
 
 // One long bay whose left leg is at 1 m is as wide as this.
 pub const tall_scene = (Kind.scene, rect(120, 100, 320, 580))
@@ -166,6 +187,24 @@ pub fn crowded_project(seed: u64) -> Project {
   }
 
   made
+}
+
+// This adds one or two scenes across the first one's strips, and ticks some of the scenes. The new
+// ones take only loose faces, so a face is often on a scene that isn't its own.
+pub fn partly_painted(project: Project, seed: u64) -> Project {
+  var made = project, rng = random.new(seed +% 2)
+  first = copy made.wall.all(:scene)[0].area
+  for _ in 0..rng.between(1, 2) {
+    (left, bottom) = (first.left + rng.below(first.width() - 9), rng.below(made.wall.height - 9))
+    right = rng.between(left + 10, min(left + 300, made.wall.width))
+    top = rng.between(bottom + 10, min(bottom + 300, made.wall.height))
+    area = rect(left, bottom, right, top)
+    _ = made.wall.put(Item { id: made.wall.unused_id(), kind: :scene, name: "Scene", area })
+  }
+
+  var ids = made.wall.all(:scene).map(scene => scene.id)
+  rng.shuffle(edit ids)
+  ticked(made, ids[..rng.between(1, ids.size / 2 + 1)])
 }
 
 // This is worked out afresh from README.md, so that it shares nothing with the code.

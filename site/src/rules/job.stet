@@ -10,10 +10,10 @@ const face_worth = 20_000
 // The patches don't overlap. The faces are those that need fine work.
 pub data Job { painter: Painter, patches: List<Rect>, faces: List<Rect> }
 
-// It leaves out hidden wall, and a face that has any.
+// It leaves out what's already painted, hidden wall, and a face that has any.
 pub fn whole_job(wall: Wall, painter: Painter) -> Job {
-  scenes = union(wall.all(:scene).map(scene => scene.area))
-  faces = wall.items.filter(item => item.is_fine_face()).map(face => face.area)
+  scenes = union(wall.scenes_left().map(scene => scene.area))
+  faces = wall.faces_left().map(face => face.area)
   Job {
     painter,
     patches: scenes.flat_map(patch => wall.sight_of(patch).in_view),

@@ -1,5 +1,6 @@
 import ./helpers {
-  any_project, covered_parts, kit_with, largest_church, long_bay, project_with, rect, wall_with,
+  any_project, covered_parts, kit_with, largest_church, long_bay, partly_painted, project_with,
+  rect, wall_with, without_painted,
 }
 import ./kit { Count, Part }
 import ./reach as reaches { Painter, Stance, platforms_of }
@@ -236,6 +237,14 @@ test "no setup is proposed for a scene or a face that's behind something" (seed:
 
   project.wall = wall_with(project.wall.width, project.wall.height, things)
   expect propose(project).is_empty() and easing_tower(project) is none
+}
+
+test "what's left is planned as if the ticked scenes were erased" (seed: u64) {
+  set_time_limit(120s)
+  project = partly_painted(any_project(seed), seed)
+  erased = without_painted(project)
+  expect with_gaps_filled(project).towers == with_gaps_filled(erased).towers
+  expect with_back_spared(project).towers == with_back_spared(erased).towers
 }
 
 // With one platform of each length, a wall takes more setups, and they're closer together.

@@ -1,10 +1,19 @@
-import ./helpers { any_project, rect, wall_with }
+import ./helpers { any_project, partly_painted, rect, wall_with }
 import ./schedule { schedule_for }
 import ./wall as walls { Height, Item, Width }
 
 test "a project reads back as it was saved" (seed: u64) {
   project = any_project(seed)
   expect read_project(json.encode(project)) == project
+
+  painted = partly_painted(project, seed)
+  expect read_project(json.encode(painted)) == painted
+}
+
+test "nothing is ticked in a plan that was saved before there was a tick" (seed: u64) {
+  project = any_project(seed)
+  older = json.encode(project).replace(`,"is_painted":false`, "")
+  expect not older.contains("painted") and read_project(older) == project
 }
 
 // The proofs are about calls that return, and a file may hold anything that the types allow. A
@@ -54,6 +63,7 @@ test "in an earlier plan, each face gets the smallest scene that its middle is i
   text = earlier.replace("ITEMS", items.join(","))
   wall = read_project(text)?.wall else panic("it's read")
   expect wall.all(:face).map(face => wall.scene_of(face)?.id else 0) == [3, 2, 0]
+  expect wall.scenes_left() == wall.all(:scene) and wall.faces_left() == wall.all(:face)
 
   // It's still held to the wall's rules.
   expect read_project(text.replace("430", "501")) is none

@@ -26,7 +26,8 @@ pub data SetAside { tower: Tower, fault: Fault }
 pub data SceneWork { scene: Item, coverage: Coverage }
 pub data FaceWork { face: Item, place: Place? }
 
-// There's a stage for each setup, and a last one for what's painted from the floor.
+// There's a stage for each setup, and a last one for what's painted from the floor. The scenes and
+// the faces are those that are left to paint.
 pub type Schedule {
   pub readonly setups: List<Setup>,
   pub readonly set_aside: List<SetAside>,
@@ -286,7 +287,7 @@ fn faces_placed(project: Project, places: [Place]) -> List<FaceWork> {
     work.place is none or is_in_full_view(project.wall, work.face.area)
   }
 
-  faces = project.wall.items.filter(item => item.is_fine_face())
+  faces = project.wall.faces_left()
   ready = if project.avoids_drips {
     ready_stages(faces, project.wall, places, project.painter)
   } else {
@@ -333,7 +334,7 @@ fn scenes_shared(project: Project, places: [Place], faces: [FaceWork]) -> List<S
 
   promised = shares_for(faces)
   booked = booked_shares(project, places, promised)
-  project.wall.all(:scene).map(scene => SceneWork {
+  project.wall.scenes_left().map(scene => SceneWork {
     scene,
     coverage: share_out(scene.area, project.wall, places, project.painter, promised, booked),
   })

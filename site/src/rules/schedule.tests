@@ -1,6 +1,10 @@
 import random
-import ./helpers { any_project, kit_with, long_bay, project_with, rect, wall_with }
+import ./helpers {
+  any_project, crowded_project, kit_with, long_bay, partly_painted, plain_church, project_with,
+  rect, ticked, wall_with, without_painted,
+}
 import ./tower { Bay, Span }
+import ./wall as walls { Kind }
 
 test "setups go from the top down, and back and forth" {
   towers = [long_bay(100, [4]), long_bay(400, [10]), long_bay(400, [4]), long_bay(100, [6, 10])]
@@ -139,4 +143,32 @@ test "all of a fine face is painted at the stage that it's listed for" {
     schedule_for(project_with(wall, kit_with([]), [long_bay(100, [6]), long_bay(200, [6])]))
   expect schedule.faces[0].place?.stage == 1
   expect schedule.scenes[0].coverage.stages() == [1]
+}
+
+test "a ticked scene's own faces need no place, but only while their middles are in it" {
+  // The first face stays with the first scene, and the second scene shrinks off the last one's
+  // middle.
+  things = [
+    (Kind.scene, rect(100, 300, 400, 500)),
+    (Kind.face, rect(120, 400, 160, 450)),
+    (Kind.scene, rect(100, 300, 300, 500)),
+    (Kind.face, rect(200, 400, 240, 450)),
+    (Kind.face, rect(260, 400, 300, 450)),
+  ]
+  var project = plain_church(things)
+  expect project.wall.put(Item { ..project.wall.items[2], area: rect(100, 300, 280, 500) })
+  expect schedule_for(ticked(project, [3])).faces.map(work => work.face.id) == [2, 5]
+  expect schedule_for(ticked(project, [1])).faces.map(work => work.face.id) == [4, 5]
+}
+
+test "what's left is shared as if the ticked scenes were erased" (seed: u64) {
+  project = Project { ..partly_painted(crowded_project(seed), seed), avoids_drips: false }
+  (schedule, erased) = (schedule_for(project), schedule_for(without_painted(project)))
+  expect schedule.scenes == erased.scenes and schedule.faces == erased.faces
+}
+
+test "ticking changes no setup" (seed: u64, avoids_drips: Bool) {
+  project = Project { ..crowded_project(seed), avoids_drips }
+  (before, after) = (schedule_for(project), schedule_for(ticked(project, [1])))
+  expect after.setups == before.setups and after.set_aside == before.set_aside
 }

@@ -31,7 +31,7 @@ pub table Motif | label: Str         | kind: Kind {
 Kind is Json
 Motif is Json
 
-// Only scenes and fixtures use `motif`, and only a face uses `is_fine`.
+// Only scenes and fixtures use `motif`, only a face uses `is_fine`, and only a scene `is_painted`.
 pub data Item is Json {
   key id: Int,
   kind: Kind,
@@ -39,6 +39,7 @@ pub data Item is Json {
   area: Rect,
   motif: Motif = :saints,
   is_fine: Bool = true,
+  is_painted: Bool = false,
 }
 
 pub fn Item.is_fine_face(self) -> Bool { @kind == :face and @is_fine }
@@ -208,6 +209,19 @@ pub fn Wall.scene_of(self, face: Item) -> Item? { @find(try @scene_ids.get(face.
 // Whether `other` is moved or erased when `item` is.
 pub fn Wall.goes_with(self, other: Item, item: Item) -> Bool {
   other.id == item.id or (@scene_ids.get(other.id) == item.id and other.is_in(item.area))
+}
+
+pub fn Wall.scenes_left(self) -> List<Item> {
+  @items.filter(item => item.kind == :scene and not item.is_painted)
+}
+
+// The fine faces that still need a place.
+pub fn Wall.faces_left(self) -> List<Item> {
+  @items.filter(item => item.is_fine_face() and not @is_painted_with_its_scene(item))
+}
+
+pub fn Wall.is_painted_with_its_scene(self, face: Item) -> Bool {
+  @scene_of(face) is some(scene) and scene.is_painted and face.is_in(scene.area)
 }
 
 pub fn Wall.unused_id(self) -> Int {
