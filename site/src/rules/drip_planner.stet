@@ -10,7 +10,8 @@ import ./planner { possible_job, propose, within_reach, without_idle_platforms }
 import ./project { Project }
 import ./reach { platforms_of }
 import ./rect { Rect, area_of, union, within }
-import ./schedule { schedule_for }
+import ./risk { out_of_order }
+import ./schedule { Schedule, schedule_for }
 import ./setup { Setup, try_erect }
 import ./tower { Tower }
 import ./visits { Visit, visits_for }
@@ -37,6 +38,9 @@ fn with_plan(project: Project, plan: [Entry]) -> Project {
   planned
 }
 
+// No plan can keep a ticked scene out of risk from the wall that's left above it.
+fn avoidable_risk(schedule: Schedule) -> List<Rect> { union(out_of_order(schedule.brushwork())) }
+
 // The lower the better: what's left out, then what's at risk, and then the setups and moves.
 type Rank = (Int, Int, Int, Int)
 
@@ -45,7 +49,7 @@ fn rank_of(plan: [Entry], project: Project) -> Rank {
   (
     schedule.missed_area(),
     schedule.unserved_faces().size,
-    area_of(schedule.at_risk()),
+    area_of(avoidable_risk(schedule)),
     effort_of(schedule.setups),
   )
 }
@@ -195,7 +199,7 @@ fn Brief.tidied(self, take plan: List<Entry>) -> Draft {
 // A face goes to an earlier setup than was meant, if by then the wall above it has been reached,
 // but out of order. This does the strips that are left at risk before anything else, if that helps.
 fn Brief.with_risk_first(self, draft: Draft) -> Draft? {
-  at_risk = in_strips_of(@job, schedule_for(with_plan(@project, draft.plan)).at_risk())
+  at_risk = in_strips_of(@job, avoidable_risk(schedule_for(with_plan(@project, draft.plan))))
   if at_risk.is_done() { return none }
 
   // It's usually a second platform that reaches wall out of order.

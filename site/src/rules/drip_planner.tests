@@ -1,6 +1,6 @@
 import ./helpers {
   avoiding_drips, crossed_setups, crowded_project, kit_with, largest_church, long_bay, plain_church,
-  project_with, rect, tall_scene, wall_with,
+  partly_painted, project_with, rect, tall_scene, ticked, wall_with, without_painted,
 }
 import ./planner { planned_afresh, with_gaps_filled }
 import ./sample
@@ -131,6 +131,26 @@ test "filling the gaps keeps his setups in order, serves as much as ever, and ad
   }
 
   if risk(filled) == 0 { expect with_gaps_filled(filled) == filled }
+}
+
+test "a ticked scene under the rest doesn't keep that from being planned without drips" {
+  low = rect(20, 20, 780, 90)
+  project = avoiding_drips(ticked(plain_church([wide_scene, (Kind.scene, low)]), [2]))
+  planned = planned_afresh(project)
+  expect planned.towers == planned_afresh(without_painted(project)).towers
+  expect schedule_for(planned).missed_area() == 0 and risk(planned) == low.area()
+  expect with_gaps_filled(planned) == planned
+}
+
+// A face that's left on a ticked scene counts for drips, and wouldn't if the scene were erased.
+test "what's left is planned as if the ticked scenes were erased, or serves as much" (seed: u64) {
+  set_time_limit(120s)
+  project = partly_painted(crowded_project(seed), seed)
+  (filled, erased) = (with_gaps_filled(project), with_gaps_filled(without_painted(project)))
+  (schedule, other) = (schedule_for(filled), schedule_for(erased))
+  expect schedule.missed_area() == other.missed_area()
+  expect schedule.unserved_faces() == other.unserved_faces()
+  if schedule.painted.faces.is_empty() { expect filled.towers == erased.towers }
 }
 
 test "the largest wall is planned without drips" {

@@ -2,6 +2,7 @@
 // wall, so nothing here can change what's reached.
 import ./coverage { Place, Share, easiest_first, place_for_face }
 import ./job { whole_job }
+import ./painted { painted_wall }
 import ./reach { Painter }
 import ./rect { Rect, within, without }
 import ./wall { Item, Wall }
@@ -11,7 +12,7 @@ pub data Booking { stage: Int, area: Rect }
 
 // For each face's id, the stage by which all the reachable scene wall above it could be painted.
 pub fn ready_stages(faces: [Item], wall: Wall, places: [Place], painter: Painter) -> Map<Int, Int> {
-  scenes = whole_job(wall, painter).patches
+  (scenes, painted) = (whole_job(wall, painter).patches, painted_wall(wall))
   reached = places.flat_map(place => {
     place.stance.reach(painter).map(area => Booking { stage: place.stage, area })
   })
@@ -20,9 +21,10 @@ pub fn ready_stages(faces: [Item], wall: Wall, places: [Place], painter: Painter
   var ready = Map<Int, Int>(), settled = Map<Int, Booking>()
   for face in faces.sorted_by(each => -each.area.top) {
     above = Rect { ..face.area, bottom: face.area.top, top: wall.height }
-    chances = faces.filter_map(other => settled.get(other.id))
-      + reached.filter(chance => chance.area.meets(above))
-    stage = last_stage_for(within(scenes, above), chances)
+    higher = faces.filter_map(other => settled.get(other.id))
+    to_paint = scenes + higher.flat_map(other => within(painted, other.area))
+    chances = higher + reached.filter(chance => chance.area.meets(above))
+    stage = last_stage_for(within(to_paint, above), chances)
     ready[face.id] = stage
     place = place_for_face(face.area, wall, places, painter, ready_stage: stage) else continue
     settled[face.id] = Booking { stage: place.stage, area: face.area }
@@ -50,7 +52,8 @@ pub fn strip_bookings(
   painter: Painter,
   promised: [Share],
 ) -> List<Booking> {
-  scenes = whole_job(wall, painter).patches
+  painted = painted_wall(wall)
+  scenes = whole_job(wall, painter).patches + promised.flat_map(face => within(painted, face.area))
   offers = easiest_first(places, painter)
   areas = scenes + (promised + offers).map(offer => offer.area)
 

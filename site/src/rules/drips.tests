@@ -1,12 +1,12 @@
 import ./helpers {
   avoiding_drips, covered_parts, crossed_setups, crowded_project, long_bay, plain_church,
-  plain_shade, rect, tall_scene,
+  partly_painted, plain_shade, rect, tall_scene, ticked,
 }
 import ./project { Project }
 import ./rect as rects { area_of }
 import ./sample
 import ./schedule { Schedule, schedule_for, with_drips_avoided }
-import ./wall as walls { Kind }
+import ./wall as walls { Item, Kind }
 
 // What each setup paints, and then the floor, in hundredths of a square metre.
 fn work_by_stage(schedule: Schedule) -> List<Int> {
@@ -71,6 +71,33 @@ test "the sample keeps its order with the switch on, and has far less at risk" {
   expect area_of(on.at_risk()).ceil_div(100) == 17
 }
 
+test "a ticked scene below doesn't stop the rest of its strips from being kept out of risk" {
+  low = rect(120, 20, 320, 90)
+  towers = [long_bay(100, [4, 8]), long_bay(100, [6])]
+  on = schedule_for(avoiding_drips(ticked(plain_church([tall_scene, (Kind.scene, low)], towers), [
+    2,
+  ])))
+  expect work_by_stage(on) == [760, 0, 200] and area_of(on.at_risk()) == low.area()
+}
+
+test "a face waits for one that's left on a ticked scene above it, but not for that scene" {
+  // The upper scene has been widened over the upper face. Only the second setup reaches either.
+  things = [
+    (Kind.scene, rect(120, 200, 320, 250)),
+    (Kind.scene, rect(120, 400, 150, 580)),
+    (Kind.face, rect(200, 200, 240, 250)),
+    (Kind.face, rect(200, 500, 240, 550)),
+  ]
+  towers = [long_bay(100, [2]), long_bay(100, [8]), long_bay(100, [2])]
+  var project = avoiding_drips(plain_church(things, towers))
+  area = rect(120, 400, 320, 580)
+  expect project.wall.put(Item { ..project.wall.items[1], area, is_painted: true })
+  expect schedule_for(project).faces.map(work => work.place?.stage else -1) == [2, 1]
+
+  project.wall.remove(4)
+  expect schedule_for(project).faces.map(work => work.place?.stage else -1) == [0]
+}
+
 // The rest of this file works point by point, from README.md, and shares nothing with the code.
 
 // The places that reach a point of a scene, easiest first.
@@ -86,12 +113,23 @@ fn choices_at(x: Int, y: Int, project: Project, places: [Place]) -> List<Place> 
     .map(((place, _)) => place)
 }
 
-// Within a face that has a place, that's the only choice.
+// Within a face that has a place, that's the only choice. A ticked scene has no other work.
 fn choices_with_faces(x: Int, y: Int, project: Project, schedule: Schedule) -> List<Place> {
   choices = choices_at(x, y, project, schedule.places)
-  work = schedule.faces.first_where(each => each.place is not none and each.face.area.has(x, y))
-    else return choices
+  work = schedule.faces.first_where(
+    each => each.place is not none and each.face.area.has(x, y)
+  ) else {
+    is_left = project.wall.all(:scene).any(scene => not scene.is_painted and scene.area.has(x, y))
+    return if is_left { choices } else { [] }
+  }
+
   choices.filter(place => place == work.place)
+}
+
+// Each plan is tried as it is, and then with some of it painted.
+fn each_project(seed: u64) -> Project {
+  project = crowded_project(seed)
+  if each(false, true) { partly_painted(project, seed) } else { project }
 }
 
 fn can_go_down(points: [(Int, List<Place>)], from_stage: Int) -> Bool {
@@ -105,7 +143,7 @@ fn can_go_down(points: [(Int, List<Place>)], from_stage: Int) -> Bool {
 
 test "each point of a strip goes where the rules say" (seed: u64) {
   set_time_limit(120s)
-  project = crowded_project(seed)
+  project = each_project(seed)
   schedule = schedule_for(project)
   scene = copy project.wall.all(:scene)[0].area
   for x in scene.left..scene.right by 37 {
@@ -113,7 +151,7 @@ test "each point of a strip goes where the rules say" (seed: u64) {
       .filled_by(project.wall.height, y => (y, choices_with_faces(x, y, project, schedule)))
       .filter(((_, choices)) => not choices.is_empty())
       .reversed()
-    shares = schedule.shares().filter(share => share.area.left <= x < share.area.right)
+    shares = schedule.brushwork().filter(share => share.area.left <= x < share.area.right)
     is_possible = can_go_down(points, 0)
     var stage = 0
     for i, (y, choices) in points {
@@ -132,7 +170,7 @@ test "each point of a strip goes where the rules say" (seed: u64) {
 
 test "each face goes where the rules say" (seed: u64) {
   set_time_limit(120s)
-  project = crowded_project(seed)
+  project = each_project(seed)
   schedule = schedule_for(project)
   for work in schedule.faces {
     if work.place is none { continue }

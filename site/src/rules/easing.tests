@@ -1,4 +1,6 @@
-import ./helpers { avoiding_drips, crowded_project, long_bay, plain_church, rect, tall_scene }
+import ./helpers {
+  avoiding_drips, crowded_project, long_bay, partly_painted, plain_church, rect, tall_scene,
+}
 import ./planner { with_back_spared }
 import ./tower as towers { all_rungs, position_near }
 import ./wall { Kind }
@@ -27,7 +29,8 @@ test "sparing his back keeps his setups in order, eases half a square metre, and
   seed: u64,
 ) {
   set_time_limit(120s)
-  project = crowded_project(seed)
+  crowded = crowded_project(seed)
+  project = if each(false, true) { partly_painted(crowded, seed) } else { crowded }
   eased = with_back_spared(project)
   if eased == project { return }
   his = eased.towers.filter(tower => project.tower(tower.id) is not none)

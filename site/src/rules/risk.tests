@@ -1,10 +1,11 @@
 import ./helpers {
-  any_project, crossed_setups, crowded_project, long_bay, plain_church, rect, tall_scene,
+  any_project, avoiding_drips, covered_parts, crossed_setups, crowded_project, long_bay,
+  partly_painted, plain_church, rect, tall_scene, ticked,
 }
 import ./project { Project }
 import ./rect as rects { area_of, within }
-import ./wall { Kind }
-import ./schedule { schedule_for }
+import ./wall { Item, Kind }
+import ./schedule { Schedule, schedule_for }
 
 test "what's painted first from a low platform is at risk from the next setup" {
   pieces = schedule_for(plain_church([tall_scene], crossed_setups)).at_risk()
@@ -37,6 +38,67 @@ test "the wall at risk is what a walk down each strip finds" (seed: u64, avoids_
     var latest_above = 0
     for y in reverse 0..project.wall.height {
       stage = here.first_where(share => share.area.has(x, y))?.place.stage else latest_above
+      expect pieces.count(piece => piece.has(x, y)) == if stage < latest_above { 1 } else { 0 }
+      latest_above = max(latest_above, stage)
+    }
+  }
+}
+
+const upper = (Kind.scene, rect(120, 400, 320, 580))
+
+test "a ticked scene is at risk from work above it, though nothing reaches it any more" {
+  things = [upper, (Kind.scene, rect(220, 250, 420, 350))]
+  project = ticked(plain_church(things, [long_bay(100, [8])]), [2])
+  expect area_of(schedule_for(project).at_risk()) == 100 * 100
+  expect area_of(within(schedule_for(project).at_risk(), rect(220, 250, 320, 350))) == 100 * 100
+  expect schedule_for(project).is_complete()
+  expect not schedule_for(avoiding_drips(project)).is_complete()
+
+  // Nothing is painted above it if the upper scene is out of reach, or is ticked too.
+  expect schedule_for(Project { ..project, towers: [] }).at_risk().is_empty()
+  expect schedule_for(avoiding_drips(ticked(project, [1]))).is_complete()
+}
+
+test "a ticked scene isn't at risk where it's hidden, or is still to be painted for another" {
+  things = [upper, (Kind.scene, rect(120, 0, 320, 450)), (Kind.fixture, rect(200, 0, 280, 100))]
+  schedule = schedule_for(ticked(plain_church(things, [long_bay(100, [8])]), [2]))
+  expect area_of(schedule.at_risk()) == 200 * 400 - 80 * 100
+}
+
+test "a face that's left to paint on a ticked scene puts the wall under it at risk" {
+  // The scene has been widened over the face, which isn't its own.
+  things = [(Kind.scene, rect(120, 400, 150, 580)), (Kind.face, rect(200, 500, 240, 550))]
+  var project = plain_church(things, [long_bay(100, [8])])
+  expect project.wall.put(Item { ..project.wall.items[0], area: upper.1, is_painted: true })
+  expect schedule_for(project).at_risk() == [rect(200, 400, 240, 500)]
+}
+
+// The stage at which a point is painted, which is -1 if it's finished. It's none if it doesn't
+// count.
+fn stage_at(x: Int, y: Int, project: Project, schedule: Schedule) -> Int? {
+  scenes = project.wall.all(:scene).filter(scene => scene.area.has(x, y))
+  if scenes.is_empty() or covered_parts(project.wall).any(part => part.has(x, y)) { return none }
+  if scenes.any(scene => not scene.is_painted) {
+    return schedule.shares().first_where(share => share.area.has(x, y))?.place.stage
+  }
+
+  work = schedule.faces.first_where(each => each.place is not none and each.face.area.has(x, y))
+    else return -1
+  work.place?.stage
+}
+
+test "with scenes ticked, the wall at risk is what a walk down each strip finds" (
+  seed: u64,
+  avoids_drips: Bool,
+) {
+  set_time_limit(120s)
+  project = Project { ..partly_painted(crowded_project(seed), seed), avoids_drips }
+  schedule = schedule_for(project)
+  pieces = schedule.at_risk()
+  for x in 0..project.wall.width by 13 {
+    var latest_above = -1
+    for y in reverse 0..project.wall.height {
+      stage = stage_at(x, y, project, schedule) else latest_above
       expect pieces.count(piece => piece.has(x, y)) == if stage < latest_above { 1 } else { 0 }
       latest_above = max(latest_above, stage)
     }

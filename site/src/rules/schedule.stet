@@ -8,6 +8,7 @@ import ./drips { Booking, ready_stages, strip_bookings }
 import ./floor { Tread, can_stand_on }
 import ./kit { Part }
 import ./order { moves_in, top_down }
+import ./painted { Painted, painted_around }
 import ./pieces { count_in }
 import ./project { Project }
 import ./reach {
@@ -34,6 +35,7 @@ pub type Schedule {
   pub readonly places: List<Place>,
   pub readonly scenes: List<SceneWork>,
   pub readonly faces: List<FaceWork>,
+  pub readonly painted: Painted,
   pub readonly avoids_drips: Bool,
 }
   claim every work in @scenes {
@@ -247,7 +249,8 @@ pub fn schedule_for(project: Project) -> Schedule {
     }
   }
 
-  Schedule { setups, set_aside, places, scenes, faces, avoids_drips: project.avoids_drips }
+  painted = painted_around(project.wall, shares_for(faces))
+  Schedule { setups, set_aside, places, scenes, faces, painted, avoids_drips: project.avoids_drips }
 }
 
 // The painter's order starts as the one that he's been shown.
@@ -434,6 +437,9 @@ pub fn Schedule.most_needed(self, part: Part) -> Int {
 pub fn Schedule.shares(self) -> List<Share> { @scenes.flat_map(work => work.coverage.shares) }
 pub fn Schedule.missed(self) -> List<Rect> { @scenes.flat_map(work => work.coverage.missed) }
 
+// All the painting that's done on the wall of a scene, even a ticked one.
+pub fn Schedule.brushwork(self) -> List<Share> { @shares() + @painted.faces }
+
 // The places that something is painted from.
 pub fn Schedule.busy_places(self) -> Set<Place> {
   Set.of(@shares().map(share => share.place) + @faces.filter_map(work => work.place))
@@ -451,13 +457,17 @@ pub fn Schedule.area_at(self, grade: Grade) -> Int {
   area_of(union(@shares().filter(share => share.grade == grade).map(share => share.area)))
 }
 
+spec fn Schedule.is_at_risk(self, x: Int, y: Int) -> Bool {
+  is_at_risk(@painted.finished, @brushwork(), x, y)
+}
+
 // The wall that later work may drip on, in pieces that don't overlap.
 pub fn Schedule.at_risk(self) -> List<Rect> {
   claim every x: Int, y: Int {
-    depth_at(result, x, y) == if is_at_risk(@shares(), x, y) { 1 } else { 0 }
+    depth_at(result, x, y) == if @is_at_risk(x, y) { 1 } else { 0 }
   }
 
-  union(risk_in(@shares()))
+  union(risk_in(@painted.finished, @brushwork()))
 }
 
 pub fn Schedule.unreachable_scenes(self) -> List<SceneWork> {
@@ -500,7 +510,7 @@ pub fn Schedule.is_complete(self) -> Bool {
   claim result
     == ((every work in @scenes { work.coverage.missed.is_empty() })
       and (every work in @faces { work.place is not none })
-      and not (@avoids_drips and any x: Int, y: Int { is_at_risk(@shares(), x, y) }))
+      and not (@avoids_drips and any x: Int, y: Int { @is_at_risk(x, y) }))
 
   @unreachable_scenes().is_empty()
     and @unserved_faces().is_empty()
@@ -508,10 +518,10 @@ pub fn Schedule.is_complete(self) -> Bool {
 }
 
 fn Schedule.has_risk(self) -> Bool {
-  claim result == any x: Int, y: Int { is_at_risk(@shares(), x, y) }
+  claim result == any x: Int, y: Int { @is_at_risk(x, y) }
 
-  piece = risk_in(@shares()).first_where(each => not each.is_empty()) else return false
-  prove is_at_risk(@shares(), piece.left, piece.bottom)
+  piece = risk_in(@painted.finished, @brushwork()).first_where(each => not each.is_empty()) else return false
+  prove @is_at_risk(piece.left, piece.bottom)
   true
 }
 
@@ -580,9 +590,9 @@ pub proof fn a_complete_plan_drips_on_nothing(project: Project, x: Int, low: Int
 
   if schedule_for(project) returns schedule {
     prove every work in schedule.scenes {
-      every share in work.coverage.shares { schedule.shares().has(share) }
+      every share in work.coverage.shares { schedule.brushwork().has(share) }
     }
 
-    prove schedule.is_complete() == false or not is_at_risk(schedule.shares(), x, low)
+    prove schedule.is_complete() == false or not schedule.is_at_risk(x, low)
   }
 }
