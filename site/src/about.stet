@@ -49,6 +49,9 @@ pub view About() {
         <li>
           "Wall is at risk from drips if a scene is painted straight above it at a later stage. With Avoid drips on, you choose the order, and the work is shared to keep wall out of risk, even if that takes more stooping. Sideways splashes aren't counted."
         </li>
+        <li>
+          "A scene that's ticked as already painted needs no setup. It's still at risk from drips if another is painted above it."
+        </li>
       </ul>
       <p class="muted">{caution}</p>
       <footer><button class="primary" on.click={@is_open = false}>"Close"</button></footer>

@@ -17,13 +17,18 @@ pub view Shortfalls(folds: Bool = false) {
   var is_unfolded = false
   live all = shortfalls_of(document.schedule, document.project) + scenes_at_risk()
   live shown = if folds and not @is_unfolded and @all.size > 3 { 2 } else { @all.size }
+  live is_nothing_left = document.schedule.scenes.is_empty() and document.schedule.faces.is_empty()
 
-  if document.schedule.scenes.is_empty() and document.schedule.faces.is_empty() {
+  if @is_nothing_left and document.project.wall.all(:scene).is_empty() {
     <p class="verdict">"There's nothing to paint yet. Draw a scene on the wall."</p>
   } else if document.schedule.is_complete() {
     <p class="verdict met">
       <Icon name={icons.circle_check}/>
-      "Every scene is reached, and every fine face has its platform."
+      if @is_nothing_left {
+        "Everything is painted."
+      } else {
+        "Every scene is reached, and every fine face has its platform."
+      }
     </p>
   } else {
     <div class="verdict unmet">
@@ -56,12 +61,13 @@ fn shortfalls_of(schedule: Schedule, project: Project) -> List<Shortfall> {
 // With the switch off, wall at risk is only counted.
 fn scenes_at_risk() -> List<Shortfall> {
   if not document.schedule.avoids_drips { return [] }
-  document.schedule.scenes.filter_map(work => {
-    area = area_of(within(document.at_risk, work.scene.area))
+  document.project.wall.all(:scene).filter_map(scene => {
+    area = area_of(within(document.at_risk, scene.area))
     if area == 0 { return none }
+    risk = "has {square_metres(area)} at risk from drips."
     Shortfall {
-      subject: work.scene.title(),
-      trouble: "has {square_metres(area)} at risk from drips.",
+      subject: scene.title(),
+      trouble: if scene.is_painted { "is already painted, and {risk}" } else { risk },
     }
   })
 }

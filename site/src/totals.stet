@@ -18,7 +18,7 @@ pub view Totals() {
   </dl>
 }
 
-// With no scene, there's nothing to take a share of.
+// With no scene left to paint, there's nothing to take a share of.
 fn share_of(part: Int, whole: Int) -> Text {
   if whole == 0 { "–" } else { "{percent(part, whole)}%" }
 }

@@ -45,6 +45,11 @@ pub fn stage_list(schedule: Schedule, stages: [Int]) -> Text {
   if numbers.size < stages.size { "{setups} and the floor" } else { setups }
 }
 
+pub fn painted_from(schedule: Schedule, scene: Item) -> Text {
+  coverage = schedule.coverage_of(scene) else return "Already painted"
+  stage_list(schedule, coverage.stages())
+}
+
 pub fn place_name(schedule: Schedule, found: Place?) -> Text {
   place = found else return "No platform"
   if place.stage == schedule.floor_stage() { return "The floor" }

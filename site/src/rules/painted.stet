@@ -13,7 +13,8 @@ pub fn painted_wall(wall: Wall) -> List<Rect> {
 // `faces` has the parts of that wall where a fine face is still to go, and `finished` has the rest.
 pub data Painted { finished: List<Rect>, faces: List<Share> }
 
-// `promised` has the faces that have a place. As in any scene, the first gets what two of them share.
+// `promised` has the faces that have a place. As in any scene, the first gets what two of them
+// share.
 pub fn painted_around(wall: Wall, promised: [Share]) -> Painted {
   var painted = Painted { finished: painted_wall(wall), faces: [] }
   for face in promised {

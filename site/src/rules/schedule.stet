@@ -434,6 +434,11 @@ pub fn Schedule.most_needed(self, part: Part) -> Int {
   @setups.map(setup => setup.needs(part)).max() else 0
 }
 
+// It's none for a scene that's already painted.
+pub fn Schedule.coverage_of(self, scene: Item) -> read Coverage? {
+  @scenes.first_where(work => work.scene.id == scene.id)?.coverage
+}
+
 pub fn Schedule.shares(self) -> List<Share> { @scenes.flat_map(work => work.coverage.shares) }
 pub fn Schedule.missed(self) -> List<Rect> { @scenes.flat_map(work => work.coverage.missed) }
 
@@ -520,7 +525,8 @@ pub fn Schedule.is_complete(self) -> Bool {
 fn Schedule.has_risk(self) -> Bool {
   claim result == any x: Int, y: Int { @is_at_risk(x, y) }
 
-  piece = risk_in(@painted.finished, @brushwork()).first_where(each => not each.is_empty()) else return false
+  piece = risk_in(@painted.finished, @brushwork()).first_where(each => not each.is_empty())
+    else return false
   prove @is_at_risk(piece.left, piece.bottom)
   true
 }

@@ -4,7 +4,7 @@ import ../focus
 import ../lists { PartsList, WorkList }
 import ../rules/reach { Grade }
 import ./controls { OrderControls, TowerControls }
-import ../words { change_before, place_name, square_metres, stage_list }
+import ../words { change_before, painted_from, place_name, square_metres }
 
 pub view StageDetails(stage: Int) {
   <section>
@@ -30,7 +30,7 @@ pub view StageDetails(stage: Int) {
 }
 
 pub view PlanDetails() {
-  schedule = document.schedule
+  (schedule, scenes) = (document.schedule, document.project.wall.all(:scene))
 
   <section>
     <h2>"The whole plan"</h2>
@@ -39,12 +39,10 @@ pub view PlanDetails() {
         <div><dt>{grade.label}</dt><dd>{square_metres(schedule.area_at(grade))}</dd></div>
       }
     </dl>
-    if not schedule.scenes.is_empty() { <h3>"Scenes"</h3> }
+    if not scenes.is_empty() { <h3>"Scenes"</h3> }
     <dl class="pairs scenes">
-      for work in schedule.scenes key work.scene.id {
-        <div>
-          <dt>{work.scene.title()}</dt><dd>{stage_list(schedule, work.coverage.stages())}</dd>
-        </div>
+      for scene in scenes {
+        <div><dt>{scene.title()}</dt><dd>{painted_from(schedule, scene)}</dd></div>
       }
     </dl>
     if not schedule.faces.is_empty() { <h3>"Faces for fine work"</h3> }

@@ -4,10 +4,10 @@ import extra/data_table { column }
 import ../document
 import ../rules/kit { Part }
 import ../rules/rect { area_of, within }
-import ../words { percent, square_metres, stage_list }
+import ../words { painted_from, percent, square_metres }
 
 data PartRow { part: Text, size: Text, needed: Int, available: Int }
-data SceneRow { id: Int, scene: Text, stages: Text, comfortable: Int, missed: Int, at_risk: Int }
+data SceneRow { id: Int, scene: Text, stages: Text, comfortable: Int?, missed: Int, at_risk: Int }
 
 PartRow is Fields
 SceneRow is Fields
@@ -39,13 +39,16 @@ pub view BorrowTable() {
 }
 
 pub view SceneTable() {
-  live rows = document.schedule.scenes.map(work => SceneRow {
-    id: work.scene.id,
-    scene: work.scene.title(),
-    stages: stage_list(document.schedule, work.coverage.stages()),
-    comfortable: percent(work.coverage.area_at(:comfortable), work.scene.area.area()),
-    missed: work.coverage.missed_area(),
-    at_risk: area_of(within(document.at_risk, work.scene.area)),
+  live rows = document.project.wall.all(:scene).map(scene => {
+    coverage = document.schedule.coverage_of(scene)
+    SceneRow {
+      id: scene.id,
+      scene: scene.title(),
+      stages: painted_from(document.schedule, scene),
+      comfortable: coverage.map(left => percent(left.area_at(:comfortable), scene.area.area())),
+      missed: coverage?.missed_area() else 0,
+      at_risk: area_of(within(document.at_risk, scene.area)),
+    }
   })
 
   live columns = [
@@ -60,7 +63,7 @@ pub view SceneTable() {
   <data_table.Table table={@table} label="Scenes" empty="No scenes are drawn." id="scenes">
     view cell(row, field) {
       match field {
-        "comfortable" => "{row.comfortable}%"
+        "comfortable" => if row.comfortable is some(share) { "{share}%" } else { "–" }
         "missed" => <Trouble area={row.missed}/>
         "at_risk" => <Trouble area={row.at_risk}/>
         else => "{@table.cell_text(row, field)}"

@@ -72,6 +72,16 @@ view ItemFields(item: Item) {
         <LengthField label="Height" cm={area.height()} on.change={editor.set_height(item, value)}/>
       }
     </div>
+    if item.kind == :scene {
+      <label>
+        <input
+          type="checkbox"
+          checked={item.is_painted}
+          on.change={editor.put(Item { ..item, is_painted: checked })}
+        />
+        "Already painted"
+      </label>
+    }
     if item.kind == :face {
       <label>
         <input
@@ -89,12 +99,16 @@ view ItemFields(item: Item) {
 
 fn its_scene(face: Item) -> Text {
   scene = document.project.wall.scene_of(face) else return "It has no scene."
+  if document.project.wall.is_painted_with_its_scene(face) {
+    return "Its scene is “{scene.title()}”, which is already painted, so it needs no platform."
+  }
+
   if face.is_in(scene.area) { return "Its scene is “{scene.title()}”." }
   "Its scene is “{scene.title()}”, which won't move or erase it while it's outside."
 }
 
 table meaning(kind: Kind) -> Str {
-  :scene      => "All of a scene has to be reached. Its own faces that are in it are moved or erased with it."
+  :scene      => "All of a scene has to be reached, unless it's already painted. Its own faces that are in it are moved or erased with it."
   :face       => "Fine work has to be within comfortable reach from one platform."
   :step       => "A step hides the wall behind it. A leg may stand on it, and jacks bring the others level."
   :fixture    => "A fixture hides the wall behind it, so don't draw something that can be carried away. No leg stands on it, but a bay may straddle it."

@@ -1,0 +1,175 @@
+// The tick on a scene that's already painted, from its panel to the sheet.
+import test_tabs { BrowserTab, becomes_true, css, open_tab, wait }
+import ./helpers { at_risk, is_complete, open_with, saved_in, shortfalls, toast, totals }
+import ./rules/helpers as rules { avoiding_drips, long_bay, plain_church, rect }
+import ./rules/rect as rects { Rect }
+import ./rules/sample
+import ./rules/tower { Rung }
+import ./rules/wall { Kind }
+
+with test_tabs
+
+// A second call unticks it.
+fn tick(tab: BrowserTab, scene: Str) {
+  for label in ["Wall", scene, "Already painted", "Setups"] { tab.click(label) }
+}
+
+fn rows(tab: BrowserTab) -> List<Text> {
+  tab.click("Sheet")
+  found = tab.texts(css("#scenes tbody td")).chunks(5).map(row => row.join(" | "))
+  tab.click("Setups")
+  found
+}
+
+fn ask(tab: BrowserTab, labels: [Str]) {
+  for label in labels { tab.click(label) }
+  expect becomes_true(60s, () => tab.is_visible("Propose setups"))
+}
+
+// As on any new wall, drips are avoided.
+fn open_new_wall(things: [(Kind, Rect)], rungs: List<Rung>) -> BrowserTab {
+  open_with(avoiding_drips(plain_church(things, [long_bay(100, rungs)])))
+}
+
+const side_by_side = [
+  (Kind.scene, rect(120, 200, 320, 580)),
+  (Kind.scene, rect(470, 200, 670, 580)),
+]
+
+test "with the sample's border ticked the plan is complete, and that's kept until it's unticked" {
+  set_time_limit(120s)
+  tab = open_tab("/")
+  tick(tab, "Harag border")
+  expect totals(tab) == ["7", "6", "100%", "48%"] and is_complete(tab)
+  expect saved_in(tab).towers == sample.sanctuary().towers
+  tab.click("Whole plan")
+  expect tab.texts(css(".scenes > div > *"))[..2] == ["Harag border", "Already painted"]
+  row = "Harag border | Already painted | – | None | None"
+  expect rows(tab)[0] == row
+
+  tab.reload()
+  expect rows(tab)[0] == row
+
+  for label in ["Plan", "Save as a file"] { tab.click(label) }
+  other = open_tab("/", browser: "another")
+  other.add_file("plan.json", "application/json", tab.downloads()[0].text().bytes)
+  other.type(css("input[type=file]"), "plan.json")
+  wait(1s)
+  expect rows(other)[0] == row
+
+  tick(tab, "Harag border")
+  expect totals(tab) == ["7", "6", "99%", "50%"] and saved_in(tab) == sample.sanctuary()
+  expect shortfalls(tab) == ["Harag border is partly unreachable: 0.16 m²."]
+}
+
+test "with the top of the sample ticked, fewer setups are proposed" {
+  set_time_limit(120s)
+  tab = open_tab("/")
+  for scene in ["Harag border", "Host of angels"] { tick(tab, scene) }
+  expect totals(tab) == ["7", "6", "100%", "52%"]
+  ask(tab, ["Propose setups"])
+  expect totals(tab)[..3] == ["5", "4", "100%"]
+  expect tab.count(css(".faces dd")) == 4 and not tab.texts(css(".faces dd")).has("No platform")
+}
+
+test "only the scene that isn't ticked is counted, listed and planned for" {
+  tab = open_new_wall(side_by_side, [4, 8])
+  right_is_listed: List<Text> = ["Scene 2 is partly unreachable: 7.36 m²."]
+  expect totals(tab)[2] == "51%" and shortfalls(tab) == right_is_listed
+
+  tick(tab, "Scene 2")
+  expect totals(tab) == ["1", "0", "100%", "48%"] and is_complete(tab)
+  ask(tab, ["Improve", "Keep my setups and fill the gaps"])
+  expect toast(tab) == "There's nothing left that needs a tower."
+
+  tab.click("Undo")
+  tick(tab, "Scene 1")
+  tab.click("Setup 1")
+  expect tab.is_visible("Nothing is painted from here.")
+  expect totals(tab)[2] == "3%" and shortfalls(tab) == right_is_listed
+
+  ask(tab, ["Propose setups"])
+  [tower] = saved_in(tab).towers[..] else panic("one is proposed")
+  expect tower.left < 470 and 670 < tower.right() and is_complete(tab)
+}
+
+test "with every scene ticked, it says so, and his setup stays" {
+  tab = open_new_wall(side_by_side, [4, 8])
+  for scene in ["Scene 1", "Scene 2"] { tick(tab, scene) }
+  expect totals(tab) == ["1", "0", "–", "–"] and tab.is_visible("Everything is painted.")
+
+  before = saved_in(tab)
+  ask(tab, ["Propose setups"])
+  expect toast(tab) == "There's nothing left that needs a tower."
+  ask(tab, ["Improve", "Add a setup to spare my back"])
+  expect saved_in(tab) == before
+}
+
+test "everything isn't painted while a fine face is left" {
+  tab = open_new_wall([side_by_side[0], (Kind.face, rect(500, 300, 540, 350))], [4])
+  tick(tab, "Scene 1")
+  expect totals(tab)[2..] == ["–", "–"] and not tab.is_visible("Everything is painted.")
+  expect shortfalls(tab)
+    == ["Face 2 is fine work, and no one platform has it within comfortable reach."]
+}
+
+test "a ticked scene's face needs no platform, and another scene's still has one" {
+  things = [
+    (Kind.scene, rect(120, 400, 320, 580)),
+    (Kind.face, rect(200, 420, 240, 540)),
+    (Kind.scene, rect(120, 200, 320, 390)),
+    (Kind.face, rect(200, 300, 240, 350)),
+  ]
+  tab = open_new_wall(things, [4])
+  expect shortfalls(tab) == [
+    "Face 2 is too tall for fine work from one platform, which allows 0.93 m.",
+    "Scene 1 is partly unreachable: 3.36 m².",
+  ]
+
+  tick(tab, "Scene 1")
+  expect shortfalls(tab).is_empty() and is_complete(tab)
+  expect tab.texts(css(".work li")) == ["Scene 3 3.80 m²", "Face: Face 4 from 2.0 m"]
+
+  for label in ["Wall", "Face 2"] { tab.click(label) }
+  expect tab.texts(css(".its-scene"))
+    == ["Its scene is “Scene 1”, which is already painted, so it needs no platform."]
+}
+
+test "wall that a ticked scene shares is still painted for the other" {
+  tab = open_new_wall(
+    [(Kind.scene, rect(120, 300, 320, 580)), (Kind.scene, rect(120, 200, 320, 350))],
+    [4],
+  )
+  tick(tab, "Scene 1")
+  expect tab.texts(css(".work li")) == ["Scene 2 3.00 m²"]
+  expect totals(tab)[2..] == ["100%", "43%"] and is_complete(tab)
+}
+
+test "a ticked scene under one that's left is at risk, and no setup is added for that" {
+  tab = open_new_wall(
+    [(Kind.scene, rect(120, 400, 320, 580)), (Kind.scene, rect(120, 250, 320, 350))],
+    [8],
+  )
+  tick(tab, "Scene 2")
+  expect at_risk(tab) == "2.00 m²"
+  expect shortfalls(tab) == ["Scene 2 is already painted, and has 2.00 m² at risk from drips."]
+  expect rows(tab)[1] == "Scene 2 | Already painted | – | None | 2.00 m²"
+
+  ask(tab, ["Improve", "Keep my setups and fill the gaps"])
+  expect toast(tab) == "No setup was found that would take the rest out of risk."
+  tab.click("Avoid drips")
+  expect at_risk(tab) == "2.00 m²" and is_complete(tab)
+}
+
+test "only a scene has the tick, a new one's is off, and a name that's half typed is kept" {
+  tab = open_new_wall(side_by_side, [4])
+  for label in ["Wall", "Scene 1"] { tab.click(label) }
+  tab.type("Name", "Nativity")
+  tab.click("Already painted")
+  expect saved_in(tab).wall.items[0].name == "Nativity" and tab.is_checked("Already painted")
+
+  for label in ["Add", "Add scene"] { tab.click(label) }
+  expect not tab.is_checked("Already painted")
+  for label in ["Add", "Add face"] { tab.click(label) }
+  expect not tab.is_visible("Already painted")
+}
