@@ -3,6 +3,7 @@ import ../rules/rect { Rect }
 import ../rules/schedule { FaceWork }
 import ../rules/shading { Shade, Shaded }
 import ./shapes { Block, Region }
+import ./ticks { Tick }
 
 // Each shade has a texture as well as a color, for those who can't tell the colors apart. Draw this
 // once on the page.
@@ -60,7 +61,7 @@ pub view RiskMarks(pieces: [Rect]) {
   <Region pieces={pieces} class="at_risk"/>
 }
 
-pub view Key(shades: List<Shade>, shows_risk: Bool) {
+pub view Key(shades: List<Shade>, shows_risk: Bool, shows_tick: Bool) {
   <ul class="key" aria-label="Key to the shading">
     for shade in shades {
       <li>
@@ -77,6 +78,9 @@ pub view Key(shades: List<Shade>, shows_risk: Bool) {
         </svg>
         "At risk"
       </li>
+    }
+    if shows_tick {
+      <li><svg viewBox="0 0 24 24" aria-hidden="true"><Tick/></svg>"Already painted"</li>
     }
   </ul>
 }

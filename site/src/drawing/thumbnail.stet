@@ -5,6 +5,7 @@ import ../rules/wall { Wall }
 import ./room { BareWall, Furnishings, view_box }
 import ./scaffold { Scaffold }
 import ./shapes { Block, Region }
+import ./ticks { Ticks }
 
 pub view Thumbnail(wall: Wall, schedule: Schedule, stage: Int?) {
   painted = schedule.shares().filter(share => stage is none or stage == share.place.stage)
@@ -14,6 +15,7 @@ pub view Thumbnail(wall: Wall, schedule: Schedule, stage: Int?) {
     for scene in wall.all(:scene) { <Block area={scene.area} class="scene"/> }
     <Region pieces={painted.map(share => share.area)} class="painted"/>
     <Furnishings wall={wall}/>
+    <Ticks wall={wall} scale={2}/>
     if stage is some(number) and schedule.setups.get(number) is some(setup) {
       <Scaffold setup={setup} wall={wall}/>
     }

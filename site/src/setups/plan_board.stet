@@ -7,6 +7,7 @@ import ../drawing/room { Furnishings, lettering }
 import ../drawing/scaffold { Scaffold }
 import ../drawing/shades { FaceMark, Key, RiskMarks, Shading }
 import ../drawing/shapes { Block }
+import ../drawing/ticks { Ticks }
 import ../focus
 import ../rules/handling { Pose, is_on_tower, pose_for, resting_pose, spot_at }
 import ../rules/rect { Rect }
@@ -36,7 +37,7 @@ pub view PlanBoard() {
   }
 
   <div class="toolbar">
-    <Key shades={@layers.map(layer => layer.shade)} shows_risk={focus.stage is none}/>
+    <Key shades={@layers.map(layer => layer.shade)} shows_risk={focus.stage is none} shows_tick={@wall.all(:scene).any(scene => scene.is_painted)}/>
     <div class="row end">
       <label><input type="checkbox" role="switch" checked={edit @is_shaded}/>"Shading"</label>
       <PlayButton/>
@@ -68,6 +69,7 @@ pub view PlanBoard() {
       if focus.stage is none { <RiskMarks pieces={document.at_risk}/> }
       <FaceMarks/>
     }
+    <Ticks wall={@wall}/>
     if focus.stage is some(stage) { <AtWork stage={stage}/> }
     if focus.setup is some(setup) {
       <Scaffold setup={setup} wall={@wall} slides={pointer.wish is none}/>

@@ -48,8 +48,10 @@ pub view PlayButton() {
   </button>
 }
 
+// What's already painted is there from the start.
 fn painted_at(is_wanted: fn(Int) -> Bool) -> List<Rect> {
-  document.schedule.shares().filter(share => is_wanted(share.place.stage)).map(share => share.area)
+  wanted = document.schedule.brushwork().filter(share => is_wanted(share.place.stage))
+  document.schedule.painted.finished + wanted.map(share => share.area)
 }
 
 pub view MuralSoFar(stage: Int) {

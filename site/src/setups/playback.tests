@@ -1,5 +1,7 @@
 import test_tabs { BrowserTab, css, wait }
 import ../helpers { open_with, small_church }
+import ../rules/helpers as rules { long_bay, plain_church, rect, ticked }
+import ../rules/wall { Kind }
 
 with test_tabs
 
@@ -24,6 +26,15 @@ test "each stage colors what it paints, and then the whole plan shows" {
   expect chosen(tab) == ["Setup 2"] and colored(tab).contains("M550 -368H650V-350H550Z")
   wait(4s)
   expect chosen(tab) == ["Whole plan"] and tab.is_visible("Watch it painted")
+}
+
+test "it starts with a ticked scene painted, but for the wall that another scene still needs" {
+  things = [(Kind.scene, rect(120, 300, 320, 580)), (Kind.scene, rect(120, 290, 320, 350))]
+  tab = open_with(ticked(plain_church(things, [long_bay(100, [4])]), [1]))
+  tab.click("Watch it painted")
+  finished = "M120 -580H320V-350H120Z"
+  expect tab.attribute(css("#painted-before path"), "d") == finished
+  expect colored(tab) == "{finished}M120 -350H320V-290H120Z" and tab.count(css("#board .tick")) == 1
 }
 
 test "it stops when the painter does something else" {

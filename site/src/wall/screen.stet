@@ -5,6 +5,7 @@ import ../drawing/board { Board }
 import ../drawing/mural { Mural }
 import ../drawing/room { Furnishings, ground_depth, lettering }
 import ../drawing/shapes { Block }
+import ../drawing/ticks { Ticks }
 import ../rules/sketch { handles, outline_of }
 import ../rules/wall { Item, Kind, Wall }
 import ../words { metres }
@@ -32,6 +33,7 @@ pub view WallScreen() {
         <Grid wall={wall}/>
         <Mural wall={wall}/>
         <Furnishings wall={wall}/>
+        <Ticks wall={wall}/>
         for face in wall.items {
           if face.is_fine_face() { <Block class="fine" area={face.area} rx="4"/> }
         }
