@@ -14,7 +14,8 @@ pub view Ticks(wall: Wall, scale: Int = 1) {
   }
 }
 
-// It's drawn in a square of 24, as a diamond, so that it isn't taken for a face's badge or a control.
+// It's drawn in a square of 24, as a diamond, so that it isn't taken for a face's badge or a
+// control.
 pub view Tick() {
   <g class="tick">
     <polygon points="12,0.5 23.5,12 12,23.5 0.5,12"/>

@@ -8,7 +8,7 @@ import ./drips { Booking, ready_stages, strip_bookings }
 import ./floor { Tread, can_stand_on }
 import ./kit { Part }
 import ./order { moves_in, top_down }
-import ./painted { Painted, painted_around }
+import ./painted { Painted, is_painted_wall, painted_around }
 import ./pieces { count_in }
 import ./project { Project }
 import ./reach {
@@ -19,7 +19,7 @@ import ./risk { is_at_risk, risk_in }
 import ./setup { Fault, Setup, erect, is_within_kit, keeps_off_forbidden_floor }
 import ./soundness { can_be_built, is_sound }
 import ./tower { Tower, have_the_same_legs }
-import ./wall { Item, Wall, is_hidden, is_in_full_view }
+import ./wall { Item, Wall, is_hidden, is_in_full_view, needs_a_place }
 
 // A tower that a later change to the wall or the kit has ruled out. It counts for nothing.
 pub data SetAside { tower: Tower, fault: Fault }
@@ -137,6 +137,25 @@ spec fn keeps_faces_whole(share: Share, faces: [FaceWork]) -> Bool {
   }
 }
 
+// Each point of the painted wall stays finished, or is painted with a fine face from that face's
+// place.
+pub spec fn is_kept_but_for_faces(painted: Painted, wall: Wall, faces: [FaceWork]) -> Bool {
+  (every x: Int, y: Int {
+    (covers(painted.finished, x, y) or any share in painted.faces { share.area.has(x, y) })
+      == is_painted_wall(wall, x, y)
+  })
+    and (every x: Int, y: Int {
+      if covers(painted.finished, x, y) {
+        every work in faces { work.place is none or not work.face.area.has(x, y) }
+      }
+    })
+    and every share in painted.faces {
+      any work in faces {
+        work.place == share.place and work.face.area.encloses(share.area)
+      }
+    }
+}
+
 pub fn schedule_for(project: Project) -> Schedule {
   spec wall = project.wall
   spec painter = project.painter
@@ -165,7 +184,8 @@ pub fn schedule_for(project: Project) -> Schedule {
   claim are_places_of(result.places, result.setups, wall)
   claim has_each_platform(result.places, result.setups)
   claim has_the_open_floor(result.places, result.setups.size, wall)
-  claim result.scenes.map(work => work.scene) == wall.items.filter(item => item.kind == :scene)
+  claim result.scenes.map(work => work.scene)
+    == wall.items.filter(item => item.kind == :scene and not item.is_painted)
   claim every work in result.scenes {
     accounts_for(work.coverage, work.scene.area, wall, result.places, painter)
   }
@@ -180,13 +200,14 @@ pub fn schedule_for(project: Project) -> Schedule {
     every share in work.coverage.shares { is_easiest(share, result.places, painter) }
   }
 
-  claim result.faces.map(work => work.face)
-    == wall.items.filter(item => item.kind == :face and item.is_fine)
+  claim result.faces.map(work => work.face) == wall.items.filter(item => needs_a_place(item, wall))
   claim every work in result.faces { is_placed_if_possible(work, wall, result.places, painter) }
 
   claim every work in result.scenes {
     every share in work.coverage.shares { keeps_faces_whole(share, result.faces) }
   }
+
+  claim is_kept_but_for_faces(result.painted, wall, result.faces)
 
   // The painter is never sent to paint wall that's behind a fixture or a step.
   claim every work in result.scenes {
@@ -249,7 +270,7 @@ pub fn schedule_for(project: Project) -> Schedule {
     }
   }
 
-  painted = painted_around(project.wall, shares_for(faces))
+  painted = painted_under(faces, project.wall)
   Schedule { setups, set_aside, places, scenes, faces, painted, avoids_drips: project.avoids_drips }
 }
 
@@ -281,7 +302,7 @@ spec fn is_placed_if_possible(
 
 fn faces_placed(project: Project, places: [Place]) -> List<FaceWork> {
   claim result.map(work => work.face)
-    == project.wall.items.filter(item => item.kind == :face and item.is_fine)
+    == project.wall.items.filter(item => needs_a_place(item, project.wall))
   claim every work in result {
     is_placed_if_possible(work, project.wall, places, project.painter)
   }
@@ -313,7 +334,8 @@ fn scenes_shared(project: Project, places: [Place], faces: [FaceWork]) -> List<S
   spec wall = project.wall
   spec painter = project.painter
   proved require every work in faces { is_placed_if_possible(work, wall, places, painter) }
-  claim result.map(work => work.scene) == wall.items.filter(item => item.kind == :scene)
+  claim result.map(work => work.scene)
+    == wall.items.filter(item => item.kind == :scene and not item.is_painted)
   claim every work in result {
     accounts_for(work.coverage, work.scene.area, wall, places, painter)
   }
@@ -341,6 +363,12 @@ fn scenes_shared(project: Project, places: [Place], faces: [FaceWork]) -> List<S
     scene,
     coverage: share_out(scene.area, project.wall, places, project.painter, promised, booked),
   })
+}
+
+fn painted_under(faces: [FaceWork], wall: Wall) -> Painted {
+  claim is_kept_but_for_faces(result, wall, faces)
+
+  painted_around(wall, shares_for(faces))
 }
 
 fn shares_for(faces: [FaceWork]) -> List<Share> {
@@ -532,11 +560,14 @@ fn Schedule.has_risk(self) -> Bool {
 }
 
 // The painter who's told that his plan is complete never finds a part of a scene that he can't get
-// to, or a fine face that he has to stoop or stretch for.
+// to, or a fine face that he has to stoop or stretch for, among those that are left to paint.
 pub proof fn a_complete_plan_can_be_painted(project: Project, item: Item) {
   require project.wall.items.has(item)
+
+  spec is_scene_left = item.kind == :scene and not item.is_painted
+  spec is_face_left = needs_a_place(item, project.wall)
   claim if schedule_for(project) returns schedule {
-    if schedule.is_complete() and item.kind == :scene {
+    if schedule.is_complete() and is_scene_left {
       every x: Int, y: Int {
         if item.area.has(x, y) {
           any place in schedule.places { can_reach(project.painter, place.stance, x, y) }
@@ -546,19 +577,19 @@ pub proof fn a_complete_plan_can_be_painted(project: Project, item: Item) {
   }
 
   claim if schedule_for(project) returns schedule {
-    if schedule.is_complete() and item.kind == :face and item.is_fine {
+    if schedule.is_complete() and is_face_left {
       any place in schedule.places { is_all_comfortable(item.area, place.stance, project.painter) }
     }
   }
 
   claim if schedule_for(project) returns schedule {
-    if schedule.is_complete() and (item.kind == :scene or (item.kind == :face and item.is_fine)) {
+    if schedule.is_complete() and (is_scene_left or is_face_left) {
       is_in_full_view(project.wall, item.area)
     }
   }
 
   if schedule_for(project) returns schedule {
-    prove if item.kind == :scene {
+    prove if is_scene_left {
       any work in schedule.scenes { work.scene == item }
     }
 

@@ -151,7 +151,7 @@ pub fn Wall.hiders_of(self, area: Rect) -> List<Item> {
   @items.filter(item => item.is_in_front_of(area))
 }
 
-fn Item.is_in_front_of(self, area: Rect) -> Bool {
+pub fn Item.is_in_front_of(self, area: Rect) -> Bool {
   claim result == any x: Int, y: Int { area.has(x, y) and hides(self, x, y) }
 
   shared = @area.overlap(area)
@@ -211,12 +211,25 @@ pub fn Wall.goes_with(self, other: Item, item: Item) -> Bool {
   other.id == item.id or (@scene_ids.get(other.id) == item.id and other.is_in(item.area))
 }
 
+// A fine face does, unless its own scene is ticked and has its middle.
+pub spec fn needs_a_place(item: Item, wall: Wall) -> Bool {
+  item.kind == :face and item.is_fine and not any scene in wall.items {
+    wall.scene_id_of(item) == scene.id
+      and scene.is_painted
+      and scene.area.has(
+        (item.area.left + item.area.right) / 2,
+        (item.area.bottom + item.area.top) / 2,
+      )
+  }
+}
+
 pub fn Wall.scenes_left(self) -> List<Item> {
   @items.filter(item => item.kind == :scene and not item.is_painted)
 }
 
-// The fine faces that still need a place.
 pub fn Wall.faces_left(self) -> List<Item> {
+  claim result == @items.filter(item => needs_a_place(item, self))
+
   @items.filter(item => item.is_fine_face() and not @is_painted_with_its_scene(item))
 }
 

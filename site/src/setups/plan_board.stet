@@ -37,7 +37,11 @@ pub view PlanBoard() {
   }
 
   <div class="toolbar">
-    <Key shades={@layers.map(layer => layer.shade)} shows_risk={focus.stage is none} shows_tick={@wall.all(:scene).any(scene => scene.is_painted)}/>
+    <Key
+      shades={@layers.map(layer => layer.shade)}
+      shows_risk={focus.stage is none}
+      shows_tick={@wall.all(:scene).any(scene => scene.is_painted)}
+    />
     <div class="row end">
       <label><input type="checkbox" role="switch" checked={edit @is_shaded}/>"Shading"</label>
       <PlayButton/>
