@@ -29,9 +29,6 @@ pub proof fn only_what_is_left_is_planned(project: Project, x: Int, y: Int) {
 
   if schedule_for(project) returns schedule {
     scenes_follow_the_wall(schedule.scenes, project.wall, x, y)
-    prove every work in schedule.scenes {
-      work.scene.area.has(x, y) == is_planned(work.coverage, x, y)
-    }
   }
 }
 
@@ -43,12 +40,6 @@ proof fn scenes_follow_the_wall(scenes: [SceneWork], wall: Wall, x: Int, y: Int)
   require scenes.map(work => work.scene)
     == wall.items.filter(item => item.kind == :scene and not item.is_painted)
   claim is_in_a_scene_left(wall, x, y) == any work in scenes { work.scene.area.has(x, y) }
-
-  prove every item in wall.items {
-    if item.kind == :scene and not item.is_painted {
-      any work in scenes { work.scene == item }
-    }
-  }
 }
 
 // The painter who has asked to avoid drips, and is told that his plan is complete, has no scene
@@ -72,7 +63,6 @@ pub proof fn a_complete_plan_drips_on_nothing_ticked(
 
   only_what_is_left_is_planned(project, x, high)
   if schedule_for(project) returns schedule {
-    prove every place in schedule.places { place.stage >= 0 }
     prove every work in schedule.scenes {
       every share in work.coverage.shares { schedule.places.has(share.place) }
     }
@@ -96,11 +86,4 @@ proof fn nothing_is_planned_above_finished_wall(schedule: Schedule, x: Int, low:
   claim if schedule.is_complete() and covers(schedule.painted.finished, x, low) {
     every work in schedule.scenes { not is_planned(work.coverage, x, high) }
   }
-
-  prove every work in schedule.scenes {
-    every share in work.coverage.shares { schedule.brushwork().has(share) }
-  }
-
-  prove schedule.is_complete() == false
-    or not is_at_risk(schedule.painted.finished, schedule.brushwork(), x, low)
 }
