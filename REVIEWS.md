@@ -63,3 +63,68 @@ Each of these follows README.md or the ticket, but could hurt the painter.
 5. **A bay that straddles a high step has no warning about its braces,** as it has for a fixture. With a
    step at 1.8–2.6 that's 1.5 high, and a long bay at 1.0 with a platform at 4.0, the sheet doesn't
    mention the step.
+
+## 2027-01-09, a second look, at 272b154
+
+The code is as it was for the review above, so this one looked where that didn't. It was all in the
+built page, in Chromium.
+
+### What was tried
+
+- **What leaves the page:** the sheet as a PDF, in dark mode, with a long name and with 37 setups, and
+  the copied message.
+- **Keys and pointers:** shortcuts behind dialogs and menus, double clicks, a pinch, and drawing while
+  zoomed, on walls from 2 by 12 to 20 by 2, and in windows from a phone's to 1920 by 1000.
+- **Text:** names in Amharic, with markup or control characters, or of 20,000 letters. Decimal commas
+  in four languages, and a file with a byte order mark, opened twice.
+- **The browser:** Propose while offline, storage that's blocked, a frozen tab, and Back to a page
+  whose plan another tab had changed.
+- **55 runs of 120 random clicks, drags and keys,** some with Undo or Delete in the middle of a drag.
+  Each undid to its start, redid to its end, and gave the same sheet after a reload.
+- **The planner, on 634 walls** of up to 11 by 9, with odd centimetres, up to six steps, short kits and
+  setups of the painter's own. Filling the gaps twice, or after Propose, added nothing. Sparing his
+  back never lowered In comfort, nor added to the risk with Avoid drips on. No answer took 2 s.
+- **README.md's gap about a high step** above a tower's work. The risk that's left is listed.
+
+No wrong figure or panic was seen.
+
+### Bugs
+
+1. **Undo stops after 200 changes, so a plan that was replaced can be lost.**
+   - **Input.** Rename the sample's wall "Mine", choose Plan → Start a new wall, and agree. The page
+     says "Undo brings your plan back." Make 200 changes, and then press Undo until it's disabled. I
+     pressed the tall frames' + and − in turn. Typing the name and measurements of 40 items is as many.
+   - **Right answer.** "Mine" comes back. README.md says "Every change can be undone until the page is
+     closed or reloaded", and the dialog gives only that limit too.
+   - **What it did.** Undo ended at "A new wall", with no word that anything had been dropped. With 199
+     changes, "Mine" came back.
+   - One change in a second tab also ends all Undo in the first, which neither of them mentions.
+2. **Dragging something that isn't selected yet can put it 10 cm from where it was dragged.** I only
+   saw it where a scroll bar takes up room, and comes up as the item is selected.
+   - **Input.** The sample's Wall screen, in a window of 1366 by 650, with nothing selected. Press the
+     mouse on Saint George, go 30 pixels straight down, come back to the same pixel, and let go.
+   - **Right answer.** Nothing changes, as happens if the scene was selected first.
+   - **What it did.** The scene went from 0.2–3.3 to 0.3–3.4 across, and that was saved. George's face,
+     dragged in the same way, went from 1.5 to 1.6. At 1400 by 900, a drag of 20 cm down moved the
+     scene 30 cm.
+3. **A step that's in the way of a leg isn't named.** This is only wording.
+   - **Input.** In the sample's setup 1, type 3.4 for Left leg at.
+   - **Right answer.** The refusal names "Lower step". README.md says "One that's refused because
+     something is in the way names that thing", and the sample has two steps.
+   - **What it did.** It said "A leg would stand on the edge of a step."
+
+### For the owner to decide
+
+1. **Turning Avoid drips off and on again throws away the painter's order,** with no word. In the
+   sample, tick Harag border, turn the switch on, and Propose. The plan is complete, with 4 moves. Turn
+   the switch off to compare, and on again. It now has 5 moves and 0.89 m² at risk. Undo brings the
+   order back, until a reload. Should it be kept if no setup changed meanwhile?
+2. **Nothing tells him to work from the top down within one setup,** though "0.00 m² at risk" depends
+   on it. On a new wall, draw Lower at 1.2–3.2, 2.0–3.9, and then Upper at 1.2–3.2, 4.0–5.8. Put one
+   long bay at 1.0, with platforms at 2.0 and 4.0. The plan is complete, and the sheet lists the lower
+   platform first, and Lower before Upper. If he follows that order, he paints above finished work.
+3. **The copied message doesn't say that the plan is short.** In the sample, set the tall frames to 4.
+   Four of the 7 setups are set aside, and 56% is reached. The message gives the other three as setups
+   1 to 3, and reads like a whole plan. The sheet lists what's unreachable, but not what's set aside.
+4. **A finger can't drag a platform up or down,** since that's kept for scrolling the page. On a phone,
+   the caption still says "Drag the tower or a platform."
