@@ -1,6 +1,7 @@
 // Undo and Redo.
-import test_tabs { open_tab }
-import ./helpers { saved_in, totals }
+import random
+import test_tabs { open_blank_tab, open_tab, wait }
+import ./helpers { open_with, saved_in, small_church, totals }
 
 with test_tabs
 
@@ -22,4 +23,65 @@ test "a plan that was replaced comes back after 1,200 more changes" {
 
   for _ in 0..1202 { tab.click("Redo") }
   expect saved_in(tab) == newest and tab.is_disabled("Redo")
+}
+
+// Each of these is one change at most, and can be done from any screen.
+const deeds: List<List<Text>> = [
+  ["Parts", "One tall frame more"],
+  ["Parts", "One tall frame fewer"],
+  ["Setups", "Avoid drips"],
+  ["Setups", "New setup"],
+  ["Wall", "Add", "Add scene"],
+  ["Wall", "Add", "Add step"],
+  ["Plan", "Start a new wall"],
+  ["Plan", "Open the sample church"],
+]
+
+test "after a long run of all kinds of changes, Undo visits every plan that he had, and Redo does too" {
+  set_time_limit(300s)
+  var rng = random.new(1)
+  tab = open_with(small_church())
+  var plans: List<Project> = [small_church()]
+  while plans.size <= 250 {
+    for label in deeds[rng.below(deeds.size)] { tab.click(label) }
+    if tab.is_visible("Replace it") { tab.click("Replace it") }
+    if saved_in(tab) != plans.last() { plans.push(saved_in(tab)) }
+
+    // Another tab that only looks changes nothing.
+    if rng.below(100) == 0 { open_tab("/").close() }
+  }
+
+  for plan in reverse plans[..plans.size - 1] {
+    tab.click("Undo")
+    expect saved_in(tab) == plan
+  }
+
+  expect tab.is_disabled("Undo")
+  for plan in plans[1..] {
+    tab.click("Redo")
+    expect saved_in(tab) == plan
+  }
+
+  expect tab.is_disabled("Redo")
+}
+
+test "discarding a plan that couldn't be read doesn't end Undo" {
+  is_storage_full = each(false, true)
+  tab = open_blank_tab()
+  tab.store(:local, "project", "damaged")
+  tab.visit("/")
+  tab.set_storage_full(is_storage_full)
+  for label in [
+    "Parts",
+    "One tall frame more",
+    "Plan",
+    "Discard the unreadable plan",
+    "Discard it",
+  ] {
+    tab.click(label)
+  }
+
+  wait(1s)
+  tab.click("Undo")
+  expect tab.value("Tall frames") == "6"
 }
