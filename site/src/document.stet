@@ -7,7 +7,8 @@ import ./rules/schedule { schedule_for }
 
 const storage_key = "project"
 
-var history = undo.History<Project>.new(max_steps: 200)
+// It forgets no step, since the first may be all that's left of a plan that was replaced.
+var history = undo.History<Project>.new(max_steps: Size.largest())
 
 // Undo would erase what another tab has done, so the history ends there.
 live saved = storage.slot(

@@ -34,7 +34,7 @@ fn would_lose_work(next: Project) -> Bool {
 fn agrees_to_replace() -> Bool {
   await dialog.confirm(
     "Replace the plan that's open?",
-    detail: "This browser keeps one plan, and Undo only lasts until the page is closed or reloaded. If you'll want this one again, keep it for now, and choose Plan → Save as a file.",
+    detail: "This browser keeps one plan, and Undo only lasts until the page is closed or reloaded, or another tab changes the plan. If you'll want this one again, keep it for now, and choose Plan → Save as a file.",
     accept: "Replace it",
     decline: "Keep it",
     is_destructive: true,

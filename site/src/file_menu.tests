@@ -96,6 +96,15 @@ test "a wall isn't lost by choosing to start a new one, and then reloading" {
   expect saved_in(tab) == small_church()
 }
 
+test "the question before a plan is replaced gives each thing that ends Undo" {
+  tab = open_with(small_church())
+  for label in ["Plan", "Start a new wall"] { tab.click(label) }
+  expect tab.has_text(
+    css("dialog"),
+    "Undo only lasts until the page is closed or reloaded, or another tab changes the plan.",
+  )
+}
+
 test "opening the plan that's already open doesn't send him to Undo his last change" {
   tab = open_with(small_church())
   tab.click("Move right")
