@@ -1,6 +1,6 @@
 import json
 import test_tabs { BrowserTab, css, wait }
-import ../helpers { caption, click_at, drag, hold, open_wall, saved_in, small_church }
+import ../helpers { aim, caption, click_at, drag, hold, open_wall, saved_in, small_church }
 import ../rules/helpers as rules { rect }
 import ../rules/rect as rects { Rect }
 
@@ -122,4 +122,13 @@ test "wherever a finger goes next, what was typed counts as it would after Enter
     tab.click("Sheet")
     expect saved_in(tab) == entered
   }
+}
+
+test "a corner that's picked up a little to one side, and brought back, stays where it was" {
+  tab = open_wall()
+  click_at(tab, 150, 320)
+  hold(tab, (312, 492), (400, 600))
+  aim(tab, 312, 492)
+  tab.pointer_up()
+  expect saved_in(tab) == small_church()
 }
