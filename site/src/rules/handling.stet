@@ -41,6 +41,11 @@ pub fn clicked(setup: Setup, point: Point) -> Tower {
 // A drag that starts on a platform, and goes mostly up or down, moves that. Any other moves the
 // tower, which stops at the ends of the wall.
 pub fn dragged(setup: Setup, from: Point, to: Point, wall_width: Int) -> Tower {
+  // It's as it was if the pointer comes back.
+  claim if from == to and foot_margin <= setup.tower.left <= setup.tower.last_position(wall_width) {
+    result == setup.tower
+  }
+
   tower = setup.tower
   (across, up) = (to.x - from.x, to.y - from.y)
   if spot_at(setup, from) is some(held) and held.has_platform(tower) and up.abs() > across.abs() {

@@ -171,6 +171,15 @@ pub proof fn a_scene_leaves_other_faces_alone(
   claim if erased(wall, scene) returns changed { changed.items.has(face) }
 }
 
+// Wherever an item or its corner is picked up, it's as it was if the pointer comes back there.
+pub proof fn a_drag_and_back_changes_nothing(wall: Wall, item: Item, handle: Handle, point: Point) {
+  require wall.items.has(item)
+  claim if dragged(wall, item, point, point) returns changed { identical(changed, wall) }
+  claim if handles(item).has(handle) and resized(wall, item, handle.anchor, point) returns changed {
+    changed == item
+  }
+}
+
 // Forbidden floor is drawn in the ground, so that's where it's picked up.
 pub fn outline_of(item: Item, ground_depth: Int) -> Rect {
   if item.kind == :off_limits {
