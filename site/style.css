@@ -6,6 +6,9 @@
   --font-heading: "Iowan Old Style", "Palatino Linotype", Palatino, Georgia, serif;
   --spacing: 3.75px;
 
+  /* A scroll bar that comes up, as when something is selected, mustn't move or shrink the drawing. */
+  scrollbar-gutter: stable;
+
   /* The drawings are on paper, so their colors are the same in dark mode. */
   --paper: #f7efdd;
   --plaster: #eadcbc;

@@ -4,7 +4,8 @@ import ../rules/rect { Point }
 import ../rules/wall { Wall }
 import ./room { BareWall, Scales, view_box, view_of }
 
-// Where on the wall a pointer is, given an event that the Board's own handler heard.
+// Where on the wall a pointer is, given an event that the Board's own handler heard. For a drag,
+// use `dragged_to`.
 pub fn point_of(event: PointerEvent, wall: Wall) -> Point {
   shown = view_of(wall)
   x = F64(shown.left) + event.x / event.width * F64(shown.width())
@@ -12,6 +13,18 @@ pub fn point_of(event: PointerEvent, wall: Wall) -> Point {
   Point {
     x: x.round().to_int_clamped(shown.left, shown.right),
     y: y.round().to_int_clamped(shown.bottom, shown.top),
+  }
+}
+
+// Where on the wall a press has been dragged to. It goes by how far the pointer has moved in the
+// window, since the drawing itself may have moved or shrunk since the press.
+pub fn dragged_to(press: PointerEvent, event: PointerEvent, wall: Wall) -> Point {
+  (from, shown) = (point_of(press, wall), view_of(wall))
+  across = (event.client_x - press.client_x) / press.width * F64(shown.width())
+  up = (press.client_y - event.client_y) / press.height * F64(shown.height())
+  Point {
+    x: from.x + across.round().to_int_clamped(-shown.width(), shown.width()),
+    y: from.y + up.round().to_int_clamped(-shown.height(), shown.height()),
   }
 }
 

@@ -27,6 +27,11 @@ fn open_in_any_window(edit rng: random.Rng) -> (BrowserTab, (Int, Int)) {
   (tab, window)
 }
 
+fn aim_at_pixel(tab: BrowserTab, x: F64, y: F64) {
+  scrolled = tab.bounding_box(css("html"))
+  tab.point_at(css("html"), x - scrolled.x, y - scrolled.y)
+}
+
 // Presses at a point of the wall, wanders off, and lets go so many centimetres from the press.
 // Meanwhile the window narrows, so that the drawing moves or shrinks under the pointer.
 fn drag_by(tab: BrowserTab, window: (Int, Int), from: (Int, Int), by: (Int, Int)) {
@@ -34,11 +39,11 @@ fn drag_by(tab: BrowserTab, window: (Int, Int), from: (Int, Int), by: (Int, Int)
   scale = box.width / F64(shown.width())
   (x, y) = (box.x + F64(from.0 - shown.left) * scale, box.y + F64(shown.top - from.1) * scale)
 
-  tab.point_at(css("html"), x, y)
+  aim_at_pixel(tab, x, y)
   tab.pointer_down()
-  tab.point_at(css("html"), x + 40.0, y - 30.0)
+  aim_at_pixel(tab, x + 40.0, y - 30.0)
   tab.resize(window.0 - 60, window.1)
-  tab.point_at(css("html"), x + F64(by.0) * scale, y - F64(by.1) * scale)
+  aim_at_pixel(tab, x + F64(by.0) * scale, y - F64(by.1) * scale)
   tab.pointer_up()
   tab.resize(window.0, window.1)
 }

@@ -93,9 +93,11 @@ fn squares_without_a_face(wall: Wall, side: Int) -> List<Rect> {
   squares
 }
 
-// An item with one corner dragged away from the opposite one, which stays at `anchor`.
-pub fn resized(wall: Wall, item: Item, anchor: Point, to: Point) -> Item {
-  Item { ..item, area: between(wall, item.kind, anchor, snapped(to)) }
+// An item with one corner dragged as far as the pointer, which needn't have been right on it.
+pub fn resized(wall: Wall, item: Item, handle: Handle, from: Point, to: Point) -> Item {
+  corner = Point { x: handle.at.x + snap(to.x - from.x), y: handle.at.y + snap(to.y - from.y) }
+  if corner == handle.at { return item }
+  Item { ..item, area: between(wall, item.kind, handle.anchor, corner) }
 }
 
 pub fn with_item(wall: Wall, item: Item) -> Wall? {
@@ -114,6 +116,8 @@ pub fn shifted(wall: Wall, item: Item, across: Int, up: Int) -> Wall? {
 pub data Leeway { left: Int, right: Int, down: Int, up: Int }
 
 pub fn leeway(wall: Wall, item: Item) -> Leeway {
+  claim result.left >= 0 and result.right >= 0 and result.down >= 0 and result.up >= 0
+
   var room = Leeway { left: wall.width, right: wall.width, down: wall.height, up: wall.height }
   for moving in wall.items.filter(other => wall.goes_with(other, item)) {
     room.left = min(room.left, moving.area.left)
@@ -175,9 +179,9 @@ pub proof fn a_scene_leaves_other_faces_alone(
 pub proof fn a_drag_and_back_changes_nothing(wall: Wall, item: Item, handle: Handle, point: Point) {
   require wall.items.has(item)
   claim if dragged(wall, item, point, point) returns changed { identical(changed, wall) }
-  claim if handles(item).has(handle) and resized(wall, item, handle.anchor, point) returns changed {
-    changed == item
-  }
+  claim if resized(wall, item, handle, point, point) returns changed { changed == item }
+
+  prove if shifted(wall, item, 0, 0) returns some(changed) { identical(changed, wall) }
 }
 
 // Forbidden floor is drawn in the ground, so that's where it's picked up.

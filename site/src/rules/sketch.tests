@@ -18,10 +18,9 @@ test "whatever is drawn, placed or resized fits on the wall" (
   wall = Wall(width, height)
   item = drawn(wall, kind, from.point(), to.point())
   expect with_item(wall, placed(wall, kind, from.point())) is not none
-  expect with_item(
-    wall,
-    resized(wall, item, Point { x: item.area.right, y: item.area.bottom }, to.point()),
-  ) is not none
+  for handle in handles(item) {
+    expect with_item(wall, resized(wall, item, handle, from.point(), to.point())) is not none
+  }
 
   moved =
     dragged(with_item(wall, item) else panic("it doesn't fit"), item, to.point(), from.point())
@@ -162,7 +161,7 @@ test "through any run of changes, a face moves and goes with its own scene alone
         model.move(item, area.left - item.area.left, area.bottom - item.area.bottom)
       }
       :resize => {
-        changed = resized(wall, item, from, to)
+        changed = resized(wall, item, Handle { at: from, anchor: from }, from, to)
         wall = with_item(wall, changed) else panic("it fits")
         model.resize(item, changed.area)
       }

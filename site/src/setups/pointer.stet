@@ -1,6 +1,6 @@
 // What the pointer is doing on the plan's drawing.
 import ../document
-import ../drawing/board { has_left, point_of }
+import ../drawing/board { dragged_to, has_left, point_of }
 import ../focus
 import ../rules/handling { clicked, dragged, is_on_tower }
 import ../rules/rect { Point }
@@ -44,12 +44,12 @@ pub fn press(event: PointerEvent) {
 }
 
 pub fn move(event: PointerEvent) {
-  point = point_of(event, document.project.wall)
-  @hover = point
+  wall = document.settled.wall
+  @hover = point_of(event, wall)
   held = @grip else return
   if event.id != held.press.id or (held.wish is none and not has_left(held.press, event)) { return }
 
-  tower = dragged(held.setup, held.from, point, document.project.wall.width)
+  tower = dragged(held.setup, held.from, dragged_to(held.press, event, wall), wall.width)
   @grip = Grip { ..held, wish: tower }
   if @fault is none {
     var shown = copy document.settled

@@ -1,15 +1,15 @@
 // What the pointer is doing on the drawing of the wall.
 import ../document
-import ../drawing/board { has_left, point_of }
+import ../drawing/board { dragged_to, has_left, point_of }
 import ../drawing/room { ground_depth, lettering }
 import ../rules/project { Project }
 import ../rules/rect { Point }
-import ../rules/sketch
+import ../rules/sketch { Handle }
 import ../rules/wall { Item, Kind, Wall }
 import ../screens
 import ./editor
 
-type Deed = draw(Kind) | move(Item) | resize(Item, anchor: Point)
+type Deed = draw(Kind) | move(Item) | resize(Item, Handle)
 type Stroke { press: PointerEvent, from: Point, deed: Deed, is_drag: Bool = false }
 
 var stroke: Stroke? = none
@@ -33,7 +33,7 @@ fn deed_at(point: Point, wall: Wall) -> Deed? {
   if @tool is some(kind) { return Deed.draw(kind) }
   if editor.selected is some(item)
       and sketch.handle_near(item, point, lettering(wall)) is some(handle) {
-    return Deed.resize(item, handle.anchor)
+    return Deed.resize(item, handle)
   }
 
   Deed.move(try sketch.item_at(wall, point, ground_depth(wall)))
@@ -71,10 +71,11 @@ pub fn press(event: PointerEvent) {
   @stroke = Stroke { press: event, from, deed }
 }
 
-fn outcome(held: Stroke, to: Point, wall: Wall) -> Wall {
+fn outcome(held: Stroke, event: PointerEvent, wall: Wall) -> Wall {
+  to = dragged_to(held.press, event, wall)
   item = match held.deed {
     :move(moved) => return sketch.dragged(wall, moved, held.from, to)
-    :resize(resized, anchor) => sketch.resized(wall, resized, anchor, to)
+    :resize(resized, handle) => sketch.resized(wall, resized, handle, held.from, to)
     :draw(kind) if held.is_drag => sketch.drawn(wall, kind, held.from, to)
     :draw(kind) => sketch.placed(wall, kind, held.from)
   }
@@ -90,10 +91,7 @@ pub fn move(event: PointerEvent) {
   dragging = Stroke { ..held, is_drag: true }
   @stroke = dragging
   if held.deed is :draw(_) { editor.select(wall.unused_id()) }
-  document.show_preview(Project {
-    ..document.settled,
-    wall: outcome(dragging, point_of(event, wall), wall),
-  })
+  document.show_preview(Project { ..document.settled, wall: outcome(dragging, event, wall) })
 }
 
 pub fn release(event: PointerEvent) {
@@ -109,7 +107,7 @@ pub fn release(event: PointerEvent) {
     return
   }
 
-  editor.keep(outcome(held, point_of(event, wall), wall))
+  editor.keep(outcome(held, event, wall))
 }
 
 pub fn cancel() {
