@@ -1,7 +1,7 @@
 // The tick on a scene that's already painted, from its panel to the sheet.
 import test_tabs { BrowserTab, becomes_true, css, open_tab, wait }
 import ./helpers { at_risk, is_complete, open_with, saved_in, shortfalls, toast, totals }
-import ./rules/helpers as rules { avoiding_drips, long_bay, plain_church, rect }
+import ./rules/helpers as rules { avoiding_drips, long_bay, plain_church, rect, ticked }
 import ./rules/rect as rects { Rect }
 import ./rules/sample
 import ./rules/tower { Rung }
@@ -189,4 +189,25 @@ test "a ticked scene stays in each drawing, with a mark" {
 
   tab.click("Sheet")
   expect tab.count(css(".stage .tick")) == 2
+}
+
+test "once the floor serves what's left of the sample, Propose removes the setups" {
+  set_time_limit(120s)
+  tab = open_with(ticked(sample.sanctuary(), [1, 2, 3, 4, 5]))
+  ask(tab, ["Improve", "Keep my setups and fill the gaps"])
+  expect totals(tab)[0] == "7"
+
+  ask(tab, ["Propose setups"])
+  expect totals(tab) == ["0", "0", "100%", "71%"]
+  expect toast(tab)
+    == "There's nothing left that needs a tower. Removed 7 setups. Undo brings them back."
+  tab.click("Sheet")
+  expect tab.texts(css(".work li")) == ["The monks 3.72 m²", "Crosses 2.48 m²"]
+  expect tab.is_visible("No parts are needed.")
+
+  tab.click("Undo")
+  expect totals(tab)[0] == "7" and totals(tab)[3] == "73%"
+  for scene in ["The monks", "Crosses"] { tick(tab, scene) }
+  ask(tab, ["Propose setups"])
+  expect saved_in(tab).towers.is_empty()
 }

@@ -56,6 +56,20 @@ test "with too few parts, it says so, and keeps the setups that are set aside" {
   expect saved_in(tab) == church
 }
 
+test "the sample's setups are kept while there are no frames, and come back with them" {
+  tab = open_tab("/")
+  tab.click("Parts")
+  for field in ["Tall frames", "Short frames"] { tab.type(field, "0") }
+  tab.click("Propose setups")
+  wait(1s)
+  expect toast(tab) == "No tower from these parts can reach what's left."
+  expect tab.is_visible("7 setups set aside")
+
+  for (field, count) in [("Tall frames", "6"), ("Short frames", "2")] { tab.type(field, count) }
+  tab.press("enter")
+  expect totals(tab)[0] == "7"
+}
+
 test "a change made while the planner works isn't lost" {
   tab = open_with(small_church())
   tab.click("Parts")
