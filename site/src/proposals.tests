@@ -3,8 +3,11 @@ import ./helpers {
   at_risk, is_complete, open_with, shortfalls, saved_in, small_church, toast, totals,
 }
 import ./rules/helpers as rules {
-  any_project, avoiding_drips, crossed_setups, long_bay, plain_church, rect, tall_scene,
+  any_project, avoiding_drips, crossed_setups, crowded_project, long_bay, plain_church, rect,
+  tall_scene, ticked,
 }
+import ./rules/schedule { schedule_for }
+import ./rules/setup { try_erect }
 import ./rules/wall { Kind }
 
 with test_tabs
@@ -97,6 +100,66 @@ test "no button of the planner takes a setup away, unless it offers others and s
     tab.click("Undo")
     expect saved_in(tab).towers == before
   }
+}
+
+type Progress = top_painted | all_painted | no_scene
+
+// The top is any scene that the floor doesn't reach all of, and no face is left for a tower.
+fn at_a_late_stage(project: Project, progress: Progress) -> Project {
+  from_the_floor = schedule_for(Project { ..project, towers: [] })
+  var late = project
+  for work in from_the_floor.unserved_faces() { late.wall.remove(work.face.id) }
+  scenes = project.wall.all(:scene).map(scene => scene.id)
+  match progress {
+    :top_painted =>
+      late = ticked(late, from_the_floor.unreachable_scenes().map(work => work.scene.id))
+    :all_painted => late = ticked(late, scenes)
+    :no_scene => for id in scenes { late.wall.remove(id) }
+  }
+
+  late
+}
+
+test "when no tower is needed, Propose leaves just what's set aside, unless there's no scene" {
+  set_time_limit(120s)
+  (progress, seed) = (Progress.all[each(0..3)], u64(each(0..8)))
+  project = Project {
+    ..at_a_late_stage(crowded_project(seed), progress),
+    avoids_drips: seed % 2 == 0,
+  }
+
+  tab = open_with(project)
+  for way in ["Keep my setups and fill the gaps", "Add a setup to spare my back"] {
+    for label in ["Improve", way] { tab.click(label) }
+    wait(1s)
+    expect project.towers.all(tower => saved_in(tab).towers.has(tower))
+  }
+
+  before = saved_in(tab)
+  kept = before.towers.filter(
+    tower => progress == :no_scene or try_erect(tower, before.wall, before.kit) is none
+  )
+  tab.click("Propose setups")
+  wait(1s)
+  expect saved_in(tab) == Project { ..before, towers: kept }
+
+  removed = before.towers.size - kept.size
+  expect toast(tab).contains("Removed {removed} setup") == (removed > 0)
+  expect toast(tab).contains("Undo brings") == (removed > 0)
+  if removed > 0 { tab.click("Undo") }
+  expect saved_in(tab) == before
+}
+
+test "setups that are no help with what's out of reach are removed too" {
+  var church = plain_church([(Kind.scene, rect(120, 450, 320, 580))], [long_bay(100, [2])])
+  church.kit.counts[:tall_frame] = 2
+  church.kit.counts[:short_frame] = 0
+  tab = open_with(church)
+  tab.click("Propose setups")
+  wait(1s)
+  expect toast(tab)
+    == "No tower from these parts can reach what's left. Removed 1 setup. Undo brings it back."
+  expect totals(tab)[0] == "0" and tab.is_visible("The whole plan")
 }
 
 test "with the switch on, the sample is proposed with nothing at risk" {
