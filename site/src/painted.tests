@@ -93,16 +93,18 @@ test "only the scene that isn't ticked is counted, listed and planned for" {
   expect tower.left < 470 and 670 < tower.right() and is_complete(tab)
 }
 
-test "with every scene ticked, it says so, and his setup stays" {
+test "with every scene ticked, it says so, and his setup stays until he proposes afresh" {
   tab = open_new_wall(side_by_side, [4, 8])
   for scene in ["Scene 1", "Scene 2"] { tick(tab, scene) }
   expect totals(tab) == ["1", "0", "–", "–"] and tab.is_visible("Everything is painted.")
 
   before = saved_in(tab)
-  ask(tab, ["Propose setups"])
-  expect toast(tab) == "There's nothing left that needs a tower."
   ask(tab, ["Improve", "Add a setup to spare my back"])
   expect saved_in(tab) == before
+  ask(tab, ["Propose setups"])
+  expect toast(tab)
+    == "There's nothing left that needs a tower. Removed 1 setup. Undo brings it back."
+  expect saved_in(tab).towers.is_empty()
 }
 
 test "everything isn't painted while a fine face is left" {

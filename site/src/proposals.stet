@@ -5,7 +5,9 @@ import widgets/menus
 import widgets/toasts
 import ./document
 import ./focus
-import ./rules/planner { least_easing, planned_afresh, with_back_spared, with_gaps_filled }
+import ./rules/planner {
+  least_easing, planned_afresh, with_back_spared, with_gaps_filled, without_setups,
+}
 import ./rules/project { Project }
 import ./words { square_metres }
 
@@ -32,8 +34,7 @@ action ask(request: Request) {
     return
   }
 
-  // His own setups only make way for others.
-  if answered.towers.is_empty() { return toasts.show(why_nothing_was_added(request)) }
+  if request == :afresh and answered.towers.is_empty() { return remove_setups(asked) }
 
   document.replace_with(answered)
   added = answered.towers.filter(tower => asked.tower(tower.id) is none)
@@ -46,6 +47,18 @@ action ask(request: Request) {
   } else {
     toasts.show(why_nothing_was_added(request))
   }
+}
+
+fn remove_setups(asked: Project) {
+  cleared = without_setups(asked)
+  count = asked.towers.size - cleared.towers.size
+  if count == 0 { return toasts.show(why_nothing_was_added(:afresh)) }
+
+  document.replace_with(cleared)
+  focus.show_whole_plan()
+  news = "Removed {count.with_noun("setup", "setups")}."
+  undo = "Undo brings {if count == 1 { "it" } else { "them" }} back."
+  toasts.show("{why_nothing_was_added(:afresh)} {news} {undo}")
 }
 
 // The plan only changes once there's an answer, so there's nothing to put back.

@@ -83,7 +83,7 @@ test "a change made while the planner works isn't lost" {
   expect tab.value("Tall frames") == "7" and saved_in(tab).towers == small_church().towers
 }
 
-test "no button of the planner takes a setup away, unless it offers others and says so" {
+test "only Propose takes a setup away, and it says that Undo brings it back" {
   set_time_limit(120s)
   tab = open_with(any_project(u64(each(0..24))))
   for presses in [
@@ -96,7 +96,8 @@ test "no button of the planner takes a setup away, unless it offers others and s
     wait(1s)
     after = saved_in(tab).towers
     if before.all(tower => after.has(tower)) { continue }
-    expect not after.is_empty() and toast(tab).contains("Undo")
+    expect presses == ["Propose setups"] and toast(tab).contains("Undo")
+    expect not after.is_empty() or toast(tab).contains("Removed")
     tab.click("Undo")
     expect saved_in(tab).towers == before
   }

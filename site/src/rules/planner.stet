@@ -12,7 +12,8 @@ import ./reach { on_platform }
 import ./rect { union }
 import ./schedule { Schedule, schedule_for }
 import ./search { best_setup_for, most_comfortable }
-import ./setup { Setup, try_erect }
+import ./setup { Setup, fault_in, try_erect }
+import ./soundness { can_be_built }
 import ./tower { Tower }
 
 // Every goal can be met, since the job has only what some slot reaches. So each round gets
@@ -145,6 +146,26 @@ pub fn with_gaps_filled(project: Project) -> Project {
 
 pub fn planned_afresh(project: Project) -> Project {
   with_gaps_filled(Project { ..project, towers: [] })
+}
+
+// What he's left with when a fresh plan has no tower. One that's set aside borrows nothing, and may
+// fit again. On a wall with no scene, the work is still to be drawn.
+pub fn without_setups(project: Project) -> Project {
+  spec has_a_scene = any item in project.wall.items { item.kind == :scene }
+  claim identical(result, Project { ..project, towers: result.towers })
+  claim every tower: Tower {
+    result.towers.has(tower)
+      == (project.towers.has(tower)
+        and not (has_a_scene and can_be_built(tower, project.wall, project.kit)))
+  }
+
+  if project.wall.all(:scene).is_empty() { return project }
+  var towers = List<Tower>()
+  for tower in project.towers {
+    if fault_in(tower, project.wall, project.kit) is not none { towers.push(tower) }
+  }
+
+  Project { ..project, towers }
 }
 
 // A setup isn't worth putting up to ease less than this, in square centimetres.
