@@ -1,8 +1,9 @@
 // The switch that avoids drips, and the order that it gives the painter.
 import json
-import test_tabs { BrowserTab, css, open_blank_tab, open_tab, wait }
-import ./helpers { at_risk, open_with, saved_in, small_church, totals }
-import ./rules/helpers as rules { long_bay, plain_church, rect }
+import test_tabs { BrowserTab, becomes_true, css, open_blank_tab, open_tab, wait }
+import ./helpers { at_risk, is_complete, open_with, saved_in, small_church, totals }
+import ./rules/helpers as rules { long_bay, plain_church, rect, ticked }
+import ./rules/sample
 import ./rules/wall { Kind }
 
 with test_tabs
@@ -57,6 +58,60 @@ test "he can work down one position before moving, and that order is kept" {
   expect order_in(tab)[..2] == [by_columns[1], by_columns[0]] and at_risk(tab) == "4.00 m²"
   tab.click("Avoid drips")
   expect totals(tab)[1] == "2" and at_risk(tab) == "0.00 m²" and order_in(tab) == top_down
+}
+
+// What the scaffolder is told to do, setup by setup.
+fn setups_in(tab: BrowserTab) -> List<Text> {
+  tab.click("Sheet")
+  found = tab.texts(css(".stage dl"))
+  tab.click("Setups")
+  found
+}
+
+fn sample_proposed_without_drips() -> BrowserTab {
+  tab = open_with(ticked(sample.sanctuary(), [1]))
+  for label in ["Avoid drips", "Propose setups"] { tab.click(label) }
+  expect becomes_true(60s, () => tab.is_visible("Propose setups"))
+  expect totals(tab)[..2] == ["8", "4"] and is_complete(tab)
+  tab
+}
+
+test "his order comes back with the switch, after a reload, and from a file" {
+  set_time_limit(120s)
+  tab = sample_proposed_without_drips()
+  his_order = setups_in(tab)
+  tab.click("Avoid drips")
+  expect totals(tab)[1] == "5" and at_risk(tab) == "7.39 m²"
+
+  for label in ["Plan", "Save as a file"] { tab.click(label) }
+  other = open_tab("/", browser: "another")
+  other.add_file("plan.json", "application/json", tab.downloads()[0].text().bytes)
+  other.type(css("input[type=file]"), "plan.json")
+  wait(1s)
+  tab.reload()
+  for each_tab in [tab, other] {
+    each_tab.click("Avoid drips")
+    expect setups_in(each_tab) == his_order
+    expect totals(each_tab)[1] == "4" and at_risk(each_tab) == "0.00 m²"
+  }
+}
+
+test "the order starts as the one shown once a setup has been removed, and the first time" {
+  set_time_limit(120s)
+  tab = sample_proposed_without_drips()
+  tab.click("Avoid drips")
+  for number in 1..=8 {
+    for label in ["Setup {number}", "Remove this setup"] { tab.click(label) }
+    shown = setups_in(tab)
+    tab.click("Avoid drips")
+    expect shown.size == 7 and setups_in(tab) == shown
+    for _ in 0..2 { tab.click("Undo") }
+  }
+
+  fresh = open_tab("/", browser: "another")
+  first_shown = setups_in(fresh)
+  fresh.click("Avoid drips")
+  expect setups_in(fresh) == first_shown
 }
 
 test "the switch is one step to undo" {
