@@ -1,9 +1,11 @@
 // The switch that avoids drips, and the order that it gives the painter.
 import json
+import random
 import test_tabs { BrowserTab, becomes_true, css, open_blank_tab, open_tab, wait }
 import ./helpers { at_risk, is_complete, open_with, saved_in, small_church, totals }
 import ./rules/helpers as rules { long_bay, plain_church, rect, ticked }
 import ./rules/sample
+import ./rules/tower { Bay, Tower }
 import ./rules/wall { Kind }
 
 with test_tabs
@@ -112,6 +114,55 @@ test "the order starts as the one shown once a setup has been removed, and the f
   first_shown = setups_in(fresh)
   fresh.click("Avoid drips")
   expect setups_in(fresh) == first_shown
+}
+
+// Each starts and ends on the Setups screen.
+const deeds: List<List<Text>> = [
+  ["Parts", "One tall frame fewer", "Setups"],
+  ["Parts", "One tall frame more", "Setups"],
+  ["Wall", "Add", "Add step", "Setups"],
+  ["Wall", "Scene 1", "Already painted", "Setups"],
+  ["Improve", "Keep my setups and fill the gaps"],
+  ["Improve", "Add a setup to spare my back"],
+  ["Propose setups"],
+  ["New setup"],
+  ["New setup", "Remove this setup"],
+  ["Setup 2", "Remove this setup"],
+  ["Setup 1", "Move right", "Move left"],
+  ["Setup 1", "Long 2.5 m"],
+  ["Setup 1", "Remove platform 1 of bay 1"],
+  ["Discard them"],
+]
+
+test "whatever he does with the switch off, his order comes back just if no setup was changed" {
+  set_time_limit(120s)
+  first = each(0..deeds.size)
+  var rng = random.new(u64(first)), project = Project { ..two_columns(), avoids_drips: true }
+
+  // This one needs more frames than he has, so it's set aside.
+  project.add_tower(Tower { left: 100, bays: List.filled(3, Bay { span: :short, rungs: [8] }) })
+  rng.shuffle(edit project.towers)
+  tab = open_with(project)
+  for _ in 0..2 { tab.click("Avoid drips") }
+  expect saved_in(tab) == project
+
+  tab.click("Avoid drips")
+  var is_changed = false
+  for deed in [first, rng.below(4)] {
+    for label in deeds[deed] {
+      tab.click(label)
+      wait(1s)
+      is_changed = is_changed or saved_in(tab).towers != project.towers
+    }
+  }
+
+  tab.click("Parts")
+  tab.type("Height in centimetres", "{rng.between(140, 200)}")
+  tab.click("Setups")
+  tab.reload()
+  shown = setups_in(tab)
+  tab.click("Avoid drips")
+  expect if is_changed { setups_in(tab) == shown } else { saved_in(tab).towers == project.towers }
 }
 
 test "the switch is one step to undo" {
