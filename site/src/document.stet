@@ -62,12 +62,17 @@ pub fn discard_unreadable_plan(text: Str) {
   find_unreadable_plans()
 }
 
-// Each call is one step to undo, unless it changes nothing.
-pub fn replace_with(next: Project) {
+// Takes another plan just as it is. Each call is one step to undo, unless it changes nothing.
+pub fn open(next: Project) {
   @preview = none
   if next == @settled { return }
   @history.record(@settled)
   @saved.set(next)
+}
+
+// Takes a changed version of the open plan. Any change to its setups ends the order it remembers.
+pub fn replace_with(next: Project) {
+  open(Project { ..next, remembers_order: next.remembers_order and next.towers == @settled.towers })
 }
 
 pub fn change(make_change: pure fn(edit Project)) {

@@ -20,7 +20,7 @@ action open(project: Project, screen: Screen, news: Str) {
   if would_lose_work(project) and not await agrees_to_replace() { return }
 
   is_change = project != document.settled
-  document.replace_with(project)
+  document.open(project)
   editor.select(none)
   focus.show_whole_plan()
   screens.go_to(screen)
@@ -50,6 +50,7 @@ fn start_new_wall() {
       wall: sample.blank_wall(),
       towers: [],
       avoids_drips: true,
+      remembers_order: false,
     },
     :wall,
     "Started a new wall.",

@@ -4,6 +4,7 @@ import random
 import test_tabs { BrowserTab, becomes_true, css, open_blank_tab, open_tab, wait }
 import ./helpers { at_risk, is_complete, open_with, saved_in, small_church, totals }
 import ./rules/helpers as rules { long_bay, plain_church, rect, ticked }
+import ./rules/project { Project }
 import ./rules/sample
 import ./rules/tower { Bay, Tower }
 import ./rules/wall { Kind }

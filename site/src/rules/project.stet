@@ -5,7 +5,9 @@ import ./reach { Painter }
 import ./tower { Tower }
 import ./wall { Wall }
 
-// While it avoids drips, the towers are in the order of the work.
+// While it avoids drips, the towers are in the order of the work. They're left in that order
+// when the switch is turned off, and `remembers_order` is true from then until one of them is
+// added, removed or changed.
 pub data Project {
   title: Text,
   wall: Wall,
@@ -13,6 +15,7 @@ pub data Project {
   painter: Painter = Painter {},
   towers: List<Tower> = [],
   avoids_drips: Bool = false,
+  remembers_order: Bool = false,
 }
 
 pub Project is Json { is_saved = true }

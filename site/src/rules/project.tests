@@ -16,6 +16,12 @@ test "nothing is ticked in a plan that was saved before there was a tick" (seed:
   expect not older.contains("painted") and read_project(older) == project
 }
 
+test "a plan that was saved before its order could be remembered remembers none" (seed: u64) {
+  project = any_project(seed)
+  older = json.encode(project).replace(`,"remembers_order":false`, "")
+  expect not older.contains("remembers") and read_project(older) == project
+}
+
 // The proofs are about calls that return, and a file may hold anything that the types allow. A
 // generated Item would seldom fit, so each is given an area on the wall.
 test "any project that can be read gets a schedule" (

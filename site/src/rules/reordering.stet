@@ -1,10 +1,11 @@
-// This proves that the switch and the order only change who paints what.
+// This proves that the switch and the order only change who paints what, and that the switch
+// keeps the order.
 import ./coverage { Coverage, Place, accounts_for, has_each_point_once }
 import ./kit { Kit }
 import ./project { Project }
 import ./reach { Painter, can_reach }
 import ./rect { Rect, covers }
-import ./schedule { are_as_erected, are_places_of, has_each_platform, schedule_for, with_drips_avoided }
+import ./schedule { are_as_erected, are_places_of, has_each_platform, schedule_for, with_drips_allowed, with_drips_avoided }
 import ./setup { Setup, erect }
 import ./soundness { can_be_built }
 import ./wall { Wall, is_hidden }
@@ -22,9 +23,9 @@ spec fn is_rearranged(one: Project, other: Project) -> Bool {
 // the wall, the parts or his height.
 pub proof fn his_order_comes_back(project: Project, wall: Wall, kit: Kit, painter: Painter) {
   require project.avoids_drips
-  spec off = Project { ..project, avoids_drips: false }
+  spec off = with_drips_allowed(project)
   claim if with_drips_avoided(Project { ..off, wall, kit, painter }) returns on {
-    identical(on, Project { ..project, wall, kit, painter })
+    identical(on, Project { ..project, wall, kit, painter, remembers_order: false })
   }
 }
 

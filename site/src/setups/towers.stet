@@ -13,7 +13,7 @@ import ../words { explain, range_advice }
 pub fn refuse(reason: Str) { toasts.show(reason, kind: :warning) }
 
 pub fn rebuild(tower: Tower) {
-  claim before document.replace_with(_) {
+  claim before document.open(_) {
     fault_in(tower, document.project.wall, document.project.kit) returned none
   }
 
