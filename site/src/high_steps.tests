@@ -1,8 +1,13 @@
 // The warning for a step that's more than 1 m up, on the screen and on the sheet.
+import random
 import test_tabs { BrowserTab, css, open_tab }
 import ./helpers { open_with, totals }
-import ./rules/helpers as rules { avoiding_drips, plain_church, rect }
+import ./rules/helpers as rules { avoiding_drips, long_bay, plain_church, rect, ticked }
+import ./rules/project { Project }
+import ./rules/rect as rects { Rect }
+import ./rules/schedule { schedule_for }
 import ./rules/wall { Item, Kind }
+import ./words { metres }
 
 with test_tabs
 
@@ -45,4 +50,51 @@ test "there's a warning at 1.1 m, and none at 1 m or in the sample" {
   expect warnings(open_with_ledge(110, 110, 300)) == [warning("Ledge", "1.1 m")]
   expect warnings(open_with_ledge(100, 110, 300)).is_empty()
   expect warnings(open_tab("/", browser: "another")).is_empty()
+}
+
+// Its steps often touch, overlap or share a height. Some faces are outside every scene, and some
+// work is ticked, or is done from a tower.
+fn stepped_church(seed: u64) -> Project {
+  var rng = random.new(seed), things = List<(Kind, Rect)>()
+  for (kind, side) in [(Kind.scene, 90), (Kind.scene, 40), (Kind.face, 30), (Kind.face, 30)] {
+    (left, bottom) = (rng.between(0, 45) * 10, rng.between(15, 35) * 10)
+    things.push((kind, rect(left, bottom, left + side, bottom + side)))
+  }
+
+  for _ in 0..rng.between(2, 5) {
+    (left, height) = (rng.between(0, 8) * 50, [100, 101, 150, 150, 150, 220][rng.below(6)])
+    things.push((:step, rect(left, 0, left + rng.between(1, 3) * 50, height)))
+  }
+
+  church = plain_church(things, [long_bay(rng.between(1, 54) * 10, [4])])
+  Project { ..ticked(church, [1][..rng.below(2)]), avoids_drips: rng.below(2) == 0 }
+}
+
+// For each upright strip that's painted from the floor, he stands on the nearest centimetre of the
+// stretch of floor that it's given to.
+fn high_steps_under_him(project: Project) -> List<Item> {
+  (schedule, steps) = (schedule_for(project), project.wall.all(:step))
+  work = schedule.shares().map(share => (share.place, share.area))
+    + schedule.faces.filter_map(each => (try each.place, each.face.area))
+  var ids = Set<Int>()
+  for (place, area) in work {
+    if place.stage < schedule.setups.size { continue }
+    for x in area.left..area.right {
+      feet = x.clamp(place.stance.left, place.stance.right - 1)
+      below = steps.filter(step => step.area.left <= feet < step.area.right)
+      top = below.map(step => step.area.top).max() else continue
+      for step in below {
+        if step.area.top == top and top > 100 { ids.add(step.id) }
+      }
+    }
+  }
+
+  steps.filter(step => ids.has(step.id))
+}
+
+test "on any floor, each step over 1 m that he stands on to paint is named, and no other" {
+  set_time_limit(120s)
+  church = stepped_church(u64(each(0..40)))
+  expect warnings(open_with(church))
+    == high_steps_under_him(church).map(step => warning(step.name, metres(step.area.top)))
 }
