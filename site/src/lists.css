@@ -5,3 +5,4 @@
 .figures :global(svg) { margin-inline-end: 0.3rem; vertical-align: -0.15em }
 .parts { grid-template-columns: repeat(auto-fill, minmax(9.5rem, 1fr)); column-gap: 1.25rem }
 .work li > :last-child { color: var(--muted-foreground) }
+.high-step { margin: 0; font-size: 0.9rem; overflow-wrap: anywhere }

@@ -1,6 +1,7 @@
 // The lists that both the Setups screen and the scaffolder's sheet show.
 import icons { Icon }
 import ./document
+import ./rules/high_steps { high_steps_in }
 import ./rules/kit { Part }
 import ./rules/setup { Setup }
 import ./words { metres, square_metres }
@@ -16,6 +17,15 @@ pub view PartsList(setup: Setup) {
       </li>
     }
   </ul>
+}
+
+// For the floor's stage.
+pub view HighSteps() {
+  for step in high_steps_in(document.schedule, document.project.wall) {
+    <p class="warning high-step">
+      "The painter stands on “{step.title()}”, {metres(step.area.top)} above the main floor. Check that there's a safe way up and a rail."
+    </p>
+  }
 }
 
 // What's painted at one stage.

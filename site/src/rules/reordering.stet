@@ -5,7 +5,10 @@ import ./kit { Kit }
 import ./project { Project }
 import ./reach { Painter, can_reach }
 import ./rect { Rect, covers }
-import ./schedule { are_as_erected, are_places_of, has_each_platform, schedule_for, with_drips_allowed, with_drips_avoided }
+import ./schedule {
+  are_as_erected, are_places_of, has_each_platform, schedule_for, with_drips_allowed,
+  with_drips_avoided,
+}
 import ./setup { Setup, erect }
 import ./soundness { can_be_built }
 import ./wall { Wall, is_hidden }
@@ -23,6 +26,7 @@ spec fn is_rearranged(one: Project, other: Project) -> Bool {
 // the wall, the parts or his height.
 pub proof fn his_order_comes_back(project: Project, wall: Wall, kit: Kit, painter: Painter) {
   require project.avoids_drips
+
   spec off = with_drips_allowed(project)
   claim if with_drips_avoided(Project { ..off, wall, kit, painter }) returns on {
     identical(on, Project { ..project, wall, kit, painter, remembers_order: false })

@@ -280,10 +280,13 @@ pub fn with_drips_allowed(project: Project) -> Project {
 
 // Unless the painter's order is remembered, it starts as the one that he's been shown.
 pub fn with_drips_avoided(project: Project) -> Project {
-  claim identical(
-    result,
-    Project { ..project, towers: result.towers, avoids_drips: true, remembers_order: false },
-  )
+  claim identical(result, Project {
+    ..project,
+    towers: result.towers,
+    avoids_drips: true,
+    remembers_order: false,
+  })
+
   claim is_permutation(result.towers, project.towers)
 
   if project.remembers_order {
@@ -382,7 +385,7 @@ fn painted_under(faces: [FaceWork], wall: Wall) -> Painted {
   painted_around(wall, shares_for(faces))
 }
 
-fn shares_for(faces: [FaceWork]) -> List<Share> {
+pub fn shares_for(faces: [FaceWork]) -> List<Share> {
   faces.filter_map(work => Share {
     place: try work.place,
     grade: :comfortable,

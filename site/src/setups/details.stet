@@ -1,7 +1,7 @@
 // What the panel says about the part of the plan that's being looked at.
 import ../document
 import ../focus
-import ../lists { PartsList, WorkList }
+import ../lists { HighSteps, PartsList, WorkList }
 import ../rules/reach { Grade }
 import ./controls { OrderControls, TowerControls }
 import ../words { change_before, painted_from, place_name, square_metres }
@@ -23,6 +23,8 @@ pub view StageDetails(stage: Int) {
       <TowerControls setup={setup} key={setup.tower.id}/>
       <h3>"Parts"</h3>
       <PartsList setup={setup}/>
+    } else {
+      <HighSteps/>
     }
     <h3>"Painted from here"</h3>
     <WorkList stage={stage}/>

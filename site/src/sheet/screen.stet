@@ -3,7 +3,7 @@ import icons { Icon }
 import widgets/toasts
 import ../document
 import ../drawing/thumbnail { Thumbnail }
-import ../lists { PartsList, WorkList }
+import ../lists { HighSteps, PartsList, WorkList }
 import ../shortfalls { Shortfalls }
 import ../totals { Totals }
 import ../words { change_before, metres, stage_name }
@@ -61,6 +61,8 @@ view StageCard(stage: Int) {
           for each in instructions(standing, wall) { <dt>{each.subject}</dt><dd>{each.detail}</dd> }
         </dl>
         <PartsList setup={standing}/>
+      } else {
+        <HighSteps/>
       }
     </div>
     <div><h4>"Painted from here"</h4><WorkList stage={stage}/></div>
