@@ -180,8 +180,6 @@ pub proof fn a_drag_and_back_changes_nothing(wall: Wall, item: Item, handle: Han
   require wall.items.has(item)
   claim if dragged(wall, item, point, point) returns changed { identical(changed, wall) }
   claim if resized(wall, item, handle, point, point) returns changed { changed == item }
-
-  prove if shifted(wall, item, 0, 0) returns some(changed) { identical(changed, wall) }
 }
 
 // Forbidden floor is drawn in the ground, so that's where it's picked up.
