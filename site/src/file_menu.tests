@@ -1,5 +1,5 @@
 import test_tabs { BrowserTab, css, open_blank_tab, open_tab, role, wait }
-import ./helpers { open_with, saved_in, small_church, toast, totals }
+import ./helpers { choose_file, enter, open_with, saved_in, small_church, toast, totals }
 
 with test_tabs
 
@@ -31,9 +31,7 @@ test "a plan that's saved as a file opens again" {
   expect totals(tab)[0] == "7"
 
   // There's no question this time, since the sample has nothing of his in it.
-  tab.add_file("plan.json", "application/json", saved.text().bytes)
-  tab.type(css("input[type=file]"), "plan.json")
-  wait(1s)
+  choose_file(tab, saved.text())
   expect saved_in(tab) == small_church()
 }
 
@@ -46,9 +44,7 @@ test "a damaged file changes nothing" {
     (`"left":100`, `"left":95`),
   )
   tab = open_with(small_church())
-  tab.add_file("plan.json", "application/json", json.encode(small_church()).replace(from, to).bytes)
-  tab.type(css("input[type=file]"), "plan.json")
-  wait(1s)
+  choose_file(tab, json.encode(small_church()).replace(from, to))
   expect toast(tab) == "That file isn't a scaffold plan, or it's damaged."
   expect saved_in(tab) == small_church()
 }
@@ -56,9 +52,7 @@ test "a damaged file changes nothing" {
 test "a file can't bring in a setup that breaks the rules" {
   tab = open_with(small_church())
   edited = json.encode(small_church()).replace(`"left":500`, `"left":700`)
-  tab.add_file("plan.json", "application/json", edited.bytes)
-  tab.type(css("input[type=file]"), "plan.json")
-  wait(1s)
+  choose_file(tab, edited)
   tab.click("Replace it")
   expect totals(tab)[0] == "1" and tab.is_visible("1 setup set aside")
 }
@@ -71,11 +65,7 @@ test "an earlier plan's tower that's between two positions opens at the nearer o
   tab = open_blank_tab()
   if not is_from_file { tab.store(:local, "project", earlier_plan) }
   tab.visit("/")
-  if is_from_file {
-    tab.add_file("plan.json", "application/json", earlier_plan.bytes)
-    tab.type(css("input[type=file]"), "plan.json")
-    wait(1s)
-  }
+  if is_from_file { choose_file(tab, earlier_plan) }
 
   tab.click("Sheet")
   expect tab.texts(css(".stage dd:first-of-type")) == ["1.0 m, 3.5 m", "4.0 m, 6.5 m"]
@@ -108,9 +98,7 @@ test "the question before a plan is replaced gives each thing that ends Undo" {
 test "opening the plan that's already open doesn't send him to Undo his last change" {
   tab = open_with(small_church())
   tab.click("Move right")
-  tab.add_file("plan.json", "application/json", json.encode(saved_in(tab)).bytes)
-  tab.type(css("input[type=file]"), "plan.json")
-  wait(1s)
+  choose_file(tab, json.encode(saved_in(tab)))
   expect toast(tab) == "Opened the plan."
 }
 
@@ -123,14 +111,13 @@ test "nothing in the Plan menu, and no file, saves over his plan unless he agree
     tab.store(:local, "project", json.encode(small_church()))
     tab.reload()
     if way == "A file" {
-      tab.add_file("plan.json", "application/json", earlier_plan.bytes)
-      tab.type(css("input[type=file]"), "plan.json")
+      choose_file(tab, earlier_plan)
     } else {
       tab.click("Plan")
       tab.click(role(:menuitem, way))
+      wait(1s)
     }
 
-    wait(1s)
     is_answered = answer != "" and tab.is_visible(answer)
     if is_answered { tab.click(answer) }
     tab.reload()
@@ -143,8 +130,7 @@ test "a saved plan that can't be read can be saved as a file, even after a chang
   tab.store(:local, "project", "damaged")
   tab.visit("/")
   tab.click("Wall")
-  tab.type("Wall width", "10")
-  tab.press("enter")
+  enter(tab, "Wall width", "10")
   tab.reload()
   expect saved_in(tab).wall.width == 1000
 
@@ -154,8 +140,7 @@ test "a saved plan that can't be read can be saved as a file, even after a chang
   expect tab.has_text(role(:alert), "Plan menu")
 
   tab.click("Parts")
-  tab.type("Height in centimetres", "210")
-  tab.press("enter")
+  enter(tab, "Height in centimetres", "210")
   expect tab.has_text(css(".refusals"), "140 to 200 cm") and saved_in(tab).painter.height == 170
 }
 

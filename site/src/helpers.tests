@@ -1,5 +1,5 @@
 import json
-import test_tabs { BrowserTab, css, open_blank_tab }
+import test_tabs { BrowserTab, becomes_true, css, open_blank_tab, wait }
 import ./rules/helpers as rules { kit_with, long_bay, project_with, rect, wall_with }
 import ./rules/project { Project }
 
@@ -30,6 +30,41 @@ pub fn open_with(project: Project) -> BrowserTab {
 
 pub fn saved_in(tab: BrowserTab) -> Project {
   json.try_decode<Project>(tab.stored(:local, "project") else "") else panic("no project is saved")
+}
+
+pub fn enter(tab: BrowserTab, field: Str, text: Str) {
+  tab.type(field, text)
+  tab.press("enter")
+}
+
+// Gives Open a plan a file with this text.
+pub fn choose_file(tab: BrowserTab, text: Str) {
+  tab.add_file("plan.json", "application/json", text.bytes)
+  tab.type(css("input[type=file]"), "plan.json")
+  wait(1s)
+}
+
+// The presses that ask the planner for each thing.
+pub const propose: List<Text> = ["Propose setups"]
+pub const fill_the_gaps: List<Text> = ["Improve", "Keep my setups and fill the gaps"]
+pub const spare_his_back: List<Text> = ["Improve", "Add a setup to spare my back"]
+
+pub fn ask_planner(tab: BrowserTab, presses: [Text]) {
+  for label in presses { tab.click(label) }
+  wait_for_planner(tab)
+  expect tab.is_visible("Propose setups")
+}
+
+pub fn wait_for_planner(tab: BrowserTab) {
+  expect becomes_true(60s, () => not tab.is_visible("Stop working it out"))
+}
+
+// The sheet's table of scenes. It ends on the Setups screen.
+pub fn scene_rows(tab: BrowserTab) -> List<Text> {
+  tab.click("Sheet")
+  rows = tab.texts(css("#scenes tbody td")).chunks(5).map(row => row.join(" | "))
+  tab.click("Setups")
+  rows
 }
 
 pub fn shade(tab: BrowserTab, name: Str) -> Text {

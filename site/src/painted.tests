@@ -1,6 +1,9 @@
 // The tick on a scene that's already painted, from its panel to the sheet.
-import test_tabs { BrowserTab, becomes_true, css, open_tab, wait }
-import ./helpers { at_risk, is_complete, open_with, saved_in, shortfalls, toast, totals }
+import test_tabs { BrowserTab, css, open_tab }
+import ./helpers {
+  ask_planner, at_risk, choose_file, fill_the_gaps, is_complete, open_with, propose, saved_in,
+  scene_rows, shortfalls, spare_his_back, toast, totals,
+}
 import ./rules/helpers as rules { avoiding_drips, long_bay, plain_church, rect, ticked }
 import ./rules/rect as rects { Rect }
 import ./rules/sample
@@ -12,18 +15,6 @@ with test_tabs
 // A second call unticks it.
 fn tick(tab: BrowserTab, scene: Str) {
   for label in ["Wall", scene, "Already painted", "Setups"] { tab.click(label) }
-}
-
-fn rows(tab: BrowserTab) -> List<Text> {
-  tab.click("Sheet")
-  found = tab.texts(css("#scenes tbody td")).chunks(5).map(row => row.join(" | "))
-  tab.click("Setups")
-  found
-}
-
-fn ask(tab: BrowserTab, labels: [Str]) {
-  for label in labels { tab.click(label) }
-  expect becomes_true(60s, () => tab.is_visible("Propose setups"))
 }
 
 // As on any new wall, drips are avoided.
@@ -45,17 +36,15 @@ test "with the sample's border ticked the plan is complete, and that's kept unti
   tab.click("Whole plan")
   expect tab.texts(css(".scenes > div > *"))[..2] == ["Harag border", "Already painted"]
   row = "Harag border | Already painted | – | None | None"
-  expect rows(tab)[0] == row
+  expect scene_rows(tab)[0] == row
 
   tab.reload()
-  expect rows(tab)[0] == row
+  expect scene_rows(tab)[0] == row
 
   for label in ["Plan", "Save as a file"] { tab.click(label) }
   other = open_tab("/", browser: "another")
-  other.add_file("plan.json", "application/json", tab.downloads()[0].text().bytes)
-  other.type(css("input[type=file]"), "plan.json")
-  wait(1s)
-  expect rows(other)[0] == row
+  choose_file(other, tab.downloads()[0].text())
+  expect scene_rows(other)[0] == row
 
   tick(tab, "Harag border")
   expect totals(tab) == ["7", "6", "99%", "50%"] and saved_in(tab) == sample.sanctuary()
@@ -67,7 +56,7 @@ test "with the top of the sample ticked, fewer setups are proposed" {
   tab = open_tab("/")
   for scene in ["Harag border", "Host of angels"] { tick(tab, scene) }
   expect totals(tab) == ["7", "6", "100%", "52%"]
-  ask(tab, ["Propose setups"])
+  ask_planner(tab, propose)
   expect totals(tab)[..3] == ["5", "4", "100%"]
   expect tab.count(css(".faces dd")) == 4 and not tab.texts(css(".faces dd")).has("No platform")
 }
@@ -79,7 +68,7 @@ test "only the scene that isn't ticked is counted, listed and planned for" {
 
   tick(tab, "Scene 2")
   expect totals(tab) == ["1", "0", "100%", "48%"] and is_complete(tab)
-  ask(tab, ["Improve", "Keep my setups and fill the gaps"])
+  ask_planner(tab, fill_the_gaps)
   expect toast(tab) == "There's nothing left that needs a tower."
 
   tab.click("Undo")
@@ -88,7 +77,7 @@ test "only the scene that isn't ticked is counted, listed and planned for" {
   expect tab.is_visible("Nothing is painted from here.")
   expect totals(tab)[2] == "3%" and shortfalls(tab) == right_is_listed
 
-  ask(tab, ["Propose setups"])
+  ask_planner(tab, propose)
   [tower] = saved_in(tab).towers[..] else panic("one is proposed")
   expect tower.left < 470 and 670 < tower.right() and is_complete(tab)
 }
@@ -99,9 +88,9 @@ test "with every scene ticked, it says so, and his setup stays until he proposes
   expect totals(tab) == ["1", "0", "–", "–"] and tab.is_visible("Everything is painted.")
 
   before = saved_in(tab)
-  ask(tab, ["Improve", "Add a setup to spare my back"])
+  ask_planner(tab, spare_his_back)
   expect saved_in(tab) == before
-  ask(tab, ["Propose setups"])
+  ask_planner(tab, propose)
   expect toast(tab)
     == "There's nothing left that needs a tower. Removed 1 setup. Undo brings it back."
   expect saved_in(tab).towers.is_empty()
@@ -155,9 +144,9 @@ test "a ticked scene under one that's left is at risk, and no setup is added for
   tick(tab, "Scene 2")
   expect at_risk(tab) == "2.00 m²"
   expect shortfalls(tab) == ["Scene 2 is already painted, and has 2.00 m² at risk from drips."]
-  expect rows(tab)[1] == "Scene 2 | Already painted | – | None | 2.00 m²"
+  expect scene_rows(tab)[1] == "Scene 2 | Already painted | – | None | 2.00 m²"
 
-  ask(tab, ["Improve", "Keep my setups and fill the gaps"])
+  ask_planner(tab, fill_the_gaps)
   expect toast(tab) == "No setup was found that would take the rest out of risk."
   tab.click("Avoid drips")
   expect at_risk(tab) == "2.00 m²" and is_complete(tab)
@@ -196,10 +185,10 @@ test "a ticked scene stays in each drawing, with a mark" {
 test "once the floor serves what's left of the sample, Propose removes the setups" {
   set_time_limit(120s)
   tab = open_with(ticked(sample.sanctuary(), [1, 2, 3, 4, 5]))
-  ask(tab, ["Improve", "Keep my setups and fill the gaps"])
+  ask_planner(tab, fill_the_gaps)
   expect totals(tab)[0] == "7"
 
-  ask(tab, ["Propose setups"])
+  ask_planner(tab, propose)
   expect totals(tab) == ["0", "0", "100%", "71%"]
   expect toast(tab)
     == "There's nothing left that needs a tower. Removed 7 setups. Undo brings them back."
@@ -210,6 +199,6 @@ test "once the floor serves what's left of the sample, Propose removes the setup
   tab.click("Undo")
   expect totals(tab)[0] == "7" and totals(tab)[3] == "73%"
   for scene in ["The monks", "Crosses"] { tick(tab, scene) }
-  ask(tab, ["Propose setups"])
+  ask_planner(tab, propose)
   expect saved_in(tab).towers.is_empty()
 }

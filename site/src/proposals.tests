@@ -1,6 +1,7 @@
-import test_tabs { becomes_true, css, open_tab, wait }
+import test_tabs { css, open_tab, wait }
 import ./helpers {
-  at_risk, is_complete, open_with, shortfalls, saved_in, small_church, toast, totals,
+  ask_planner, at_risk, fill_the_gaps, is_complete, open_with, propose, saved_in, shortfalls,
+  small_church, spare_his_back, toast, totals,
 }
 import ./rules/helpers as rules {
   any_project, avoiding_drips, crossed_setups, crowded_project, long_bay, plain_church, rect,
@@ -14,14 +15,12 @@ with test_tabs
 
 test "a proposal takes the place of the plan, and can be undone" {
   tab = open_with(small_church())
-  tab.click("Propose setups")
-  wait(1s)
+  ask_planner(tab, propose)
   expect toast(tab) == "Proposed 2 setups in place of yours. Undo brings yours back."
   expect tab.is_visible("The whole plan")
   expect tab.is_visible("Every scene is reached, and every fine face has its platform.")
 
-  tab.click("Propose setups")
-  wait(1s)
+  ask_planner(tab, propose)
   expect tab.is_visible("This is already the plan that's proposed.")
   tab.click("Undo")
   expect saved_in(tab) == small_church()
@@ -30,9 +29,7 @@ test "a proposal takes the place of the plan, and can be undone" {
 test "filling the gaps keeps the painter's own setups" {
   tab = open_with(small_church())
   for message in ["Added 1 setup.", "There's nothing left that needs a tower."] {
-    tab.click("Improve")
-    tab.click("Keep my setups and fill the gaps")
-    wait(1s)
+    ask_planner(tab, fill_the_gaps)
     expect tab.is_visible(message)
   }
 
@@ -41,9 +38,7 @@ test "filling the gaps keeps the painter's own setups" {
 
 test "one more setup spares his back" {
   tab = open_with(small_church())
-  tab.click("Improve")
-  tab.click("Add a setup to spare my back")
-  wait(1s)
+  ask_planner(tab, spare_his_back)
 
   // A platform at 2 m makes 2 × 0.68 m² more comfortable, and one at 4 m another 2 × 0.2.
   expect totals(tab) == ["3", "2", "90%", "74%"]
@@ -53,8 +48,7 @@ test "with too few parts, it says so, and keeps the setups that are set aside" {
   var church = small_church()
   church.kit.counts[:jack] = 3
   tab = open_with(church)
-  tab.click("Propose setups")
-  wait(1s)
+  ask_planner(tab, propose)
   expect tab.is_visible("No tower from these parts can reach what's left.")
   expect saved_in(tab) == church
 }
@@ -63,8 +57,7 @@ test "the sample's setups are kept while there are no frames, and come back with
   tab = open_tab("/")
   tab.click("Parts")
   for field in ["Tall frames", "Short frames"] { tab.type(field, "0") }
-  tab.click("Propose setups")
-  wait(1s)
+  ask_planner(tab, propose)
   expect toast(tab) == "No tower from these parts can reach what's left."
   expect tab.is_visible("7 setups set aside")
 
@@ -86,17 +79,12 @@ test "a change made while the planner works isn't lost" {
 test "only Propose takes a setup away, and it says that Undo brings it back" {
   set_time_limit(120s)
   tab = open_with(any_project(u64(each(0..24))))
-  for presses in [
-    ["Improve", "Add a setup to spare my back"][..],
-    ["Improve", "Keep my setups and fill the gaps"][..],
-    ["Propose setups"][..],
-  ] {
+  for presses in [spare_his_back, fill_the_gaps, propose] {
     before = saved_in(tab).towers
-    for label in presses { tab.click(label) }
-    wait(1s)
+    ask_planner(tab, presses)
     after = saved_in(tab).towers
     if before.all(tower => after.has(tower)) { continue }
-    expect presses == ["Propose setups"] and toast(tab).contains("Undo")
+    expect presses == propose and toast(tab).contains("Undo")
     expect not after.is_empty() or toast(tab).contains("Removed")
     tab.click("Undo")
     expect saved_in(tab).towers == before
@@ -130,9 +118,8 @@ test "when no tower is needed, Propose leaves just what's set aside, unless ther
   }
 
   tab = open_with(project)
-  for way in ["Keep my setups and fill the gaps", "Add a setup to spare my back"] {
-    for label in ["Improve", way] { tab.click(label) }
-    wait(1s)
+  for presses in [fill_the_gaps, spare_his_back] {
+    ask_planner(tab, presses)
     expect project.towers.all(tower => saved_in(tab).towers.has(tower))
   }
 
@@ -140,8 +127,7 @@ test "when no tower is needed, Propose leaves just what's set aside, unless ther
   kept = before.towers.filter(
     tower => progress == :no_scene or try_erect(tower, before.wall, before.kit) is none
   )
-  tab.click("Propose setups")
-  wait(1s)
+  ask_planner(tab, propose)
   expect saved_in(tab) == Project { ..before, towers: kept }
 
   removed = before.towers.size - kept.size
@@ -156,8 +142,7 @@ test "setups that are no help with what's out of reach are removed too" {
   church.kit.counts[:tall_frame] = 2
   church.kit.counts[:short_frame] = 0
   tab = open_with(church)
-  tab.click("Propose setups")
-  wait(1s)
+  ask_planner(tab, propose)
   expect toast(tab)
     == "No tower from these parts can reach what's left. Removed 1 setup. Undo brings it back."
   expect totals(tab)[0] == "0" and tab.is_visible("The whole plan")
@@ -165,8 +150,9 @@ test "setups that are no help with what's out of reach are removed too" {
 
 test "with the switch on, the sample is proposed with nothing at risk" {
   tab = open_tab("/")
-  for label in ["Avoid drips", "Propose setups"] { tab.click(label) }
-  expect becomes_true(60s, () => at_risk(tab) == "0.00 m²")
+  tab.click("Avoid drips")
+  ask_planner(tab, propose)
+  expect at_risk(tab) == "0.00 m²"
   expect shortfalls(tab) == ["Harag border is partly unreachable: 0.16 m²."]
   expect tab.count(css(".faces dd")) == 4 and not tab.texts(css(".faces dd")).has("No platform")
 }
@@ -174,8 +160,7 @@ test "with the switch on, the sample is proposed with nothing at risk" {
 test "filling the gaps takes wall out of risk, and keeps his setups in their order" {
   project = avoiding_drips(plain_church([tall_scene], crossed_setups))
   tab = open_with(project)
-  for label in ["Improve", "Keep my setups and fill the gaps"] { tab.click(label) }
-  wait(1s)
+  ask_planner(tab, fill_the_gaps)
   expect toast(tab) == "Added 1 setup." and at_risk(tab) == "0.00 m²" and is_complete(tab)
   expect saved_in(tab).towers.filter(tower => project.towers.has(tower)) == project.towers
 }
@@ -184,8 +169,7 @@ test "a setup that's put between his own is the one that's then shown" {
   tab = open_with(
     avoiding_drips(plain_church([tall_scene], [long_bay(100, [8]), long_bay(100, [2])]))
   )
-  for label in ["Improve", "Keep my setups and fill the gaps"] { tab.click(label) }
-  wait(1s)
+  ask_planner(tab, fill_the_gaps)
   expect tab.is_visible("Setup 2 of 3") and is_complete(tab)
 }
 
@@ -193,19 +177,14 @@ test "with the switch on, sparing his back is refused if it would only cause dri
   tab = open_with(
     avoiding_drips(plain_church([(Kind.scene, rect(120, 285, 320, 578))], [long_bay(100, [4, 8])]))
   )
-  for label in ["Improve", "Add a setup to spare my back"] { tab.click(label) }
-  wait(1s)
+  ask_planner(tab, spare_his_back)
   expect toast(tab)
     == "No one setup was found that would ease as much as 0.50 m² more, and put no more at risk."
   expect totals(tab)[0] == "1" and is_complete(tab)
 }
 
 test "each of the planner's buttons can be stopped, which leaves the plan as it was" {
-  presses = each(
-    ["Improve", "Add a setup to spare my back"][..],
-    ["Improve", "Keep my setups and fill the gaps"][..],
-    ["Propose setups"][..],
-  )
+  presses = each(spare_his_back, fill_the_gaps, propose)
   tab = open_with(small_church())
   expect not tab.is_visible("Stop working it out")
   for label in presses { tab.click(label) }
@@ -215,8 +194,7 @@ test "each of the planner's buttons can be stopped, which leaves the plan as it 
     and not tab.is_visible("Stop working it out")
   expect saved_in(tab) == small_church() and tab.is_disabled("Undo")
 
-  for label in presses { tab.click(label) }
-  wait(1s)
+  ask_planner(tab, presses)
   expect saved_in(tab) != small_church()
 }
 
@@ -224,25 +202,22 @@ const cupboard = (Kind.fixture, rect(200, 0, 280, 130))
 
 test "if only hidden wall is left, the planner says so, and doesn't blame the parts" {
   avoids_drips = each(false, true)
-  presses = each(["Improve", "Keep my setups and fill the gaps"][..], ["Propose setups"][..])
+  presses = each(fill_the_gaps, propose)
   things = [(Kind.scene, rect(100, 0, 400, 200)), (Kind.face, rect(220, 100, 260, 150)), cupboard]
   tab = open_with(Project { ..plain_church(things), avoids_drips })
-  for label in presses { tab.click(label) }
-  wait(1s)
+  ask_planner(tab, presses)
   expect toast(tab) == "Only hidden wall is left, which no tower can reach."
 }
 
 test "it says so too once its own setups have done the rest, but not while other wall is missed" {
   var church = plain_church([tall_scene, cupboard])
   tab = open_with(church)
-  tab.click("Propose setups")
-  wait(1s)
+  ask_planner(tab, propose)
   expect toast(tab) == "Proposed 1 setup. Only hidden wall is left, which no tower can reach."
 
   church.kit.counts[:jack] = 3
   other = open_with(church)
-  other.click("Propose setups")
-  wait(1s)
+  ask_planner(other, propose)
   expect toast(other) == "No tower from these parts can reach what's left."
 }
 
@@ -253,10 +228,7 @@ test "if only wall at risk is left, the planner doesn't call it out of reach" {
   church.kit.counts[:tall_frame] = 2
   church.kit.counts[:short_frame] = 0
   tab = open_with(church)
-  for _ in 0..2 {
-    for label in ["Improve", "Keep my setups and fill the gaps"] { tab.click(label) }
-    wait(1s)
-  }
+  for _ in 0..2 { ask_planner(tab, fill_the_gaps) }
 
   expect toast(tab) == "No setup was found that would take the rest out of risk."
 }

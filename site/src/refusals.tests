@@ -1,5 +1,5 @@
 import test_tabs { BrowserTab, css, open_blank_tab, role, wait }
-import ./helpers { open_with, saved_in, small_church, toast }
+import ./helpers { enter, open_with, saved_in, small_church, toast }
 
 with test_tabs
 
@@ -16,8 +16,7 @@ test "an entry that's refused says what its field takes, and changes nothing" {
   )
   tab = open_with(small_church())
   tab.click(screen)
-  tab.type(field, typed)
-  tab.press("enter")
+  enter(tab, field, typed)
   expect notice(tab) == "{field}: {advice}"
   expect saved_in(tab) == small_church()
 }
@@ -80,8 +79,7 @@ test "a length is still read as the painter's own language writes it" {
   tab.set_language("fr")
   tab.visit("/")
   tab.click("Wall")
-  tab.type("Wall width", "10,5")
-  tab.press("enter")
+  enter(tab, "Wall width", "10,5")
   expect saved_in(tab).wall.width == 1050 and notice(tab) == ""
 }
 

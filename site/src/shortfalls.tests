@@ -1,5 +1,7 @@
-import test_tabs { css, open_tab, wait }
-import ./helpers { at_risk, is_complete, open_with, saved_in, shortfalls, totals }
+import test_tabs { css, open_tab }
+import ./helpers {
+  ask_planner, at_risk, enter, is_complete, open_with, propose, saved_in, shortfalls, totals,
+}
 import ./rules/helpers as rules {
   avoiding_drips, crossed_setups, long_bay, plain_church, rect, tall_scene, wall_with,
 }
@@ -36,8 +38,7 @@ test "what a step and a cupboard both hide counts once, and gets no setup" {
     (:step, rect(200, 0, 300, 40)),
     (:fixture, rect(220, 0, 280, 250)),
   ]))
-  tab.click("Propose setups")
-  wait(1s)
+  ask_planner(tab, propose)
   expect saved_in(tab).towers.is_empty() and totals(tab)[2] == "77%"
   expect shortfalls(tab) == [
     "Scene 1 is partly unreachable: 1.36 m², including what's hidden by “Step 2” and “Cupboard”.",
@@ -46,8 +47,7 @@ test "what a step and a cupboard both hide counts once, and gets no setup" {
 
 test "no setup is proposed for a scene that's all behind a cupboard" {
   tab = open_with(chapel([(:scene, rect(200, 220, 230, 290)), (:fixture, rect(200, 0, 280, 300))]))
-  tab.click("Propose setups")
-  wait(1s)
+  ask_planner(tab, propose)
   expect totals(tab) == ["0", "0", "0%", "0%"]
   expect shortfalls(tab)
     == ["Scene 1 is wholly unreachable: 0.21 m², including what's hidden by “Cupboard”."]
@@ -91,8 +91,7 @@ test "with the switch on, a scene with wall at risk is listed wherever unreachab
 test "a third setup, added by hand, completes the plan for as long as it comes last" {
   tab = open_with(avoiding_drips(plain_church([tall_scene], crossed_setups)))
   tab.click("New setup")
-  tab.type("Left leg at", "1")
-  tab.press("enter")
+  enter(tab, "Left leg at", "1")
   tab.type("Height of platform 1 of bay 1", "1.0 m")
   expect tab.texts(css(".work li")) == ["Scene 1 2.00 m²"]
   expect totals(tab) == ["3", "0", "100%", "74%"] and at_risk(tab) == "0.00 m²" and is_complete(tab)

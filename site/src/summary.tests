@@ -1,8 +1,11 @@
 // The switch that avoids drips, and the order that it gives the painter.
 import json
 import random
-import test_tabs { BrowserTab, becomes_true, css, open_blank_tab, open_tab, wait }
-import ./helpers { at_risk, is_complete, open_with, saved_in, small_church, totals }
+import test_tabs { BrowserTab, css, open_tab, wait }
+import ./helpers {
+  ask_planner, at_risk, choose_file, fill_the_gaps, is_complete, open_with, propose, saved_in,
+  small_church, spare_his_back, totals, wait_for_planner,
+}
 import ./rules/helpers as rules { long_bay, plain_church, rect, ticked }
 import ./rules/project { Project }
 import ./rules/sample
@@ -11,16 +14,29 @@ import ./rules/wall { Kind }
 
 with test_tabs
 
-// Where each setup's left leg is, and its platforms, as the scaffolder's message has them.
-fn order_in(tab: BrowserTab) -> List<Text> {
-  tab.click("Sheet")
-  tab.click("Copy as a message")
-  lines = (tab.copied() else "").lines()
-  legs = lines.filter_map(line => Text((try line.strip_prefix("Legs at: ")).cut(' ').0))
-  platforms = lines.filter_map(line => Text(try line.strip_prefix("Bay 1: Long, platform")))
-  expect tab.count(css(".stage h3")) == legs.size + 1
+// What the scaffolder is told of each setup, which has to be the same on the sheet and in the
+// message.
+fn setups_in(tab: BrowserTab) -> List<Text> {
+  for label in ["Sheet", "Copy as a message"] { tab.click(label) }
+  on_sheet = tab.texts(css(".stage :is(dt, dd)")).chunks(2).map(pair => pair.join(": "))
+  in_message = (tab.copied() else "").split_text("\n\n")
+    .list()
+    .filter(paragraph => paragraph.starts_with("Setup "))
+    .map(paragraph => paragraph.lines())
+    .map(lines => lines[1..lines.size - 1].join("\n"))
+  expect in_message.join("\n") == on_sheet.join("\n")
+  expect tab.count(css(".stage h3")) == in_message.size + 1
   tab.click("Setups")
-  List.filled_by(legs.size, i => "{legs[i]}{platforms[i].cut_text(" (").0}")
+  in_message
+}
+
+// Just each one's left leg and platform, for setups of one long bay.
+fn in_brief(setups: [Text]) -> List<Text> {
+  setups.map(setup => {
+    legs = setup.strip_prefix("Legs at: ") else panic("the legs come first")
+    platform = setup.cut_text("Bay 1: Long, platform").1 else panic("it has a long bay")
+    "{legs.cut(' ').0}{platform.cut_text(" (").0}"
+  })
 }
 
 fn two_columns() -> Project {
@@ -35,46 +51,41 @@ const by_columns: List<Text> = ["1.0 at 4.0 m", "1.0 at 2.0 m", "4.5 at 4.0 m", 
 
 test "he can work down one position before moving, and that order is kept" {
   tab = open_with(two_columns())
-  expect totals(tab)[1] == "2" and order_in(tab) == top_down and not tab.is_visible("Earlier")
+  expect totals(tab)[1] == "2"
+    and in_brief(setups_in(tab)) == top_down
+    and not tab.is_visible("Earlier")
 
   tab.click("Avoid drips")
-  expect order_in(tab) == top_down and tab.is_disabled("Earlier")
+  expect in_brief(setups_in(tab)) == top_down and tab.is_disabled("Earlier")
   tab.click("Setup 4")
   expect tab.is_disabled("Later")
   for _ in 0..2 { tab.click("Earlier") }
-  expect tab.is_visible("Setup 2 of 4") and order_in(tab) == by_columns
+  expect tab.is_visible("Setup 2 of 4") and in_brief(setups_in(tab)) == by_columns
   expect totals(tab)[1] == "1" and at_risk(tab) == "0.00 m²"
 
   tab.reload()
-  expect tab.is_checked("Avoid drips") and order_in(tab) == by_columns
+  expect tab.is_checked("Avoid drips") and in_brief(setups_in(tab)) == by_columns
 
   tab.click("Plan")
   tab.click("Save as a file")
   other = open_tab("/", browser: "another")
-  other.add_file("plan.json", "application/json", tab.downloads()[0].text().bytes)
-  other.type(css("input[type=file]"), "plan.json")
-  wait(1s)
-  expect other.is_checked("Avoid drips") and order_in(other) == by_columns
+  choose_file(other, tab.downloads()[0].text())
+  expect other.is_checked("Avoid drips") and in_brief(setups_in(other)) == by_columns
   expect totals(other)[1] == "1" and at_risk(other) == "0.00 m²"
 
   tab.click("Later")
-  expect order_in(tab)[..2] == [by_columns[1], by_columns[0]] and at_risk(tab) == "4.00 m²"
+  expect in_brief(setups_in(tab))[..2] == [by_columns[1], by_columns[0]]
+    and at_risk(tab) == "4.00 m²"
   tab.click("Avoid drips")
-  expect totals(tab)[1] == "2" and at_risk(tab) == "0.00 m²" and order_in(tab) == top_down
-}
-
-// What the scaffolder is told to do, setup by setup.
-fn setups_in(tab: BrowserTab) -> List<Text> {
-  tab.click("Sheet")
-  found = tab.texts(css(".stage dl"))
-  tab.click("Setups")
-  found
+  expect totals(tab)[1] == "2"
+    and at_risk(tab) == "0.00 m²"
+    and in_brief(setups_in(tab)) == top_down
 }
 
 fn sample_proposed_without_drips() -> BrowserTab {
   tab = open_with(ticked(sample.sanctuary(), [1]))
-  for label in ["Avoid drips", "Propose setups"] { tab.click(label) }
-  expect becomes_true(60s, () => tab.is_visible("Propose setups"))
+  tab.click("Avoid drips")
+  ask_planner(tab, propose)
   expect totals(tab)[..2] == ["8", "4"] and is_complete(tab)
   tab
 }
@@ -88,9 +99,7 @@ test "his order comes back with the switch, after a reload, and from a file" {
 
   for label in ["Plan", "Save as a file"] { tab.click(label) }
   other = open_tab("/", browser: "another")
-  other.add_file("plan.json", "application/json", tab.downloads()[0].text().bytes)
-  other.type(css("input[type=file]"), "plan.json")
-  wait(1s)
+  choose_file(other, tab.downloads()[0].text())
   tab.reload()
   for each_tab in [tab, other] {
     each_tab.click("Avoid drips")
@@ -123,9 +132,9 @@ const deeds: List<List<Text>> = [
   ["Parts", "One tall frame more", "Setups"],
   ["Wall", "Add", "Add step", "Setups"],
   ["Wall", "Scene 1", "Already painted", "Setups"],
-  ["Improve", "Keep my setups and fill the gaps"],
-  ["Improve", "Add a setup to spare my back"],
-  ["Propose setups"],
+  fill_the_gaps,
+  spare_his_back,
+  propose,
   ["New setup"],
   ["New setup", "Remove this setup"],
   ["Setup 2", "Remove this setup"],
@@ -152,7 +161,7 @@ test "whatever he does with the switch off, his order comes back just if no setu
   for deed in [first, rng.below(4)] {
     for label in deeds[deed] {
       tab.click(label)
-      wait(1s)
+      wait_for_planner(tab)
       is_changed = is_changed or saved_in(tab).towers != project.towers
     }
   }
@@ -195,7 +204,8 @@ test "a new setup goes last, and one that's changed or set aside keeps its place
   tab = open_with(Project { ..plain_church([], towers), avoids_drips: true })
   tab.type("Height of platform 1 of bay 1", "0.5 m")
   tab.click("New setup")
-  expect order_in(tab) == ["1.0 at 0.5 m", "1.0 at 4.0 m", "4.5 at 2.0 m", "2.7 at 2.0 m"]
+  expect in_brief(setups_in(tab))
+    == ["1.0 at 0.5 m", "1.0 at 4.0 m", "4.5 at 2.0 m", "2.7 at 2.0 m"]
 
   // With three tall frames, the platform at 4 m is set aside, and Earlier goes past it.
   tab.click("Parts")
@@ -203,11 +213,12 @@ test "a new setup goes last, and one that's changed or set aside keeps its place
   tab.click("Setups")
   tab.click("Setup 2")
   tab.click("Earlier")
-  expect order_in(tab) == ["4.5 at 2.0 m", "1.0 at 0.5 m", "2.7 at 2.0 m"]
+  expect in_brief(setups_in(tab)) == ["4.5 at 2.0 m", "1.0 at 0.5 m", "2.7 at 2.0 m"]
 
   tab.click("Parts")
   tab.click("One tall frame more")
-  expect order_in(tab) == ["4.5 at 2.0 m", "1.0 at 4.0 m", "1.0 at 0.5 m", "2.7 at 2.0 m"]
+  expect in_brief(setups_in(tab))
+    == ["4.5 at 2.0 m", "1.0 at 4.0 m", "1.0 at 0.5 m", "2.7 at 2.0 m"]
 }
 
 test "the playback follows his order" {

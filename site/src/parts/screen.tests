@@ -1,5 +1,5 @@
 import test_tabs { css, open_tab, role }
-import ../helpers { open_with, saved_in, shortfalls, small_church, totals }
+import ../helpers { enter, open_with, saved_in, shortfalls, small_church, totals }
 
 with test_tabs
 
@@ -18,8 +18,7 @@ test "each part says how many are in use at once" {
 test "a setup is set aside while the kit is too small for it" {
   tab = open_with(small_church())
   tab.click("Parts")
-  tab.type("Tall frames", "1")
-  tab.press("enter")
+  enter(tab, "Tall frames", "1")
   expect tab.texts(css(".set-aside li")) == [
     "At 5.0 m: It needs 2 tall frames, and you have 1.",
     "At 1.0 m: It needs 4 tall frames, and you have 1.",
@@ -52,8 +51,7 @@ test "a count or a height that's out of range changes nothing" {
 test "a taller painter reaches more" {
   tab = open_with(small_church())
   tab.click("Parts")
-  tab.type("Height in centimetres", "200")
-  tab.press("enter")
+  enter(tab, "Height in centimetres", "200")
   expect tab.texts(css(".reach text"))
     == ["Stretching to 2.5 m", "Comfortable to 2.0 m", "Stooping to 1.0 m"]
   expect tab.is_visible("Every scene is reached, and every fine face has its platform.")

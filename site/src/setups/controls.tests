@@ -1,5 +1,5 @@
 import test_tabs { css, in_row }
-import ../helpers { open_with, saved_in, small_church, toast, totals }
+import ../helpers { enter, open_with, saved_in, small_church, toast, totals }
 import ../rules/helpers as rules { rect }
 import ../rules/wall { Item }
 
@@ -7,16 +7,14 @@ with test_tabs
 
 test "a tower moves to a typed position, but not onto forbidden floor" {
   tab = open_with(small_church())
-  tab.type("Left leg at", "6.37")
-  tab.press("enter")
+  enter(tab, "Left leg at", "6.37")
   expect tab.value("Left leg at") == "6.40"
 
   for (typed, reason) in [
     ("6.5", "The floor at “Off limits 4” is off limits."),
     ("-3", "The tower would run past the end of the wall. Enter 0.1 m to 7.4 m."),
   ] {
-    tab.type("Left leg at", typed)
-    tab.press("enter")
+    enter(tab, "Left leg at", typed)
     expect toast(tab) == reason and tab.value("Left leg at") == "6.40"
   }
 

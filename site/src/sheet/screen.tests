@@ -1,5 +1,5 @@
 import test_tabs { css, open_tab }
-import ../helpers { open_with, shortfalls, small_church, totals }
+import ../helpers { open_with, scene_rows, shortfalls, small_church, totals }
 import ../rules/helpers as rules { kit_with, project_with, rect, wall_with }
 import ../rules/project { Project }
 import ../rules/tower { Bay, Tower }
@@ -23,6 +23,9 @@ fn church_with_a_step() -> Project {
 
 test "the sheet lists the most that any setup needs, and who reaches each scene" {
   tab = open_with(church_with_a_step())
+  expect scene_rows(tab)
+    == ["Scene 1 | Setup 1 | 44% | None | None", "Scene 3 | Setup 2 | 38% | 0.30 m² | None"]
+
   tab.click("Sheet")
   expect tab.texts(css("#borrow tbody td")).chunks(4).map(row => "{row[0]}: {row[2]} of {row[3]}")
     == [
@@ -35,8 +38,6 @@ test "the sheet lists the most that any setup needs, and who reaches each scene"
       "Long guardrail: 1 of 40",
     ]
 
-  expect tab.texts(css("#scenes tbody td"))
-    == ["Scene 1", "Setup 1", "44%", "None", "None", "Scene 3", "Setup 2", "38%", "0.30 m²", "None"]
   expect shortfalls(tab) == ["Scene 3 is partly unreachable: 0.30 m²."]
   expect tab.texts(css(".stage h3")) == ["Setup 1", "Setup 2", "Floor"]
   expect tab.texts(css(".stage dd"))[3..] == [
@@ -65,9 +66,7 @@ test "the printed sheet names every scene that's unreachable, however many there
 test "a scene's row names each setup that paints it, and the floor" {
   var church = small_church()
   expect church.wall.put(Item { id: 5, kind: :scene, name: "Wide", area: rect(200, 100, 600, 320) })
-  tab = open_with(church)
-  tab.click("Sheet")
-  expect tab.texts(css("#scenes tbody td"))[10..12] == ["Wide", "Setups 1, 2 and the floor"]
+  expect scene_rows(open_with(church))[2].starts_with("Wide | Setups 1, 2 and the floor | ")
 }
 
 test "the message has every setup with its parts" {

@@ -1,13 +1,11 @@
-import test_tabs { BrowserTab, css, open_blank_tab, wait }
-import ../helpers { open_wall, open_with, saved_in, shortfalls, small_church, toast }
+import test_tabs { BrowserTab, css, open_blank_tab }
+import ../helpers {
+  ask_planner, choose_file, enter, open_wall, open_with, propose, saved_in, shortfalls,
+  small_church, toast,
+}
 import ../rules/helpers as rules { kit_with, project_with, rect, wall_with }
 
 with test_tabs
-
-fn enter(tab: BrowserTab, field: Str, text: Str) {
-  tab.type(field, text)
-  tab.press("enter")
-}
 
 test "the wall is resized, within its limits and round what's on it" {
   tab = open_wall()
@@ -121,16 +119,14 @@ test "a scene that stops over another's face neither takes it along nor erases i
   if between == "reload" { tab.reload() }
   if between == "file" {
     for label in ["Plan", "Save as a file", "Undo"] { tab.click(label) }
-    tab.add_file("plan.json", "application/json", tab.downloads()[0].text().bytes)
-    tab.type(css("input[type=file]"), "plan.json")
-    wait(1s)
+    choose_file(tab, tab.downloads()[0].text())
     tab.click("Replace it")
   }
 
   // The planner's worker is sent the wall, and sends it back.
   if between == "propose" {
-    for label in ["Setups", "Propose setups"] { tab.click(label) }
-    wait(1s)
+    tab.click("Setups")
+    ask_planner(tab, propose)
     expect not saved_in(tab).towers.is_empty()
   }
 

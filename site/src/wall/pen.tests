@@ -1,6 +1,6 @@
 import json
 import test_tabs { BrowserTab, css, wait }
-import ../helpers { aim, caption, click_at, drag, hold, open_wall, saved_in, small_church }
+import ../helpers { aim, caption, click_at, drag, enter, hold, open_wall, saved_in, small_church }
 import ../rules/helpers as rules { rect }
 import ../rules/rect as rects { Rect }
 
@@ -101,8 +101,7 @@ test "wherever a finger goes next, what was typed counts as it would after Enter
   (field, text) = each(("Name", "Nativity"), ("From the left", "5.75"), ("Wall width", "10.2"))
   tab = open_wall()
   tab.click("Scene 3")
-  tab.type(field, text)
-  tab.press("enter")
+  enter(tab, field, text)
   entered = saved_in(tab)
 
   // These are bare wall, another scene, the same scene and its corner.
