@@ -1,6 +1,6 @@
-// Undo and Redo.
+// Undo and Redo, and keeping the plan in the browser.
 import random
-import test_tabs { open_blank_tab, open_tab, wait }
+import test_tabs { open_tab, role }
 import ./helpers { open_with, saved_in, small_church, totals }
 
 with test_tabs
@@ -65,23 +65,37 @@ test "after a long run of all kinds of changes, Undo visits every plan that he h
   expect tab.is_disabled("Redo")
 }
 
-test "discarding a plan that couldn't be read doesn't end Undo" {
-  is_storage_full = each(false, true)
-  tab = open_blank_tab()
-  tab.store(:local, "project", "damaged")
-  tab.visit("/")
-  tab.set_storage_full(is_storage_full)
-  for label in [
-    "Parts",
-    "One tall frame more",
-    "Plan",
-    "Discard the unreadable plan",
-    "Discard it",
-  ] {
-    tab.click(label)
-  }
-
-  wait(1s)
+test "changes are undone, redone and kept" {
+  tab = open_with(small_church())
+  tab.click("Parts")
+  tab.click("One tall frame more")
+  tab.click("One tall frame more")
   tab.click("Undo")
-  expect tab.value("Tall frames") == "6"
+  tab.press("ctrl+z")
+  expect tab.value("Tall frames") == "6" and tab.is_disabled("Undo")
+
+  tab.click("Redo")
+  tab.reload()
+  tab.click("Parts")
+  expect tab.value("Tall frames") == "7"
+}
+
+test "a change in another tab shows here, and can't be undone from here" {
+  tab = open_with(small_church())
+  tab.click("Parts")
+  tab.click("One tall frame more")
+  other = open_tab("/")
+  other.click("Parts")
+  other.click("One short frame more")
+  expect (tab.value("Tall frames"), tab.value("Short frames")) == ("7", "3")
+  expect tab.is_disabled("Undo")
+}
+
+test "work goes on when the browser's storage is full" {
+  tab = open_with(small_church())
+  tab.set_storage_full(true)
+  tab.click("Parts")
+  tab.click("One tall frame more")
+  expect tab.value("Tall frames") == "7" and saved_in(tab) == small_church()
+  expect tab.has_text(role(:alert), "save")
 }

@@ -21,12 +21,14 @@ pub fn small_church() -> Project {
   project_with(wall, kit, [long_bay(500, [4]), long_bay(100, [6])])
 }
 
-pub fn open_with(project: Project) -> BrowserTab {
+pub fn open_with_stored(key: Str, text: Str) -> BrowserTab {
   tab = open_blank_tab()
-  tab.store(:local, "project", json.encode(project))
+  tab.store(:local, key, text)
   tab.visit("/")
   tab
 }
+
+pub fn open_with(project: Project) -> BrowserTab { open_with_stored("project", json.encode(project)) }
 
 pub fn saved_in(tab: BrowserTab) -> Project {
   json.try_decode<Project>(tab.stored(:local, "project") else "") else panic("no project is saved")

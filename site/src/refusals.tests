@@ -1,5 +1,5 @@
 import test_tabs { BrowserTab, css, open_blank_tab, role, wait }
-import ./helpers { enter, open_with, saved_in, small_church, toast }
+import ./helpers { enter, open_with, open_with_stored, saved_in, small_church, toast }
 
 with test_tabs
 
@@ -89,4 +89,12 @@ test "the refusal is still given when he leaves the field for another screen" {
   tab.type("Height in centimetres", "139")
   tab.click("Sheet")
   expect notice(tab) == "Height in centimetres: Enter a whole number from 140 to 200 cm."
+}
+
+test "the refusal is still given under the warning of a plan that couldn't be read" {
+  tab = open_with_stored("project.unread", "damaged")
+  for label in ["Parts", "One tall frame more"] { tab.click(label) }
+  enter(tab, "Height in centimetres", "210")
+  expect tab.has_text(css(".alert"), "Plan menu")
+  expect tab.has_text(css(".refusals"), "140 to 200 cm") and saved_in(tab).painter.height == 170
 }

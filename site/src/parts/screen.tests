@@ -1,4 +1,4 @@
-import test_tabs { css, open_tab, role }
+import test_tabs { css }
 import ../helpers { enter, open_with, saved_in, shortfalls, small_church, totals }
 
 with test_tabs
@@ -55,39 +55,4 @@ test "a taller painter reaches more" {
   expect tab.texts(css(".reach text"))
     == ["Stretching to 2.5 m", "Comfortable to 2.0 m", "Stooping to 1.0 m"]
   expect tab.is_visible("Every scene is reached, and every fine face has its platform.")
-}
-
-test "changes are undone, redone and kept" {
-  tab = open_with(small_church())
-  tab.click("Parts")
-  tab.click("One tall frame more")
-  tab.click("One tall frame more")
-  tab.click("Undo")
-  tab.press("ctrl+z")
-  expect tab.value("Tall frames") == "6" and tab.is_disabled("Undo")
-
-  tab.click("Redo")
-  tab.reload()
-  tab.click("Parts")
-  expect tab.value("Tall frames") == "7"
-}
-
-test "a change in another tab shows here, and can't be undone from here" {
-  tab = open_with(small_church())
-  tab.click("Parts")
-  tab.click("One tall frame more")
-  other = open_tab("/")
-  other.click("Parts")
-  other.click("One short frame more")
-  expect (tab.value("Tall frames"), tab.value("Short frames")) == ("7", "3")
-  expect tab.is_disabled("Undo")
-}
-
-test "work goes on when the browser's storage is full" {
-  tab = open_with(small_church())
-  tab.set_storage_full(true)
-  tab.click("Parts")
-  tab.click("One tall frame more")
-  expect tab.value("Tall frames") == "7" and saved_in(tab) == small_church()
-  expect tab.has_text(role(:alert), "save")
 }

@@ -1,7 +1,7 @@
-import test_tabs { BrowserTab, css, open_blank_tab }
+import test_tabs { BrowserTab, css }
 import ../helpers {
-  ask_planner, choose_file, enter, open_wall, open_with, propose, saved_in, shortfalls,
-  small_church, toast,
+  ask_planner, choose_file, enter, open_wall, open_with, open_with_stored, propose, saved_in,
+  shortfalls, small_church, toast,
 }
 import ../rules/helpers as rules { kit_with, project_with, rect, wall_with }
 
@@ -99,9 +99,7 @@ test "a fixture's description says that what can be carried away shouldn't be dr
 const earlier_plan = `{"title":"Test","wall":{"width":1000,"height":700,"items":[{"id":1,"kind":"scene","name":"A","area":{"left":400,"bottom":100,"right":800,"top":400},"motif":"saints","is_fine":true},{"id":2,"kind":"face","name":"Mary","area":{"left":500,"bottom":200,"right":540,"top":250},"motif":"saints","is_fine":true},{"id":3,"kind":"scene","name":"B","area":{"left":100,"bottom":100,"right":300,"top":300},"motif":"saints","is_fine":true}]},"kit":{"counts":[["tall_frame",4],["jack",4],["long_brace",2],["long_platform",1],["long_rail",1]]},"painter":{"height":160},"towers":[]}`
 
 fn open_earlier_plan() -> BrowserTab {
-  tab = open_blank_tab()
-  tab.store(:local, "project", earlier_plan)
-  tab.visit("/")
+  tab = open_with_stored("project", earlier_plan)
   tab.click("Wall")
   tab
 }
