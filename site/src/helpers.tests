@@ -1,7 +1,10 @@
 import json
 import test_tabs { BrowserTab, becomes_true, css, open_blank_tab, wait }
-import ./rules/helpers as rules { kit_with, long_bay, project_with, rect, wall_with }
+import ./rules/helpers as rules { avoiding_drips, kit_with, long_bay, plain_church, project_with, rect, wall_with }
 import ./rules/project { Project }
+import ./rules/rect as rects { Rect }
+import ./rules/tower { Rung }
+import ./rules/wall as walls { Kind }
 
 // The painter is 160 cm tall, so he stoops below 0.8 m, stretches above 1.68 m, and reaches 2 m.
 //
@@ -106,3 +109,18 @@ pub fn open_wall() -> BrowserTab {
   tab.click("Wall")
   tab
 }
+
+// Ticks a scene as already painted, or unticks it. It ends on the Setups screen.
+pub fn tick(tab: BrowserTab, scene: Str) {
+  for label in ["Wall", scene, "Already painted", "Setups"] { tab.click(label) }
+}
+
+// As on any new wall, drips are avoided.
+pub fn open_new_wall(things: [(Kind, Rect)], rungs: List<Rung>) -> BrowserTab {
+  open_with(avoiding_drips(plain_church(things, [long_bay(100, rungs)])))
+}
+
+pub const side_by_side = [
+  (Kind.scene, rect(120, 200, 320, 580)),
+  (Kind.scene, rect(470, 200, 670, 580)),
+]

@@ -1,12 +1,13 @@
 import test_tabs { css, open_tab, wait }
 import ./helpers {
-  ask_planner, at_risk, fill_the_gaps, is_complete, open_with, propose, saved_in, shortfalls,
-  small_church, spare_his_back, toast, totals,
+  ask_planner, at_risk, fill_the_gaps, is_complete, open_new_wall, open_with, propose, saved_in,
+  shortfalls, side_by_side, small_church, spare_his_back, tick, toast, totals,
 }
 import ./rules/helpers as rules {
   any_project, avoiding_drips, crossed_setups, crowded_project, long_bay, plain_church, rect,
   tall_scene, ticked,
 }
+import ./rules/sample
 import ./rules/schedule { schedule_for }
 import ./rules/setup { try_erect }
 import ./rules/wall { Kind }
@@ -231,4 +232,70 @@ test "if only wall at risk is left, the planner doesn't call it out of reach" {
   for _ in 0..2 { ask_planner(tab, fill_the_gaps) }
 
   expect toast(tab) == "No setup was found that would take the rest out of risk."
+}
+
+test "with the top of the sample ticked, fewer setups are proposed" {
+  set_time_limit(120s)
+  tab = open_tab("/")
+  for scene in ["Harag border", "Host of angels"] { tick(tab, scene) }
+  expect totals(tab) == ["7", "6", "100%", "52%"]
+  ask_planner(tab, propose)
+  expect totals(tab)[..3] == ["5", "4", "100%"]
+  expect tab.count(css(".faces dd")) == 4 and not tab.texts(css(".faces dd")).has("No platform")
+}
+
+test "only the scene that isn't ticked is counted, listed and planned for" {
+  tab = open_new_wall(side_by_side, [4, 8])
+  right_is_listed: List<Text> = ["Scene 2 is partly unreachable: 7.36 m²."]
+  expect totals(tab)[2] == "51%" and shortfalls(tab) == right_is_listed
+
+  tick(tab, "Scene 2")
+  expect totals(tab) == ["1", "0", "100%", "48%"] and is_complete(tab)
+  ask_planner(tab, fill_the_gaps)
+  expect toast(tab) == "There's nothing left that needs a tower."
+
+  tab.click("Undo")
+  tick(tab, "Scene 1")
+  tab.click("Setup 1")
+  expect tab.is_visible("Nothing is painted from here.")
+  expect totals(tab)[2] == "3%" and shortfalls(tab) == right_is_listed
+
+  ask_planner(tab, propose)
+  [tower] = saved_in(tab).towers[..] else panic("one is proposed")
+  expect tower.left < 470 and 670 < tower.right() and is_complete(tab)
+}
+
+test "with every scene ticked, it says so, and his setup stays until he proposes afresh" {
+  tab = open_new_wall(side_by_side, [4, 8])
+  for scene in ["Scene 1", "Scene 2"] { tick(tab, scene) }
+  expect totals(tab) == ["1", "0", "–", "–"] and tab.is_visible("Everything is painted.")
+
+  before = saved_in(tab)
+  ask_planner(tab, spare_his_back)
+  expect saved_in(tab) == before
+  ask_planner(tab, propose)
+  expect toast(tab)
+    == "There's nothing left that needs a tower. Removed 1 setup. Undo brings it back."
+  expect saved_in(tab).towers.is_empty()
+}
+
+test "once the floor serves what's left of the sample, Propose removes the setups" {
+  set_time_limit(120s)
+  tab = open_with(ticked(sample.sanctuary(), [1, 2, 3, 4, 5]))
+  ask_planner(tab, fill_the_gaps)
+  expect totals(tab)[0] == "7"
+
+  ask_planner(tab, propose)
+  expect totals(tab) == ["0", "0", "100%", "71%"]
+  expect toast(tab)
+    == "There's nothing left that needs a tower. Removed 7 setups. Undo brings them back."
+  tab.click("Sheet")
+  expect tab.texts(css(".work li")) == ["The monks 3.72 m²", "Crosses 2.48 m²"]
+  expect tab.is_visible("No parts are needed.")
+
+  tab.click("Undo")
+  expect totals(tab)[0] == "7" and totals(tab)[3] == "73%"
+  for scene in ["The monks", "Crosses"] { tick(tab, scene) }
+  ask_planner(tab, propose)
+  expect saved_in(tab).towers.is_empty()
 }

@@ -1,6 +1,7 @@
 import test_tabs { css, open_tab }
 import ./helpers {
-  ask_planner, at_risk, enter, is_complete, open_with, propose, saved_in, shortfalls, totals,
+  ask_planner, at_risk, enter, fill_the_gaps, is_complete, open_new_wall, open_with, propose,
+  saved_in, scene_rows, shortfalls, side_by_side, tick, toast, totals,
 }
 import ./rules/helpers as rules {
   avoiding_drips, crossed_setups, long_bay, plain_church, rect, tall_scene, wall_with,
@@ -147,4 +148,50 @@ test "a face that's too wide for any bay gets that as its reason" {
 
 test "a face that's wider than a bay can still be painted from the floor" {
   expect is_complete(open_with(plain_church([(Kind.face, rect(100, 100, 400, 150))])))
+}
+
+test "everything isn't painted while a fine face is left" {
+  tab = open_new_wall([side_by_side[0], (Kind.face, rect(500, 300, 540, 350))], [4])
+  tick(tab, "Scene 1")
+  expect totals(tab)[2..] == ["–", "–"] and not tab.is_visible("Everything is painted.")
+  expect shortfalls(tab)
+    == ["Face 2 is fine work, and no one platform has it within comfortable reach."]
+}
+
+test "a ticked scene's face needs no platform, and another scene's still has one" {
+  things = [
+    (Kind.scene, rect(120, 400, 320, 580)),
+    (Kind.face, rect(200, 420, 240, 540)),
+    (Kind.scene, rect(120, 200, 320, 390)),
+    (Kind.face, rect(200, 300, 240, 350)),
+  ]
+  tab = open_new_wall(things, [4])
+  expect shortfalls(tab) == [
+    "Face 2 is too tall for fine work from one platform, which allows 0.93 m.",
+    "Scene 1 is partly unreachable: 3.36 m².",
+  ]
+
+  tick(tab, "Scene 1")
+  expect shortfalls(tab).is_empty() and is_complete(tab)
+  expect tab.texts(css(".work li")) == ["Scene 3 3.80 m²", "Face: Face 4 from 2.0 m"]
+
+  for label in ["Wall", "Face 2"] { tab.click(label) }
+  expect tab.texts(css(".its-scene"))
+    == ["Its scene is “Scene 1”, which is already painted, so it needs no platform."]
+}
+
+test "a ticked scene under one that's left is at risk, and no setup is added for that" {
+  tab = open_new_wall(
+    [(Kind.scene, rect(120, 400, 320, 580)), (Kind.scene, rect(120, 250, 320, 350))],
+    [8],
+  )
+  tick(tab, "Scene 2")
+  expect at_risk(tab) == "2.00 m²"
+  expect shortfalls(tab) == ["Scene 2 is already painted, and has 2.00 m² at risk from drips."]
+  expect scene_rows(tab)[1] == "Scene 2 | Already painted | – | None | 2.00 m²"
+
+  ask_planner(tab, fill_the_gaps)
+  expect toast(tab) == "No setup was found that would take the rest out of risk."
+  tab.click("Avoid drips")
+  expect at_risk(tab) == "2.00 m²" and is_complete(tab)
 }

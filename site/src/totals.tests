@@ -1,6 +1,7 @@
 import test_tabs { css, open_tab }
-import ./helpers { at_risk, is_complete, open_with, scene_rows, totals }
-import ./rules/helpers as rules { crossed_setups, plain_church, tall_scene }
+import ./helpers { at_risk, is_complete, open_new_wall, open_with, scene_rows, tick, totals }
+import ./rules/helpers as rules { crossed_setups, plain_church, rect, tall_scene }
+import ./rules/wall { Kind }
 
 with test_tabs
 
@@ -20,4 +21,14 @@ test "the sample has 7.49 m² at risk, and most of it is in Mary and her Son" {
   tab = open_tab("/")
   expect totals(tab) == ["7", "6", "99%", "50%"] and at_risk(tab) == "7.49 m²"
   expect scene_rows(tab).has("Mary and her Son | Setups 2, 4, 5, 6 | 49% | None | 6.68 m²")
+}
+
+test "wall that a ticked scene shares is still painted for the other" {
+  tab = open_new_wall(
+    [(Kind.scene, rect(120, 300, 320, 580)), (Kind.scene, rect(120, 200, 320, 350))],
+    [4],
+  )
+  tick(tab, "Scene 1")
+  expect tab.texts(css(".work li")) == ["Scene 2 3.00 m²"]
+  expect totals(tab)[2..] == ["100%", "43%"] and is_complete(tab)
 }

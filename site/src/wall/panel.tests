@@ -1,9 +1,11 @@
-import test_tabs { BrowserTab, css }
+import test_tabs { BrowserTab, css, open_tab }
 import ../helpers {
-  ask_planner, choose_file, enter, open_wall, open_with, open_with_stored, propose, saved_in,
-  shortfalls, small_church, toast,
+  ask_planner, choose_file, enter, is_complete, open_new_wall, open_wall, open_with,
+  open_with_stored, propose, saved_in, scene_rows, shortfalls, side_by_side, small_church, tick,
+  toast, totals,
 }
 import ../rules/helpers as rules { kit_with, project_with, rect, wall_with }
+import ../rules/sample
 
 with test_tabs
 
@@ -157,4 +159,41 @@ test "an earlier plan's face keeps its scene until the face itself is moved" {
   tab.click("Mary")
   enter(tab, "From the left", "7.0")
   expect scene_named_for_mary(tab) == "It has no scene."
+}
+
+test "with the sample's border ticked the plan is complete, and that's kept until it's unticked" {
+  set_time_limit(120s)
+  tab = open_tab("/")
+  tick(tab, "Harag border")
+  expect totals(tab) == ["7", "6", "100%", "48%"] and is_complete(tab)
+  expect saved_in(tab).towers == sample.sanctuary().towers
+  tab.click("Whole plan")
+  expect tab.texts(css(".scenes > div > *"))[..2] == ["Harag border", "Already painted"]
+  row = "Harag border | Already painted | – | None | None"
+  expect scene_rows(tab)[0] == row
+
+  tab.reload()
+  expect scene_rows(tab)[0] == row
+
+  for label in ["Plan", "Save as a file"] { tab.click(label) }
+  other = open_tab("/", browser: "another")
+  choose_file(other, tab.downloads()[0].text())
+  expect scene_rows(other)[0] == row
+
+  tick(tab, "Harag border")
+  expect totals(tab) == ["7", "6", "99%", "50%"] and saved_in(tab) == sample.sanctuary()
+  expect shortfalls(tab) == ["Harag border is partly unreachable: 0.16 m²."]
+}
+
+test "only a scene has the tick, a new one's is off, and a name that's half typed is kept" {
+  tab = open_new_wall(side_by_side, [4])
+  for label in ["Wall", "Scene 1"] { tab.click(label) }
+  tab.type("Name", "Nativity")
+  tab.click("Already painted")
+  expect saved_in(tab).wall.items[0].name == "Nativity" and tab.is_checked("Already painted")
+
+  for label in ["Add", "Add scene"] { tab.click(label) }
+  expect not tab.is_checked("Already painted")
+  for label in ["Add", "Add face"] { tab.click(label) }
+  expect not tab.is_visible("Already painted")
 }
