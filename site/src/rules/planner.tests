@@ -123,43 +123,6 @@ fn left_in_view(schedule: Schedule, wall: Wall) -> (List<Rect>, List<Rect>) {
   (missed, unserved)
 }
 
-// This tries each tower of one bay and one platform, without the planner's shortcuts.
-fn every_single_platform(project: Project) -> List<Stance> {
-  var stances = List<Stance>()
-  for left in 0..=500 by 10 {
-    for span in Span.all {
-      for rung in 1..=10 {
-        setup = try_erect(
-          Tower { left, bays: [Bay { span, rungs: [rung] }] },
-          project.wall,
-          project.kit,
-        ) else continue
-        stances.append(platforms_of(setup))
-      }
-    }
-  }
-
-  stances
-}
-
-test "a proposal can be built, and leaves out nothing that some platform reaches" (
-  drawing: Drawing,
-  scarce: List<(Part, Stock)>,
-) {
-  set_time_limit(120s)
-  wall = wall_with(500, 500, drawing.map(drawn => (drawn.kind, drawn.area())))
-  project = project_with(wall, kit_with(scarce.map(((part, stock)) => (part, Count(stock)))))
-  schedule = planned(project)
-  expect schedule.set_aside.is_empty()
-
-  (missed, unserved) = left_in_view(schedule, wall)
-  for stance in every_single_platform(project) {
-    expect not stance.reach(project.painter)
-      .any(reached => missed.any(piece => piece.meets(reached)))
-    expect not unserved.any(face => stance.comfort(project.painter).encloses(face))
-  }
-}
-
 // Each platform that a tower of one, two or three bays could have. A second platform would only
 // raise the poles, so no tower reaches more than these do.
 fn every_platform(project: Project) -> List<Stance> {
@@ -181,6 +144,24 @@ fn every_platform(project: Project) -> List<Stance> {
   }
 
   stances.keys()
+}
+
+test "a proposal can be built, and leaves out nothing that some platform reaches" (
+  drawing: Drawing,
+  scarce: List<(Part, Stock)>,
+) {
+  set_time_limit(120s)
+  wall = wall_with(500, 500, drawing.map(drawn => (drawn.kind, drawn.area())))
+  project = project_with(wall, kit_with(scarce.map(((part, stock)) => (part, Count(stock)))))
+  schedule = planned(project)
+  expect schedule.set_aside.is_empty()
+
+  (missed, unserved) = left_in_view(schedule, wall)
+  for stance in every_platform(project) {
+    expect not stance.reach(project.painter)
+      .any(reached => missed.any(piece => piece.meets(reached)))
+    expect not unserved.any(face => stance.comfort(project.painter).encloses(face))
+  }
 }
 
 test "filling the gaps keeps what he has, and leaves only what no tower reaches" (seed: u64) {

@@ -1,11 +1,11 @@
 import ./helpers {
-  any_project, avoiding_drips, covered_parts, crossed_setups, crowded_project, long_bay,
-  partly_painted, plain_church, rect, tall_scene, ticked,
+  avoiding_drips, covered_parts, crossed_setups, crowded_project, long_bay, partly_painted,
+  plain_church, rect, tall_scene, ticked,
 }
 import ./project { Project }
 import ./rect as rects { area_of, within }
-import ./wall { Item, Kind }
-import ./schedule { Schedule, schedule_for }
+import ./wall { Item, Kind, Wall }
+import ./schedule { FaceWork, schedule_for }
 
 test "what's painted first from a low platform is at risk from the next setup" {
   pieces = schedule_for(plain_church([tall_scene], crossed_setups)).at_risk()
@@ -27,21 +27,6 @@ test "a scene is at risk from another, across bare wall, unless that one is unre
 test "wall that's beside later work, and not under it, isn't at risk" {
   scenes = [(Kind.scene, rect(200, 330, 320, 390)), (Kind.scene, rect(120, 220, 201, 245))]
   expect schedule_for(plain_church(scenes, crossed_setups)).at_risk() == [rect(200, 220, 201, 245)]
-}
-
-test "the wall at risk is what a walk down each strip finds" (seed: u64, avoids_drips: Bool) {
-  project = Project { ..crowded_project(seed), avoids_drips }
-  schedule = schedule_for(project)
-  (shares, pieces) = (schedule.shares(), schedule.at_risk())
-  for x in 0..project.wall.width by 13 {
-    here = shares.filter(share => share.area.left <= x < share.area.right)
-    var latest_above = 0
-    for y in reverse 0..project.wall.height {
-      stage = here.first_where(share => share.area.has(x, y))?.place.stage else latest_above
-      expect pieces.count(piece => piece.has(x, y)) == if stage < latest_above { 1 } else { 0 }
-      latest_above = max(latest_above, stage)
-    }
-  }
 }
 
 const upper = (Kind.scene, rect(120, 400, 320, 580))
@@ -74,17 +59,36 @@ test "a face that's left to paint on a ticked scene puts the wall under it at ri
 }
 
 // The stage at which a point is painted, which is -1 if it's finished. It's none if it doesn't
-// count.
-fn stage_at(x: Int, y: Int, project: Project, schedule: Schedule) -> Int? {
-  scenes = project.wall.all(:scene).filter(scene => scene.area.has(x, y))
-  if scenes.is_empty() or covered_parts(project.wall).any(part => part.has(x, y)) { return none }
+// count. `shares` has those of the point's strip.
+fn stage_at(x: Int, y: Int, wall: Wall, shares: [Share], faces: [FaceWork]) -> Int? {
+  scenes = wall.items.filter(item => item.kind == :scene and item.area.has(x, y))
+  if scenes.is_empty() or covered_parts(wall).any(part => part.has(x, y)) { return none }
   if scenes.any(scene => not scene.is_painted) {
-    return schedule.shares().first_where(share => share.area.has(x, y))?.place.stage
+    return shares.first_where(share => share.area.has(x, y))?.place.stage
   }
 
-  work = schedule.faces.first_where(each => each.place is not none and each.face.area.has(x, y))
-    else return -1
+  work =
+    faces.first_where(each => each.place is not none and each.face.area.has(x, y)) else return -1
   work.place?.stage
+}
+
+fn compare_with_a_walk_down_each_strip(project: Project) {
+  schedule = schedule_for(project)
+  (shares, pieces) = (schedule.shares(), schedule.at_risk())
+  for x in 0..project.wall.width by 13 {
+    here = shares.filter(share => share.area.left <= x < share.area.right)
+    var latest_above = -1
+    for y in reverse 0..project.wall.height {
+      stage = stage_at(x, y, project.wall, here, schedule.faces) else latest_above
+      expect pieces.count(piece => piece.has(x, y)) == if stage < latest_above { 1 } else { 0 }
+      latest_above = max(latest_above, stage)
+    }
+  }
+}
+
+test "the wall at risk is what a walk down each strip finds" (seed: u64, avoids_drips: Bool) {
+  set_time_limit(120s)
+  compare_with_a_walk_down_each_strip(Project { ..crowded_project(seed), avoids_drips })
 }
 
 test "with scenes ticked, the wall at risk is what a walk down each strip finds" (
@@ -92,15 +96,6 @@ test "with scenes ticked, the wall at risk is what a walk down each strip finds"
   avoids_drips: Bool,
 ) {
   set_time_limit(120s)
-  project = Project { ..partly_painted(crowded_project(seed), seed), avoids_drips }
-  schedule = schedule_for(project)
-  pieces = schedule.at_risk()
-  for x in 0..project.wall.width by 13 {
-    var latest_above = -1
-    for y in reverse 0..project.wall.height {
-      stage = stage_at(x, y, project, schedule) else latest_above
-      expect pieces.count(piece => piece.has(x, y)) == if stage < latest_above { 1 } else { 0 }
-      latest_above = max(latest_above, stage)
-    }
-  }
+  project = partly_painted(crowded_project(seed), seed)
+  compare_with_a_walk_down_each_strip(Project { ..project, avoids_drips })
 }
