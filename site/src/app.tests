@@ -1,5 +1,6 @@
 import test_tabs { css, open_tab }
-import ./helpers { open_with, small_church }
+import ./helpers { open_with, saved_in, small_church }
+import ./rules/sample
 import ./rules/wall as walls { Item }
 
 with test_tabs
@@ -36,4 +37,31 @@ test "no run of clicks and keys breaks the page" {
   tab = open_with(small_church())
   tab.click(screen)
   tab.run_random_steps(50)
+}
+
+test "the keys undo and redo, until another change is made" {
+  tab = open_tab("/")
+  for label in ["Parts", "One tall frame more", "One tall frame more"] { tab.click(label) }
+  for (keys, count) in [
+    ("ctrl+z", "7"), ("ctrl+z", "6"), ("ctrl+y", "7"), ("ctrl+shift+z", "8"), ("ctrl+z", "7"),
+  ] {
+    tab.press(keys)
+    expect tab.value("Tall frames") == count
+  }
+
+  expect not tab.is_disabled("Redo")
+  tab.click("One short frame more")
+  expect tab.is_disabled("Redo")
+}
+
+test "Backspace erases the selected scene and its face, but only on the Wall screen" {
+  tab = open_tab("/")
+  for label in ["Wall", "Saint George", "Setups"] { tab.click(label) }
+  tab.press("backspace")
+  expect tab.is_disabled("Undo")
+
+  tab.click("Wall")
+  tab.press("backspace")
+  expect saved_in(tab).wall.items
+    == sample.sanctuary().wall.items.filter(item => not ["Saint George", "George"].has(item.name))
 }

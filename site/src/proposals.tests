@@ -299,3 +299,27 @@ test "once the floor serves what's left of the sample, Propose removes the setup
   ask_planner(tab, propose)
   expect saved_in(tab).towers.is_empty()
 }
+
+test "a setup that's set aside stays when those that are no help are removed" {
+  towers = [long_bay(100, [2]), long_bay(400, [8])]
+  var church = avoiding_drips(plain_church([(Kind.scene, rect(120, 450, 320, 580))], towers))
+  church.kit.counts[:tall_frame] = 2
+  church.kit.counts[:short_frame] = 0
+  tab = open_with(church)
+  ask_planner(tab, propose)
+  expect toast(tab)
+    == "No tower from these parts can reach what's left. Removed 1 setup. Undo brings it back."
+  expect totals(tab)[0] == "0" and saved_in(tab).towers == church.towers[1..]
+  expect tab.texts(css(".set-aside li b")) == ["At 4.0 m:"]
+}
+
+test "a low scene gets no setup to spare his back, and nothing is borrowed for it" {
+  tab = open_with(plain_church([(Kind.scene, rect(100, 90, 300, 170))]))
+  ask_planner(tab, spare_his_back)
+  expect toast(tab) == "No one setup would ease as much as 0.50 m² more."
+  tab.click("Floor")
+  expect tab.is_visible("No tower is needed for this.")
+
+  for label in ["Sheet", "Copy as a message"] { tab.click(label) }
+  expect (tab.copied() else "").lines().has("To borrow: nothing")
+}

@@ -195,3 +195,9 @@ test "a ticked scene under one that's left is at risk, and no setup is added for
   tab.click("Avoid drips")
   expect at_risk(tab) == "2.00 m²" and is_complete(tab)
 }
+
+test "a face that's a little too low for the floor says by how much" {
+  var church = plain_church([(Kind.scene, rect(100, 90, 300, 170))])
+  expect church.wall.put(Item { id: 2, kind: :face, name: "Monk", area: rect(150, 80, 190, 130) })
+  expect shortfalls(open_with(church)) == ["Monk is 5 cm too low for fine work from the floor."]
+}

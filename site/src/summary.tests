@@ -4,13 +4,12 @@ import random
 import test_tabs { BrowserTab, css, open_tab, wait }
 import ./helpers {
   ask_planner, at_risk, choose_file, fill_the_gaps, is_complete, open_with, propose, saved_in,
-  small_church, spare_his_back, totals, wait_for_planner,
+  side_by_side, small_church, spare_his_back, totals, wait_for_planner,
 }
-import ./rules/helpers as rules { long_bay, plain_church, rect, ticked }
+import ./rules/helpers as rules { avoiding_drips, long_bay, plain_church, ticked }
 import ./rules/project { Project }
 import ./rules/sample
 import ./rules/tower { Bay, Tower }
-import ./rules/wall { Kind }
 
 with test_tabs
 
@@ -40,10 +39,12 @@ fn in_brief(setups: [Text]) -> List<Text> {
 }
 
 fn two_columns() -> Project {
-  plain_church(
-    [(Kind.scene, rect(120, 200, 320, 580)), (Kind.scene, rect(470, 200, 670, 580))],
-    [long_bay(450, [4]), long_bay(100, [4]), long_bay(450, [8]), long_bay(100, [8])],
-  )
+  plain_church(side_by_side, [
+    long_bay(450, [4]),
+    long_bay(100, [4]),
+    long_bay(450, [8]),
+    long_bay(100, [8]),
+  ])
 }
 
 const top_down: List<Text> = ["1.0 at 4.0 m", "4.5 at 4.0 m", "4.5 at 2.0 m", "1.0 at 2.0 m"]
@@ -124,6 +125,33 @@ test "the order starts as the one shown once a setup has been removed, and the f
   first_shown = setups_in(fresh)
   fresh.click("Avoid drips")
   expect setups_in(fresh) == first_shown
+}
+
+fn open_by_columns() -> BrowserTab {
+  towers = [long_bay(100, [8]), long_bay(100, [4]), long_bay(450, [8]), long_bay(450, [4])]
+  tab = open_with(avoiding_drips(plain_church(side_by_side, towers)))
+  expect in_brief(setups_in(tab)) == by_columns and totals(tab)[1] == "1"
+  tab
+}
+
+test "his order comes back after a setup was moved, if that was undone" {
+  tab = open_by_columns()
+  tab.click("Avoid drips")
+  expect totals(tab)[1] == "2"
+  for label in ["Setup 1", "Move right"] { tab.click(label) }
+  expect tab.value("Left leg at") == "1.10"
+
+  for label in ["Undo", "Avoid drips"] { tab.click(label) }
+  expect in_brief(setups_in(tab)) == by_columns and totals(tab)[1] == "1"
+}
+
+test "his order comes back after a new wall was started, if that was undone" {
+  tab = open_by_columns()
+  for label in ["Avoid drips", "Plan", "Start a new wall", "Replace it"] { tab.click(label) }
+  expect saved_in(tab).towers.is_empty() and not saved_in(tab).remembers_order
+
+  for label in ["Undo", "Setups", "Avoid drips"] { tab.click(label) }
+  expect in_brief(setups_in(tab)) == by_columns and totals(tab)[1] == "1"
 }
 
 // Each starts and ends on the Setups screen.

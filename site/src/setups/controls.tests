@@ -1,7 +1,7 @@
-import test_tabs { css, in_row }
+import test_tabs { css, in_row, open_tab }
 import ../helpers { enter, open_with, saved_in, small_church, toast, totals }
-import ../rules/helpers as rules { rect }
-import ../rules/wall { Item }
+import ../rules/helpers as rules { avoiding_drips, long_bay, plain_church, rect }
+import ../rules/wall { Item, Kind, Wall }
 
 with test_tabs
 
@@ -82,4 +82,40 @@ test "no setup can be started without jacks" {
   tab = open_with(church)
   tab.click("New setup")
   expect toast(tab) == "No tower can be built here from these parts. See the Parts screen."
+}
+
+test "in the sample, each change that's refused says what's in the way, and leaves nothing to undo" {
+  tab = open_tab("/")
+  tab.click("Setup 3")
+  expect tab.value("Left leg at") == "2.90"
+  enter(tab, "Left leg at", "1.6")
+  expect toast(tab) == "A leg would stand on “Sanctuary door”."
+  enter(tab, "Left leg at", "0.9")
+  expect toast(tab) == "A leg would stand on the edge of a step."
+  tab.type("Height of platform 1 of bay 1", "2.2 m")
+  expect toast(tab) == "A platform would run into “Sanctuary door”."
+
+  for label in ["Setup 1", "Move left"] { tab.click(label) }
+  expect toast(tab) == "It can't stand any farther to the left." and tab.is_disabled("Undo")
+}
+
+test "a tower isn't moved onto a step that's too high for its jacks" {
+  things = [(Kind.step, rect(0, 0, 200, 70))]
+  tab = open_with(avoiding_drips(plain_church(things, [long_bay(300, [4])])))
+  enter(tab, "Left leg at", "1")
+  expect toast(tab) == "The steps differ by more than the 0.6 m that jacks make up."
+  expect tab.value("Left leg at") == "3.00" and saved_in(tab).towers[0].left == 300
+}
+
+test "a bay with no headroom left takes no platform, though there's one to spare" {
+  var church = avoiding_drips(plain_church([], [long_bay(100, [4, 11, 18, 22])]))
+  church.wall = Wall(800, 1200)
+  church.kit.counts[:tall_frame] = 12
+  church.kit.counts[:long_brace] = 6
+  church.kit.counts[:long_platform] = 5
+  church.kit.counts[:long_rail] = 5
+  tab = open_with(church)
+  tab.click("Add a platform to bay 1")
+  expect toast(tab) == "That bay has no headroom for another platform."
+  expect saved_in(tab) == church and tab.is_disabled("Undo")
 }
