@@ -5,8 +5,9 @@ import widgets/menus
 import widgets/toasts
 import ./document
 import ./focus
+import ./rules/easing { least_easing, with_back_spared }
 import ./rules/planner {
-  least_easing, planned_afresh, with_back_spared, with_gaps_filled, without_setups,
+  with_setups_proposed, with_gaps_filled, without_setups,
 }
 import ./rules/project { Project }
 import ./words { square_metres }
@@ -15,7 +16,7 @@ type Request = afresh | fill_gaps | ease
 
 fn answer(request: Request, project: Project) -> Project {
   match request {
-    :afresh => planned_afresh(project)
+    :afresh => with_setups_proposed(project)
     :fill_gaps => with_gaps_filled(project)
     :ease => with_back_spared(project)
   }

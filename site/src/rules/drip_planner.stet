@@ -6,7 +6,7 @@ import ./goal { Goal, Strategy, strategies }
 import ./job { Job, whole_job }
 import ./kit { Part }
 import ./order { moves_in, top_down }
-import ./planner { possible_job, propose, within_reach, without_idle_platforms }
+import ./planner { possible_job, towers_to_add, within_reach, without_idle_platforms }
 import ./project { Project }
 import ./reach { platforms_of }
 import ./rect { Rect, area_of, union, within }
@@ -218,7 +218,7 @@ fn Brief.with_risk_first(self, draft: Draft) -> Draft? {
 
 // What would be added with the switch off. On a small wall it's often the shortest, and safe too.
 fn heedless_setups(project: Project) -> List<Setup> {
-  towers = propose(Project { ..project, avoids_drips: false })
+  towers = towers_to_add(Project { ..project, avoids_drips: false })
   top_down(
     towers.map(
       tower => try_erect(tower, project.wall, project.kit)

@@ -2,7 +2,7 @@ import ./helpers {
   avoiding_drips, crossed_setups, crowded_project, kit_with, largest_church, long_bay, plain_church,
   partly_painted, project_with, rect, tall_scene, ticked, wall_with, without_painted,
 }
-import ./planner { planned_afresh, with_gaps_filled }
+import ./planner { with_setups_proposed, with_gaps_filled }
 import ./sample
 import ./schedule { Schedule, with_drips_avoided }
 import ./wall { Kind }
@@ -14,10 +14,10 @@ fn risk(project: Project) -> Int { area_of(schedule_for(project).at_risk()) }
 
 test "a wide scene is planned as before with the switch off, and without drips with it on" {
   project = plain_church([wide_scene])
-  off = schedule_for(planned_afresh(project))
+  off = schedule_for(with_setups_proposed(project))
   expect (off.setups.size, off.move_count(), area_of(off.at_risk()).ceil_div(100)) == (5, 4, 630)
 
-  on = schedule_for(planned_afresh(avoiding_drips(project)))
+  on = schedule_for(with_setups_proposed(avoiding_drips(project)))
   expect on.is_complete() and effort(on) <= 8
 }
 
@@ -25,12 +25,12 @@ test "with one platform, the tower works down each position" {
   var project = avoiding_drips(plain_church([wide_scene]))
   project.kit.counts[:long_platform] = 1
   project.kit.counts[:short_platform] = 0
-  schedule = schedule_for(planned_afresh(project))
+  schedule = schedule_for(with_setups_proposed(project))
   expect schedule.is_complete() and effort(schedule) <= 11
 }
 
 test "the sample is planned with nothing at risk" {
-  schedule = schedule_for(planned_afresh(avoiding_drips(sample.sanctuary())))
+  schedule = schedule_for(with_setups_proposed(avoiding_drips(sample.sanctuary())))
   expect schedule.at_risk().is_empty() and schedule.unserved_faces().is_empty()
   expect schedule.missed_area() == 1600 and effort(schedule) <= 12
 }
@@ -58,7 +58,7 @@ fn beside_a_high_step() -> Project {
 }
 
 test "wall that the floor reaches is done from a tower, if it's above wall that only a tower reaches" {
-  schedule = schedule_for(planned_afresh(beside_a_high_step()))
+  schedule = schedule_for(with_setups_proposed(beside_a_high_step()))
   expect schedule.is_complete() and not schedule.setups.is_empty()
 }
 
@@ -84,7 +84,7 @@ test "a face isn't taken too soon by a lower platform that was meant for other w
 
   var project = avoiding_drips(plain_church(things))
   project.painter.height = 155
-  expect risk(planned_afresh(project)) == 0
+  expect risk(with_setups_proposed(project)) == 0
 }
 
 test "where risk can't be avoided, all of the wall is still reached" {
@@ -92,7 +92,7 @@ test "where risk can't be avoided, all of the wall is still reached" {
   var project = beside_a_high_step()
   project.kit.counts[:tall_frame] = 2
   project.kit.counts[:short_frame] = 0
-  schedule = schedule_for(planned_afresh(project))
+  schedule = schedule_for(with_setups_proposed(project))
   expect schedule.missed_area() == 0
     and area_of(schedule.at_risk()) > 0
     and not schedule.is_complete()
@@ -102,7 +102,7 @@ test "where risk can't be avoided, all of the wall is still reached" {
 test "nothing is left at risk on many walls, with his setups or without" {
   set_time_limit(120s)
   project = crowded_project(u64(each(280..320)))
-  expect risk(planned_afresh(project)) == 0 and risk(with_gaps_filled(project)) == 0
+  expect risk(with_setups_proposed(project)) == 0 and risk(with_gaps_filled(project)) == 0
 }
 
 // The planner's own tests show that with the switch off, it leaves out only what no tower serves.
@@ -136,8 +136,8 @@ test "filling the gaps keeps his setups in order, serves as much as ever, and ad
 test "a ticked scene under the rest doesn't keep that from being planned without drips" {
   low = rect(20, 20, 780, 90)
   project = avoiding_drips(ticked(plain_church([wide_scene, (Kind.scene, low)]), [2]))
-  planned = planned_afresh(project)
-  expect planned.towers == planned_afresh(without_painted(project)).towers
+  planned = with_setups_proposed(project)
+  expect planned.towers == with_setups_proposed(without_painted(project)).towers
   expect schedule_for(planned).missed_area() == 0 and risk(planned) == low.area()
   expect with_gaps_filled(planned) == planned
 }
@@ -156,7 +156,7 @@ test "what's left is planned as if the ticked scenes were erased, or serves as m
 test "the largest wall is planned without drips" {
   set_time_limit(240s)
   kit = kit_with([(:long_platform, 2), (:short_platform, 1)])
-  expect schedule_for(planned_afresh(avoiding_drips(largest_church(20, kit)))).is_complete()
+  expect schedule_for(with_setups_proposed(avoiding_drips(largest_church(20, kit)))).is_complete()
 }
 
 test "if what's proposed with the switch off can be painted without drips, it's no shorter" (
@@ -164,9 +164,12 @@ test "if what's proposed with the switch off can be painted without drips, it's 
 ) {
   set_time_limit(120s)
   project = crowded_project(seed)
-  heedless =
-    schedule_for(with_drips_avoided(planned_afresh(Project { ..project, avoids_drips: false })))
-  schedule = schedule_for(planned_afresh(project))
+  heedless = schedule_for(with_drips_avoided(with_setups_proposed(Project {
+    ..project,
+    avoids_drips: false,
+  })))
+
+  schedule = schedule_for(with_setups_proposed(project))
   if heedless.at_risk().is_empty() {
     expect schedule.at_risk().is_empty() and effort(schedule) <= effort(heedless)
   }

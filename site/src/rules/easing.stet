@@ -1,14 +1,43 @@
-// Spares the painter's back in a plan that avoids drips. There a platform only eases what it's free
-// to paint at its stage, so the setup and its place in the order are chosen together.
+// Spares the painter's back, by one more setup. With Avoid drips on, a platform only eases what
+// it's free to paint at its stage, so the setup and its place in the order are chosen together.
 import ./footings { Footing, footings }
 import ./job { Job }
-import ./planner { awkward_work, least_easing }
 import ./project { Project }
 import ./reach { Stance, side_reach }
 import ./rect { Rect, area_of, union, within, without }
 import ./schedule { Schedule, schedule_for }
 import ./search { most_comfortable }
 import ./tower { Tower }
+
+// A setup isn't worth putting up to ease less than this, in square centimetres.
+pub const least_easing = 5000
+
+// It's the same project if no setup is worth adding.
+pub fn with_back_spared(project: Project) -> Project {
+  if project.avoids_drips { return eased_without_drips(project) else project }
+
+  var eased = project
+  if easing_tower(project) is some(tower) { eased.add_tower(tower) }
+  eased
+}
+
+// What's painted stooping or stretching.
+fn awkward_work(schedule: Schedule, project: Project) -> Job {
+  awkward = schedule.shares().filter(share => share.grade != :comfortable)
+  Job { painter: project.painter, patches: union(awkward.map(share => share.area)), faces: [] }
+}
+
+// The one more tower that would spare the painter the most stooping and stretching, with Avoid
+// drips off.
+fn easing_tower(project: Project) -> Tower? {
+  most_comfortable(
+    awkward_work(schedule_for(project), project),
+    least_easing,
+    footings(project.wall, project.kit),
+    project,
+    (job, stance) => job.area_in(stance.comfort(job.painter)),
+  )?.tower
+}
 
 // A place in the order. `later` is the wall that's painted after it, and `unrepeatable` is the wall
 // that nothing after it reaches.
@@ -119,7 +148,7 @@ fn trial(tower: Tower, stage: Int, before: Schedule, project: Project) -> Trial?
 }
 
 // It's none if no such setup was found.
-pub fn eased_without_drips(project: Project) -> Project? {
+fn eased_without_drips(project: Project) -> Project? {
   (schedule, options) = (schedule_for(project), footings(project.wall, project.kit))
   var trials = List<Trial>(), others = List<Idea>()
   for stage in 0..=schedule.floor_stage() {

@@ -1,6 +1,6 @@
 import random
 import ./project { Project }
-import ./reach { Painter, Stance }
+import ./reach { Painter, Stance, platforms_of }
 import ./kit { Count, Kit, Part }
 import ./sample
 import ./setup { try_erect }
@@ -223,4 +223,27 @@ pub fn plain_shade(stance: Stance, stature: Int, x: Int, y: Int) -> Shade? {
     and (up + 1) * 100 <= stature * 105
     and up < 200
   if is_at_ease { Shade.comfortable } else { Shade.stretching }
+}
+
+// Each platform that a tower of one, two or three bays could have. A second platform would only
+// raise the poles, so no tower reaches more than these do.
+pub fn every_platform(project: Project) -> List<Stance> {
+  var stances = Set<Stance>()
+  for bay_count in 1..=3 {
+    for spans in 0..1 << bay_count {
+      bays = List.filled_by(bay_count, i => Bay { span: Span.all[(spans >> i) & 1] })
+      for left in 0..project.wall.width by 10 {
+        for bay in 0..bay_count {
+          for rung in 1..=project.wall.height / 50 {
+            var tower = Tower { left, bays }
+            tower.bays[bay].rungs.push(rung)
+            setup = try_erect(tower, project.wall, project.kit) else continue
+            stances.add(platforms_of(setup)[0])
+          }
+        }
+      }
+    }
+  }
+
+  stances.keys()
 }

@@ -2,16 +2,14 @@
 // as it does a tower that's placed by hand.
 import ./coverage { Place }
 import ./drip_planner { with_drip_gaps_filled }
-import ./easing { eased_without_drips }
 import ./footings { Footing, footings }
 import ./goal { Strategy, strategies }
 import ./job { Job, whole_job }
 import ./order { moves_in, top_down }
 import ./project { Project }
 import ./reach { on_platform }
-import ./rect { union }
-import ./schedule { Schedule, schedule_for }
-import ./search { best_setup_for, most_comfortable }
+import ./schedule { schedule_for }
+import ./search { best_setup_for }
 import ./setup { Setup, fault_in, try_erect }
 import ./soundness { can_be_built }
 import ./tower { Tower }
@@ -125,7 +123,7 @@ fn tidy(edit setups: List<Setup>, job: Job, project: Project) {
 }
 
 // Returns the towers to add to those that the project has. It pays no heed to drips.
-pub fn propose(project: Project) -> List<Tower> {
+pub fn towers_to_add(project: Project) -> List<Tower> {
   options = footings(project.wall, project.kit)
   job = possible_job(project, options)
   plans = strategies().map(strategy => work_through(job, strategy, options, project))
@@ -140,11 +138,11 @@ pub fn with_gaps_filled(project: Project) -> Project {
   if project.avoids_drips { return with_drip_gaps_filled(project) }
 
   var planned = project
-  for tower in propose(project) { planned.add_tower(tower) }
+  for tower in towers_to_add(project) { planned.add_tower(tower) }
   planned
 }
 
-pub fn planned_afresh(project: Project) -> Project {
+pub fn with_setups_proposed(project: Project) -> Project {
   with_gaps_filled(Project { ..project, towers: [] })
 }
 
@@ -166,33 +164,4 @@ pub fn without_setups(project: Project) -> Project {
   }
 
   Project { ..project, towers }
-}
-
-// A setup isn't worth putting up to ease less than this, in square centimetres.
-pub const least_easing = 5000
-
-// What's painted stooping or stretching.
-pub fn awkward_work(schedule: Schedule, project: Project) -> Job {
-  awkward = schedule.shares().filter(share => share.grade != :comfortable)
-  Job { painter: project.painter, patches: union(awkward.map(share => share.area)), faces: [] }
-}
-
-// The one more tower that would spare the painter the most stooping and stretching.
-fn easing_tower(project: Project) -> Tower? {
-  most_comfortable(
-    awkward_work(schedule_for(project), project),
-    least_easing,
-    footings(project.wall, project.kit),
-    project,
-    (job, stance) => job.area_in(stance.comfort(job.painter)),
-  )?.tower
-}
-
-// It's the same project if no setup is worth adding.
-pub fn with_back_spared(project: Project) -> Project {
-  if project.avoids_drips { return eased_without_drips(project) else project }
-
-  var eased = project
-  if easing_tower(project) is some(tower) { eased.add_tower(tower) }
-  eased
 }

@@ -1,14 +1,14 @@
+import ./easing { with_back_spared }
 import ./helpers {
-  any_project, covered_parts, kit_with, largest_church, long_bay, partly_painted, project_with,
-  rect, wall_with, without_painted,
+  any_project, covered_parts, every_platform, kit_with, largest_church, long_bay, partly_painted,
+  project_with, rect, wall_with, without_painted,
 }
 import ./kit { Count, Part }
-import ./reach as reaches { Painter, Stance, platforms_of }
-import ./rect as rects { Rect, area_of, within, without }
+import ./reach as reaches { Painter, platforms_of }
+import ./rect as rects { Rect, within, without }
 import ./sample
 import ./schedule { Schedule }
-import ./tower { Bay, Span }
-import ./wall { Item, Kind, Wall }
+import ./wall { Kind, Wall }
 
 fn planned(project: Project) -> Schedule { schedule_for(with_gaps_filled(project)) }
 
@@ -51,21 +51,21 @@ test "a platform that nothing would be painted from is left out" {
 test "nothing is proposed for what the floor reaches, or with no parts" {
   low = wall_with(1000, 800, [(:scene, rect(0, 0, 1000, 200))])
   high = wall_with(1000, 800, [(:scene, rect(0, 300, 1000, 500))])
-  expect propose(project_with(low, kit_with([]))).is_empty()
-  expect propose(project_with(high, kit_with([(:jack, 3)]))).is_empty()
+  expect towers_to_add(project_with(low, kit_with([]))).is_empty()
+  expect towers_to_add(project_with(high, kit_with([(:jack, 3)]))).is_empty()
 }
 
 test "what the painter's own setups reach isn't planned again" {
   wall =
     wall_with(1000, 800, [(:scene, rect(110, 300, 340, 500)), (:scene, rect(610, 300, 840, 500))])
-  [added] =
-    propose(project_with(wall, kit_with([]), [long_bay(100, [6])]))[..] else panic("one is enough")
+  [added] = towers_to_add(project_with(wall, kit_with([]), [long_bay(100, [6])]))[..]
+    else panic("one is enough")
   expect added.left == 600
 }
 
 test "the sample's faces are all served, and only the border over the grave is out of reach" {
   church = sample.sanctuary()
-  expect planned_afresh(church) == church
+  expect with_setups_proposed(church) == church
 
   schedule = schedule_for(church)
   expect schedule.unserved_faces().is_empty() and schedule.setups.size == 7
@@ -73,25 +73,6 @@ test "the sample's faces are all served, and only the border over the grave is o
 
   // The last leg stands 10 cm short of the grave at 8.7 m, and the brush goes 40 cm past it.
   expect schedule.missed_area() == (940 - 900) * 40
-}
-
-test "one more setup puts a stooping strip within comfortable reach" {
-  wall = wall_with(1000, 800, [(:scene, rect(110, 300, 340, 460))])
-  var project = project_with(wall, kit_with([]), [long_bay(100, [6])])
-  project.add_tower(easing_tower(project) else panic("there's stooping to ease"))
-  expect project.towers[1] == Tower { ..long_bay(100, [4]), id: 2 }
-
-  // What's left is a strip of 12 cm.
-  expect easing_tower(project) is none
-}
-
-test "two platforms ease enough between them, though the best one would crowd both out" {
-  // The scene is past the end of his platforms. Rungs 5 to 7 would each ease 30 × 88 cm of it, and
-  // rungs 4 and 8 would each ease 30 × 85.
-  wall = wall_with(1000, 800, [(:scene, rect(360, 283, 390, 565))])
-  eased = easing_tower(project_with(wall, kit_with([]), [long_bay(100, [4, 8])]))
-    else panic("half a square metre can be eased")
-  expect eased.bays.map(bay => bay.rungs) == [[4, 8]]
 }
 
 type Across = Int where 0 <= it <= 490
@@ -121,29 +102,6 @@ fn left_in_view(schedule: Schedule, wall: Wall) -> (List<Rect>, List<Rect>) {
   }
 
   (missed, unserved)
-}
-
-// Each platform that a tower of one, two or three bays could have. A second platform would only
-// raise the poles, so no tower reaches more than these do.
-fn every_platform(project: Project) -> List<Stance> {
-  var stances = Set<Stance>()
-  for bay_count in 1..=3 {
-    for spans in 0..1 << bay_count {
-      bays = List.filled_by(bay_count, i => Bay { span: Span.all[(spans >> i) & 1] })
-      for left in 0..project.wall.width by 10 {
-        for bay in 0..bay_count {
-          for rung in 1..=project.wall.height / 50 {
-            var tower = Tower { left, bays }
-            tower.bays[bay].rungs.push(rung)
-            setup = try_erect(tower, project.wall, project.kit) else continue
-            stances.add(platforms_of(setup)[0])
-          }
-        }
-      }
-    }
-  }
-
-  stances.keys()
 }
 
 test "a proposal can be built, and leaves out nothing that some platform reaches" (
@@ -217,7 +175,7 @@ test "no setup is proposed for a scene or a face that's behind something" (seed:
   }
 
   project.wall = wall_with(project.wall.width, project.wall.height, things)
-  expect propose(project).is_empty() and easing_tower(project) is none
+  expect towers_to_add(project).is_empty() and with_back_spared(project) == project
 }
 
 test "what's left is planned as if the ticked scenes were erased" (seed: u64) {
@@ -249,43 +207,6 @@ test "no setup that fills a gap would save a move by standing where another does
       expect rival.move_count() >= schedule.move_count()
         or rival.missed_area() > schedule.missed_area()
         or rival.unserved_faces().size > schedule.unserved_faces().size
-    }
-  }
-}
-
-test "a setup to spare his back eases half a square metre, and as much as any one platform would" (
-  seed: u64,
-) {
-  set_time_limit(120s)
-  project = any_project(seed)
-  before = schedule_for(project)
-  awkward =
-    union(before.shares().filter(share => share.grade != :comfortable).map(share => share.area))
-  best_platform = every_platform(project)
-      .map(stance => area_of(within(awkward, stance.comfort(project.painter))))
-      .max()
-    else 0
-  tower = easing_tower(project) else {
-    expect best_platform < 5000
-    return
-  }
-
-  var eased = copy project
-  eased.add_tower(tower)
-  after = schedule_for(eased)
-  expect after.set_aside == before.set_aside
-
-  comfortable =
-    union(after.shares().filter(share => share.grade == :comfortable).map(share => share.area))
-  expect comfortable.sum(piece => area_of(within(awkward, piece))) >= max(5000, best_platform)
-
-  // There's no platform to spare that would ease more.
-  for bay in 0..tower.bays.size {
-    for rung in 1..=24 {
-      var fuller = copy tower
-      fuller.bays[bay].rungs.push(rung)
-      setup = try_erect(fuller, project.wall, project.kit) else continue
-      expect within(awkward, on_platform(setup, bay, rung).comfort(project.painter)).is_empty()
     }
   }
 }
