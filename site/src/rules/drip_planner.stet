@@ -3,10 +3,11 @@
 import ./descent { and_below, in_strips_of, in_the_way_of, left_after, paint_down }
 import ./footings { Footing, footings }
 import ./goal { Goal, Strategy, strategies }
+import ./groundwork { possible_job, within_reach, without_idle_platforms }
 import ./job { Job, whole_job }
 import ./kit { Part }
 import ./order { moves_in, top_down }
-import ./planner { possible_job, towers_to_add, within_reach, without_idle_platforms }
+import ./plain_planner { towers_to_add }
 import ./project { Project }
 import ./reach { platforms_of }
 import ./rect { Rect, area_of, union, within }
@@ -132,7 +133,8 @@ fn Brief.with_a_visit(self, job: Job, plan: [Entry], goal: Goal, left: Job) -> L
   plan[..at] + as_new(visit.setups) + plan[at..]
 }
 
-// A plan that's being improved.
+// A plan that's being tidied. plain_planner.stet makes a change whenever the job still gets done.
+// Here any change may put wall at risk, so each is only tried, and kept if it ranks no worse.
 type Draft { plan: List<Entry>, rank: Rank }
 
 // Takes the other plan in its place, if that's no worse.
@@ -143,13 +145,13 @@ fn Draft.consider(edit self, take other: List<Entry>, brief: Brief) {
   if rank <= @rank { self = Draft { plan: other, rank } }
 }
 
-fn Draft.drop_needless(edit self, brief: Brief) {
+fn Draft.try_without_each_setup(edit self, brief: Brief) {
   for i in reverse 0..@plan.size {
     if @plan[i].is_new { @consider(@plan[..i] + @plan[i + 1..], brief) }
   }
 }
 
-fn Draft.drop_idle_platforms(edit self, brief: Brief) {
+fn Draft.try_without_idle_platforms(edit self, brief: Brief) {
   busy = schedule_for(with_plan(brief.project, @plan)).busy_places()
   for stage in 0..@plan.size {
     lighter = without_idle_platforms(@plan[stage].setup, stage, busy)
@@ -160,7 +162,7 @@ fn Draft.drop_idle_platforms(edit self, brief: Brief) {
 }
 
 // Puts a setup where another stands, just before or after it, if that saves a move.
-fn Draft.spare_moves(edit self, brief: Brief) {
+fn Draft.try_on_shared_legs(edit self, brief: Brief) {
   for i in 0..@plan.size {
     if not @plan[i].is_new { continue }
     (tower, others) = (copy @plan[i].setup.tower, @plan[..i] + @plan[i + 1..])
@@ -189,9 +191,9 @@ fn Brief.tidied(self, take plan: List<Entry>) -> Draft {
   var draft = Draft { rank: rank_of(plan, @project), plan }
   loop {
     before = copy draft.plan
-    draft.drop_needless(self)
-    draft.drop_idle_platforms(self)
-    draft.spare_moves(self)
+    draft.try_without_each_setup(self)
+    draft.try_without_idle_platforms(self)
+    draft.try_on_shared_legs(self)
     if draft.plan == before { return draft }
   }
 }

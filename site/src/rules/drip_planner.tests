@@ -105,7 +105,7 @@ test "nothing is left at risk on many walls, with his setups or without" {
   expect risk(with_setups_proposed(project)) == 0 and risk(with_gaps_filled(project)) == 0
 }
 
-// The planner's own tests show that with the switch off, it leaves out only what no tower serves.
+// plain_planner.tests shows that with the switch off, it leaves out only what no tower serves.
 test "filling the gaps keeps his setups in order, serves as much as ever, and adds none for nothing" (
   seed: u64,
 ) {

@@ -1,9 +1,11 @@
+import ./coverage { Place }
 import ./easing { with_back_spared }
 import ./helpers {
   any_project, covered_parts, every_platform, kit_with, largest_church, long_bay, partly_painted,
   project_with, rect, wall_with, without_painted,
 }
 import ./kit { Count, Part }
+import ./planner { with_gaps_filled, with_setups_proposed }
 import ./reach as reaches { Painter, platforms_of }
 import ./rect as rects { Rect, within, without }
 import ./sample
