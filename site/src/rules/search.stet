@@ -2,11 +2,10 @@
 import ./footings { Footing, Slot }
 import ./goal { Goal }
 import ./job { Job }
-import ./kit { Kit }
 import ./project { Project }
 import ./reach { Stance }
 import ./setup { Setup, try_erect }
-import ./tower { Span, Tower, headroom_rungs }
+import ./tower { Span, Tower, headroom_rungs, platforms_to_hand }
 
 type Rated { slot: Slot, worth: Int }
 type Candidate { setup: Setup, worth: Int }
@@ -25,7 +24,10 @@ fn load(footing: Footing, first: Rated, others: [Rated], project: Project) -> Ca
   lone = try_erect(tower, project.wall, project.kit) else panic("a slot can always be built")
   var loaded = Candidate { setup: lone, worth: first.worth }
   for other in others {
-    if not loaded.setup.can_take_platform(other.slot.bay, other.slot.rung, project.kit) { continue }
+    if not loaded.setup.tower.can_take_platform(other.slot.bay, other.slot.rung, project.kit) {
+      continue
+    }
+
     fuller = loaded.setup.tower.with_platform(other.slot.bay, other.slot.rung)
     setup = try_erect(fuller, project.wall, project.kit) else continue
     loaded = Candidate { setup, worth: loaded.worth + other.worth }
@@ -128,12 +130,4 @@ pub fn most_comfortable(
 
   try_erect(try best, project.wall, project.kit)
     else panic("the kit and the headroom allow these slots")
-}
-
-// A platform is no use without its guardrail.
-pub fn platforms_to_hand(span: Span, kit: Kit) -> Int {
-  match span {
-    :long => min(kit.available(:long_platform), kit.available(:long_rail))
-    :short => min(kit.available(:short_platform), kit.available(:short_rail))
-  }
 }

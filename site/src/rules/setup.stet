@@ -76,10 +76,6 @@ fn Setup.braces(self, span: Span) -> Int {
   @tower.bays.count(bay => bay.span == span) * (@tall_lifts + @short_lifts)
 }
 
-fn Setup.platforms(self, span: Span) -> Int {
-  @tower.bays.sum(bay => if bay.span == span { bay.rungs.size } else { 0 })
-}
-
 // A frame stands on two jacks, each bay has a cross brace for each lift of frames, and each
 // platform has a guardrail.
 pub fn Setup.needs(self, part: Part) -> Int {
@@ -92,15 +88,9 @@ pub fn Setup.needs(self, part: Part) -> Int {
     :jack => @tower.leg_count() * 2
     :long_brace => @braces(:long)
     :short_brace => @braces(:short)
-    :long_platform | :long_rail => @platforms(:long)
-    :short_platform | :short_rail => @platforms(:short)
+    :long_platform | :long_rail => @tower.platforms_hung(:long)
+    :short_platform | :short_rail => @tower.platforms_hung(:short)
   }
-}
-
-// Whether there's a spare platform for a bay, and headroom for it on a rung.
-pub fn Setup.can_take_platform(self, bay: Int, rung: Int, kit: Kit) -> Bool {
-  part: Part = if @tower.bays[bay].span == :long { :long_platform } else { :short_platform }
-  @tower.bays[bay].has_room_at(rung) and @needs(part) < kit.available(part)
 }
 
 pub spec fn is_within_kit(setup: Setup, kit: Kit) -> Bool {

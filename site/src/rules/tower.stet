@@ -1,7 +1,7 @@
 // A tower as it's wished for: where it stands, its bays and their platforms. Whether it can be
 // built is for setup.stet to say.
 import json { Json }
-import ./kit { foot_margin }
+import ./kit { Kit, foot_margin }
 import ./soundness { leaves_headroom }
 
 pub const max_bays = 3
@@ -84,7 +84,23 @@ pub fn Tower.is_beside(self, other: Tower) -> Bool {
   @left <= other.right() and other.left <= @right()
 }
 
-pub fn Tower.platform_count(self) -> Int { @bays.sum(bay => bay.rungs.size) }
+pub fn Tower.platforms_hung(self, span: Span) -> Int {
+  @bays.sum(bay => if bay.span == span { bay.rungs.size } else { 0 })
+}
+
+// A platform is no use without its guardrail.
+pub fn platforms_to_hand(span: Span, kit: Kit) -> Int {
+  match span {
+    :long => min(kit.available(:long_platform), kit.available(:long_rail))
+    :short => min(kit.available(:short_platform), kit.available(:short_rail))
+  }
+}
+
+// Whether there's headroom for a platform on a rung, and one to spare for that bay.
+pub fn Tower.can_take_platform(self, bay: Int, rung: Int, kit: Kit) -> Bool {
+  span = @bays[bay].span
+  @bays[bay].has_room_at(rung) and @platforms_hung(span) < platforms_to_hand(span, kit)
+}
 
 // It's 0 if there's no platform.
 pub fn Tower.top_rung(self) -> Int {

@@ -5,7 +5,6 @@ import ./goal { Goal }
 import ./job { Job }
 import ./project { Project }
 import ./reach { Stance }
-import ./search { platforms_to_hand }
 import ./setup { Setup, try_erect }
 import ./tower { Tower }
 
@@ -30,12 +29,6 @@ fn best_slot(slots: [Slot], job: Job) -> Slot? {
   best
 }
 
-fn can_take(tower: Tower, slot: Slot, project: Project) -> Bool {
-  span = tower.bays[slot.bay].span
-  hung = tower.bays.sum(bay => if bay.span == span { bay.rungs.size } else { 0 })
-  hung < platforms_to_hand(span, project.kit) and tower.bays[slot.bay].has_room_at(slot.rung)
-}
-
 // Hangs the highest platform, and then each other that carries the work on.
 fn load(footing: Footing, top: Slot, job: Job, project: Project) -> Step {
   var step = Step { tower: footing.tower.with_platform(top.bay, top.rung), left: job }
@@ -44,7 +37,7 @@ fn load(footing: Footing, top: Slot, job: Job, project: Project) -> Step {
     .filter(slot => slot.rung <= top.rung)
     .map(slot => Slot { ..slot, stance: Stance { ..slot.stance, pole_top: top.stance.pole_top } })
   loop {
-    free.retain(slot => can_take(step.tower, slot, project))
+    free.retain(slot => step.tower.can_take_platform(slot.bay, slot.rung, project.kit))
     next = best_slot(free, step.left) else return step
     step.tower.bays[next.bay].rungs.push(next.rung)
     step.tower.bays[next.bay].rungs.sort()
