@@ -114,7 +114,7 @@ test "a scene is listed for its own wall at risk, and not for what it puts at ri
     and at_risk(tab) == "0.00 m²"
 }
 
-// A pole hides 0.1 by 1.7 m of it, and 2.1 by 0.58 m is painted first from the low platform.
+// A pole blocks 0.1 by 1.7 m of it, and 2.1 by 0.58 m is painted first from the low platform.
 test "a scene can be listed both as unreachable and as at risk" {
   tab = open_with(
     avoiding_drips(plain_church([(Kind.scene, rect(100, 220, 320, 390))], crossed_setups))

@@ -45,7 +45,7 @@ pub fn stage_list(schedule: Schedule, stages: [Int]) -> Text {
   if numbers.size < stages.size { "{setups} and the floor" } else { setups }
 }
 
-pub fn painted_from(schedule: Schedule, scene: Item) -> Text {
+pub fn where_to_paint(schedule: Schedule, scene: Item) -> Text {
   coverage = schedule.coverage_of(scene) else return "Already painted"
   stage_list(schedule, coverage.stages())
 }

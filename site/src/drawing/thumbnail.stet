@@ -8,12 +8,12 @@ import ./shapes { Block, Region }
 import ./ticks { Ticks }
 
 pub view Thumbnail(wall: Wall, schedule: Schedule, stage: Int?) {
-  painted = schedule.shares().filter(share => stage is none or stage == share.place.stage)
+  work = schedule.shares().filter(share => stage is none or stage == share.place.stage)
 
   <svg viewBox={view_box(Rect { ..wall.bounds(), bottom: -wall.height / 25 })} aria-hidden="true">
     <BareWall wall={wall}/>
     for scene in wall.all(:scene) { <Block area={scene.area} class="scene"/> }
-    <Region pieces={painted.map(share => share.area)} class="painted"/>
+    <Region pieces={work.map(share => share.area)} class="painted"/>
     <Furnishings wall={wall}/>
     <Ticks wall={wall} scale={2}/>
     if stage is some(number) and schedule.setups.get(number) is some(setup) {

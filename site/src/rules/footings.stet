@@ -2,7 +2,7 @@
 import ./kit { Kit }
 import ./reach { Stance, on_platform, side_reach }
 import ./rect { Rect }
-import ./setup { erect, footing }
+import ./setup { erect }
 import ./tower { Bay, Bays, Position, Rung, Span, Tower, all_rungs, max_bays, position_step }
 import ./wall { Wall }
 

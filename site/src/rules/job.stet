@@ -67,8 +67,8 @@ pub fn Job.size(self) -> Int { area_of(@patches) + face_worth * @faces.size }
 // How much smaller the job would be after painting from a stance.
 pub fn Job.worth(self, stance: Stance) -> Int {
   comfort = stance.comfort(@painter)
-  hidden = stance.shadows(@painter).sum(shadow => @area_in(shadow))
+  behind_poles = stance.shadows(@painter).sum(shadow => @area_in(shadow))
   @area_in(stance.sweep(@painter))
-    - hidden
+    - behind_poles
     + face_worth * @faces.count(face => comfort.encloses(face))
 }

@@ -52,7 +52,7 @@ pub fn best_setup_for(goal: Goal, job: Job, options: [Footing], project: Project
       if not goal.is_met_from(first.slot.stance, job.painter) { continue }
       if first.worth + most_from_others <= best_worth { break }
 
-      // A higher platform would need longer poles, which might hide the point.
+      // A higher platform would need longer poles, which might block the point.
       others = rated.filter(other => goal is :face(_) or other.slot.rung <= first.slot.rung)
       loaded = load(footing, first, others, project)
 

@@ -107,7 +107,7 @@ pub spec fn keeps_off_forbidden_floor(tower: Tower, wall: Wall) -> Bool {
 }
 
 // Returns the height that the tower's frames would start at, whatever its platforms.
-pub fn footing(tower: Tower, wall: Wall) -> Int fails Fault {
+fn base_level(tower: Tower, wall: Wall) -> Int fails Fault {
   claim if succeeds { keeps_off_forbidden_floor(tower, wall) }
   claim if succeeds { stands_at(tower, wall, result) }
   claim every base: Int {
@@ -224,7 +224,7 @@ pub fn erect(tower: Tower, wall: Wall, kit: Kit) -> Setup fails Fault {
     }
   }
 
-  base = footing(tower, wall)
+  base = base_level(tower, wall)
   top_rung = tower.top_rung()
 
   // Any platform at all makes the top rung at least 1.

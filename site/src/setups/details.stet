@@ -4,7 +4,7 @@ import ../focus
 import ../lists { HighSteps, PartsList, WorkList }
 import ../rules/reach { Grade }
 import ./controls { OrderControls, TowerControls }
-import ../words { change_before, painted_from, place_name, square_metres }
+import ../words { change_before, where_to_paint, place_name, square_metres }
 
 pub view StageDetails(stage: Int) {
   <section>
@@ -44,7 +44,7 @@ pub view PlanDetails() {
     if not scenes.is_empty() { <h3>"Scenes"</h3> }
     <dl class="pairs scenes">
       for scene in scenes {
-        <div><dt>{scene.title()}</dt><dd>{painted_from(schedule, scene)}</dd></div>
+        <div><dt>{scene.title()}</dt><dd>{where_to_paint(schedule, scene)}</dd></div>
       }
     </dl>
     if not schedule.faces.is_empty() { <h3>"Faces for fine work"</h3> }

@@ -49,7 +49,7 @@ pub view PlayButton() {
 }
 
 // What's already painted is there from the start.
-fn painted_at(is_wanted: fn(Int) -> Bool) -> List<Rect> {
+fn colored_at(is_wanted: fn(Int) -> Bool) -> List<Rect> {
   wanted = document.schedule.brushwork().filter(share => is_wanted(share.place.stage))
   document.schedule.painted.finished + wanted.map(share => share.area)
 }
@@ -57,8 +57,8 @@ fn painted_at(is_wanted: fn(Int) -> Bool) -> List<Rect> {
 pub view MuralSoFar(stage: Int) {
   wall = document.project.wall
 
-  <clipPath id="painted-before"><Region pieces={painted_at(other => other < stage)}/></clipPath>
-  <clipPath id="painted-now"><Region pieces={painted_at(other => other <= stage)}/></clipPath>
+  <clipPath id="painted-before"><Region pieces={colored_at(other => other < stage)}/></clipPath>
+  <clipPath id="painted-now"><Region pieces={colored_at(other => other <= stage)}/></clipPath>
   <g class="underdrawing"><Mural wall={wall}/></g>
   <g clip-path="url(#painted-before)"><Mural wall={wall}/></g>
   <g clip-path="url(#painted-now)" class="wet" key={stage}><Mural wall={wall}/></g>

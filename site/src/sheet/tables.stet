@@ -4,7 +4,7 @@ import extra/data_table { column }
 import ../document
 import ../rules/kit { Part }
 import ../rules/rect { area_of, within }
-import ../words { painted_from, percent, square_metres }
+import ../words { where_to_paint, percent, square_metres }
 
 data PartRow { part: Text, size: Text, needed: Int, available: Int }
 data SceneRow { id: Int, scene: Text, stages: Text, comfortable: Int?, missed: Int, at_risk: Int }
@@ -44,7 +44,7 @@ pub view SceneTable() {
     SceneRow {
       id: scene.id,
       scene: scene.title(),
-      stages: painted_from(document.schedule, scene),
+      stages: where_to_paint(document.schedule, scene),
       comfortable: coverage.map(left => percent(left.area_at(:comfortable), scene.area.area())),
       missed: coverage?.missed_area() else 0,
       at_risk: area_of(within(document.at_risk, scene.area)),
