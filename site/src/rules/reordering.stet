@@ -6,9 +6,10 @@ import ./project { Project }
 import ./reach { Painter, can_reach }
 import ./rect { Rect, covers }
 import ./schedule {
-  are_as_erected, are_places_of, has_each_platform, schedule_for, with_drips_allowed,
+  schedule_for, with_drips_allowed,
   with_drips_avoided,
 }
+import ./schedule_terms { are_as_erected, are_places_of, has_each_platform }
 import ./setup { Setup, erect }
 import ./soundness { can_be_built }
 import ./wall { Wall, is_hidden }

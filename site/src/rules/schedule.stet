@@ -4,22 +4,27 @@ import ./coverage {
   Coverage, Place, Share, accounts_for, are_true, has_each_point_once, is_easiest,
   is_easiest_of_its_stage, is_all_comfortable, place_for_face, share_out,
 }
-import ./drips { Booking, ready_stages, strip_bookings }
+import ./drips { ready_stages, strip_bookings }
 import ./floor { Tread, can_stand_on }
 import ./kit { Part }
 import ./order { moves_in, top_down }
-import ./painted { Painted, is_painted_wall, painted_around }
+import ./painted { Painted, painted_around }
 import ./pieces { count_in }
 import ./project { Project }
-import ./reach {
-  Grade, Painter, Stance, can_reach, is_platform_of, on_platform, on_tread, platforms_of,
-}
+import ./reach { Grade, can_reach, on_tread, platforms_of }
 import ./rect { Rect, area_of, covers, depth_at, union }
 import ./risk { is_at_risk, risk_in }
+import ./schedule_terms {
+  are_as_erected, are_in_his_order, are_places_of, has_each_platform, has_the_open_floor,
+  is_kept_but_for_faces, is_no_higher, is_part_of, is_placed_if_possible, keeps_faces_whole,
+  towers_in,
+}
 import ./setup { Fault, Setup, erect, is_within_kit, keeps_off_forbidden_floor }
 import ./soundness { can_be_built, is_sound }
 import ./tower { Tower, have_the_same_legs }
 import ./wall { Item, Wall, is_hidden, is_in_full_view, needs_a_place }
+
+part schedule_figures
 
 // A tower that a later change to the wall or the kit has ruled out. It counts for nothing.
 pub data SetAside { tower: Tower, fault: Fault }
@@ -41,120 +46,6 @@ pub type Schedule {
   claim every work in @scenes {
     every piece in work.coverage.missed { not piece.is_empty() }
   }
-
-// The places are all of the setups' platforms and all of the floor's treads, and nothing else.
-pub spec fn are_places_of(places: [Place], setups: [Setup], wall: Wall) -> Bool {
-  (every place in places {
-    if 0 <= place.stage < setups.size {
-      is_platform_of(setups[place.stage], place.stance)
-    } else {
-      place.stage == setups.size
-        and any tread in floor.treads(wall) { place.stance == on_tread(tread) }
-    }
-  })
-    and every stage, setup in setups {
-      every stance in platforms_of(setup) { places.has(Place { stage, stance }) }
-    }
-    and every tread in floor.treads(wall) {
-      places.has(Place { stage: setups.size, stance: on_tread(tread) })
-    }
-}
-
-// This says that no platform is left out, without reference to how they're listed.
-pub spec fn has_each_platform(places: [Place], setups: [Setup]) -> Bool {
-  every stage, setup in setups {
-    every stance: Stance {
-      if is_platform_of(setup, stance) { places.has(Place { stage, stance }) }
-    }
-  }
-}
-
-spec fn is_part_of(stretch: Tread, stance: Stance) -> Bool {
-  stance.pole_top is none
-    and stance.level == stretch.level
-    and stance.left <= stretch.left
-    and stretch.right <= stance.right
-}
-
-// This says which floor is among the places, without reference to how it was found.
-spec fn has_the_open_floor(places: [Place], floor_stage: Int, wall: Wall) -> Bool {
-  (every place in places {
-    if place.stage == floor_stage {
-      stance = place.stance
-      can_stand_on(wall, Tread { left: stance.left, right: stance.right, level: stance.level })
-    }
-  })
-    and every stretch: Tread {
-      if can_stand_on(wall, stretch) {
-        any place in places { is_part_of(stretch, place.stance) }
-      }
-    }
-}
-
-spec fn towers_in(setups: [Setup], set_aside: [SetAside]) -> [Tower] {
-  setups.map(setup => setup.tower) + set_aside.map(aside => aside.tower)
-}
-
-// No platform of the one is above every platform of the other.
-spec fn is_no_higher(later: Setup, earlier: Setup) -> Bool {
-  every bay in later.tower.bays {
-    every rung in bay.rungs {
-      any other in earlier.tower.bays {
-        any high in other.rungs { later.base + rung * 50 <= earlier.base + high * 50 }
-      }
-    }
-  }
-}
-
-// Whether a tower stands, and on what frames, depends on the wall and the kit and on nothing else.
-pub spec fn are_as_erected(setups: [Setup], project: Project) -> Bool {
-  (every setup in setups {
-    project.towers.has(setup.tower)
-      and can_be_built(setup.tower, project.wall, project.kit)
-      and erect(setup.tower, project.wall, project.kit) returns erected
-      and erected == setup
-  })
-    and every tower in project.towers {
-      if can_be_built(tower, project.wall, project.kit) {
-        any setup in setups { setup.tower == tower }
-      }
-    }
-}
-
-spec fn are_in_his_order(setups: [Setup], project: Project) -> Bool {
-  setups.map(setup => setup.tower)
-    == project.towers.filter(tower => can_be_built(tower, project.wall, project.kit))
-}
-
-// Where a share has some of a fine face that has a place, it's painted from that face's place. If
-// faces overlap, it's from that of one of them.
-spec fn keeps_faces_whole(share: Share, faces: [FaceWork]) -> Bool {
-  every x: Int, y: Int {
-    if share.area.has(x, y)
-        and any work in faces { work.place is not none and work.face.area.has(x, y) } {
-      any work in faces { work.place == share.place and work.face.area.has(x, y) }
-    }
-  }
-}
-
-// Each point of the painted wall stays finished, or is painted with a fine face from that face's
-// place.
-pub spec fn is_kept_but_for_faces(painted: Painted, wall: Wall, faces: [FaceWork]) -> Bool {
-  (every x: Int, y: Int {
-    (covers(painted.finished, x, y) or any share in painted.faces { share.area.has(x, y) })
-      == is_painted_wall(wall, x, y)
-  })
-    and (every x: Int, y: Int {
-      if covers(painted.finished, x, y) {
-        every work in faces { work.place is none or not work.face.area.has(x, y) }
-      }
-    })
-    and every share in painted.faces {
-      any work in faces {
-        work.place == share.place and work.face.area.encloses(share.area)
-      }
-    }
-}
 
 pub fn schedule_for(project: Project) -> Schedule {
   spec wall = project.wall
@@ -298,22 +189,6 @@ pub fn with_drips_avoided(project: Project) -> Project {
   Project { ..project, towers, avoids_drips: true }
 }
 
-// It has a place that has all of it in comfort, or else it's hidden or no place has.
-spec fn is_placed_if_possible(
-  work: FaceWork,
-  wall: Wall,
-  places: [Place],
-  painter: Painter,
-) -> Bool {
-  match work.place {
-    some(place) => places.has(place) and is_all_comfortable(work.face.area, place.stance, painter)
-    none => not is_in_full_view(wall, work.face.area) or every place in places {
-      not place.stance.comfort(painter).encloses(work.face.area)
-        and not is_all_comfortable(work.face.area, place.stance, painter)
-    }
-  }
-}
-
 fn faces_placed(project: Project, places: [Place]) -> List<FaceWork> {
   claim result.map(work => work.face)
     == project.wall.items.filter(item => needs_a_place(item, project.wall))
@@ -449,201 +324,4 @@ fn places_of(setups: [Setup], wall: Wall) -> List<Place> {
   }
 
   places + floor.treads(wall).map(tread => Place { stage: setups.size, stance: on_tread(tread) })
-}
-
-pub fn Schedule.floor_stage(self) -> Int { @setups.size }
-
-pub fn Schedule.stage_of(self, tower_id: Int) -> Int? {
-  @setups.find_where(setup => setup.tower.id == tower_id)
-}
-
-pub fn Schedule.move_count(self) -> Int {
-  claim result == range_list(1, @setups.size)
-    .count(stage => not have_the_same_legs(@setups[stage].tower, @setups[stage - 1].tower))
-
-  moves_in(@setups)
-}
-
-// The most that any one setup uses, which is how many have to be borrowed.
-pub fn Schedule.most_needed(self, part: Part) -> Int {
-  claim every setup in @setups { count_in(setup, part) <= result }
-  claim if @setups.is_empty() {
-    result == 0
-  } else {
-    any setup in @setups { count_in(setup, part) == result }
-  }
-
-  @setups.map(setup => setup.needs(part)).max() else 0
-}
-
-// It's none for a scene that's already painted.
-pub fn Schedule.coverage_of(self, scene: Item) -> read Coverage? {
-  @scenes.first_where(work => work.scene.id == scene.id)?.coverage
-}
-
-pub fn Schedule.shares(self) -> List<Share> { @scenes.flat_map(work => work.coverage.shares) }
-pub fn Schedule.missed(self) -> List<Rect> { @scenes.flat_map(work => work.coverage.missed) }
-
-// All the painting that's done on the wall of a scene, even a ticked one.
-pub fn Schedule.brushwork(self) -> List<Share> { @shares() + @painted.faces }
-
-// The places that something is painted from.
-pub fn Schedule.busy_places(self) -> Set<Place> {
-  Set.of(@shares().map(share => share.place) + @faces.filter_map(work => work.place))
-}
-
-pub fn Schedule.faces_at(self, stage: Int) -> List<FaceWork> {
-  @faces.filter(work => work.place?.stage == stage)
-}
-
-// Where scenes overlap, these count the wall once.
-pub fn Schedule.scene_area(self) -> Int { area_of(union(@scenes.map(work => work.scene.area))) }
-pub fn Schedule.missed_area(self) -> Int { area_of(union(@missed())) }
-
-pub fn Schedule.area_at(self, grade: Grade) -> Int {
-  area_of(union(@shares().filter(share => share.grade == grade).map(share => share.area)))
-}
-
-spec fn Schedule.is_at_risk(self, x: Int, y: Int) -> Bool {
-  is_at_risk(@painted.finished, @brushwork(), x, y)
-}
-
-// The wall that later work may drip on, in pieces that don't overlap.
-pub fn Schedule.at_risk(self) -> List<Rect> {
-  claim every x: Int, y: Int {
-    depth_at(result, x, y) == if @is_at_risk(x, y) { 1 } else { 0 }
-  }
-
-  union(risk_in(@painted.finished, @brushwork()))
-}
-
-pub fn Schedule.unreachable_scenes(self) -> List<SceneWork> {
-  claim every work in @scenes {
-    every x: Int, y: Int {
-      if covers(work.coverage.missed, x, y) { result.has(work) }
-    }
-  }
-
-  // No scene is listed for nothing.
-  claim every work in result {
-    @scenes.has(work) and any x: Int, y: Int { covers(work.coverage.missed, x, y) }
-  }
-
-  prove every work in @scenes {
-    if work.coverage.missed.first() is some(piece) {
-      covers(work.coverage.missed, piece.left, piece.bottom)
-    }
-  }
-
-  @scenes.filter(work => not work.coverage.missed.is_empty())
-}
-
-pub fn Schedule.unserved_faces(self) -> List<FaceWork> {
-  claim every work in @faces { result.has(work) == (work.place is none) }
-  claim every work in result { @faces.has(work) }
-
-  @faces.filter(work => work.place is none)
-}
-
-// Something is left out, and no tower could help, since it's all behind fixtures and steps.
-pub fn Schedule.lacks_only_hidden_wall(self, wall: Wall) -> Bool {
-  (missed, faces) = (@missed(), @unserved_faces())
-  not (missed.is_empty() and faces.is_empty())
-    and missed.all(piece => wall.sight_of(piece).in_view.is_empty())
-    and faces.all(work => not wall.hiders_of(work.face.area).is_empty())
-}
-
-pub fn Schedule.is_complete(self) -> Bool {
-  claim result
-    == ((every work in @scenes { work.coverage.missed.is_empty() })
-      and (every work in @faces { work.place is not none })
-      and not (@avoids_drips and any x: Int, y: Int { @is_at_risk(x, y) }))
-
-  @unreachable_scenes().is_empty()
-    and @unserved_faces().is_empty()
-    and not (@avoids_drips and @has_risk())
-}
-
-fn Schedule.has_risk(self) -> Bool {
-  claim result == any x: Int, y: Int { @is_at_risk(x, y) }
-
-  piece = risk_in(@painted.finished, @brushwork()).first_where(each => not each.is_empty())
-    else return false
-  prove @is_at_risk(piece.left, piece.bottom)
-  true
-}
-
-// The painter who's told that his plan is complete never finds a part of a scene that he can't get
-// to, or a fine face that he has to stoop or stretch for, among those that are left to paint.
-pub proof fn a_complete_plan_can_be_painted(project: Project, item: Item) {
-  require project.wall.items.has(item)
-
-  spec is_scene_left = item.kind == :scene and not item.is_painted
-  spec is_face_left = needs_a_place(item, project.wall)
-  claim if schedule_for(project) returns schedule {
-    if schedule.is_complete() and is_scene_left {
-      every x: Int, y: Int {
-        if item.area.has(x, y) {
-          any place in schedule.places { can_reach(project.painter, place.stance, x, y) }
-        }
-      }
-    }
-  }
-
-  claim if schedule_for(project) returns schedule {
-    if schedule.is_complete() and is_face_left {
-      any place in schedule.places { is_all_comfortable(item.area, place.stance, project.painter) }
-    }
-  }
-
-  claim if schedule_for(project) returns schedule {
-    if schedule.is_complete() and (is_scene_left or is_face_left) {
-      is_in_full_view(project.wall, item.area)
-    }
-  }
-
-  if schedule_for(project) returns schedule {
-    prove if is_scene_left {
-      any work in schedule.scenes { work.scene == item }
-    }
-
-    prove every work in schedule.scenes {
-      every x: Int, y: Int {
-        if work.coverage.missed.is_empty() and work.scene.area.has(x, y) {
-          any share in work.coverage.shares {
-            share.area.has(x, y) and can_reach(project.painter, share.place.stance, x, y)
-          }
-        }
-      }
-    }
-  }
-}
-
-// The painter who has asked to avoid drips, and is told that his plan is complete, is never sent to
-// paint above work that he finished at an earlier stage.
-pub proof fn a_complete_plan_drips_on_nothing(project: Project, x: Int, low: Int, high: Int) {
-  require project.avoids_drips and low < high
-  claim if schedule_for(project) returns schedule {
-    if schedule.is_complete() {
-      every lower in schedule.scenes {
-        every finished in lower.coverage.shares {
-          every upper in schedule.scenes {
-            every wet in upper.coverage.shares {
-              if finished.area.has(x, low) and wet.area.has(x, high) {
-                wet.place.stage <= finished.place.stage
-              }
-            }
-          }
-        }
-      }
-    }
-  }
-
-  if schedule_for(project) returns schedule {
-    prove every work in schedule.scenes {
-      every share in work.coverage.shares { schedule.brushwork().has(share) }
-    }
-
-    prove schedule.is_complete() == false or not schedule.is_at_risk(x, low)
-  }
 }

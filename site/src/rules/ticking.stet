@@ -4,7 +4,8 @@ import ./painted { Painted, is_in_a_scene_left, is_painted_wall }
 import ./project { Project }
 import ./rect { covers }
 import ./risk { is_at_risk }
-import ./schedule { FaceWork, SceneWork, Schedule, is_kept_but_for_faces, schedule_for }
+import ./schedule { FaceWork, SceneWork, Schedule, schedule_for }
+import ./schedule_terms { is_kept_but_for_faces }
 import ./sketch { with_item }
 import ./wall { Item, Wall, is_hidden }
 
