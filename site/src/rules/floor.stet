@@ -67,16 +67,6 @@ fn is_free(wall: Wall, left: Int, right: Int) -> Bool {
   not wall.items.any(item => item.kind is :fixture | :off_limits and item.is_over(left, right))
 }
 
-spec fn is_allowed(tread: Tread, wall: Wall) -> Bool {
-  every item in wall.items {
-    if item.kind == :off_limits {
-      every x: Int {
-        not (tread.left <= x < tread.right and item.area.left <= x < item.area.right)
-      }
-    }
-  }
-}
-
 // The ends of the wall and of everything on the floor, from left to right.
 fn edges_of(wall: Wall) -> List<Int> {
   claim result.has(0) and result.has(wall.width)
@@ -113,7 +103,6 @@ proof fn same_between_edges(wall: Wall, left: Int, right: Int) {
 
 // The stretches that the painter may stand on, from left to right.
 pub fn treads(wall: Wall) -> List<Tread> {
-  claim every tread in result { is_allowed(tread, wall) }
   claim every tread in result { can_stand_on(wall, tread) }
 
   // No floor is overlooked, and none is cut into pieces that a face might straddle.

@@ -66,7 +66,6 @@ pub fn schedule_for(project: Project) -> Schedule {
   claim if project.avoids_drips { are_in_his_order(result.setups, project) }
 
   // Each tower is either a setup or is set aside, once, and it's set aside only if it has to be.
-  claim result.setups.size + result.set_aside.size == project.towers.size
   claim is_permutation(towers_in(result.setups, result.set_aside), project.towers)
   claim every setup in result.setups { is_sound(setup, wall, project.kit) }
   claim are_as_erected(result.setups, project)
@@ -289,7 +288,6 @@ fn erect_all(project: Project) -> (List<Setup>, List<SetAside>) {
     is_within_kit(setup, project.kit) and keeps_off_forbidden_floor(setup.tower, project.wall)
   }
 
-  claim result.0.size + result.1.size == project.towers.size
   claim is_permutation(towers_in(result.0, result.1), project.towers)
   claim are_in_his_order(result.0, project)
   claim every setup in result.0 { is_sound(setup, project.wall, project.kit) }
