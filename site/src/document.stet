@@ -1,6 +1,7 @@
 // The project that's open, which is kept in the browser, and its history.
 import storage
 import extra/undo
+import ./rules/drip_switch { after_change }
 import ./rules/project { Project, read_project }
 import ./rules/sample
 import ./rules/schedule { schedule_for }
@@ -62,23 +63,22 @@ pub fn discard_unreadable_plan(text: Str) {
   find_unreadable_plans()
 }
 
-// Takes another plan just as it is. Each call is one step to undo, unless it changes nothing.
-pub fn open(next: Project) {
+// Puts another plan in place of the open one, just as it is. Each call is one step to undo, unless
+// it changes nothing.
+pub fn replace_plan(next: Project) {
   @preview = none
   if next == @settled { return }
   @history.record(@settled)
   @saved.set(next)
 }
 
-// Takes a changed version of the open plan. Any change to its setups ends the order it remembers.
-pub fn replace_with(next: Project) {
-  open(Project { ..next, remembers_order: next.remembers_order and next.towers == @settled.towers })
-}
+// Takes a changed version of the open plan.
+pub fn change_to(changed: Project) { replace_plan(after_change(@settled, changed)) }
 
 pub fn change(make_change: pure fn(edit Project)) {
   var next = copy @settled
   make_change(edit next)
-  replace_with(next)
+  change_to(next)
 }
 
 pub fn step_back() {

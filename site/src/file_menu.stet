@@ -14,13 +14,14 @@ import ./rules/sample
 import ./screens { Screen }
 import ./wall/editor
 
-action open(project: Project, screen: Screen, news: Str) {
+// It asks first, if work would be lost.
+action offer_to_open(project: Project, screen: Screen, news: Str) {
   queue if running
 
   if would_lose_work(project) and not await agrees_to_replace() { return }
 
   is_change = project != document.settled
-  document.open(project)
+  document.replace_plan(project)
   editor.select(none)
   focus.show_whole_plan()
   screens.go_to(screen)
@@ -43,14 +44,13 @@ fn agrees_to_replace() -> Bool {
 
 // The same parts and the same painter are likely to serve for the next wall.
 fn start_new_wall() {
-  open(
+  offer_to_open(
     Project {
-      ..document.settled,
       title: "A new wall",
       wall: sample.blank_wall(),
-      towers: [],
+      kit: document.settled.kit,
+      painter: document.settled.painter,
       avoids_drips: true,
-      remembers_order: false,
     },
     :wall,
     "Started a new wall.",
@@ -62,7 +62,7 @@ action open_file(file: File) {
 
   text = await Files.read_text(file)
   match read_project(text else "") {
-    some(project) => open(project, :setups, "Opened the plan.")
+    some(project) => offer_to_open(project, :setups, "Opened the plan.")
     none => toasts.show("That file isn't a scaffold plan, or it's damaged.", kind: :error)
   }
 }
@@ -98,7 +98,7 @@ pub view FileMenu() {
   <menus.Menu class="ghost">
     view label() { "Plan" <Icon name={icons.chevron_down}/> }
     <menus.MenuItem on.click={start_new_wall()}>"Start a new wall"</menus.MenuItem>
-    <menus.MenuItem on.click={open(sample.sanctuary(), :setups, "Opened the sample.")}>
+    <menus.MenuItem on.click={offer_to_open(sample.sanctuary(), :setups, "Opened the sample.")}>
       "Open the sample church"
     </menus.MenuItem>
     <menus.MenuItem on.click={save_file()}>"Save as a file"</menus.MenuItem>

@@ -1,6 +1,8 @@
 import json
 import test_tabs { BrowserTab, becomes_true, css, open_blank_tab, wait }
-import ./rules/helpers as rules { avoiding_drips, kit_with, long_bay, plain_church, project_with, rect, wall_with }
+import ./rules/helpers as rules {
+  avoiding_drips, kit_with, long_bay, plain_church, project_with, rect, wall_with,
+}
 import ./rules/project { Project }
 import ./rules/rect as rects { Rect }
 import ./rules/tower { Rung }
@@ -31,7 +33,9 @@ pub fn open_with_stored(key: Str, text: Str) -> BrowserTab {
   tab
 }
 
-pub fn open_with(project: Project) -> BrowserTab { open_with_stored("project", json.encode(project)) }
+pub fn open_with(project: Project) -> BrowserTab {
+  open_with_stored("project", json.encode(project))
+}
 
 pub fn saved_in(tab: BrowserTab) -> Project {
   json.try_decode<Project>(tab.stored(:local, "project") else "") else panic("no project is saved")

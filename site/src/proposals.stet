@@ -6,9 +6,7 @@ import widgets/toasts
 import ./document
 import ./focus
 import ./rules/easing { least_easing, with_back_spared }
-import ./rules/planner {
-  with_setups_proposed, with_gaps_filled, without_setups,
-}
+import ./rules/planner { with_setups_proposed, with_gaps_filled, without_setups }
 import ./rules/project { Project }
 import ./words { square_metres }
 
@@ -37,7 +35,7 @@ action ask(request: Request) {
 
   if request == :afresh and answered.towers.is_empty() { return remove_setups(asked) }
 
-  document.replace_with(answered)
+  document.change_to(answered)
   added = answered.towers.filter(tower => asked.tower(tower.id) is none)
   if request == :afresh {
     focus.show_whole_plan()
@@ -55,7 +53,7 @@ fn remove_setups(asked: Project) {
   count = asked.towers.size - cleared.towers.size
   if count == 0 { return toasts.show(why_nothing_was_added(:afresh)) }
 
-  document.replace_with(cleared)
+  document.change_to(cleared)
   focus.show_whole_plan()
   news = "Removed {count.with_noun("setup", "setups")}."
   undo = "Undo brings {if count == 1 { "it" } else { "them" }} back."

@@ -1,7 +1,7 @@
 // How the plan stands, at the top of a screen's panel.
 import ./document
 import ./proposals { Proposals }
-import ./rules/schedule { with_drips_allowed, with_drips_avoided }
+import ./rules/drip_switch { with_drips_allowed, with_drips_avoided }
 import ./shortfalls { Shortfalls }
 import ./totals { Totals }
 import ./words { explain, metres }
@@ -30,9 +30,7 @@ view DripSwitch() {
 
 fn avoid_drips(is_on: Bool) {
   project = document.settled
-  document.replace_with(
-    if is_on { with_drips_avoided(project) } else { with_drips_allowed(project) }
-  )
+  document.change_to(if is_on { with_drips_avoided(project) } else { with_drips_allowed(project) })
 }
 
 pub view SetAsideList() {

@@ -1,10 +1,11 @@
+import ./drip_switch { with_drips_avoided }
 import ./helpers {
   avoiding_drips, crossed_setups, crowded_project, kit_with, largest_church, long_bay, plain_church,
   partly_painted, project_with, rect, tall_scene, ticked, wall_with, without_painted,
 }
 import ./planner { with_setups_proposed, with_gaps_filled }
 import ./sample
-import ./schedule { Schedule, with_drips_avoided }
+import ./schedule { Schedule }
 import ./wall { Kind }
 
 const wide_scene = (Kind.scene, rect(20, 100, 780, 580))

@@ -1,3 +1,4 @@
+import ./drip_switch { with_drips_avoided }
 import ./helpers {
   avoiding_drips, covered_parts, crossed_setups, crowded_project, long_bay, plain_church,
   partly_painted, plain_shade, rect, tall_scene, ticked,
@@ -5,7 +6,7 @@ import ./helpers {
 import ./project { Project }
 import ./rect as rects { area_of }
 import ./sample
-import ./schedule { Schedule, schedule_for, with_drips_avoided }
+import ./schedule { Schedule, schedule_for }
 import ./wall as walls { Item, Kind }
 
 // What each setup paints, and then the floor, in hundredths of a square metre.

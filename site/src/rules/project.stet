@@ -5,9 +5,7 @@ import ./reach { Painter }
 import ./tower { Tower }
 import ./wall { Wall }
 
-// While it avoids drips, the towers are in the order of the work. They're left in that order
-// when the switch is turned off, and `remembers_order` is true from then until one of them is
-// added, removed or changed.
+// drip_switch.stet says what the last two fields mean for the order of the towers.
 pub data Project {
   title: Text,
   wall: Wall,

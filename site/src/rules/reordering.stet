@@ -1,17 +1,11 @@
-// This proves that the switch and the order only change who paints what, and that the switch
-// keeps the order.
+// This proves that the switch and the order only change who paints what.
 import ./coverage { Coverage, Place, accounts_for, has_each_point_once }
-import ./kit { Kit }
 import ./project { Project }
 import ./reach { Painter, can_reach }
 import ./rect { Rect, covers }
-import ./schedule {
-  schedule_for, with_drips_allowed,
-  with_drips_avoided,
-}
+import ./schedule { schedule_for }
 import ./schedule_terms { are_as_erected, are_places_of, has_each_platform }
-import ./setup { Setup, erect }
-import ./soundness { can_be_built }
+import ./setup { Setup }
 import ./wall { Wall, is_hidden }
 
 // The same plan, with the switch either way and the towers in any order.
@@ -21,17 +15,6 @@ spec fn is_rearranged(one: Project, other: Project) -> Bool {
     and one.painter == other.painter
     and (every tower in one.towers { other.towers.has(tower) })
     and every tower in other.towers { one.towers.has(tower) }
-}
-
-// Turning the switch off and on again gives him back his order, whatever has happened meanwhile to
-// the wall, the parts or his height.
-pub proof fn his_order_comes_back(project: Project, wall: Wall, kit: Kit, painter: Painter) {
-  require project.avoids_drips
-
-  spec off = with_drips_allowed(project)
-  claim if with_drips_avoided(Project { ..off, wall, kit, painter }) returns on {
-    identical(on, Project { ..project, wall, kit, painter, remembers_order: false })
-  }
 }
 
 // Whatever he does with the switch or the order, each scene misses the same wall.

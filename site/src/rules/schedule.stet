@@ -164,30 +164,6 @@ pub fn schedule_for(project: Project) -> Schedule {
   Schedule { setups, set_aside, places, scenes, faces, painted, avoids_drips: project.avoids_drips }
 }
 
-pub fn with_drips_allowed(project: Project) -> Project {
-  Project { ..project, avoids_drips: false, remembers_order: true }
-}
-
-// Unless the painter's order is remembered, it starts as the one that he's been shown.
-pub fn with_drips_avoided(project: Project) -> Project {
-  claim identical(result, Project {
-    ..project,
-    towers: result.towers,
-    avoids_drips: true,
-    remembers_order: false,
-  })
-
-  claim is_permutation(result.towers, project.towers)
-
-  if project.remembers_order {
-    return Project { ..project, avoids_drips: true, remembers_order: false }
-  }
-
-  shown = schedule_for(project)
-  towers = shown.setups.map(setup => setup.tower) + shown.set_aside.map(aside => aside.tower)
-  Project { ..project, towers, avoids_drips: true }
-}
-
 fn faces_placed(project: Project, places: [Place]) -> List<FaceWork> {
   claim result.map(work => work.face)
     == project.wall.items.filter(item => needs_a_place(item, project.wall))

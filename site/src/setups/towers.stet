@@ -13,7 +13,7 @@ import ../words { explain, range_advice }
 pub fn refuse(reason: Str) { toasts.show(reason, kind: :warning) }
 
 pub fn rebuild(tower: Tower) {
-  claim before document.open(_) {
+  claim before document.replace_plan(_) {
     fault_in(tower, document.project.wall, document.project.kit) returned none
   }
 
@@ -42,7 +42,7 @@ pub fn add_new() {
 
   var next = copy document.project
   id = next.add_tower(tower)
-  document.replace_with(next)
+  document.change_to(next)
   focus.show_tower(id)
 }
 
