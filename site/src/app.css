@@ -35,5 +35,5 @@ main > :global([role="tabpanel"]) { margin: 0; padding: 0 }
 }
 
 @media print {
-  .masthead, .held { display: none }
+  .masthead { display: none }
 }

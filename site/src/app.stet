@@ -14,6 +14,7 @@ import ./screens { Screen }
 import ./setups/pointer
 import ./setups/screen as setups { SetupsScreen }
 import ./sheet/screen as sheet { SheetScreen }
+import ./unreadable { UnreadableWarning }
 import ./wall/editor
 import ./wall/pen
 import ./wall/screen as wall { WallScreen }
@@ -64,25 +65,6 @@ view Page() {
     <toasts.ToastList/>
     <tooltips.Tooltips/>
   </div>
-}
-
-view UnreadableWarning() {
-  var is_dismissed = false
-  offer = "The Plan menu offers to save it as a file, exactly as it was, or to discard it."
-
-  if document.unreadable_plans.is_empty() { return }
-  if document.is_unreadable {
-    <p class="alert warning" role="alert">
-      "The plan that was saved in this browser couldn't be read, so this is the sample. {offer}"
-    </p>
-  } else if not @is_dismissed {
-    <p class="alert warning held" role="alert">
-      <span>
-        "This browser still holds a plan that couldn't be read. {offer} "
-        <button class="link" on.click={@is_dismissed = true}>"Hide this"</button>
-      </span>
-    </p>
-  }
 }
 
 view Masthead() {

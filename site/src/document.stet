@@ -6,7 +6,7 @@ import ./rules/project { Project, read_project }
 import ./rules/sample
 import ./rules/schedule { schedule_for }
 
-const storage_key = "project"
+pub const storage_key = "project"
 
 // It forgets no step, since the first may be all that's left of a plan that was replaced.
 var history = undo.History<Project>.new(max_steps: Size.largest())
@@ -30,38 +30,6 @@ pub live at_risk = @schedule.at_risk()
 pub live is_unreadable = @saved.is_unreadable
 pub live can_undo = @history.can_undo()
 pub live can_redo = @history.can_redo()
-
-// The text of each plan that the browser holds and that couldn't be read.
-pub var unreadable_plans = List<Text>()
-
-live other_tabs = storage.watch(storage_key, on.outside_change: find_unreadable_plans())
-
-task follow_unreadable_plans {
-  restart on @is_unreadable
-
-  find_unreadable_plans()
-}
-
-// Before the slot saves over such text, it copies it to "project.unread", or to "project.unread.2"
-// and so on if that's taken.
-fn unreadable_keys() -> List<Text> {
-  var keys = Storage.keys(:local).filter(name => name.starts_with("{storage_key}.unread"))
-  if @is_unreadable { keys.push(storage_key) }
-  keys
-}
-
-fn find_unreadable_plans() {
-  @unreadable_plans = Set.of(unreadable_keys().filter_map(name => Storage.get(:local, name))).keys()
-}
-
-// It goes by the text, so that a plan that another tab has saved meanwhile is left alone.
-pub fn discard_unreadable_plan(text: Str) {
-  for name in unreadable_keys() {
-    if Storage.get(:local, name) == text { _ = Storage.set(:local, name, none) }
-  }
-
-  find_unreadable_plans()
-}
 
 // Puts another plan in place of the open one, just as it is. Each call is one step to undo, unless
 // it changes nothing.

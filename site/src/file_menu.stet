@@ -12,6 +12,7 @@ import ./focus
 import ./rules/project { Project, read_project }
 import ./rules/sample
 import ./screens { Screen }
+import ./unreadable { UnreadableMenuItems }
 import ./wall/editor
 
 // It asks first, if work would be lost.
@@ -71,19 +72,6 @@ fn save_file() {
   Files.download(File([json.encode(document.settled)], "scaffold-plan.json"))
 }
 
-action discard(text: Text) {
-  queue if running
-
-  agrees = await dialog.confirm(
-    "Discard the unreadable plan?",
-    detail: "This can't be undone. If you may want it again, keep it for now, and save it as a file from the Plan menu.",
-    accept: "Discard it",
-    decline: "Keep it",
-    is_destructive: true,
-  )
-  if agrees { document.discard_unreadable_plan(text) }
-}
-
 pub view FileMenu() {
   <uploads.FileButton
     class="ghost icon"
@@ -102,17 +90,7 @@ pub view FileMenu() {
       "Open the sample church"
     </menus.MenuItem>
     <menus.MenuItem on.click={save_file()}>"Save as a file"</menus.MenuItem>
-    for i, text in document.unreadable_plans key i {
-      name: Text = if document.unreadable_plans.size == 1 {
-        "the unreadable plan"
-      } else {
-        "unreadable plan {i + 1}"
-      }
-      <menus.MenuItem on.click={Files.download(File([text], "unreadable-plan.json"))}>
-        "Save {name} as a file"
-      </menus.MenuItem>
-      <menus.MenuItem on.click={discard(text)}>"Discard {name}"</menus.MenuItem>
-    }
+    <UnreadableMenuItems/>
     <menus.MenuItem class="narrow-only" on.click={about.show()}>"How it works"</menus.MenuItem>
   </menus.Menu>
 }

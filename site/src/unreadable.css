@@ -1,0 +1,3 @@
+@media print {
+  .held { display: none }
+}
