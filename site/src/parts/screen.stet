@@ -3,17 +3,14 @@ import icons { Icon }
 import ../document
 import ../drawing/painter { PainterFigure }
 import ../drawing/shades { Shading }
-import ../rules/kit { Count, Part }
+import ../number_fields { count_field, stature_field }
+import ../rules/kit { Count, Part, max_count }
 import ../rules/reach { Painter, Stature }
 import ../rules/rect { Point, Rect }
 import ../rules/shading { Shade, Shaded }
 import ../summary { Summary }
 import ../words { metres }
 import ./part_picture { PartPicture }
-
-pub const stature_label = "Height in centimetres"
-
-pub fn count_label(part: Part) -> Text { "{part.label}s" }
 
 pub view PartsScreen() {
   <div class="workspace">
@@ -56,14 +53,14 @@ view PartCard(part: Part) {
       </button>
       <input
         inputmode="numeric"
-        aria-label={count_label(part)}
+        aria-label={count_field(part).label}
         value={count}
         on.change={set_count(part, value)}
       />
       <button
         class="icon"
         aria-label="One {part.label.lower_ascii()} more"
-        disabled={count == 99}
+        disabled={count == max_count}
         on.click={set_count(part, count + 1)}
       >
         <Icon name={icons.plus}/>
@@ -83,7 +80,7 @@ view PainterSettings() {
   <section>
     <h2>"The painter"</h2>
     <label>
-      {stature_label}
+      {stature_field().label}
       <input inputmode="numeric" value={painter.height} on.change={set_height(value)}/>
     </label>
     <ReachChart painter={painter}/>

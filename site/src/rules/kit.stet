@@ -30,7 +30,9 @@ pub const jack_travel = 60
 // A jack's sole plate goes this far to each side of its leg.
 pub const foot_margin = 10
 
-pub type Count = Int where 0 <= it <= 99, "Enter a whole number from 0 to 99."
+pub const max_count = 99
+
+pub type Count = Int where 0 <= it <= max_count
 
 pub data Kit is Json { counts: Map<Part, Count> = Map() }
 

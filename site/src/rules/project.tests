@@ -86,3 +86,22 @@ test "a face that has no scene isn't given one by being saved in a scene that st
   wall = read_project(json.encode(project))?.wall else panic("it's read")
   expect wall.scene_of(wall.items[1]) is none
 }
+
+test "a plan is read with any measurement or count that's in range, and with no other" {
+  (field, least, most) =
+    each(("WIDTH", 200, 2000), ("HEIGHT", 200, 1200), ("COUNT", 0, 99), ("STATURE", 140, 200))
+  wall_version = each("", `"stet_version":2,"scene_ids":[],`)
+  form = `{"title":"","wall":{VERSION"width":WIDTH,"height":HEIGHT,"items":[]},"kit":{"counts":[["jack",COUNT]]},"painter":{"height":STATURE}}`
+  is_read = [least - 1, least, most, most + 1].map(value => {
+    text = form.replace("VERSION", wall_version).replace(field, "{value}")
+    read_project(
+      text
+        .replace("WIDTH", "800")
+        .replace("HEIGHT", "600")
+        .replace("COUNT", "4")
+        .replace("STATURE", "170")
+    ) is not none
+  })
+
+  expect is_read == [false, true, true, false]
+}

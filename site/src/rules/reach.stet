@@ -13,7 +13,10 @@ pub const side_reach = 40
 // A pole is in the way of the brush for this far to each side.
 pub const pole_shadow = 10
 
-pub type Stature = Int where 140 <= it <= 200, "Enter a height from 140 to 200 cm."
+pub const min_stature = 140
+pub const max_stature = 200
+
+pub type Stature = Int where min_stature <= it <= max_stature
 pub data Painter is Json { height: Stature = 170 }
 
 // He works at ease from his hips to just over his head, but no higher than the next platform may

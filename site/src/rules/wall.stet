@@ -2,8 +2,13 @@
 import json { Json }
 import ./rect { Rect, covers, depth_at, within, without }
 
-pub type Width = Int where 200 <= it <= 2000
-pub type Height = Int where 200 <= it <= 1200
+pub const min_width = 200
+pub const max_width = 2000
+pub const min_height = 200
+pub const max_height = 1200
+
+pub type Width = Int where min_width <= it <= max_width
+pub type Height = Int where min_height <= it <= max_height
 
 // Nothing on the wall is narrower or lower than this.
 pub const least_side = 10

@@ -3,7 +3,9 @@ import widgets/toasts
 import ../document
 import ../rules/rect { Rect }
 import ../rules/sketch
-import ../rules/wall { Height, Item, Kind, Wall, Width, least_side }
+import ../rules/wall {
+  Height, Item, Kind, Wall, Width, least_side, max_height, max_width, min_height, min_width,
+}
 import ../words { metres, range_advice }
 
 var selected_id: Int? = none
@@ -76,9 +78,15 @@ pub fn erase_selected() {
   select(none)
 }
 
+fn wall_limits() -> Text {
+  widths = "{min_width / 100} to {max_width / 100} m"
+  heights = "{min_height / 100} to {max_height / 100} m"
+  "A wall can be {widths} wide, and {heights} high."
+}
+
 pub fn resize_wall(wanted_width: Int, wanted_height: Int) {
   (some(width), some(height)) = (Width.of(wanted_width), Height.of(wanted_height))
-    else return toasts.show("A wall can be 2 to 20 m wide, and 2 to 12 m high.", kind: :warning)
+    else return toasts.show(wall_limits(), kind: :warning)
 
   var wall = copy document.settled.wall
   if wall.resize(width, height) is some(outside) {
