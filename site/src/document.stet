@@ -3,8 +3,10 @@ import storage
 import extra/undo
 import ./rules/drip_switch { after_change }
 import ./rules/project { Project, read_project }
+import ./rules/rect { area_of, within }
 import ./rules/sample
 import ./rules/schedule { schedule_for }
+import ./rules/wall { Item }
 
 pub const storage_key = "project"
 
@@ -30,6 +32,8 @@ pub live at_risk = @schedule.at_risk()
 pub live is_unreadable = @saved.is_unreadable
 pub live can_undo = @history.can_undo()
 pub live can_redo = @history.can_redo()
+
+pub fn area_at_risk(scene: Item) -> Int { area_of(within(@at_risk, scene.area)) }
 
 // Puts another plan in place of the open one, just as it is. Each call is one step to undo, unless
 // it changes nothing.

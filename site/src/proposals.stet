@@ -6,15 +6,15 @@ import widgets/toasts
 import ./document
 import ./focus
 import ./rules/easing { least_easing, with_back_spared }
-import ./rules/planner { with_setups_proposed, with_gaps_filled, without_setups }
+import ./rules/planner { with_gaps_filled, with_setups_proposed, without_setups }
 import ./rules/project { Project }
 import ./words { square_metres }
 
-type Request = afresh | fill_gaps | ease
+type Request = propose | fill_gaps | ease
 
 fn answer(request: Request, project: Project) -> Project {
   match request {
-    :afresh => with_setups_proposed(project)
+    :propose => with_setups_proposed(project)
     :fill_gaps => with_gaps_filled(project)
     :ease => with_back_spared(project)
   }
@@ -33,31 +33,12 @@ action ask(request: Request) {
     return
   }
 
-  if request == :afresh and answered.towers.is_empty() { return remove_setups(asked) }
-
-  document.change_to(answered)
-  added = answered.towers.filter(tower => asked.tower(tower.id) is none)
-  if request == :afresh {
-    focus.show_whole_plan()
-    toasts.show(with_word_of_hidden_wall(report_afresh(asked, answered)))
-  } else if added.first() is some(first) {
-    focus.show_tower(first.id)
-    toasts.show(with_word_of_hidden_wall("Added {added.size.with_noun("setup", "setups")}."))
-  } else {
-    toasts.show(why_nothing_was_added(request))
+  match request {
+    :propose if answered.towers.is_empty() => remove_setups(asked)
+    :propose => replace_setups(asked, answered)
+    :fill_gaps => add_setups(asked, answered, why_no_tower_helps)
+    :ease => add_setups(asked, answered, why_nothing_eases)
   }
-}
-
-fn remove_setups(asked: Project) {
-  cleared = without_setups(asked)
-  count = asked.towers.size - cleared.towers.size
-  if count == 0 { return toasts.show(why_nothing_was_added(:afresh)) }
-
-  document.change_to(cleared)
-  focus.show_whole_plan()
-  news = "Removed {count.with_noun("setup", "setups")}."
-  undo = "Undo brings {if count == 1 { "it" } else { "them" }} back."
-  toasts.show("{why_nothing_was_added(:afresh)} {news} {undo}")
 }
 
 // The plan only changes once there's an answer, so there's nothing to put back.
@@ -66,14 +47,39 @@ fn stop_asking() {
   toasts.show("Stopped. The plan is as it was.")
 }
 
-fn report_afresh(asked: Project, answered: Project) -> Text {
-  if answered == asked { return "This is already the plan that's proposed." }
-  news = "Proposed {answered.towers.size.with_noun("setup", "setups")}"
-  if asked.towers.is_empty() {
-    "{news}."
+fn remove_setups(asked: Project) {
+  cleared = without_setups(asked)
+  count = asked.towers.size - cleared.towers.size
+  if count == 0 { return toasts.show(why_no_tower_helps()) }
+
+  document.change_to(cleared)
+  focus.show_whole_plan()
+  news = "Removed {count.with_noun("setup", "setups")}."
+  undo = "Undo brings {if count == 1 { "it" } else { "them" }} back."
+  toasts.show("{why_no_tower_helps()} {news} {undo}")
+}
+
+fn replace_setups(asked: Project, answered: Project) {
+  document.change_to(answered)
+  focus.show_whole_plan()
+  proposed = "Proposed {answered.towers.size.with_noun("setup", "setups")}"
+  news: Text = if answered == asked {
+    "This is already the plan that's proposed."
+  } else if asked.towers.is_empty() {
+    "{proposed}."
   } else {
-    "{news} in place of yours. Undo brings yours back."
+    "{proposed} in place of yours. Undo brings yours back."
   }
+
+  toasts.show(with_word_of_hidden_wall(news))
+}
+
+fn add_setups(asked: Project, answered: Project, why_none: fn() -> Text) {
+  document.change_to(answered)
+  added = answered.towers.filter(tower => asked.tower(tower.id) is none)
+  first = added.first() else return toasts.show(why_none())
+  focus.show_tower(first.id)
+  toasts.show(with_word_of_hidden_wall("Added {added.size.with_noun("setup", "setups")}."))
 }
 
 const only_hidden = "Only hidden wall is left, which no tower can reach."
@@ -90,18 +96,18 @@ fn with_word_of_hidden_wall(news: Text) -> Text {
   if is_only_hidden_wall_left() { "{news} {only_hidden}" } else { news }
 }
 
-fn why_nothing_was_added(request: Request) -> Text {
-  if request == :ease {
-    least = square_metres(least_easing)
-    return with_word_of_hidden_wall(
-      if document.project.avoids_drips {
-        "No one setup was found that would ease as much as {least} more, and put no more at risk."
-      } else {
-        "No one setup would ease as much as {least} more."
-      }
-    )
-  }
+fn why_nothing_eases() -> Text {
+  least = square_metres(least_easing)
+  with_word_of_hidden_wall(
+    if document.project.avoids_drips {
+      "No one setup was found that would ease as much as {least} more, and put no more at risk."
+    } else {
+      "No one setup would ease as much as {least} more."
+    }
+  )
+}
 
+fn why_no_tower_helps() -> Text {
   schedule = document.schedule
   if schedule.is_complete() { return "There's nothing left that needs a tower." }
   if is_only_hidden_wall_left() { return only_hidden }
@@ -116,7 +122,7 @@ fn why_nothing_was_added(request: Request) -> Text {
 
 pub view Proposals() {
   <div class="proposals">
-    <button class="primary" aria-busy={ask.running} on.click={ask(:afresh)}>
+    <button class="primary" aria-busy={ask.running} on.click={ask(:propose)}>
       if ask.running { "Working it out…" } else { <Icon name={icons.sparkles}/>"Propose setups" }
     </button>
     <menus.Menu disabled={ask.running}>

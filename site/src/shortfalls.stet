@@ -4,7 +4,6 @@ import ./document
 import ./rules/coverage { near_miss }
 import ./rules/project { Project }
 import ./rules/reach { pole_shadow }
-import ./rules/rect { area_of, within }
 import ./rules/schedule { Schedule }
 import ./rules/tower { Span }
 import ./rules/wall { Item }
@@ -62,7 +61,7 @@ fn shortfalls_of(schedule: Schedule, project: Project) -> List<Shortfall> {
 fn scenes_at_risk() -> List<Shortfall> {
   if not document.schedule.avoids_drips { return [] }
   document.project.wall.all(:scene).filter_map(scene => {
-    area = area_of(within(document.at_risk, scene.area))
+    area = document.area_at_risk(scene)
     if area == 0 { return none }
     risk = "has {square_metres(area)} at risk from drips."
     Shortfall {

@@ -3,7 +3,7 @@ import ./helpers {
   avoiding_drips, crossed_setups, crowded_project, kit_with, largest_church, long_bay, plain_church,
   partly_painted, project_with, rect, tall_scene, ticked, wall_with, without_painted,
 }
-import ./planner { with_setups_proposed, with_gaps_filled }
+import ./planner { with_gaps_filled, with_setups_proposed }
 import ./sample
 import ./schedule { Schedule }
 import ./wall { Kind }

@@ -4,7 +4,7 @@ import ../focus
 import ../lists { HighSteps, PartsList, WorkList }
 import ../rules/reach { Grade }
 import ./controls { OrderControls, TowerControls }
-import ../words { change_before, where_to_paint, place_name, square_metres }
+import ../words { change_before, place_name, square_metres, where_to_paint }
 
 pub view StageDetails(stage: Int) {
   <section>

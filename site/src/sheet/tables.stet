@@ -3,8 +3,7 @@ import fields { Fields }
 import extra/data_table { column }
 import ../document
 import ../rules/kit { Part }
-import ../rules/rect { area_of, within }
-import ../words { where_to_paint, percent, square_metres }
+import ../words { percent, square_metres, where_to_paint }
 
 data PartRow { part: Text, size: Text, needed: Int, available: Int }
 data SceneRow { id: Int, scene: Text, stages: Text, comfortable: Int?, missed: Int, at_risk: Int }
@@ -47,7 +46,7 @@ pub view SceneTable() {
       stages: where_to_paint(document.schedule, scene),
       comfortable: coverage.map(left => percent(left.area_at(:comfortable), scene.area.area())),
       missed: coverage?.missed_area() else 0,
-      at_risk: area_of(within(document.at_risk, scene.area)),
+      at_risk: document.area_at_risk(scene),
     }
   })
 
