@@ -1,5 +1,5 @@
 import test_tabs { css, open_tab }
-import ./helpers { open_with, saved_in, small_church }
+import ./helpers { ask_planner, at_risk, enter, open_with, propose, saved_in, small_church, totals }
 import ./rules/sample
 import ./rules/wall as walls { Item }
 
@@ -64,4 +64,37 @@ test "Backspace erases the selected scene and its face, but only on the Wall scr
   tab.press("backspace")
   expect saved_in(tab).wall.items
     == sample.sanctuary().wall.items.filter(item => not ["Saint George", "George"].has(item.name))
+}
+
+test "README.md's example runs as it's shown" {
+  tab = open_tab("/")
+  for label in ["Plan", "Start a new wall", "Add", "Add scene"] { tab.click(label) }
+  enter(tab, "Name", "Nativity")
+  enter(tab, "From the left", "1.2")
+  enter(tab, "From the floor", "2")
+  enter(tab, "Width", "4")
+  enter(tab, "Height", "3.5")
+
+  for label in ["Add", "Add face"] { tab.click(label) }
+  enter(tab, "Name", "Mary")
+  enter(tab, "From the left", "2")
+  enter(tab, "From the floor", "4")
+  expect tab.is_checked("Needs fine work")
+
+  tab.click("Setups")
+  ask_planner(tab, propose)
+  expect totals(tab) == ["3", "1", "100%", "50%"] and at_risk(tab) == "0.00 m²"
+  expect tab.texts(css(".faces :is(dt, dd)")) == ["Mary", "Setup 3, platform at 3.0 m"]
+
+  for label in ["Sheet", "Copy as a message"] { tab.click(label) }
+  expect (tab.copied() else "").lines()[..8].join("\n") == """
+    A new wall
+    To borrow: 4 tall frames, 2 short frames, 4 base jacks, 3 long braces, 2 long platforms, 2 long guardrails
+    Legs are measured from the left corner, and platforms from the main floor.
+
+    Setup 1. Put the tower up 2.8 m from the left corner.
+    Legs at: 2.8 m, 5.3 m
+    Each leg: 2 tall frames, then 1 short frame
+    Bay 1: Long, platforms at 1.5 m (rung 3), 3.5 m (rung 7)
+    """
 }
